@@ -1,0 +1,100 @@
+// Catalog numbers, such as 1987.12.3a, and spans of them.
+
+// Four digits outside this range are some other number, such as a camera's frame count.
+pub const earliest_year = 1600
+pub const latest_year = 2099
+
+pub fn is_year(value: Int) -> Bool { earliest_year <= value <= latest_year }
+
+// A part's place in the order a, b … z, aa, ab … zz, aaa, bbb …, counted from 1. That order suits
+// both of the usual ways to go on after z: aa, ab, ac and aa, bb, cc.
+pub type Part = Int where it >= 0
+
+// Stands for the object itself, and sorts before its parts.
+pub const whole: Part = 0
+
+const last_single_letter = 26
+const last_letter_pair = 26 + 26 * 26
+
+// Reads a part's name, which is one or two lower-case letters, or one letter repeated.
+pub fn read_part(letters: Str) -> Part? {
+  if not letters.bytes.all(letter => letter is 'a'..='z') { return none }
+  first = Int(try letters.get(0)) - Int('a') + 1
+  if letters.size == 1 { return first }
+  if letters.size == 2 { return first * 26 + Int(letters[1]) - Int('a') + 1 }
+  if not is_one_letter_repeated(letters) { return none }
+  last_letter_pair + (letters.size - 3) * 26 + first
+}
+
+pub fn is_one_letter_repeated(letters: Str) -> Bool {
+  letters.bytes.all(letter => letter == letters[0])
+}
+
+pub fn part_letters(part: Part) -> Text {
+  if part == whole { return "" }
+  last = "{Char(u8(Int('a') + (part - 1) % 26))}"
+  if part <= last_single_letter { return last }
+  if part <= last_letter_pair { return part_letters((part - 1) / 26) + last }
+  last.repeat(3 + (part - last_letter_pair - 1) / 26)
+}
+
+// The fields are numbers and not text, so padding is gone and 1 is never a prefix of 10.
+pub data Number { year: Int, gift: Int, item: Int, part: Part = whole }
+
+Number is Ordered
+
+pub Number is Shown {
+  fn text(self) -> Text { "{@year}.{@gift}.{@item}{part_letters(@part)}" }
+}
+
+// Returns the number of the object that this is, or is a part of.
+pub fn Number.object(self) -> Number { Number { ..self, part: whole } }
+
+// Consecutive items of one gift, or consecutive parts of one item. Both ends are included.
+pub data Span {
+  year: Int,
+  gift: Int,
+  first_item: Int,
+  last_item: Int,
+  first_part: Part = whole,
+  last_part: Part = whole,
+}
+
+pub fn Span.of(number: Number) -> Span {
+  Span {
+    year: number.year,
+    gift: number.gift,
+    first_item: number.item,
+    last_item: number.item,
+    first_part: number.part,
+    last_part: number.part,
+  }
+}
+
+pub fn Span.first(self) -> Number {
+  Number { year: @year, gift: @gift, item: @first_item, part: @first_part }
+}
+
+pub fn Span.last(self) -> Number {
+  Number { year: @year, gift: @gift, item: @last_item, part: @last_part }
+}
+
+pub fn Span.covers(self, number: Number) -> Bool {
+  number.year == @year
+    and number.gift == @gift
+    and @first_item <= number.item <= @last_item
+    and @first_part <= number.part <= @last_part
+}
+
+pub Span is Shown {
+  fn text(self) -> Text {
+    if @last_item != @first_item { return "{@first()} to {@last_item}" }
+    if @last_part != @first_part { return "{@first()}-{part_letters(@last_part)}" }
+    "{@first()}"
+  }
+}
+
+// The span of one number covers no other, so item 1 never stands for item 10.
+pub proof fn one_number_covers_only_itself(number: Number, other: Number) {
+  claim Span.of(number).covers(other) == (other == number)
+}
