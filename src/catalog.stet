@@ -1,0 +1,33 @@
+// The objects and parts that the museum holds, and which of them a span covers.
+import ./numbers { Number, Span }
+
+pub data Entry { number: Number, title: Text }
+
+pub type Catalog { pub readonly entries: List<Entry> }
+  claim every later in 0..@entries.size {
+    every earlier in 0..later { @entries[earlier].number <= @entries[later].number }
+  }
+
+pub fn Catalog.new(take entries: List<Entry>) -> Catalog {
+  claim is_permutation(result.entries, old entries)
+
+  entries.sort_by(entry => entry.number)
+  Catalog { entries }
+}
+
+pub spec fn Catalog.lists(self, number: Number) -> Bool {
+  any entry in @entries { entry.number == number }
+}
+
+// Returns the listed numbers that the span covers. It searches the catalog and doesn't count
+// through the span, so a gap in the catalog stays a gap, and a huge range costs nothing.
+pub fn Catalog.covered_by(self, span: Span) -> List<Number> {
+  claim every number: Number {
+    result.has(number) == (@lists(number) and span.covers(number))
+  }
+
+  start = @entries.partition_point(entry => entry.number < span.first())
+  end = @entries.partition_point(entry => entry.number <= span.last())
+  if end <= start { return [] }
+  @entries[start..end].map(entry => entry.number).filter(number => span.covers(number))
+}

@@ -1,0 +1,27 @@
+import ./numbers
+
+type Small = Int where 0 <= it <= 3
+
+fn number(item: Int, part: numbers.Part) -> Number { Number { year: 1987, gift: 12, item, part } }
+
+fn catalog_of(listed: [Number]) -> Catalog {
+  Catalog.new(listed.map(number => Entry { number, title: "" }))
+}
+
+test "a range of parts leaves out the ones that aren't listed" {
+  catalog = catalog_of([number(3, 4), number(3, 0), number(3, 1), number(3, 6), number(4, 2)])
+  expect catalog.covered_by(Span { ..Span.of(number(3, 1)), last_part: 5 })
+    == [number(3, 1), number(3, 4)]
+}
+
+test "a range of items covers their objects, however long it is" {
+  catalog = catalog_of([number(1, 0), number(2, 0), number(2, 1), number(10, 0)])
+  expect catalog.covered_by(Span { ..Span.of(number(2, 0)), last_item: Int.max_value() })
+    == [number(2, 0), number(10, 0)]
+}
+
+test "the search finds what a scan does" (listed: List<(Small, Small)>, ends: [Small; 4]) {
+  all = listed.map(((item, part)) => number(item, part))
+  span = Span { ..Span.of(number(ends[0], ends[1])), last_item: ends[2], last_part: ends[3] }
+  expect catalog_of(all).covered_by(span) == all.filter(each => span.covers(each)).sorted()
+}
