@@ -1,0 +1,61 @@
+fn listing(text: Str) -> List<Text> {
+  parse(text).entries.map(entry => copy "{entry.number} {entry.title}".trim_end())
+}
+
+fn problems(text: Str) -> List<Text> {
+  _ = parse(text) catch e { return e.problems }
+  []
+}
+
+test "rows come out in numerical order, without their padding" {
+  expect listing("number,title\n1987.12.10,Jug\n1987.012.002,Cup\n1950.1.1,Map\n")
+    == ["1950.1.1 Map", "1987.12.2 Cup", "1987.12.10 Jug"]
+}
+
+test "a spreadsheet's export is read" {
+  expect listing("\u{feff}Room; Number ;TITLE\r\n4; 1987.12.3 ;\"Jug; blue\"\r\n;;\r\n")
+    == ["1987.12.3 Jug; blue"]
+}
+
+test "a part brings its object with it" {
+  expect listing("number,title\n1987.12.3B,Lid\n") == ["1987.12.3", "1987.12.3b Lid"]
+  expect listing("number,title\n1987.12.3.b,Lid\n1987.12.3,Teapot\n")
+    == ["1987.12.3 Teapot", "1987.12.3b Lid"]
+}
+
+test "a row may list several parts" {
+  expect listing("number\n\"1987.12.3 a-c, aa\"\n")
+    == ["1987.12.3", "1987.12.3a", "1987.12.3b", "1987.12.3c", "1987.12.3aa"]
+}
+
+test "a number in any other form is refused" {
+  written = each(
+    "",
+    "87.12.3",
+    "1987.12",
+    "1987-12-3",
+    "1987.12.3.4",
+    "1987.12.3.",
+    "1987.12.1-3",
+    "1987.12.3lid",
+    "1987.12.3c-a",
+    "1987.12.3a-bb",
+    "1987.12.3é",
+    "L1987.12.3",
+    "1987.12.99999999999999999999",
+  )
+  expect problems("number,title\n{written},Jug\n")
+    == ["line 2: \"{written}\" isn't a number like 1987.12.3 or 1987.12.3a"]
+}
+
+test "every problem is reported" {
+  expect problems("number\n1987.12.3a-b\nx\n1987.12.03b\n") == [
+    "line 3: \"x\" isn't a number like 1987.12.3 or 1987.12.3a",
+    "line 4: 1987.12.3b is already on line 2",
+  ]
+}
+
+test "a file that isn't a catalog is refused" {
+  expect problems(each("", "1987.12.3\n")) == ["the first row has to name a column \"number\""]
+  expect problems("number,title\n1987.12.3,\"Jug\n") == ["line 2: a quote isn't closed"]
+}
