@@ -1,0 +1,96 @@
+// Decides what a name gives credit for, from all the ways in which it can be read.
+import ./catalog { Catalog }
+import ./numbers { Number, Span }
+
+// A reason to think that the name means something that isn't a catalog number at all. The catalog
+// can't rule such a meaning out.
+pub table Doubt | alternative: Str {
+  other_series  | "a number in a lettered series, such as loans"
+}
+
+// One way to read a name: all that the picture shows, if the photographer meant it this way.
+pub data Reading { spans: List<Span>, doubt: Doubt? = none }
+
+pub type Verdict =
+  | no_number
+  | unknown(readings: List<Reading>)
+  | ambiguous(readings: List<Reading>)
+  // A picture of several things may show some that the catalog doesn't list.
+  | clear(shown: Set<Number>, unlisted: List<Span>)
+
+// Whether this reading would give credit to that number.
+pub spec fn shows(catalog: Catalog, reading: Reading, number: Number) -> Bool {
+  catalog.lists(number) and any span in reading.spans { span.covers(number) }
+}
+
+// Whether the catalog lists anything that the reading covers. If not, the reading is ruled out.
+pub spec fn fits(catalog: Catalog, reading: Reading) -> Bool {
+  any number: Number { shows(catalog, reading, number) }
+}
+
+pub spec fn agree(catalog: Catalog, one: Reading, other: Reading) -> Bool {
+  every number: Number { shows(catalog, one, number) == shows(catalog, other, number) }
+}
+
+// Whether the readings that fit all mean the same, and one of them is beyond doubt.
+pub spec fn is_clear(catalog: Catalog, readings: [Reading]) -> Bool {
+  any chosen in readings {
+    chosen.doubt is none
+      and fits(catalog, chosen)
+      and every other in readings { not fits(catalog, other) or agree(catalog, chosen, other) }
+  }
+}
+
+pub fn judge(catalog: Catalog, readings: [Reading]) -> Verdict {
+  claim (result is :no_number) == readings.is_empty()
+  claim (result is :clear(_, _)) == is_clear(catalog, readings)
+  claim (result is :no_number | :unknown(_))
+    == every reading in readings { not fits(catalog, reading) }
+
+  // Whichever fitting reading the photographer meant, the credit is exactly right.
+  claim if result is :clear(shown, _) {
+    every meant in readings {
+      if fits(catalog, meant) {
+        every number: Number { shown.has(number) == shows(catalog, meant, number) }
+      }
+    }
+  }
+
+  if readings.is_empty() { return :no_number }
+  fitting = readings.filter(reading => shows_anything(catalog, reading))
+  if fitting.is_empty() { return :unknown(copy readings) }
+
+  chosen = fitting.first_where(reading => reading.doubt is none) else return :ambiguous(fitting)
+  for at, other in fitting {
+    invariant every earlier in fitting[..at] { agree(catalog, chosen, earlier) }
+
+    if not show_the_same(catalog, chosen, other) { return :ambiguous(fitting) }
+  }
+
+  prove readings.has(chosen) and fits(catalog, chosen)
+  prove every other in readings { not fits(catalog, other) or agree(catalog, chosen, other) }
+  unlisted = chosen.spans.filter(span => catalog.covered_by(span).is_empty())
+  :clear(shown_by(catalog, chosen), unlisted)
+}
+
+fn shows_anything(catalog: Catalog, reading: Reading) -> Bool {
+  claim result == fits(catalog, reading)
+
+  shown = shown_by(catalog, reading)
+  prove every number in shown { shows(catalog, reading, number) }
+  not shown.is_empty()
+}
+
+fn show_the_same(catalog: Catalog, one: Reading, other: Reading) -> Bool {
+  claim result == agree(catalog, one, other)
+
+  shown_by(catalog, one) == shown_by(catalog, other)
+}
+
+fn shown_by(catalog: Catalog, reading: Reading) -> Set<Number> {
+  claim every number: Number { result.has(number) == shows(catalog, reading, number) }
+
+  var shown = Set<Number>()
+  for span in reading.spans { shown.extend(catalog.covered_by(span)) }
+  shown
+}

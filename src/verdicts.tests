@@ -1,0 +1,38 @@
+import ./catalog { Entry }
+
+fn item(number: Int) -> Number { Number { year: 1987, gift: 12, item: number } }
+fn items(first: Int, last: Int) -> Span { Span { ..Span.of(item(first)), last_item: last } }
+fn reading(first: Int, last: Int) -> Reading { Reading { spans: [items(first, last)] } }
+
+fn judge_with(listed: [Int], readings: [Reading]) -> Verdict {
+  judge(Catalog.new(listed.map(number => Entry { number: item(number), title: "" })), readings)
+}
+
+test "a name with no readings has no number" { expect judge_with([1], []) == :no_number }
+
+test "item ten doesn't answer for item one" {
+  expect judge_with([10], [reading(1, 1)]) == :unknown([reading(1, 1)])
+}
+
+test "the catalog rules out a reading that covers nothing" {
+  expect judge_with([1], [reading(10, 10), reading(1, 1)]) == :clear(Set.of([item(1)]), [])
+}
+
+test "readings that overlap but differ are ambiguous" {
+  expect judge_with([1, 2], [reading(1, 1), reading(7, 7), reading(1, 3)])
+    == :ambiguous([reading(1, 1), reading(1, 3)])
+}
+
+test "readings that cover the same things aren't" {
+  expect judge_with([1, 4], [reading(1, 1), reading(1, 3)]) == :clear(Set.of([item(1)]), [])
+}
+
+test "a doubtful reading isn't enough alone" {
+  doubtful = Reading { ..reading(1, 1), doubt: :other_series }
+  expect judge_with([1], [doubtful]) == :ambiguous([doubtful])
+}
+
+test "an unlisted object beside a listed one is reported" {
+  expect judge_with([1], [Reading { spans: [items(1, 1), items(9, 9)] }])
+    == :clear(Set.of([item(1)]), [items(9, 9)])
+}
