@@ -1,0 +1,73 @@
+// Readings are joined by " | ", and a doubtful one ends in a question mark.
+fn read(path: Str) -> Text {
+  readings(path)
+    .map(reading => {
+      spans = reading.spans.map(span => "{span}").join(" + ")
+      if reading.doubt is none { spans } else { spans + "?" }
+    })
+    .join(" | ")
+}
+
+test "separators and padding don't matter" {
+  name = each("1987.12.3", "1987_012_003", "1987-12-3", "1987 12 03", "1987.12-3", "1987 - 12 - 3")
+  expect read("{name}.jpg") == "1987.12.3"
+}
+
+test "every item reads as itself and no other" (gift: u16, item: u16, padding: u8) {
+  separator = each(".", "_", " ")
+  width = Int(padding % 4)
+  name = ["1987", Int(gift).zero_pad(width), Int(item).zero_pad(width)].join(separator)
+  expect read("{name}.jpg").split_text(" | ").first() == "1987.{gift}.{item}"
+}
+
+test "item one, with any label, isn't item ten" {
+  name =
+    each("1987.12.1", "1987.12.01", "1987.12.1_0", "1987.12.1.0", "1987.12.1_10", "1987.12.1 (10)")
+  expect read("{name}.jpg") == "1987.12.1"
+  expect read("1987.12.010.jpg") == "1987.12.10"
+}
+
+test "words and counters around the number are ignored" {
+  name = each(
+    "IMG_1987.12.3",
+    "acc1987.12.3",
+    "004 1987.12.3",
+    "1987.12.3back",
+    "1987.12.3_bw",
+    "1987.12.3_v2",
+    "1987.12.3 détail",
+    "1987.12.3.tif",
+  )
+  expect read("old/{name}.jpg") == "1987.12.3"
+}
+
+test "a letter after the item is a part" {
+  name =
+    each("1987.12.3b", "1987.12.3B", "1987.12.3.b", "1987-12-3-b", "1987.12.3b2", "1987.12.3 (b)")
+  expect read("{name}.jpg") == "1987.12.3b"
+  expect read(each("1987.12.3bb.jpg", "1987_12_3_bb_top.jpg")) == "1987.12.3bb"
+}
+
+test "a name may have no number" {
+  name = each(
+    "",
+    "IMG_0042",
+    "1987.12",
+    "1987.12 (2)",
+    "1234.12.3",
+    "11987.12.3",
+    "1987.12.99999999999999999999",
+  )
+  expect read("{name}.jpg") == ""
+}
+
+test "two numbers are two readings" {
+  expect read("1987.12.3 formerly 1950.1.1.jpg") == "1987.12.3 | 1950.1.1"
+  expect read("2019_1987.12.3.jpg") == "2019.1987.12 | 1987.12.3"
+}
+
+test "a loan isn't taken for a gift" {
+  expect read(each("L1987.12.3.jpg", "TR.1987.12.3.jpg")) == "1987.12.3?"
+}
+
+test "any text can be read" (path: Text) { _ = readings(path) }

@@ -1,0 +1,56 @@
+// Cuts a name into runs of digits and runs of letters, and notes what stands between them.
+
+pub type Gap =
+  | attached  // nothing, as before the a of 3a
+  | plain     // dots, underscores and spaces
+  | hyphen
+  | other
+
+// `separator` is the punctuation before the token, and `gap` is what that means.
+pub data Token { text: Text, separator: Text, gap: Gap }
+
+// Returns none for a word, and for digits that are too many to be anything in a catalog.
+pub fn Token.value(self) -> Int? { @text.parse_digits(10) }
+
+pub fn Token.is_word(self) -> Bool { class_of(@text[0]) is :letter }
+
+// Whether the token is set off as the fields of one number are.
+pub fn Token.is_next_field(self) -> Bool { @gap is :plain | :hyphen }
+
+type Class = digit | letter | punctuation
+
+// Bytes beyond ASCII count as letters, so that "détail" is one word and doesn't begin with part d.
+fn class_of(byte: u8) -> Class {
+  if byte.is_digit() {
+    :digit
+  } else if byte.is_letter() or byte >= 0x80 {
+    :letter
+  } else {
+    :punctuation
+  }
+}
+
+pub fn tokenize(name: Str) -> List<Token> {
+  text = name.lower_ascii().replace("–", "-")
+  var tokens = List<Token>(), separator = "", at = 0
+  while at < text.size {
+    class = class_of(text[at])
+    start = at
+    while at < text.size and class_of(text[at]) == class { at += 1 }
+    run = text[start..at]
+    if class is :punctuation {
+      separator = run
+    } else {
+      tokens.push(Token { text: run, separator, gap: gap_of(separator) })
+      separator = ""
+    }
+  }
+
+  tokens
+}
+
+fn gap_of(separator: Str) -> Gap {
+  if separator.is_empty() { return :attached }
+  if not separator.bytes.all(byte => byte is '.' | '_' | ' ' | '-') { return :other }
+  if separator.has('-') { :hyphen } else { :plain }
+}

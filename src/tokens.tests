@@ -1,0 +1,12 @@
+fn cut_up(name: Str) -> Text {
+  tokenize(name).map(token => "{token.gap.name} {token.text}").join(", ")
+}
+
+test "digits and letters are cut apart" {
+  expect cut_up("1987.012 - 3A_Détail (2)")
+    == "attached 1987, plain 012, hyphen 3, attached a, plain détail, other 2"
+}
+
+test "an en dash is a hyphen" { expect cut_up("a–c") == "attached a, hyphen c" }
+
+test "a name of only punctuation has no tokens" { expect cut_up(each("", "._-")) == "" }
