@@ -1,0 +1,105 @@
+// Keeps count of the views of each object and part, and of the names that need a person's eye.
+import ./catalog { Catalog, Entry }
+import ./numbers { Number }
+import ./verdicts { Reading }
+import ./views { ImageId, Views }
+
+pub data NameReadings { path: Text, readings: List<Reading> }
+
+pub type Survey {
+  pub readonly catalog: Catalog,
+  views: Views = Views.new(),
+  pub readonly images: Set<ImageId> = Set(),
+  pub readonly name_count: Int = 0,
+  pub readonly unknown: List<NameReadings> = [],
+  pub readonly ambiguous: List<NameReadings> = [],
+  pub readonly unnumbered: List<Text> = [],
+}
+
+pub fn Survey.new(take catalog: Catalog) -> Survey {
+  claim every number: Number { result.view_count(number) == 0 }
+
+  Survey { catalog }
+}
+
+pub spec fn Survey.has_view(self, number: Number, image: ImageId) -> Bool {
+  @views.has_view(number, image)
+}
+
+pub fn Survey.view_count(self, number: Number) -> Int { @views.count(number) }
+
+// A picture of a part is also a picture of its object, but not the other way around.
+spec fn counts_for(shown: Number, number: Number) -> Bool {
+  number == shown or number == Number { ..shown, part: numbers.whole }
+}
+
+spec fn gives_credit(catalog: Catalog, readings: [Reading], number: Number) -> Bool {
+  verdicts.is_clear(catalog, readings) and any shown: Number {
+    counts_for(shown, number)
+      and any reading in readings { verdicts.shows(catalog, reading, shown) }
+  }
+}
+
+// Takes in one name of an image.
+pub fn Survey.add(edit self, path: Str, image: ImageId, readings: [Reading]) {
+  claim identical(@catalog, old @catalog)
+
+  // A name that's ambiguous or unknown gives nothing credit.
+  claim if not verdicts.is_clear(@catalog, readings) { identical(@views, old @views) }
+
+  // A clear name gives credit for what it shows and nothing else, and no credit is lost.
+  claim every number: Number {
+    every other: ImageId {
+      is_credited = other == image and gives_credit(@catalog, readings, number)
+      @has_view(number, other) == ((old self).has_view(number, other) or is_credited)
+    }
+  }
+
+  // An image is one view at most, however many links lead to it.
+  claim every number: Number {
+    is_new = @has_view(number, image) and not (old self).has_view(number, image)
+    @view_count(number) == (old self).view_count(number) + Int(is_new)
+  }
+
+  @images.add(image)
+  @name_count += 1
+  match verdicts.judge(@catalog, readings) {
+    :no_number => @unnumbered.push(path)
+    :unknown(tried) => @unknown.push(NameReadings { path, readings: tried })
+    :ambiguous(rivals) => @ambiguous.push(NameReadings { path, readings: rivals })
+    :clear(shown, unlisted) => {
+      credited = with_their_objects(shown)
+      prove every number: Number {
+        shown.has(number) == any reading in readings { verdicts.shows(@catalog, reading, number) }
+      }
+
+      prove every number: Number {
+        credited.has(number) == gives_credit(@catalog, readings, number)
+      }
+
+      @views.add_all(credited, image)
+      if not unlisted.is_empty() {
+        @unknown.push(NameReadings { path, readings: [Reading { spans: unlisted }] })
+      }
+    }
+  }
+}
+
+fn with_their_objects(shown: Set<Number>) -> List<Number> {
+  claim every number: Number {
+    result.has(number) == any each: Number { shown.has(each) and counts_for(each, number) }
+  }
+
+  listed = shown.keys()
+  listed + listed.map(number => number.object())
+}
+
+pub fn Survey.unphotographed(self) -> List<Entry> {
+  claim every entry: Entry {
+    result.has(entry)
+      == (@catalog.entries.has(entry)
+        and every image: ImageId { not @has_view(entry.number, image) })
+  }
+
+  @catalog.entries.filter(entry => @view_count(entry.number) == 0)
+}

@@ -1,0 +1,55 @@
+import ./catalog_file
+import ./names
+
+// Each image is a name and an inode.
+fn survey_of(images: [(Str, Int)]) -> Survey {
+  var survey = Survey.new(catalog_file.parse("number\n1987.12.1\n1987.12.3a-b\n1987.12.10\n"))
+  for (path, inode) in images {
+    survey.add(path, ImageId { device: 1, inode }, names.readings(path))
+  }
+
+  survey
+}
+
+fn missing(images: [(Str, Int)]) -> Text {
+  survey_of(images).unphotographed().map(entry => "{entry.number}").join(" ")
+}
+
+const item_one = Number { year: 1987, gift: 12, item: 1 }
+
+test "a picture of item ten leaves item one unphotographed" {
+  expect missing([("1987.12.10.jpg", 1)]) == "1987.12.1 1987.12.3 1987.12.3a 1987.12.3b"
+}
+
+test "a part counts for its object, and an object for none of its parts" {
+  expect missing([("1987.12.3a.jpg", 1)]) == "1987.12.1 1987.12.3b 1987.12.10"
+  expect missing([("1987.12.3.jpg", 1)]) == "1987.12.1 1987.12.3a 1987.12.3b 1987.12.10"
+}
+
+test "an ambiguous name gives no credit" {
+  images = [("1987.12.1 or 1987.12.10.jpg"[..], 1)]
+  expect missing(images) == missing([])
+  expect survey_of(images).ambiguous.size == 1
+}
+
+test "links to one image are one view" {
+  survey = survey_of([("1987.12.1.jpg", 1), ("web/1987_12_01.jpg", 1), ("1987.12.1 back.jpg", 2)])
+  expect survey.view_count(item_one) == 2
+  expect (survey.images.size, survey.name_count) == (2, 3)
+}
+
+test "an image that's linked under two objects' names is a view of each" {
+  expect missing([("1987.12.1.jpg", 1), ("1987.12.10.jpg", 1)]) == "1987.12.3 1987.12.3a 1987.12.3b"
+}
+
+test "the same inode on another disk is another image" {
+  var survey = survey_of([("1987.12.1.jpg", 1)])
+  survey.add("1987.12.1.tif", ImageId { device: 2, inode: 1 }, names.readings("1987.12.1.tif"))
+  expect survey.view_count(item_one) == 2
+}
+
+test "an unlisted part is unknown, and gives its object no credit" {
+  images = [("1987.12.3c.jpg"[..], 1)]
+  expect missing(images) == missing([])
+  expect survey_of(images).unknown.map(name => name.path) == ["1987.12.3c.jpg"]
+}
