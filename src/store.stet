@@ -1,0 +1,150 @@
+// Walks the image store. It looks at names and metadata, and opens no file.
+import file_details
+import file_trees
+import io
+import system
+import unix { Metadata }
+import ./views { ImageId }
+
+const image_extensions = [
+  "jpg", "jpeg", "jpe", "jp2", "jpx", "jxl", "tif", "tiff", "png", "gif", "bmp", "webp", "heic",
+  "heif", "avif", "psd", "psb", "pcd", "dng", "cr2", "cr3", "crw", "nef", "arw", "raf", "orf",
+  "rw2", "pef", "iiq", "3fr", "fff", "raw",
+]
+
+pub type Reason =
+  | empty
+  | not_a_file
+  | broken_link
+  | folder_seen_already
+  | unreadable(system.FsError)
+
+pub data Skipped { path: Text, reason: Reason }
+
+// What a walk met besides images.
+pub data Leftovers { skipped: List<Skipped> = [], other_file_count: Int = 0 }
+
+pub fn Leftovers.unreadable_count(self) -> Int {
+  @skipped.count(each => each.reason is :unreadable(_))
+}
+
+type Walk {
+  leftovers: Leftovers = Leftovers {},
+  seen_folders: Set<(Int, Int)> = Set(),
+  folder_links: Deque<Text> = Deque(),
+}
+
+// Calls `on_image` for each name of each image, with its path below `top`. It only fails if `top`
+// itself can't be read.
+pub fn walk(top: Path, on_image: fn(Str, ImageId)) -> Leftovers {
+  var state = Walk {}
+  state.visit_tree(top, io.Folder.open_to_read(top), "", on_image)
+
+  // Links to folders go last, so that a folder in the store is surveyed under its own name. Under
+  // a link's name, its images could take their year from the wrong folder.
+  while state.folder_links.pop_front() is some(link) {
+    state.visit_tree(
+      top,
+      io.Folder.open_to_read(through_links(top, link)),
+      link,
+      on_image,
+    ) catch e {
+      state.skip(link, :unreadable(e.reason))
+    }
+  }
+
+  state.leftovers
+}
+
+// The limits in package.stet still keep links within the store and $MORE_IMAGES.
+fn through_links(top: Path, path: Str) -> Path {
+  (top.inside(path) else panic("a walk finds only names below its top")).any_links()
+}
+
+fn Walk.visit_tree(
+  edit self,
+  top: Path,
+  folder: io.Folder,
+  prefix: Str,
+  on_image: fn(Str, ImageId),
+) {
+  if not @claim_folder(prefix, file_details.metadata_of(folder)) { return }
+  file_trees.walk_in(folder, entry => {
+    below = system.decode_file_name(entry.relative_path)
+    path = if prefix.is_empty() { below } else { "{prefix}/{below}" }
+    if is_housekeeping(file_name(path)) { return :skip }
+    match entry.event {
+      :found(kind) => {
+        return @visit(top, entry, kind, path, on_image) catch e {
+          @skip(path, :unreadable(e.reason))
+          :skip
+        }
+      }
+      :failed(reason) => @skip(path, :unreadable(reason))
+      :leaving(..) => {}
+    }
+
+    :enter
+  })
+}
+
+fn Walk.visit(
+  edit self,
+  top: Path,
+  entry: file_trees.WalkEntry,
+  kind: system.FileKind,
+  path: Str,
+  on_image: fn(Str, ImageId),
+) -> file_trees.WalkAction {
+  name = file_name(path)
+  if kind is :file and not is_image_name(name) {
+    @leftovers.other_file_count += 1
+    return :skip
+  }
+
+  // What has been removed since the folder was listed is no longer in the store.
+  found = file_trees.metadata_of(entry) else return :skip
+  if found.kind is :folder {
+    return if @claim_folder(path, found) { :enter } else { :skip }
+  }
+
+  target = if found.kind is :link {
+    file_details.metadata(through_links(top, path), follow: true)
+  } else {
+    found
+  }
+
+  match target {
+    none => @skip(path, :broken_link)
+    some(file) if file.kind is :folder => @folder_links.push_back(path)
+    some(_) if not is_image_name(name) => @leftovers.other_file_count += 1
+    some(file) if file.kind is not :file => @skip(path, :not_a_file)
+    some(file) if file.size == 0 => @skip(path, :empty)
+    some(file) => on_image(path, ImageId { device: file.device, inode: file.inode })
+  }
+
+  :skip
+}
+
+// Returns true the first time that a folder is met. Visiting each once also ends loops of links.
+fn Walk.claim_folder(edit self, path: Str, folder: Metadata) -> Bool {
+  is_new = @seen_folders.add((folder.device, folder.inode))
+  if not is_new { @skip(path, :folder_seen_already) }
+  is_new
+}
+
+fn Walk.skip(edit self, path: Str, reason: Reason) {
+  @leftovers.skipped.push(Skipped { path, reason })
+}
+
+fn file_name(path: Str) -> Str { path.cut_last('/').1 else path }
+
+// Trash, snapshots, thumbnails and a Mac's ._ files have the names of photographs, but aren't any.
+fn is_housekeeping(name: Str) -> Bool {
+  name.starts_with(".") or name is "lost+found" | "$RECYCLE.BIN" | "#recycle" | "@eaDir"
+}
+
+fn is_image_name(name: Str) -> Bool {
+  extension = name.cut_last('.').1 else return false
+  image_extensions.any(known => known.equals_no_case_ascii(extension))
+}

@@ -1,0 +1,80 @@
+import system { FakeDisk }
+
+with Fs, Disk, FileInfo, FileControl = FakeDisk.new()
+
+fn add_file(path: Str) { Fs.write_file("store/{path}", "pixels") }
+
+// Returns the names of each image, joined by "=", and what was skipped.
+fn walk_store() -> (List<Text>, List<Skipped>) {
+  var names = Map<ImageId, List<Text>>()
+  leftovers = walk("store", (path, image) => names.get_or_insert(image, []).push(path))
+  (names.map((_, paths) => paths.join("=")), leftovers.skipped)
+}
+
+test "images are found at any depth, and other files are only counted" {
+  for path in ["a.JPG", "1987/box/b.tif", "notes.txt", "jpg"] { add_file(path) }
+  expect walk_store() == (["1987/box/b.tif", "a.JPG"], [])
+  expect walk("store", (_, _) => {}).other_file_count == 2
+}
+
+test "hard links, symbolic links and chains of them are one image" {
+  for path in ["a.jpg", "copy.jpg"] { add_file(path) }
+  file_details.make_hard_link("store/a.jpg", "store/b.jpg")
+  file_details.make_symlink("b.jpg", "store/c.jpg")
+  file_details.make_symlink("c.jpg", "store/d.jpg")
+  expect walk_store() == (["a.jpg=b.jpg=c.jpg=d.jpg", "copy.jpg"], [])
+}
+
+test "trash and resource forks aren't photographs" {
+  for path in ["._a.jpg", ".Trash-1000/a.jpg", "$RECYCLE.BIN/a.jpg"] { add_file(path) }
+  expect walk_store() == ([], [])
+}
+
+test "an empty file or a broken link isn't a photograph" {
+  Fs.write_file("store/a.jpg", "")
+  file_details.make_symlink("gone.jpg", "store/b.jpg")
+  expect walk_store()
+    == (
+      [],
+      [Skipped { path: "a.jpg", reason: :empty }, Skipped { path: "b.jpg", reason: :broken_link }],
+    )
+}
+
+test "a folder is surveyed once, under its own name" {
+  add_file("1990/a.jpg")
+  file_details.make_symlink("1990", "store/1987")
+  file_details.make_symlink("..", "store/1990/up")
+  expect walk_store()
+    == (
+      ["1990/a.jpg"],
+      [
+        Skipped { path: "1987", reason: :folder_seen_already },
+        Skipped { path: "1990/up", reason: :folder_seen_already },
+      ],
+    )
+}
+
+test "a link is followed to a folder that the walk wouldn't reach" {
+  add_file(".disk/a.jpg")
+  file_details.make_symlink(".disk", "store/1987")
+  expect walk_store() == (["1987/a.jpg"], [])
+}
+
+test "the walk reports a folder that it can't read, and goes on" {
+  for path in ["locked/a.jpg", "open/b.jpg"] { add_file(path) }
+  Fs.denied = ["store/locked"]
+  expect walk_store()
+    == (["open/b.jpg"], [Skipped { path: "locked", reason: :unreadable(:denied) }])
+}
+
+test "a missing store is a failure" { expect walk_store() fails io.Error { reason: :missing, .. } }
+
+test "whichever call fails, no image goes missing in silence" {
+  for path in ["a.jpg", "box/b.jpg", ".disk/c.jpg"] { add_file(path) }
+  file_details.make_symlink(".disk", "store/linked")
+  file_details.make_symlink("a.jpg", "store/z.jpg")
+  Fs.failing_calls = [each(0..40)]
+  var found = 0
+  leftovers = walk("store", (_, _) => found += 1) catch _ { return }
+  expect (found == 4) == (leftovers.unreadable_count() == 0)
+}
