@@ -71,3 +71,23 @@ test "a loan isn't taken for a gift" {
 }
 
 test "any text can be read" (path: Text) { _ = readings(path) }
+
+test "parts come in ranges and lists" {
+  expect read(each("1987.12.3a-c.jpg", "1987-12-3-A-C.jpg", "1987.12.3 a to c 2.jpg"))
+    == "1987.12.3a-c"
+  expect read(each("1987.12.3a,c.jpg", "1987.12.3a & c.jpg", "1987.12.3_a_and_c.jpg"))
+    == "1987.12.3a + 1987.12.3c"
+  expect read("1987.12.3a-c,e-aa.jpg") == "1987.12.3a-c + 1987.12.3e-aa"
+  expect read("1987.12.3aa-ad.jpg") == "1987.12.3aa-ad"
+  expect read("1987.12.3abc.jpg") == "1987.12.3a + 1987.12.3b + 1987.12.3c"
+}
+
+test "a label after a part doesn't make a range" {
+  expect read("1987.12.3c-{each("a", "bw", "detail", "v2", "2")}.jpg") == "1987.12.3c"
+  expect read(each("1987.12.3_hi_res.jpg", "1987.12.3det.jpg")) == "1987.12.3"
+}
+
+test "letters that could be a list, a range or one part are read each way" {
+  expect read("1987_12_3_a_c.jpg") == "1987.12.3a + 1987.12.3c | 1987.12.3a-c"
+  expect read("1987.12.3ab.jpg") == "1987.12.3a + 1987.12.3b | 1987.12.3ab"
+}

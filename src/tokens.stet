@@ -4,6 +4,8 @@ pub type Gap =
   | attached  // nothing, as before the a of 3a
   | plain     // dots, underscores and spaces
   | hyphen
+  | list   // a plus, an ampersand, a comma or "and"
+  | range  // "to", or the hyphen and dot of 1987.12.3-.7
   | other
 
 // `separator` is the punctuation before the token, and `gap` is what that means.
@@ -33,6 +35,7 @@ fn class_of(byte: u8) -> Class {
 pub fn tokenize(name: Str) -> List<Token> {
   text = name.lower_ascii().replace("–", "-")
   var tokens = List<Token>(), separator = "", at = 0
+  var joining_word: Gap? = none
   while at < text.size {
     class = class_of(text[at])
     start = at
@@ -40,8 +43,10 @@ pub fn tokenize(name: Str) -> List<Token> {
     run = text[start..at]
     if class is :punctuation {
       separator = run
+    } else if gap_of_word(run) is some(gap) {
+      joining_word = gap
     } else {
-      tokens.push(Token { text: run, separator, gap: gap_of(separator) })
+      tokens.push(Token { text: run, separator, gap: joining_word.take() else gap_of(separator) })
       separator = ""
     }
   }
@@ -49,8 +54,16 @@ pub fn tokenize(name: Str) -> List<Token> {
   tokens
 }
 
+table gap_of_word(word: Str) -> Gap? {
+  "and"                       => :list
+  "to" or "thru" or "through" => :range
+  else                        => none
+}
+
 fn gap_of(separator: Str) -> Gap {
   if separator.is_empty() { return :attached }
+  if separator == "-." { return :range }
+  if separator.bytes.any(byte => byte is '+' | '&' | ',') { return :list }
   if not separator.bytes.all(byte => byte is '.' | '_' | ' ' | '-') { return :other }
   if separator.has('-') { :hyphen } else { :plain }
 }

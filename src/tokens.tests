@@ -10,3 +10,7 @@ test "digits and letters are cut apart" {
 test "an en dash is a hyphen" { expect cut_up("a–c") == "attached a, hyphen c" }
 
 test "a name of only punctuation has no tokens" { expect cut_up(each("", "._-")) == "" }
+
+test "a joining word is a gap" {
+  expect cut_up("a_to_c and 4, 5-.7") == "attached a, range c, list 4, list 5, range 7"
+}
