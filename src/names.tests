@@ -91,3 +91,30 @@ test "letters that could be a list, a range or one part are read each way" {
   expect read("1987_12_3_a_c.jpg") == "1987.12.3a + 1987.12.3c | 1987.12.3a-c"
   expect read("1987.12.3ab.jpg") == "1987.12.3a + 1987.12.3b | 1987.12.3ab"
 }
+
+test "a hyphen between items may be a range or a view's number" {
+  expect read("1987.12.1-10.jpg") == "1987.12.1 | 1987.12.1 to 10?"
+  expect read("1987-12-1-3.jpg") == "1987.12.1 | 1987.12.1 to 3?"
+  expect read("1987.12.5-{each("2", "05", "300dpi")}.jpg") == "1987.12.5"
+}
+
+test "other ranges of items are plain" {
+  name = each("1987.12.1 to 3", "1987_12_1thru3", "1987.12.1-.3", "1987.12.1-1987.012.003")
+  expect read("{name}.jpg") == "1987.12.1 to 3"
+}
+
+test "one picture may show a list of things" {
+  expect read("1987.12.1+10_02.jpg") == "1987.12.1 + 1987.12.10"
+  expect read("1987.12.3a,b & 4c.jpg") == "1987.12.3a + 1987.12.3b + 1987.12.4c"
+  expect read("1987.12.3 and 1990.1.2, 5 to 7.jpg") == "1987.12.3 + 1990.1.2 + 1990.1.5 to 7"
+  expect read("1987.12.3, 300dpi.jpg") == "1987.12.3"
+}
+
+test "a second number that's cut short isn't taken for an item" {
+  expect read("1987.12.3+13.1.jpg") == "1987.12.3 + 1987.12.13?"
+  expect read("1987.12.3 to 87.12.5.jpg") == "1987.12.3 to 87?"
+}
+
+test "a range doesn't cross gifts" {
+  expect read("1987.12.3-1987.13.5.jpg") == "1987.12.3 | 1987.13.5"
+}

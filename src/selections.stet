@@ -1,11 +1,12 @@
-// Reads the end of a number: the item, and the parts of it that the picture shows.
+// Reads the end of a number: the items, and the parts of them, that the picture shows.
 import ./numbers { Number, Part, Span }
-import ./tokens { Token }
-import ./verdicts { Reading }
+import ./tokens { Gap, Token }
+import ./verdicts { Doubt, Reading }
 
 // The marks that photographers have used in two senses. Each habit gives one reading. A habit holds
 // for a whole name, so a long one still has only a few readings.
 data Habit {
+  hyphen_is_range: Bool,     // 1-3 is items 1 to 3, and not the third view of item 1
   plain_gap_is_range: Bool,  // a_c is a to c, and not a and c
   run_is_one_part: Bool,     // ab is the part after aa, and not a and b
 }
@@ -14,37 +15,115 @@ const habits = all_habits()
 
 fn all_habits() -> List<Habit> {
   var all = List<Habit>()
-  for plain_gap_is_range in [false, true] {
-    for run_is_one_part in [false, true] { all.push(Habit { plain_gap_is_range, run_is_one_part }) }
+  for hyphen_is_range in [false, true] {
+    for plain_gap_is_range in [false, true] {
+      for run_is_one_part in [false, true] {
+        all.push(Habit { hyphen_is_range, plain_gap_is_range, run_is_one_part })
+      }
+    }
   }
 
   all
 }
 
-// Returns each way to read the tokens from the item on. Whatever follows the number, such as
-// "front" or "02", labels the view and is ignored.
-pub fn read(year: Int, gift: Int, tokens: [Token]) -> List<Reading> {
-  item = tokens.first()?.value() else return []
-  var readings = List<Reading>()
+// `token_count` is how far the longest reading goes.
+pub data Selection { readings: List<Reading> = [], token_count: Int = 0 }
+
+// Finds each way to read the tokens from the item on. Whatever follows the number, such as "front"
+// or "02", labels the view and is ignored.
+pub fn read(year: Int, gift: Int, tokens: [Token]) -> Selection {
+  var selection = Selection {}
+  item = tokens.first()?.value() else return selection
   for habit in habits {
     var reader = Reader { tokens, habit }
-    reader.read_item(Number { year, gift, item })
-    readings.push_unique(Reading { spans: reader.spans })
+    reader.read_list(Number { year, gift, item })
+    selection.token_count = max(selection.token_count, reader.at)
+    selection.readings.push_unique(Reading { spans: reader.spans, doubt: reader.doubt })
   }
 
-  readings
+  selection
 }
 
-type Reader { tokens: [Token], habit: Habit, at: Int = 0, spans: List<Span> = [] }
+type Reader {
+  tokens: [Token],
+  habit: Habit,
+  at: Int = 0,
+  spans: List<Span> = [],
+  doubt: Doubt? = none,
+}
 
-// Reads an item, whose token is the current one, and its parts.
+// Reads a list such as 3a+5-7+1990.1.2, whose first item is the current token.
+fn Reader.read_list(edit self, first: Number) {
+  var object = first
+  loop {
+    @read_item(object)
+    if @tokens.get(@at)?.gap != Gap.list { return }
+    if @full_number() is some(next) {
+      object = copy next
+      @at += 2
+    } else {
+      object.item = @further_item() else return
+      @doubt_if_number_goes_on()
+    }
+  }
+}
+
+// Reads an item, whose token is the current one, and its parts or the end of its range.
 fn Reader.read_item(edit self, object: Number) {
   @at += 1
   parts = @first_parts()
-  if parts.is_empty() { return @spans.push(Span.of(object)) }
+  if parts.is_empty() {
+    last_item = @read_range_end(object) else object.item
+    return @spans.push(Span { ..Span.of(object), last_item })
+  }
+
   for part in parts { @spans.push(Span.of(Number { ..object, part })) }
   @at += 1
   while @read_further_part(object) { @at += 1 }
+}
+
+fn Reader.read_range_end(edit self, first: Number) -> Int? {
+  gap = (try @tokens.get(@at)).gap
+  if gap is not :hyphen | :range { return none }
+  if @full_number() is some(last) {
+    if (last.year, last.gift) != (first.year, first.gift) or last.item <= first.item { return none }
+    @at += 3
+    return last.item
+  }
+
+  last_item = try @further_item()
+  if last_item <= first.item or (gap is :hyphen and not @habit.hyphen_is_range) { return none }
+  @doubt_if_number_goes_on()
+
+  // The other habit's reading isn't rival enough, since the catalog may rule it out. View 10 of an
+  // unlisted item 1 would then be credited to item 10.
+  if gap is :hyphen { @doubt = :view_number }
+  @at += 1
+  last_item
+}
+
+// Returns the number that begins at the current token, if it has its own year, gift and item.
+fn Reader.full_number(self) -> Number? {
+  [year, gift, item, ..] = @tokens[@at..] else return none
+  if not gift.is_next_field() or not item.is_next_field() { return none }
+  Number { year: try year.full_year(), gift: try gift.value(), item: try item.value() }
+}
+
+// Returns the current token as an item, unless it's a measure such as "300dpi".
+fn Reader.further_item(self) -> Int? {
+  if @tokens.get(@at + 1) is some(next) and next.gap is :attached {
+    if numbers.read_part(next.text) is none and alphabet_run(next.text).is_empty() { return none }
+  }
+
+  @tokens[@at].value()
+}
+
+// In 1987.12.3+13.1, the 13 could be an item or a gift.
+fn Reader.doubt_if_number_goes_on(edit self) {
+  next = @tokens.get(@at + 1) else return
+  if not next.is_word() and next.is_next_field() and next.separator == @tokens[0].separator {
+    @doubt = :shortened_number
+  }
 }
 
 // Returns the parts in the word that follows an item, if it isn't a label.

@@ -1,4 +1,5 @@
 // Cuts a name into runs of digits and runs of letters, and notes what stands between them.
+import ./numbers
 
 pub type Gap =
   | attached  // nothing, as before the a of 3a
@@ -13,6 +14,11 @@ pub data Token { text: Text, separator: Text, gap: Gap }
 
 // Returns none for a word, and for digits that are too many to be anything in a catalog.
 pub fn Token.value(self) -> Int? { @text.parse_digits(10) }
+
+pub fn Token.full_year(self) -> Int? {
+  value = try @value()
+  if @text.size == 4 and numbers.is_year(value) { value } else { none }
+}
 
 pub fn Token.is_word(self) -> Bool { class_of(@text[0]) is :letter }
 

@@ -2,10 +2,11 @@
 import ./catalog { Catalog }
 import ./numbers { Number, Span }
 
-// A reason to think that the name means something that isn't a catalog number at all. The catalog
-// can't rule such a meaning out.
-pub table Doubt | alternative: Str {
-  other_series  | "a number in a lettered series, such as loans"
+// A reason to think that the name means something else, which the catalog can't rule out.
+pub table Doubt    | alternative: Str {
+  other_series     | "a number in a lettered series, such as loans"
+  view_number      | "a view's number after the hyphen"
+  shortened_number | "a second number that lacks its year or century"
 }
 
 // One way to read a name: all that the picture shows, if the photographer meant it this way.
