@@ -71,6 +71,16 @@ test "--views counts the views of what has been photographed" with scenarios {
   })
 }
 
+test "the catalog settles a short year, unless it has that number in two centuries" with scenarios {
+  with_store(["87.12.1.jpg", "87.12.10.jpg", "50.1.1.jpg"], () => {
+    write_file("catalog.csv", "number\n1887.12.1\n1987.12.1\n1987.12.10\n")
+    report = run_command("catalog.csv store").stdout
+    expect report.starts_with("Unphotographed (2)\n  1887.12.1\n  1987.12.1\n")
+    expect report.contains("unknown objects (1)\n  50.1.1.jpg: 1950.1.1\n")
+    expect report.contains("one reading (1)\n  87.12.1.jpg: 1887.12.1, or 1987.12.1\n")
+  })
+}
+
 test "a survey that couldn't read a folder says so, and exits with 1" with scenarios {
   with_store(["locked/1987.12.1.jpg"], () => {
     main_host().edit_disk(disk => { disk.denied = ["store/locked"] })

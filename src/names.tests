@@ -9,7 +9,15 @@ fn read(path: Str) -> Text {
 }
 
 test "separators and padding don't matter" {
-  name = each("1987.12.3", "1987_012_003", "1987-12-3", "1987 12 03", "1987.12-3", "1987 - 12 - 3")
+  name = each(
+    "1987.12.3",
+    "1987_012_003",
+    "1987-12-3",
+    "1987 12 03",
+    "1987.12-3",
+    "1987 - 12 - 3",
+    "1987,12.3",
+  )
   expect read("{name}.jpg") == "1987.12.3"
 }
 
@@ -117,4 +125,14 @@ test "a second number that's cut short isn't taken for an item" {
 
 test "a range doesn't cross gifts" {
   expect read("1987.12.3-1987.13.5.jpg") == "1987.12.3 | 1987.13.5"
+}
+
+test "a year of two digits could be in any century" {
+  expect read(each("87.12.3a.jpg", "acc 87_012_003a_1.jpg"))
+    == "1687.12.3a | 1787.12.3a | 1887.12.3a | 1987.12.3a | 2087.12.3a"
+  expect read(each("IMG_0042_87_12_3.jpg", "7.12.3.jpg")) == ""
+}
+
+test "a counter before a full number isn't a year" {
+  expect read("04_1987.12.3.jpg") == "1987.12.3"
 }

@@ -1,7 +1,7 @@
 // Turns a finished survey into what the registrar reads.
 import printf
 import unicode
-import ./catalog { Entry }
+import ./catalog { Catalog, Entry }
 import ./numbers
 import ./store { Leftovers, Reason }
 import ./survey { NameReadings, Survey }
@@ -50,7 +50,7 @@ fn Report.findings(self, kind: Kind) -> List<Finding> {
   match kind {
     :photographed => if @lists_views { photographed(@survey) } else { [] }
     :unphotographed => @survey.unphotographed().map(entry => about_entry(entry, ""))
-    :unknown => @survey.unknown.map(name => about_name(name))
+    :unknown => @survey.unknown.map(name => about_name(likeliest(name, @survey.catalog)))
     :ambiguous => @survey.ambiguous.map(name => about_name(name))
     :unnumbered => @survey.unnumbered.map(path => Finding { path })
     :skipped =>
@@ -71,6 +71,22 @@ fn about_entry(entry: Entry, detail: Str) -> Finding {
 
 fn about_name(name: NameReadings) -> Finding {
   Finding { path: name.path, detail: name.readings.map(reading => describe(reading)).join(", or ") }
+}
+
+// An unknown 87.12.3 has a reading for each century, and only those nearest to the museum's years
+// are worth showing.
+fn likeliest(name: NameReadings, catalog: Catalog) -> NameReadings {
+  nearest = name.readings.map(reading => years_outside(catalog, reading)).min()
+  NameReadings {
+    ..name,
+    readings: name.readings.filter(reading => years_outside(catalog, reading) == nearest),
+  }
+}
+
+fn years_outside(catalog: Catalog, reading: Reading) -> Int {
+  (some(first), some(last)) = (catalog.entries.first(), catalog.entries.last()) else return 0
+  year = reading.spans[0].year
+  max(0, max(first.number.year - year, year - last.number.year))
 }
 
 fn describe(reading: Reading) -> Text {

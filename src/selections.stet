@@ -1,6 +1,6 @@
 // Reads the end of a number: the items, and the parts of them, that the picture shows.
 import ./numbers { Number, Part, Span }
-import ./tokens { Gap, Token }
+import ./tokens { Gap, Token, full_number }
 import ./verdicts { Doubt, Reading }
 
 // The marks that photographers have used in two senses. Each habit gives one reading. A habit holds
@@ -58,7 +58,7 @@ fn Reader.read_list(edit self, first: Number) {
   loop {
     @read_item(object)
     if @tokens.get(@at)?.gap != Gap.list { return }
-    if @full_number() is some(next) {
+    if full_number(@tokens[@at..]) is some(next) {
       object = copy next
       @at += 2
     } else {
@@ -85,7 +85,7 @@ fn Reader.read_item(edit self, object: Number) {
 fn Reader.read_range_end(edit self, first: Number) -> Int? {
   gap = (try @tokens.get(@at)).gap
   if gap is not :hyphen | :range { return none }
-  if @full_number() is some(last) {
+  if full_number(@tokens[@at..]) is some(last) {
     if (last.year, last.gift) != (first.year, first.gift) or last.item <= first.item { return none }
     @at += 3
     return last.item
@@ -100,13 +100,6 @@ fn Reader.read_range_end(edit self, first: Number) -> Int? {
   if gap is :hyphen { @doubt = :view_number }
   @at += 1
   last_item
-}
-
-// Returns the number that begins at the current token, if it has its own year, gift and item.
-fn Reader.full_number(self) -> Number? {
-  [year, gift, item, ..] = @tokens[@at..] else return none
-  if not gift.is_next_field() or not item.is_next_field() { return none }
-  Number { year: try year.full_year(), gift: try gift.value(), item: try item.value() }
 }
 
 // Returns the current token as an item, unless it's a measure such as "300dpi".

@@ -1,5 +1,5 @@
 // Cuts a name into runs of digits and runs of letters, and notes what stands between them.
-import ./numbers
+import ./numbers { Number }
 
 pub type Gap =
   | attached  // nothing, as before the a of 3a
@@ -23,7 +23,14 @@ pub fn Token.full_year(self) -> Int? {
 pub fn Token.is_word(self) -> Bool { class_of(@text[0]) is :letter }
 
 // Whether the token is set off as the fields of one number are.
-pub fn Token.is_next_field(self) -> Bool { @gap is :plain | :hyphen }
+pub fn Token.is_next_field(self) -> Bool { @gap is :plain | :hyphen or @separator == "," }
+
+// Returns the year, gift and item that the tokens begin with, if they have all three.
+pub fn full_number(tokens: [Token]) -> Number? {
+  [year, gift, item, ..] = tokens else return none
+  if not gift.is_next_field() or not item.is_next_field() { return none }
+  Number { year: try year.full_year(), gift: try gift.value(), item: try item.value() }
+}
 
 type Class = digit | letter | punctuation
 
