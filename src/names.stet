@@ -1,4 +1,6 @@
 // Finds every way to read a catalog number in an image's path. It doesn't look at the catalog.
+import ./dates
+import ./folders
 import ./numbers
 import ./selections { Selection }
 import ./tokens { Token, tokenize }
@@ -6,12 +8,36 @@ import ./verdicts { Doubt, Reading }
 
 // `path` is below the top of the store, and ends in the image's extension.
 pub fn readings(path: Str) -> List<Reading> {
-  file_name = path.cut_last('/').1 else path
-  name = tokenize(file_name.cut_last('.').0)
+  names = path.cut_last('.').0.split('/').map(name => tokenize(name))
+  undated = names.map(name => dates.set_aside(name))
+  found = read_below(undated[..undated.size - 1], undated[undated.size - 1])
+  if not found.is_empty() { return found }
 
+  // With nothing else to go by, what looks like a date may be the number after all.
+  doubted(with_full_year(names[names.size - 1]), :date)
+}
+
+fn read_below(above: [List<Token>], name: [Token]) -> List<Reading> {
   // The inside of a full number isn't read again as a shorter one.
   head = name[..first_full_number(name) else name.size]
-  Set.of(with_short_year(head) + with_full_year(name)).keys()
+  var found = with_short_year(head) + with_help_of_folders(head, above) + with_full_year(name)
+  if head.size == name.size and above.last() is some(folder) {
+    found.extend(with_full_year(folder))
+  }
+
+  Set.of(found).keys()
+}
+
+// The rest of the number has to begin the name, or 2019/DSC_0012-3.jpg would be 2019.12.3.
+fn with_help_of_folders(name: [Token], above: [List<Token>]) -> List<Reading> {
+  var found = above
+    .filter_map(folder => folders.year_of(folder))
+    .flat_map(year => from_gift(year, name).readings)
+  if folders.gift_of(above) is some((year, gift)) {
+    found.extend(selections.read(year, gift, name).readings)
+  }
+
+  found
 }
 
 fn first_full_number(name: [Token]) -> Int? {
@@ -54,7 +80,7 @@ fn with_full_year(name: [Token]) -> List<Reading> {
 fn from_year_at(name: [Token], at: Int, year: Int) -> Selection {
   if not (name.get(at + 1)?.is_next_field() else false) { return Selection {} }
   selection = from_gift(year, name[at + 1..])
-  if not has_series_letters(name, at) { return selection }
+  if not tokens.has_series_letters(name, at) { return selection }
   Selection { ..selection, readings: doubted(selection.readings, :other_series) }
 }
 
@@ -62,12 +88,6 @@ fn from_gift(year: Int, rest: [Token]) -> Selection {
   [gift, item, ..] = rest else return Selection {}
   if not item.is_next_field() { return Selection {} }
   selections.read(year, gift.value() else return Selection {}, rest[1..])
-}
-
-// Museums number loans and strays apart from gifts, as in L1987.12.3 or TR.1987.12.3.
-fn has_series_letters(name: [Token], year_at: Int) -> Bool {
-  before = name.get(year_at - 1) else return false
-  before.is_word() and before.text.size <= 2 and name[year_at].separator is "" | "."
 }
 
 fn doubted(readings: [Reading], doubt: Doubt) -> List<Reading> {

@@ -136,3 +136,59 @@ test "a year of two digits could be in any century" {
 test "a counter before a full number isn't a year" {
   expect read("04_1987.12.3.jpg") == "1987.12.3"
 }
+
+test "a folder at any depth may hold the year" {
+  folder = each(
+    "1987",
+    "Gifts 1987",
+    "1987 box 4",
+    "1987/web",
+    "1980s/1987",
+    "1980-1989/1987",
+    "1987/2019-04-12",
+  )
+  expect read("{folder}/12_03a.jpg") == "1987.12.3a"
+}
+
+test "each year in the path gives a reading" {
+  expect read("1987/scans 2019/12.3.jpg") == "1987.12.3 | 2019.12.3"
+}
+
+test "a folder's year doesn't override the name's" {
+  expect read(each("2019/1987.12.3.jpg", "1950.1.1/1987.12.3.jpg")) == "1987.12.3"
+}
+
+test "a camera's counter takes no year from a folder" {
+  expect read(
+    each("2019/DSC_0012-3.jpg", "2019/04/IMG_0012.jpg", "2019/0012.jpg", "2019/04/12/001.jpg")
+  ) == ""
+}
+
+test "a loan's folder gives no year" { expect read("L1987/12_3.jpg") == "" }
+
+test "the innermost folder may hold the gift, or the whole number" {
+  expect read(each("1987.12/3.jpg", "1987/012/003_top.jpg", "1987.12.3/front.jpg")) == "1987.12.3"
+  expect read("1987/12/1_10.jpg") == "1987.1.10 | 1987.12.1"
+  expect read("1987/1987.12.3/1_2.jpg") == "1987.1.2 | 1987.12.3"
+}
+
+test "a date beside a number is only a date" {
+  path = each(
+    "2019-04-12_1987.12.3",
+    "1987.12.3-2019-04-12",
+    "1987/12_3 2019-04-12",
+    "1987.12.3/2019-04-12",
+  )
+  expect read("{path}.jpg") == "1987.12.3"
+  expect read("2019-04-12/IMG_0001.jpg") == ""
+}
+
+test "a date alone is a doubtful number" {
+  expect read(each("2019-04-12.jpg", "2019/2019-04-12 12.05.03.jpg")) == "2019.4.12?"
+}
+
+test "what can't be a file's date is a number" {
+  expect read("1987-12-10.jpg") == "1987.12.10"
+  expect read("2019-02-30.jpg") == "2019.2.30"
+  expect read(each("2019-4-12.jpg", "2019-004-012.jpg", "2019.04.12.jpg")) == "2019.4.12"
+}

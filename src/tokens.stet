@@ -32,6 +32,12 @@ pub fn full_number(tokens: [Token]) -> Number? {
   Number { year: try year.full_year(), gift: try gift.value(), item: try item.value() }
 }
 
+// Museums number loans and strays apart from gifts, as in L1987.12.3 or TR.1987.12.3.
+pub fn has_series_letters(name: [Token], year_at: Int) -> Bool {
+  before = name.get(year_at - 1) else return false
+  before.is_word() and before.text.size <= 2 and name[year_at].separator is "" | "."
+}
+
 type Class = digit | letter | punctuation
 
 // Bytes beyond ASCII count as letters, so that "détail" is one word and doesn't begin with part d.

@@ -7,6 +7,7 @@ pub table Doubt    | alternative: Str {
   other_series     | "a number in a lettered series, such as loans"
   view_number      | "a view's number after the hyphen"
   shortened_number | "a second number that lacks its year or century"
+  date             | "a date"
 }
 
 // One way to read a name: all that the picture shows, if the photographer meant it this way.
