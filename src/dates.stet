@@ -10,17 +10,31 @@ const first_digital_year = 1990
 pub fn set_aside(name: [Token]) -> List<Token> {
   var joined = List<Token>(), at = 0
   while at < name.size {
-    date = date_at_start(name[at..])
-    joined.push(if date is some(day) { Token { ..name[at], text: "{day}" } } else { name[at] })
-    at += if date is none { 1 } else { 3 }
+    if date_at_start(name[at..]) is some((date, token_count)) {
+      joined.push(Token { ..name[at], text: "{date}" })
+      at += token_count
+    } else {
+      joined.push(name[at])
+      at += 1
+    }
   }
 
   joined
 }
 
-fn date_at_start(name: [Token]) -> time.Date? {
+// Returns a date that's written as 20190412 or 2019-04-12, and how many tokens it takes.
+fn date_at_start(name: [Token]) -> (time.Date, Int)? {
+  first = name[0]
+  if first.text.size == 8 and not first.is_word() {
+    return (try file_date(first.text[..4], first.text[4..6], first.text[6..]), 1)
+  }
+
   [year, month, day, ..] = name else return none
   if month.separator != "-" or day.separator != "-" { return none }
-  date = try time.Date.read("{year.text}-{month.text}-{day.text}")
+  (try file_date(year.text, month.text, day.text), 3)
+}
+
+fn file_date(year: Str, month: Str, day: Str) -> time.Date? {
+  date = try time.Date.read("{year}-{month}-{day}")
   if date.year >= first_digital_year { date } else { none }
 }

@@ -14,13 +14,17 @@ pub fn readings(path: Str) -> List<Reading> {
   if not found.is_empty() { return found }
 
   // With nothing else to go by, what looks like a date may be the number after all.
-  doubted(with_full_year(names[names.size - 1]), :date)
+  name = names[names.size - 1]
+  doubted(without_separators(name) + with_full_year(name), :date)
 }
 
 fn read_below(above: [List<Token>], name: [Token]) -> List<Reading> {
   // The inside of a full number isn't read again as a shorter one.
   head = name[..first_full_number(name) else name.size]
-  var found = with_short_year(head) + with_help_of_folders(head, above) + with_full_year(name)
+  var found = with_short_year(head)
+    + without_separators(head)
+    + with_help_of_folders(head, above)
+    + with_full_year(name)
   if head.size == name.size and above.last() is some(folder) {
     found.extend(with_full_year(folder))
   }
@@ -59,6 +63,26 @@ fn with_short_year(name: [Token]) -> List<Reading> {
   }
 
   found
+}
+
+// Reads a name that begins with digits such as 1987012003, by every cut between gift and item.
+fn without_separators(name: [Token]) -> List<Reading> {
+  first = name.first() else return []
+  if first.value() is none or first.text.size < 6 { return [] }
+  digits = first.text
+  year = Token { ..first, text: digits[..4] }.full_year() else return []
+  var found = List<Reading>()
+  for cut in 5..digits.size {
+    gift = Token { ..first, text: digits[4..cut] }
+    item = Token { text: digits[cut..], separator: "", gap: :plain }
+
+    // A cut that leaves only zeros on one side is inside the padding, or inside a 10.
+    if gift.value() == 0 or item.value() == 0 { continue }
+    found.extend(from_gift(year, [gift, item][..] + name[1..]).readings)
+  }
+
+  // In 198712_3, the item comes after the digits.
+  found + from_gift(year, [Token { ..first, text: digits[4..] }][..] + name[1..]).readings
 }
 
 // A number with all four digits of its year can be anywhere in the name.

@@ -192,3 +192,16 @@ test "what can't be a file's date is a number" {
   expect read("2019-02-30.jpg") == "2019.2.30"
   expect read(each("2019-4-12.jpg", "2019-004-012.jpg", "2019.04.12.jpg")) == "2019.4.12"
 }
+
+test "digits with no separators are cut in every way" {
+  expect read("1987111.jpg") == "1987.1.11 | 1987.11.1"
+  expect read("198712_3.jpg") == "1987.1.2 | 1987.12.3"
+  expect read("1987110.jpg") == "1987.1.10"
+  expect read("1987012003a.jpg") == "1987.1.2003a | 1987.12.3a | 1987.120.3a | 1987.1200.3a"
+}
+
+test "a camera's timestamp gives no credit" {
+  expect read("20190412_201512.jpg") == "2019.4.12? | 2019.41.2? | 2019.412.201512?"
+  expect read("IMG_20190412_201512.jpg") == ""
+  expect read("20190412_1987.12.3.jpg") == "1987.12.3"
+}
