@@ -16,6 +16,7 @@ data Options {
   catalog: cli.File,
   store: cli.File,
   views: Bool,  // also list what has been photographed, with its number of views
+  csv: Bool,    // write the report as one table, for a spreadsheet
 }
 
 Options is cli.Cli { catalog as "CATALOG", store as "STORE" }
@@ -44,10 +45,12 @@ fn main() -> u8 {
     return 2
   }
 
-  io.write_stdout(report.as_text()) catch e {
+  io.write_stdout(if options.csv { report.as_csv() } else { report.as_text() }) catch e {
     complain("the report was cut short: {e.unquoted()}")
     return 2
   }
 
-  if report.warning() is none { 0 } else { 1 }
+  warning = report.warning() else return 0
+  if options.csv { complain(warning.trim_end()) }
+  1
 }

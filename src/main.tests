@@ -1,4 +1,5 @@
 // These tests run the real main on a simulated machine.
+import csv
 import server/scenarios { CommandResult, main_host, run_command, write_file }
 
 const catalog_text = """
@@ -92,6 +93,21 @@ test "a survey that couldn't read a folder says so, and exits with 1" with scena
     expect outcome.stdout.ends_with(
       "INCOMPLETE: 1 path couldn't be read, so photographs may have been missed.\n"
     )
+  })
+}
+
+test "--csv writes a row for each finding, and no formulas" with scenarios {
+  with_store(["1987.12.3a-b.jpg", "1987.12.10+11.jpg", "=cmd.jpg", "locked/1987.12.1.jpg"], () => {
+    main_host().edit_disk(disk => { disk.denied = ["store/locked"] })
+    outcome = run_command("--csv catalog.csv store")
+    expect csv.rows(outcome.stdout, ',').map(row => row.join("|")) == [
+      "finding|number|title|path|detail",
+      "unphotographed|1987.12.1|Sampler||",
+      "unknown|||1987.12.10+11.jpg|1987.12.11",
+      "unnumbered|||'=cmd.jpg|",
+      "skipped|||locked|couldn't be read: access is denied",
+    ]
+    expect outcome.exit_code == 1 and outcome.stderr.starts_with("photosurvey: INCOMPLETE")
   })
 }
 

@@ -1,4 +1,5 @@
 // Turns a finished survey into what the registrar reads.
+import csv
 import printf
 import unicode
 import ./catalog { Catalog, Entry }
@@ -32,6 +33,20 @@ pub fn Report.as_text(self) -> Text {
   }
 
   text + @summary()
+}
+
+// One table for a spreadsheet, which needs the byte-order mark to read it as UTF-8.
+pub fn Report.as_csv(self) -> Text {
+  var sheet = csv.Writer.for_people(',')
+  sheet.write_row(["finding", "number", "title", "path", "detail"])
+  for kind in Kind.all {
+    for finding in @findings(kind) {
+      path = printf.replace_control_chars(finding.path)
+      sheet.write_row([kind.name, finding.number, finding.title, path, finding.detail])
+    }
+  }
+
+  "\u{feff}{sheet.take_text()}"
 }
 
 fn lines(kind: Kind, findings: [Finding]) -> List<Text> {
