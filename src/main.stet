@@ -21,11 +21,10 @@ data Options {
 
 Options is cli.Cli { catalog as "CATALOG", store as "STORE" }
 
-fn take_survey(options: Options) -> Report {
-  var survey = Survey.new(catalog_file.parse(io.read_text(options.catalog.path())))
-  leftovers =
-    store.walk(options.store.path(), (path, image) => survey.add(path, image, names.readings(path)))
-  Report { survey, leftovers, lists_views: options.views }
+pub fn take_survey(catalog: Path, top: Path, lists_views: Bool) -> Report {
+  var survey = Survey.new(catalog_file.parse(io.read_text(catalog)))
+  leftovers = store.walk(top, (path, image) => survey.add(path, image, names.readings(path)))
+  Report { survey, leftovers, lists_views }
 }
 
 fn complain(message: Str) {
@@ -34,7 +33,7 @@ fn complain(message: Str) {
 
 fn main() -> u8 {
   options = cli.read<Options>("photosurvey") catch e { return cli.report(e) }
-  report = take_survey(options) catch failure {
+  report = take_survey(options.catalog.path(), options.store.path(), options.views) catch failure {
     match failure {
       io.Error(e) => complain(e.unquoted())
       InvalidCatalog(e) => for problem in e.problems {
