@@ -82,6 +82,14 @@ test "the catalog settles a short year, unless it has that number in two centuri
   })
 }
 
+test "a doubtful name is shown with its reason" with scenarios {
+  with_store(["1987.12.1-10.jpg"], () => {
+    expect run_command("catalog.csv store").stdout.contains(
+      "1987.12.1-10.jpg: 1987.12.1, or 1987.12.1 to 10 (unless the hyphen numbers a view)\n"
+    )
+  })
+}
+
 test "a survey that couldn't read a folder says so, and exits with 1" with scenarios {
   with_store(["locked/1987.12.1.jpg"], () => {
     main_host().edit_disk(disk => { disk.denied = ["store/locked"] })

@@ -106,7 +106,7 @@ fn years_outside(catalog: Catalog, reading: Reading) -> Int {
 
 fn describe(reading: Reading) -> Text {
   spans = reading.spans.map(span => "{span}").join(" + ")
-  if reading.doubt is some(doubt) { "{spans}, or {doubt.alternative}" } else { spans }
+  if reading.doubt is some(doubt) { "{spans} (unless {doubt.caveat})" } else { spans }
 }
 
 fn explain(reason: Reason) -> Text {

@@ -3,11 +3,11 @@ import ./catalog { Catalog }
 import ./numbers { Number, Span }
 
 // A reason to think that the name means something else, which the catalog can't rule out.
-pub table Doubt    | alternative: Str {
-  other_series     | "a number in a lettered series, such as loans"
-  view_number      | "a view's number after the hyphen"
-  shortened_number | "a second number that lacks its year or century"
-  date             | "a date"
+pub table Doubt    | caveat: Str {
+  other_series     | "the letters before it mark a loan or the like"
+  view_number      | "the hyphen numbers a view"
+  shortened_number | "the second number lacks its year or century"
+  date             | "it's a date"
 }
 
 // One way to read a name: all that the picture shows, if the photographer meant it this way.
