@@ -98,3 +98,17 @@ pub Span is Shown {
 pub proof fn one_number_covers_only_itself(number: Number, other: Number) {
   claim Span.of(number).covers(other) == (other == number)
 }
+
+// A range of parts has both its ends and all between, and never reaches another object.
+pub proof fn part_range_stays_in_its_object(first: Number, last_part: Part, other: Number) {
+  claim Span { ..Span.of(first), last_part }.covers(other)
+    == (other.object() == first.object() and first <= other and other.part <= last_part)
+}
+
+// A range of items never reaches another gift, or credits a part.
+pub proof fn item_range_stays_in_its_gift(first: Number, last_item: Int, other: Number) {
+  require first.part == whole
+
+  claim Span { ..Span.of(first), last_item }.covers(other)
+    == (other.part == whole and first <= other <= Number { ..first, item: last_item })
+}
