@@ -11,6 +11,12 @@ a choice, the survey would rather list a photographed object as missing than the
   uncataloged 1887.12.3 would be taken for the other.
 - **Does a picture of `1987.12.3` show its lid?** Nobody can tell, so it counts for the object and
   for none of its parts. A picture of a part does count for its object.
+- **Is `2019_04_12` a date?** It's read as a catalog number, in a file's name or its folder's, and
+  so is `2019/04/12`. Only 2019-04-12 and 20190412, from 1990 on, are taken for dates. A store that's
+  arranged by the day of the shoot in other ways could give false credit.
+- **Is `1987.12.3a-v` a range, or the verso of part a?** It's a range.
+- **Does the catalog have numbers of other shapes,** such as loans or 1987.12.3.1? The brief has
+  none, so they're refused, and have to be left out of the export.
 - **Is a copy of an image another view?** Yes. Only links are merged, and no image is opened.
 
 ## Rules that must always hold
@@ -21,3 +27,29 @@ a choice, the survey would rather list a photographed object as missing than the
 5. An object or a part is listed as unphotographed exactly when no image is credited to it.
 6. If some of the store couldn't be read, the survey says so, and doesn't pass for complete.
 7. The survey never changes the image store or the catalog.
+
+## Other rules
+- Years run from 1600 to 2099.
+- A part is named by one or two letters, or by one letter repeated. They're ordered a to z, aa to
+  zz, and then aaa, bbb and so on. In the catalog, `3ab` is one part, and a range ends at z or before.
+- A catalog that has rows only for an object's parts lists the object too, with no title.
+- The catalog's separator may be a comma, a semicolon, a tab or a bar.
+- A picture of a part that isn't listed is unknown, and gives its object no credit. If a name lists
+  known and unknown things, the known ones get credit and the others are reported.
+- A letter that stands apart and has digits after it, as in `_v2`, is a label and not a part.
+- Two numbers in a name are rival readings unless `+`, `&`, a comma or "and" joins them, or they're
+  the ends of a range of items in one gift.
+- In `1987.12.3+13.1`, the 13 could be an item or a gift, so the name is ambiguous.
+- A year of two digits has to be the name's first digits. A number with no separators, or one whose
+  start is in a folder, has to begin the name.
+- Any folder below the top of the store may give the year, in four digits, but not one that's named
+  for a decade, a span of years or a date. Only the innermost gives a gift or a whole number.
+- A date beside a number is ignored. A date alone is ambiguous if the catalog has that number, and
+  unknown if it doesn't.
+- For an unknown name, the report shows the readings that are nearest to the catalog's years.
+- An image is a regular file that isn't empty, and has one of the extensions in src/store.stet.
+- Hidden names, `lost+found`, `$RECYCLE.BIN`, `#recycle` and `@eaDir` are passed over in silence.
+- Each name of an image is judged by itself, so one image can be a view of several objects.
+- Each folder is surveyed once, under its own name if it has one in the store, and otherwise under
+  the first link to it.
+- A broken link is reported, and doesn't make the survey incomplete. A loop of links does.
