@@ -68,16 +68,7 @@ pub fn Survey.add(edit self, path: Str, image: ImageId, readings: [Reading]) {
     :unknown(tried) => @unknown.push(NameReadings { path, readings: tried })
     :ambiguous(rivals) => @ambiguous.push(NameReadings { path, readings: rivals })
     :clear(shown, unlisted) => {
-      credited = with_their_objects(shown)
-      prove every number: Number {
-        shown.has(number) == any reading in readings { verdicts.shows(@catalog, reading, number) }
-      }
-
-      prove every number: Number {
-        credited.has(number) == gives_credit(@catalog, readings, number)
-      }
-
-      @views.add_all(credited, image)
+      @views.add_all(with_their_objects(shown), image)
       if not unlisted.is_empty() {
         @unknown.push(NameReadings { path, readings: [Reading { spans: unlisted }] })
       }

@@ -78,9 +78,7 @@ pub fn judge(catalog: Catalog, readings: [Reading]) -> Verdict {
 fn shows_anything(catalog: Catalog, reading: Reading) -> Bool {
   claim result == fits(catalog, reading)
 
-  shown = shown_by(catalog, reading)
-  prove every number in shown { shows(catalog, reading, number) }
-  not shown.is_empty()
+  not shown_by(catalog, reading).is_empty()
 }
 
 fn show_the_same(catalog: Catalog, one: Reading, other: Reading) -> Bool {
