@@ -139,3 +139,54 @@ test "without a catalog and a store, there's no report" with scenarios {
 fn refusal(message: Str) -> CommandResult {
   CommandResult { exit_code: 2, stderr: "photosurvey: {message}\n" }
 }
+
+// Surveys a store that has just these images, and expects just this report.
+fn expect_report(catalog: Str, images: [Str], report: Str) {
+  scenarios.run(main, autostart: false, files: [("catalog.csv", catalog)], () => {
+    for path in images { write_file("store/{path}", "pixels") }
+    expect run_command("--views catalog.csv store") == CommandResult { stdout: "{report}\n" }
+  })
+}
+
+test "snapshots in a folder that's named for the day have no number" with scenarios {
+  expect_report(
+    "number,title\n1987.12.1,Sampler\n2019.4.12,Quilt\n",
+    ["2019.04.12 gala/DSC_0007.jpg", "2019_04_12/IMG_0001.jpg", "2019_04_12_1987.12.1.jpg"],
+    """
+      Photographed (1)
+        1987.12.1  Sampler  1 view
+
+      Unphotographed (1)
+        2019.4.12  Quilt
+
+      Images with no number (2)
+        2019.04.12 gala/DSC_0007.jpg
+        2019_04_12/IMG_0001.jpg
+
+      Unphotographed: 1 of 2 objects, and 0 of 0 parts.
+      The store has 3 images under 3 names, and 0 other files.
+      """,
+  )
+}
+
+test "a date alone gives no credit, and a number that's only like one does" with scenarios {
+  expect_report(
+    "number,title\n1987.4.12,Fan\n2019.2.30,Bowl\n2019.4.12,Quilt\n2019.11.12,Clock\n",
+    ["1987_04_12.jpg", "2019.11.12.jpg", "2019_02_30.jpg", "2019_04_12_001.jpg"],
+    """
+      Photographed (3)
+        1987.4.12   Fan    1 view
+        2019.2.30   Bowl   1 view
+        2019.11.12  Clock  1 view
+
+      Unphotographed (1)
+        2019.4.12  Quilt
+
+      Names with more than one reading (1)
+        2019_04_12_001.jpg: 2019.4.12 (unless it's a date)
+
+      Unphotographed: 1 of 4 objects, and 0 of 0 parts.
+      The store has 4 images under 4 names, and 0 other files.
+      """,
+  )
+}
