@@ -11,9 +11,6 @@ a choice, the survey would rather list a photographed object as missing than the
   uncataloged 1887.12.3 would be taken for the other.
 - **Does a picture of `1987.12.3` show its lid?** Nobody can tell, so it counts for the object and
   for none of its parts. A picture of a part does count for its object.
-- **Is `2019_04_12` a date?** It's read as a catalog number, in a file's name or its folder's, and
-  so is `2019/04/12`. Only 2019-04-12 and 20190412, from 1990 on, are taken for dates. A store that's
-  arranged by the day of the shoot in other ways could give false credit.
 - **Is `1987.12.3a-v` a range, or the verso of part a?** It's a range.
 - **Does the catalog have numbers of other shapes,** such as loans or 1987.12.3.1? The brief has
   none, so they're refused, and have to be left out of the export.
@@ -27,6 +24,7 @@ a choice, the survey would rather list a photographed object as missing than the
 5. An object or a part is listed as unphotographed exactly when no image is credited to it.
 6. If some of the store couldn't be read, the survey says so, and doesn't pass for complete.
 7. The survey never changes the image store or the catalog.
+8. What's taken for a date never takes an object or a part off the unphotographed list.
 
 ## Other rules
 - Years run from 1600 to 2099.

@@ -78,11 +78,17 @@ A number in any other form, or one that's listed twice, stops the survey, and ea
 | `1987.12.1-3` | items 1 to 3, or view 3 of item 1 |
 | `1987_12_3_a_c` | parts a and c, or a to c |
 | `1987.12.3ab` | parts a and b, or the part named ab |
-| `2019-04-12`, `L1987.12.3` | perhaps a date, or a loan's number, so never credited |
+| `2019-04-12`, `2019_04_12`, `2019.04.12`, `20190412` | perhaps a date, so never credited. As a folder, it gives no number |
+| `L1987.12.3` | perhaps a loan's number, so never credited |
 
 A reading that covers nothing in the catalog is ruled out. If those that are left differ, the name
 is ambiguous and gives no credit until it's renamed. A picture of a part counts for its object too,
 but a picture of an object counts for none of its parts. NOTES.md has the finer rules.
+
+A date has four, two and two digits, with the same separator twice or none, and is a real day from
+1990 on. Two ways to write a day are still read as numbers, and can give false credit: dots with no
+leading zero, as in `2019.11.12`, which is the catalog's own spelling, and folders, as in
+`2019/04/12.jpg`.
 
 Hard and symbolic links to one image are one view. A link that leaves the store is reported as
 unreadable, unless it leads into one of the folders in `MORE_IMAGES`, which has commas between them.

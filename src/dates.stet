@@ -22,7 +22,8 @@ pub fn set_aside(name: [Token]) -> List<Token> {
   joined
 }
 
-// Returns a date that's written as 20190412 or 2019-04-12, and how many tokens it takes.
+// Returns a date that's written as 20190412, 2019-04-12, 2019_04_12 or 2019.04.12, and how many
+// tokens it takes.
 fn date_at_start(name: [Token]) -> (time.Date, Int)? {
   first = name[0]
   if first.text.size == 8 and not first.is_word() {
@@ -30,7 +31,11 @@ fn date_at_start(name: [Token]) -> (time.Date, Int)? {
   }
 
   [year, month, day, ..] = name else return none
-  if month.separator != "-" or day.separator != "-" { return none }
+  if month.separator is not "-" | "_" | "." or day.separator != month.separator { return none }
+
+  // With dots and no leading zero, as in 2019.11.12, it's the catalog's own spelling of a number.
+  is_padded = month.text.starts_with("0") or day.text.starts_with("0")
+  if month.separator == "." and not is_padded { return none }
   (try file_date(year.text, month.text, day.text), 3)
 }
 

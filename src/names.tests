@@ -184,13 +184,20 @@ test "a date beside a number is only a date" {
 }
 
 test "a date alone is a doubtful number" {
-  expect read(each("2019-04-12.jpg", "2019/2019-04-12 12.05.03.jpg")) == "2019.4.12?"
+  expect read(each("2019-04-12.jpg", "2019.04.12.jpg", "2019/2019-04-12 12.05.03.jpg"))
+    == "2019.4.12?"
+  expect read("2019.11.02.jpg") == "2019.11.2?"
+  expect read("2019_11_12.jpg") == "2019.11.12?"
 }
 
 test "what can't be a file's date is a number" {
-  expect read("1987-12-10.jpg") == "1987.12.10"
-  expect read("2019-02-30.jpg") == "2019.2.30"
-  expect read(each("2019-4-12.jpg", "2019-004-012.jpg", "2019.04.12.jpg")) == "2019.4.12"
+  separator = each("-", "_", ".")
+  expect read("1987-12-10".replace("-", separator) + ".jpg") == "1987.12.10"
+  expect read("1989-04-12".replace("-", separator) + ".jpg") == "1989.4.12"
+  expect read("2019-02-30".replace("-", separator) + ".jpg") == "2019.2.30"
+  name = each("2019-4-12", "2019-004-012", "2019-04 12", "2019 04 12", "2019--04--12")
+  expect read(name.replace("-", separator) + ".jpg") == "2019.4.12"
+  expect read(each("2019.04_12.jpg", "2019_04-12.jpg")) == "2019.4.12"
 }
 
 test "digits with no separators are cut in every way" {
