@@ -190,3 +190,30 @@ test "a date alone gives no credit, and a number that's only like one does" with
       """,
   )
 }
+
+test "b&w and x-ray label a view, and aren't parts" with scenarios {
+  expect_report(
+    """
+      number,title
+      1987.12.1,Sampler
+      1987.12.3,Teapot
+      1987.12.3a,Pot
+      1987.12.3b,Lid
+      1987.12.3c,Stand
+      """,
+    ["1987.12.1 x-ray.jpg", "1987.12.1_B+W.jpg", "1987.12.3 b&w.jpg", "1987.12.3a-x-ray.jpg"],
+    """
+      Photographed (3)
+        1987.12.1   Sampler  2 views
+        1987.12.3   Teapot   2 views
+        1987.12.3a  Pot      1 view
+
+      Unphotographed (2)
+        1987.12.3b  Lid
+        1987.12.3c  Stand
+
+      Unphotographed: 0 of 2 objects, and 2 of 3 parts.
+      The store has 4 images under 4 names, and 0 other files.
+      """,
+  )
+}
