@@ -38,6 +38,17 @@ table Separator | text: Str {
   space         | " "
 }
 
+// A label says how the picture was taken, and nothing about what it shows.
+table Label       | text: Str {
+  unlabeled       | ""
+  front           | "front"
+  b_ampersand_w   | "b&w"
+  b_plus_w        | "B+W"
+  x_hyphen_ray    | "X-ray"
+  x_underline_ray | "x_ray"
+  x_space_ray     | "x ray"
+}
+
 data Thing { year: Year, gift: Gift, item: Item, letter: Letter }
 
 type Subject = one_thing | parts_a_to_c | items_to_ten | hyphen_ten
@@ -50,6 +61,7 @@ data Name {
   year_place: YearPlace,
   separator: Separator,
   is_padded: Bool,
+  label: Label,
   image: Inode,
   is_symbolic: Bool,
 }
@@ -59,13 +71,14 @@ fn Thing.object(self) -> Thing { Thing { ..self, letter: :whole } }
 
 fn Name.written(self) -> Text {
   width = if @is_padded { 3 } else { 1 }
-  ending = match @subject {
+  subject = match @subject {
     :one_thing => copy @thing.letter.text
     :parts_a_to_c => "a-c"
     :items_to_ten => " to 10"
     :hyphen_ten => "-10"
   }
 
+  ending = if @label is :unlabeled { subject } else { "{subject}{@separator.text}{@label.text}" }
   year = @thing.year.value
   rest = "{@thing.gift.value.zero_pad(width)}{@separator.text}{@thing.item.value.zero_pad(width)}"
   match @year_place {

@@ -212,3 +212,29 @@ test "a camera's timestamp gives no credit" {
   expect read("IMG_20190412_201512.jpg") == ""
   expect read("20190412_1987.12.3.jpg") == "1987.12.3"
 }
+
+test "b&w and x-ray are read as front is, wherever they stand apart" {
+  for label in ["b&w", "B&W", "b+w", "x-ray", "X-Ray", "x–ray", "x_ray", "x ray"] {
+    for gap in [" ", "_", "-", ".", "-.", ", ", "+", " (", " to ", " and "] {
+      for number in ["1987.12.3", "1987.12.3a", "87_12_3_a-c", "1987/12.3aa", "1987.12.1, 2"] {
+        for ending in ["", "2", " 2", "-z", ", 4", "/1"] {
+          expect read("{number}{gap}{label}{ending}.jpg") == read("{number}{gap}front{ending}.jpg")
+        }
+      }
+
+      expect read("{label}{gap}1987.12.3.jpg") == "1987.12.3"
+    }
+  }
+}
+
+test "attached to the item, the b of b&w and the x of x-ray are parts" {
+  expect read(each("1987.12.3b&w.jpg", "1987.12.3b+w.jpg")) == "1987.12.3b + 1987.12.3w"
+  expect read(each("1987.12.3x-ray.jpg", "1987.12.3x ray.jpg")) == "1987.12.3x"
+}
+
+test "letters that are only like b&w or x-ray are parts" {
+  expect read("1987.12.3 {each("b & w", "b,w", "b and w")}.jpg") == "1987.12.3b + 1987.12.3w"
+  expect read("1987.12.3 b&ww.jpg") == "1987.12.3b + 1987.12.3ww"
+  expect read("1987.12.3 x{each("", "-rays", ".ray", " and ray")}.jpg") == "1987.12.3x"
+  expect read("1987.12.3a-v.jpg") == "1987.12.3a-v"
+}
