@@ -24,7 +24,7 @@ a choice, the survey would rather list a photographed object as missing than the
 5. An object or a part is listed as unphotographed exactly when no image is credited to it.
 6. If some of the store couldn't be read, the survey says so, and doesn't pass for complete.
 7. The survey never changes the image store or the catalog.
-8. What's taken for a date never takes an object or a part off the unphotographed list.
+8. What's taken for a date or a label never takes an object or a part off the unphotographed list.
 
 ## Other rules
 - Years run from 1600 to 2099.

@@ -72,6 +72,7 @@ A number in any other form, or one that's listed twice, stops the survey, and ea
 | `87.12.3` | that number in any century |
 | `1987111` | 1987.1.11 or 1987.11.1 |
 | `1987.12.3b`, `1987-12-3-B` | part b |
+| `1987.12.3 b&w`, `1987.12.3_X-ray` | the object alone, with a label |
 | `1987.12.3a-d`, `1987.12.3 a to d` | the parts from a to d that the catalog lists |
 | `1987.12.3a,c`, `1987.12.3abc`, `1987.12.3+5`, `1987.12.3 and 1990.1.2` | each of those |
 | `1987.12.1 to 3`, `1987.12.1-.3`, `1987.12.1-1987.12.3` | the listed items from 1 to 3 |
@@ -89,6 +90,11 @@ A date has four, two and two digits, with the same separator twice or none, and 
 1990 on. Two ways to write a day are still read as numbers, and can give false credit: dots with no
 leading zero, as in `2019.11.12`, which is the catalog's own spelling, and folders, as in
 `2019/04/12.jpg`.
+
+`b&w`, `b+w`, `x-ray`, `x_ray` and `x ray`, in either case, label the view, unless they're attached
+to the item's digits: `1987.12.3b&w` is parts b and w. No other label is known by name, so any other
+letter after a number can be taken for a part. `1987.12.3 b & w` credits part b, and `1987.12.3a-v`
+is a range, even if the v meant verso.
 
 Hard and symbolic links to one image are one view. A link that leaves the store is reported as
 unreadable, unless it leads into one of the folders in `MORE_IMAGES`, which has commas between them.

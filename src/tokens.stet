@@ -59,6 +59,7 @@ pub fn tokenize(name: Str) -> List<Token> {
     class = class_of(text[at])
     start = at
     while at < text.size and class_of(text[at]) == class { at += 1 }
+    if class is :letter { at = end_of_label(text, start) else at }
     run = text[start..at]
     if class is :punctuation {
       separator = run
@@ -71,6 +72,18 @@ pub fn tokenize(name: Str) -> List<Token> {
   }
 
   tokens
+}
+
+// Each of these is kept as one word, so that its single letters aren't taken for parts.
+const compound_labels: List<Text> = ["b&w", "b+w", "x-ray", "x_ray", "x ray"]
+
+// Returns where a compound label ends, if one begins here. Attached to digits, as in 3b&w, its
+// first letter is a part after all.
+fn end_of_label(text: Str, start: Int) -> Int? {
+  if text.get(start - 1) is some(before) and before.is_digit() { return none }
+  label = try compound_labels.first_where(label => text[start..].starts_with(label))
+  end = start + label.size
+  if text.get(end) is some(after) and class_of(after) is :letter { none } else { end }
 }
 
 table gap_of_word(word: Str) -> Gap? {
