@@ -217,3 +217,54 @@ test "b&w and x-ray label a view, and aren't parts" with scenarios {
       """,
   )
 }
+
+const three_items = "number,title\n1987.12.1,Sampler\n1987.12.2,Cup\n1987.12.10,Jug\n"
+
+test "a number that may begin a caption gets no credit" with scenarios {
+  expect_report(
+    three_items,
+    [
+      "1987.12.1, 10 cm scale.jpg",
+      "1987.12.1, 2 of 3.jpg",
+      "1987.12.1, 3 of 3.jpg",
+      "1987.12.7, 10 May.jpg",
+    ],
+    """
+      Photographed (1)
+        1987.12.1  Sampler  1 view
+
+      Unphotographed (2)
+        1987.12.2   Cup
+        1987.12.10  Jug
+
+      Names with more than one reading (3)
+        1987.12.1, 10 cm scale.jpg: 1987.12.1, or 1987.12.1 + 1987.12.10 (unless the number begins a caption)
+        1987.12.1, 2 of 3.jpg: 1987.12.1, or 1987.12.1 + 1987.12.2 (unless the number begins a caption)
+        1987.12.7, 10 May.jpg: 1987.12.7 + 1987.12.10 (unless the number begins a caption)
+
+      Unphotographed: 2 of 3 objects, and 0 of 0 parts.
+      The store has 4 images under 4 names, and 0 other files.
+      """,
+  )
+}
+
+test "a list with no caption credits each item" with scenarios {
+  expect_report(
+    three_items,
+    [
+      "1987.12.1+2 front.jpg",
+      "1987.12.1, 2 and 10.jpg",
+      "1987.12.1, 2.jpg",
+      "1987.12.1,2 front.jpg",
+    ],
+    """
+      Photographed (3)
+        1987.12.1   Sampler  4 views
+        1987.12.2   Cup      4 views
+        1987.12.10  Jug      1 view
+
+      Unphotographed: 0 of 3 objects, and 0 of 0 parts.
+      The store has 4 images under 4 names, and 0 other files.
+      """,
+  )
+}
