@@ -95,6 +95,11 @@ fn Name.lookalikes(self) -> List<Thing> {
   match @year_place {
     :in_name | :in_folder => [own]
     :shortened => Year.all.map(year => Thing { ..own, year })
+    // 198711-10 is also gift 11, with its item after the hyphen.
+    :run_together if @subject is :hyphen_ten and own.gift is :one and own.item is :one => [
+      own,
+      Thing { ..own, gift: :eleven, item: :ten },
+    ]
     :run_together => Gift.all
       .flat_map(gift => Item.all.map(item => Thing { ..own, gift, item }))
       .filter(other => "{other.gift.value}{other.item.value}" == "{own.gift.value}{own.item.value}")
