@@ -51,7 +51,7 @@ table Label       | text: Str {
 
 data Thing { year: Year, gift: Gift, item: Item, letter: Letter }
 
-type Subject = one_thing | parts_a_to_c | items_to_ten | hyphen_ten
+type Subject = one_thing | parts_a_to_c | items_to_ten | hyphen_ten | captioned(Item)
 type YearPlace = in_name | in_folder | shortened | run_together
 type Inode = Int where 0 <= it <= 3
 
@@ -76,6 +76,7 @@ fn Name.written(self) -> Text {
     :parts_a_to_c => "a-c"
     :items_to_ten => " to 10"
     :hyphen_ten => "-10"
+    :captioned(size) => "{@thing.letter.text}, {size.value} cm"
   }
 
   ending = if @label is :unlabeled { subject } else { "{subject}{@separator.text}{@label.text}" }
@@ -115,7 +116,7 @@ fn Name.meanings(self, listed: [Thing]) -> List<List<Thing>> {
       .filter(item => object.item.value <= item.value <= last_item)
       .map(item => Thing { ..object, item })
     match @subject {
-      :one_thing => meanings.push([Thing { ..object, letter: @thing.letter }])
+      :one_thing | :captioned(_) => meanings.push([Thing { ..object, letter: @thing.letter }])
       :parts_a_to_c => meanings.push([Letter.a, :b, :c].map(letter => Thing { ..object, letter }))
       :items_to_ten => meanings.push(up_to_ten)
       :hyphen_ten => {
@@ -130,7 +131,18 @@ fn Name.meanings(self, listed: [Thing]) -> List<List<Thing>> {
     .filter(things => not things.is_empty())
 }
 
+// The objects that a reader could take the caption's number for.
+fn Name.caption_lookalikes(self) -> List<Thing> {
+  :captioned(item) = @subject else return []
+  var objects = @lookalikes()
+
+  // Any digits that are run together could begin with gift 1.
+  if @year_place is :run_together { objects.push(Thing { ..@thing.object(), gift: :one }) }
+  objects.map(object => Thing { ..object, item })
+}
+
 fn Name.is_ambiguous(self, listed: [Thing]) -> Bool {
+  if @caption_lookalikes().any(object => listed.has(object)) { return true }
   meanings = @meanings(listed)
   first = meanings.first() else return false
   is_only_a_range = @subject is :hyphen_ten and not @lookalikes().any(object => listed.has(object))
