@@ -4,6 +4,8 @@
 SPEC.md is a short brief, so these are decisions that the owner may want to change. Where there was
 a choice, the survey would rather list a photographed object as missing than the other way around.
 
+- **Should `1987.12.1, 1 of 3` give credit?** Both readings show only item 1, but a caption's number
+  makes a name ambiguous whenever the catalog lists that item. So it's ambiguous, as `2 of 3` is.
 - **Is `1987.12.1-3` items 1 to 3, or the third view of item 1?** Photographers write both, so it's
   ambiguous, unless the catalog lists item 1 and nothing else in that range.
 - **May the catalog settle a name?** Yes. A reading that covers nothing in the catalog is ruled out,
@@ -24,7 +26,8 @@ a choice, the survey would rather list a photographed object as missing than the
 5. An object or a part is listed as unphotographed exactly when no image is credited to it.
 6. If some of the store couldn't be read, the survey says so, and doesn't pass for complete.
 7. The survey never changes the image store or the catalog.
-8. What's taken for a date or a label never takes an object or a part off the unphotographed list.
+8. What's taken for a date, a label or a caption never takes an object or a part off the
+   unphotographed list.
 
 ## Other rules
 - Years run from 1600 to 2099.
@@ -38,6 +41,8 @@ a choice, the survey would rather list a photographed object as missing than the
 - Two numbers in a name are rival readings unless `+`, `&`, a comma or "and" joins them, or they're
   the ends of a range of items in one gift.
 - In `1987.12.3+13.1`, the 13 could be an item or a gift, so the name is ambiguous.
+- Any punctuation sets a caption's word apart from its number, as in `, 10 (front)` or `, 10, front`.
+  An "and" or a "to" that has only a label after it, as in `, 10 to scale`, is a caption's word too.
 - A year of two digits has to be the name's first digits. A number with no separators, or one whose
   start is in a folder, has to begin the name.
 - Any folder below the top of the store may give the year, in four digits, but not one that's named

@@ -77,6 +77,7 @@ A number in any other form, or one that's listed twice, stops the survey, and ea
 | `1987.12.3a,c`, `1987.12.3abc`, `1987.12.3+5`, `1987.12.3 and 1990.1.2` | each of those |
 | `1987.12.1 to 3`, `1987.12.1-.3`, `1987.12.1-1987.12.3` | the listed items from 1 to 3 |
 | `1987.12.1-3` | items 1 to 3, or view 3 of item 1 |
+| `1987.12.1, 10 cm scale` | item 1 with a caption, or items 1 and 10 |
 | `1987_12_3_a_c` | parts a and c, or a to c |
 | `1987.12.3ab` | parts a and b, or the part named ab |
 | `2019-04-12`, `2019_04_12`, `2019.04.12`, `20190412` | perhaps a date, so never credited. As a folder, it gives no number |
@@ -96,6 +97,12 @@ to the item's digits: `1987.12.3b&w` is parts b and w. No other label is known b
 letter after a number can be taken for a part. `1987.12.3 b & w` credits part b, and `1987.12.3a-v`
 is a range, even if the v meant verso.
 
+A bare item number that follows a comma and a space may begin a caption, if a word comes next, set
+apart from it. The name is then ambiguous if the catalog lists that item, and otherwise the number is
+only a label. That doesn't apply if the word is read as a part, as in `, 2 b` or `, 5 mm`, or joins a
+list or a range, as in `, 2 and 10`. `1987.12.1, 2`, `1987.12.1,2 front` and `1987.12.1+2 front`
+credit both items.
+
 Hard and symbolic links to one image are one view. A link that leaves the store is reported as
 unreadable, unless it leads into one of the folders in `MORE_IMAGES`, which has commas between them.
 
@@ -104,17 +111,20 @@ unreadable, unless it leads into one of the folders in `MORE_IMAGES`, which has 
 Proved, for any catalog and any readings of a name:
 - A number covers only itself, so item 1 never covers item 10.
 - A range covers exactly those numbers within it that the catalog lists.
-- A name gives credit exactly when the readings that fit the catalog all cover the same things, and
-  one of them isn't marked as doubtful. It then credits those things and their objects, and nothing
-  else. So an ambiguous name gives none.
+- A name gives credit exactly when the readings that fit the catalog all cover the same things, one
+  of them isn't marked as doubtful, and no number that's marked as a possible caption is a listed
+  item. It then credits those things and their objects, and nothing else. So an ambiguous name gives
+  none.
+- A number that's marked as a possible caption makes the name ambiguous if the catalog lists that
+  item, so it never takes anything off the unphotographed list.
 - An image adds one view at most to an object or a part, under however many names it's found.
 - The list of what's unphotographed has exactly the catalog's entries that have no view.
 
-Only tested: reading the catalog file, finding a path's readings and marking the doubtful ones, the
-walk, recognizing that two links are one image, and the rest of the report. The tests compare whole
-surveys with a model, fail each of a walk's file calls in turn, and run the built program on real
-links and on 100,000 objects. A million objects with two parts each and 500,000 names took 6 seconds
-and 900 MB.
+Only tested: reading the catalog file, finding a path's readings and marking the doubtful ones,
+recognizing dates, labels and captions, the walk, recognizing that two links are one image, and the
+rest of the report. The tests compare whole surveys with a model, fail each of a walk's file calls in
+turn, and run the built program on real links and on 100,000 objects. A million objects with two
+parts each and 500,000 names took 6 seconds and 900 MB.
 
 Enforced at run time, by the limits in package.stet: it can read only the catalog, the store and
 `MORE_IMAGES`, and can't write a file.

@@ -1,9 +1,12 @@
-// Readings are joined by " | ", and a doubtful one ends in a question mark.
+// Readings are joined by " | ", and a doubtful one has a question mark. A number that may begin a
+// caption comes last, in brackets.
 fn read(path: Str) -> Text {
   readings(path)
     .map(reading => {
       spans = reading.spans.map(span => "{span}").join(" + ")
-      if reading.doubt is none { spans } else { spans + "?" }
+      mark = if reading.doubt is none { "" } else { "?" }
+      caption = if reading.caption_item is some(item) { " [{item}]" } else { "" }
+      "{spans}{mark}{caption}"
     })
     .join(" | ")
 }
@@ -237,4 +240,34 @@ test "letters that are only like b&w or x-ray are parts" {
   expect read("1987.12.3 b&ww.jpg") == "1987.12.3b + 1987.12.3ww"
   expect read("1987.12.3 x{each("", "-rays", ".ray", " and ray")}.jpg") == "1987.12.3x"
   expect read("1987.12.3a-v.jpg") == "1987.12.3a-v"
+}
+
+test "a number between a comma and a word may begin a caption" {
+  caption = each(
+    "10 cm scale",
+    " 010_cm",
+    "10-inch rule",
+    "10 (front)",
+    "10, front",
+    "10 to scale",
+    "10 v2",
+    "10 b&w",
+    "10 détails, 4",
+  )
+  expect read("1987.12.1, {caption}.jpg") == "1987.12.1 [1987.12.10]"
+}
+
+test "a caption may follow any list or range" {
+  expect read("1987.12.3a-c, 2 of 3.jpg") == "1987.12.3a-c [1987.12.2]"
+  expect read("1987.12.1, 2, 3 of 3.jpg") == "1987.12.1 + 1987.12.2 [1987.12.3]"
+  expect read("1987.12.1+1990.1.2, 3 May/a.jpg") == "1987.12.1 + 1990.1.2 [1990.1.3]"
+  expect read("1987.12.1-3, 10 cm.jpg") == "1987.12.1 | 1987.12.1 to 3? [1987.12.10]"
+}
+
+test "other numbers in a list are items" {
+  rest = each(", 2", ", 2 (3)", ",2 front", "+2 front", " and 2 front", ", 1987.12.2 front")
+  expect read("1987.12.1{rest}.jpg") == "1987.12.1 + 1987.12.2"
+  expect read("1987.12.1, {each("2b", "2 b", "2 (b)")} front.jpg") == "1987.12.1 + 1987.12.2b"
+  expect read("1987.12.1, 2 to 4 front.jpg") == "1987.12.1 + 1987.12.2 to 4"
+  expect read("1987.12.1, 2 and 4 front.jpg") == "1987.12.1 + 1987.12.2 + 1987.12.4"
 }

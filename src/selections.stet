@@ -38,7 +38,11 @@ pub fn read(year: Int, gift: Int, tokens: [Token]) -> Selection {
     var reader = Reader { tokens, habit }
     reader.read_list(Number { year, gift, item })
     selection.token_count = max(selection.token_count, reader.at)
-    selection.readings.push_unique(Reading { spans: reader.spans, doubt: reader.doubt })
+    selection.readings.push_unique(Reading {
+      spans: reader.spans,
+      doubt: reader.doubt,
+      caption_item: reader.caption_item,
+    })
   }
 
   selection
@@ -50,6 +54,7 @@ type Reader {
   at: Int = 0,
   spans: List<Span> = [],
   doubt: Doubt? = none,
+  caption_item: Number? = none,
 }
 
 // Reads a list such as 3a+5-7+1990.1.2, whose first item is the current token.
@@ -63,6 +68,11 @@ fn Reader.read_list(edit self, first: Number) {
       @at += 2
     } else {
       object.item = @further_item() else return
+      if @may_begin_caption() {
+        @caption_item = object
+        return
+      }
+
       @doubt_if_number_goes_on()
     }
   }
@@ -71,7 +81,7 @@ fn Reader.read_list(edit self, first: Number) {
 // Reads an item, whose token is the current one, and its parts or the end of its range.
 fn Reader.read_item(edit self, object: Number) {
   @at += 1
-  parts = @first_parts()
+  parts = @first_parts(@at)
   if parts.is_empty() {
     last_item = @read_range_end(object) else object.item
     return @spans.push(Span { ..Span.of(object), last_item })
@@ -111,6 +121,15 @@ fn Reader.further_item(self) -> Int? {
   @tokens[@at].value()
 }
 
+// Whether the current token is like the 10 of "1987.12.1, 10 cm scale". An "and" or a "to" that has
+// a label after it, as in "10 to scale", joins nothing, and so is the caption's first word.
+fn Reader.may_begin_caption(self) -> Bool {
+  separator = @tokens[@at].separator
+  if not (separator.ends_with(" ") and separator.trim_end().ends_with(",")) { return false }
+  next = @tokens.get(@at + 1) else return false
+  next.is_word() and next.gap is not :attached and @first_parts(@at + 1).is_empty()
+}
+
 // In 1987.12.3+13.1, the 13 could be an item or a gift.
 fn Reader.doubt_if_number_goes_on(edit self) {
   next = @tokens.get(@at + 1) else return
@@ -120,10 +139,10 @@ fn Reader.doubt_if_number_goes_on(edit self) {
 }
 
 // Returns the parts in the word that follows an item, if it isn't a label.
-fn Reader.first_parts(self) -> List<Part> {
-  token = @tokens.get(@at) else return []
+fn Reader.first_parts(self, at: Int) -> List<Part> {
+  token = @tokens.get(at) else return []
   is_attached = token.gap is :attached
-  if not is_attached and @is_numbered_label() { return [] }
+  if not is_attached and @is_numbered_label(at) { return [] }
 
   // Apart from the item, most short words are labels, such as "bw" or "hi".
   run = alphabet_run(token.text)
@@ -153,7 +172,7 @@ fn Reader.read_further_part(edit self, object: Number) -> Bool {
   previous = @spans[@spans.size - 1].last_part
   looks_like_part =
     numbers.is_one_letter_repeated(token.text) or previous > numbers.last_single_letter
-  if @is_numbered_label() or not looks_like_part { return false }
+  if @is_numbered_label(@at) or not looks_like_part { return false }
 
   if token.gap is not :list and part <= previous { return false }
   is_range = match token.gap {
@@ -172,7 +191,7 @@ fn Reader.read_further_part(edit self, object: Number) -> Bool {
   true
 }
 
-// Whether the current token begins a label such as "v2".
-fn Reader.is_numbered_label(self) -> Bool {
-  @tokens.get(@at + 1) is some(next) and next.gap is :attached
+// Whether this token begins a label such as "v2".
+fn Reader.is_numbered_label(self, at: Int) -> Bool {
+  @tokens.get(at + 1) is some(next) and next.gap is :attached
 }

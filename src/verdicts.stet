@@ -8,10 +8,17 @@ pub table Doubt    | caveat: Str {
   view_number      | "the hyphen numbers a view"
   shortened_number | "the second number lacks its year or century"
   date             | "it's a date"
+  caption          | "the number begins a caption"
 }
 
 // One way to read a name: all that the picture shows, if the photographer meant it this way.
-pub data Reading { spans: List<Span>, doubt: Doubt? = none }
+pub data Reading {
+  spans: List<Span>,
+  doubt: Doubt? = none,
+  // What the 10 of "1987.12.1, 10 cm scale" would be as an item. It's kept out of the spans, which
+  // are all that can get credit.
+  caption_item: Number? = none,
+}
 
 pub type Verdict =
   | no_number
@@ -34,9 +41,15 @@ pub spec fn agree(catalog: Catalog, one: Reading, other: Reading) -> Bool {
   every number: Number { shows(catalog, one, number) == shows(catalog, other, number) }
 }
 
-// Whether the readings that fit all mean the same, and one of them is beyond doubt.
+// Whether a number that may begin a caption could also be an item that the catalog lists.
+pub spec fn has_listed_caption(catalog: Catalog, readings: [Reading]) -> Bool {
+  any reading in readings { reading.caption_item is some(item) and catalog.lists(item) }
+}
+
+// Whether the readings that fit all mean the same, one of them is beyond doubt, and no caption
+// could be taken for an item.
 pub spec fn is_clear(catalog: Catalog, readings: [Reading]) -> Bool {
-  any chosen in readings {
+  not has_listed_caption(catalog, readings) and any chosen in readings {
     chosen.doubt is none
       and fits(catalog, chosen)
       and every other in readings { not fits(catalog, other) or agree(catalog, chosen, other) }
@@ -47,7 +60,13 @@ pub fn judge(catalog: Catalog, readings: [Reading]) -> Verdict {
   claim (result is :no_number) == readings.is_empty()
   claim (result is :clear(_, _)) == is_clear(catalog, readings)
   claim (result is :no_number | :unknown(_))
-    == every reading in readings { not fits(catalog, reading) }
+    == (not has_listed_caption(catalog, readings)
+      and every reading in readings { not fits(catalog, reading) })
+
+  // A caption's number never gets credit, even if the name has that item in another place too.
+  claim if result is :clear(shown, _) {
+    every reading in readings { not (reading.caption_item is some(item) and shown.has(item)) }
+  }
 
   // Whichever fitting reading the photographer meant, the credit is exactly right.
   claim if result is :clear(shown, _) {
@@ -59,20 +78,52 @@ pub fn judge(catalog: Catalog, readings: [Reading]) -> Verdict {
   }
 
   if readings.is_empty() { return :no_number }
-  fitting = readings.filter(reading => shows_anything(catalog, reading))
-  if fitting.is_empty() { return :unknown(copy readings) }
+  if readings.any(reading => listed_caption_item(catalog, reading) is not none) {
+    return ambiguous_among(catalog, readings)
+  }
 
-  chosen = fitting.first_where(reading => reading.doubt is none) else return :ambiguous(fitting)
+  fitting = readings.filter(reading => shows_anything(catalog, reading))
+  if fitting.is_empty() { return :unknown(spelled_out(catalog, readings)) }
+
+  chosen = fitting.first_where(reading => reading.doubt is none)
+    else return ambiguous_among(catalog, fitting)
   for at, other in fitting {
     invariant every earlier in fitting[..at] { agree(catalog, chosen, earlier) }
 
-    if not show_the_same(catalog, chosen, other) { return :ambiguous(fitting) }
+    if not show_the_same(catalog, chosen, other) { return ambiguous_among(catalog, fitting) }
   }
 
   prove readings.has(chosen) and fits(catalog, chosen)
   prove every other in readings { not fits(catalog, other) or agree(catalog, chosen, other) }
   unlisted = chosen.spans.filter(span => catalog.covered_by(span).is_empty())
   :clear(shown_by(catalog, chosen), unlisted)
+}
+
+fn ambiguous_among(catalog: Catalog, readings: [Reading]) -> Verdict {
+  claim result is :ambiguous(_)
+
+  :ambiguous(spelled_out(catalog, readings).filter(reading => shows_anything(catalog, reading)))
+}
+
+// Returns the readings as the report gives them. A caption's number makes a second reading if the
+// catalog lists that item, and is otherwise only a label.
+fn spelled_out(catalog: Catalog, readings: [Reading]) -> List<Reading> {
+  var all = List<Reading>()
+  for reading in readings {
+    all.push_unique(Reading { ..reading, caption_item: none })
+    if listed_caption_item(catalog, reading) is some(item) {
+      all.push_unique(Reading { spans: reading.spans + [Span.of(item)], doubt: :caption })
+    }
+  }
+
+  all
+}
+
+fn listed_caption_item(catalog: Catalog, reading: Reading) -> Number? {
+  claim (result is not none) == (reading.caption_item is some(item) and catalog.lists(item))
+
+  item = try reading.caption_item
+  if catalog.covered_by(Span.of(item)).has(item) { item } else { none }
 }
 
 fn shows_anything(catalog: Catalog, reading: Reading) -> Bool {
