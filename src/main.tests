@@ -301,3 +301,35 @@ test "a caption's number is reported just when the catalog lists it" with scenar
       """,
   )
 }
+
+test "a range of parts may repeat its item" with scenarios {
+  expect_report(
+    """
+      number,title
+      1987.12.3,Teapot
+      1987.12.3a,Pot
+      1987.12.3b,Lid
+      1987.12.3d,Stand
+      1987.12.3e,Burner
+      """,
+    [
+      "1987.12.3a-1987.12.3c.jpg",
+      "1987.12.3a-30c.jpg",
+      "1987.12.3a-3c.jpg",
+      "1987_012_003b to 003d.jpg",
+    ],
+    """
+      Photographed (4)
+        1987.12.3   Teapot  4 views
+        1987.12.3a  Pot     3 views
+        1987.12.3b  Lid     3 views
+        1987.12.3d  Stand   1 view
+
+      Unphotographed (1)
+        1987.12.3e  Burner
+
+      Unphotographed: 0 of 1 object, and 1 of 4 parts.
+      The store has 4 images under 4 names, and 0 other files.
+      """,
+  )
+}
