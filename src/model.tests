@@ -51,7 +51,8 @@ table Label       | text: Str {
 
 data Thing { year: Year, gift: Gift, item: Item, letter: Letter }
 
-type Subject = one_thing | parts_a_to_c | items_to_ten | hyphen_ten | captioned(Item)
+type RangeEnd = part_alone | with_item | with_padded_item | with_number
+type Subject = one_thing | parts_a_to_c(RangeEnd) | items_to_ten | hyphen_ten | captioned(Item)
 type YearPlace = in_name | in_folder | shortened | run_together
 type Inode = Int where 0 <= it <= 3
 
@@ -73,7 +74,10 @@ fn Name.written(self) -> Text {
   width = if @is_padded { 3 } else { 1 }
   subject = match @subject {
     :one_thing => copy @thing.letter.text
-    :parts_a_to_c => "a-c"
+    :parts_a_to_c(:part_alone) => "a-c"
+    :parts_a_to_c(:with_item) => "a-{@thing.item.value}c"
+    :parts_a_to_c(:with_padded_item) => "a to {@thing.item.value.zero_pad(3)}c"
+    :parts_a_to_c(:with_number) => "a-{@thing.object().number()}c"
     :items_to_ten => " to 10"
     :hyphen_ten => "-10"
     :captioned(size) => "{@thing.letter.text}, {size.value} cm"
@@ -93,6 +97,7 @@ fn Name.written(self) -> Text {
 // The objects that would have been written in just the same way as this name's.
 fn Name.lookalikes(self) -> List<Thing> {
   own = @thing.object()
+  if @subject is :parts_a_to_c(:with_number) { return [own] }
   match @year_place {
     :in_name | :in_folder => [own]
     :shortened => Year.all.map(year => Thing { ..own, year })
@@ -117,7 +122,8 @@ fn Name.meanings(self, listed: [Thing]) -> List<List<Thing>> {
       .map(item => Thing { ..object, item })
     match @subject {
       :one_thing | :captioned(_) => meanings.push([Thing { ..object, letter: @thing.letter }])
-      :parts_a_to_c => meanings.push([Letter.a, :b, :c].map(letter => Thing { ..object, letter }))
+      :parts_a_to_c(_) =>
+        meanings.push([Letter.a, :b, :c].map(letter => Thing { ..object, letter }))
       :items_to_ten => meanings.push(up_to_ten)
       :hyphen_ten => {
         meanings.push([object])

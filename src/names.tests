@@ -271,3 +271,53 @@ test "other numbers in a list are items" {
   expect read("1987.12.1, 2 to 4 front.jpg") == "1987.12.1 + 1987.12.2 to 4"
   expect read("1987.12.1, 2 and 4 front.jpg") == "1987.12.1 + 1987.12.2 + 1987.12.4"
 }
+
+// Each way to write an object's whole number. The gift has three digits, so none is a date.
+fn spellings(gift: Int, item: Int) -> List<Text> {
+  [
+    "1987.{gift}.{item}",
+    "1987_0{gift}_{item.zero_pad(3)}",
+    "1987-{gift}-{item}",
+    "87.{gift}.{item}",
+    "1987{gift}_{item}",
+    "1987{gift}{item.zero_pad(3)}",
+  ]
+}
+
+// The spans of this object among the path's readings.
+fn spans_of(path: Str, gift: Int, item: Int) -> Set<List<Text>> {
+  object = numbers.Number { year: 1987, gift, item }
+  Set.of(
+    readings(path)
+      .filter(reading => reading.doubt is none and reading.spans[0].first().object() == object)
+      .map(reading => reading.spans.map(span => "{span}"))
+  )
+}
+
+type Item = Int where 1 <= it <= 120
+type Letter = Int where 1 <= it <= 25
+
+test "a range of parts is the same however its end is written" (
+  item: Item,
+  from: Letter,
+  to: Letter,
+) {
+  first = numbers.part_letters(min(from, to))
+  last = numbers.part_letters(max(from, to) + 1)
+  joint = each("-", " - ", "-.", " to ", "_thru_")
+  before_part = each("", "_")
+  for start in spellings(123, item) + ["1987/123.{item}", "1987.123/{item}"] {
+    for end in spellings(123, item) + ["{item}", "00{item}"] {
+      path = "{start}{before_part}{first}{joint}{end}{before_part}{last}.jpg"
+      expect spans_of(path, 123, item) == Set.of<List<Text>>([["1987.123.{item}{first}-{last}"]])
+    }
+  }
+}
+
+test "another number never ends a range of parts" (item: Item) {
+  others = [item * 10, item + 1, item + 100].flat_map(other => spellings(123, other) + ["{other}"])
+  for end in others + spellings(124, item) + ["1988.123.{item}", "88.123.{item}"] {
+    expect spans_of("1987.123.{item}a-{end}c.jpg", 123, item)
+      == Set.of<List<Text>>([["1987.123.{item}a"]])
+  }
+}
