@@ -6,6 +6,10 @@ a choice, the survey would rather list a photographed object as missing than the
 
 - **Should `1987.12.1, 1 of 3` give credit?** Both readings show only item 1, but a caption's number
   makes a name ambiguous whenever the catalog lists that item. So it's ambiguous, as `2 of 3` is.
+- **Does `2019.4.12a-2019.04.12c` end in a date, or in the same number, padded?** Both rules fit.
+  It's taken for a date, which never gives credit, so only part a is credited.
+- **Should `1987/12.3a-12.3c` be a range?** Its end repeats neither the item alone nor the whole
+  number, so only part a is credited.
 - **Is `1987.12.1-3` items 1 to 3, or the third view of item 1?** Photographers write both, so it's
   ambiguous, unless the catalog lists item 1 and nothing else in that range.
 - **May the catalog settle a name?** Yes. A reading that covers nothing in the catalog is ruled out,
@@ -20,7 +24,7 @@ a choice, the survey would rather list a photographed object as missing than the
 
 ## Rules that must always hold
 1. Item one is never confused with item ten, however the number is separated or padded.
-2. A range covers the parts that the catalog lists within it, and no others.
+2. A range covers exactly the parts that the catalog lists within it, however its end is written.
 3. An ambiguous name gives no object credit for a photograph.
 4. Several links to one image count as a single view.
 5. An object or a part is listed as unphotographed exactly when no image is credited to it.
@@ -39,12 +43,15 @@ a choice, the survey would rather list a photographed object as missing than the
   known and unknown things, the known ones get credit and the others are reported.
 - A letter that stands apart and has digits after it, as in `_v2`, is a label and not a part.
 - Two numbers in a name are rival readings unless `+`, `&`, a comma or "and" joins them, or they're
-  the ends of a range of items in one gift.
+  the ends of a range of items in one gift, or of parts of one item.
 - In `1987.12.3+13.1`, the 13 could be an item or a gift, so the name is ambiguous.
 - Any punctuation sets a caption's word apart from its number, as in `, 10 (front)` or `, 10, front`.
   An "and" or a "to" that has only a label after it, as in `, 10 to scale`, is a caption's word too.
-- A year of two digits has to be the name's first digits. A number with no separators, or one whose
-  start is in a folder, has to begin the name.
+- After a hyphen, `-.` or a word for "to", a range of parts may repeat its item or its whole number,
+  with any padding, a year of two digits or no separators. The letters that follow are read as they
+  would be without it, so `3a-3rd` and `4a-4x5` are part a with a label.
+- Otherwise a year of two digits has to be the name's first digits, and a number with no separators,
+  or one whose start is in a folder, has to begin the name.
 - Any folder below the top of the store may give the year, in four digits, but not one that's named
   for a decade, a span of years or a date. Only the innermost gives a gift or a whole number.
 - A date beside a number is ignored. A date alone is ambiguous if the catalog has that number, and

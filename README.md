@@ -74,6 +74,7 @@ A number in any other form, or one that's listed twice, stops the survey, and ea
 | `1987.12.3b`, `1987-12-3-B` | part b |
 | `1987.12.3 b&w`, `1987.12.3_X-ray` | the object alone, with a label |
 | `1987.12.3a-d`, `1987.12.3 a to d` | the parts from a to d that the catalog lists |
+| `1987.12.3a-3d`, `1987.12.3a to 1987.12.3d` | the same, with the item or the whole number repeated |
 | `1987.12.3a,c`, `1987.12.3abc`, `1987.12.3+5`, `1987.12.3 and 1990.1.2` | each of those |
 | `1987.12.1 to 3`, `1987.12.1-.3`, `1987.12.1-1987.12.3` | the listed items from 1 to 3 |
 | `1987.12.1-3` | items 1 to 3, or view 3 of item 1 |

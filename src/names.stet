@@ -1,7 +1,7 @@
 // Finds every way to read a catalog number in an image's path. It doesn't look at the catalog.
 import ./dates
 import ./folders
-import ./numbers
+import ./numbers { Number }
 import ./selections { Selection }
 import ./tokens { Token, tokenize }
 import ./verdicts { Doubt, Reading }
@@ -21,15 +21,32 @@ pub fn readings(path: Str) -> List<Reading> {
 fn read_below(above: [List<Token>], name: [Token]) -> List<Reading> {
   // The inside of a full number isn't read again as a shorter one.
   head = name[..first_full_number(name) else name.size]
-  var found = with_short_year(head)
-    + without_separators(head)
-    + with_help_of_folders(head, above)
-    + with_full_year(name)
+  ranges = ranges_ending_at(head.size, name, above)
+  if not ranges.is_empty() {
+    return Set.of(ranges + with_full_year(name[head.size + 3..])).keys()
+  }
+
+  var found = in_shorter_forms(head, above) + with_full_year(name)
   if head.size == name.size and above.last() is some(folder) {
     found.extend(with_full_year(folder))
   }
 
   Set.of(found).keys()
+}
+
+fn in_shorter_forms(name: [Token], above: [List<Token>]) -> List<Reading> {
+  with_short_year(name) + without_separators(name) + with_help_of_folders(name, above)
+}
+
+// In 87.12.3a-1987.12.3c, the full number isn't a rival to the shorter one, but ends its range of
+// parts. Returns the readings in which the full number at this position does that.
+fn ranges_ending_at(at: Int, name: [Token], above: [List<Token>]) -> List<Reading> {
+  object = tokens.full_number(name[at..]) else return []
+  if name[at].gap is not :hyphen | :range { return [] }
+  part = numbers.read_part(name.get(at + 3)?.text else return []) else return []
+  end = Number { ..object, part }
+  in_shorter_forms(name, above)
+    .filter(reading => reading.spans.any(span => span.first() < end and span.last() == end))
 }
 
 // The rest of the number has to begin the name, or 2019/DSC_0012-3.jpg would be 2019.12.3.

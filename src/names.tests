@@ -286,7 +286,7 @@ fn spellings(gift: Int, item: Int) -> List<Text> {
 
 // The spans of this object among the path's readings.
 fn spans_of(path: Str, gift: Int, item: Int) -> Set<List<Text>> {
-  object = numbers.Number { year: 1987, gift, item }
+  object = Number { year: 1987, gift, item }
   Set.of(
     readings(path)
       .filter(reading => reading.doubt is none and reading.spans[0].first().object() == object)
@@ -320,4 +320,24 @@ test "another number never ends a range of parts" (item: Item) {
     expect spans_of("1987.123.{item}a-{end}c.jpg", 123, item)
       == Set.of<List<Text>>([["1987.123.{item}a"]])
   }
+}
+
+test "a range that repeats its number goes on as any other does" {
+  expect read("1987.12.3a-3c,e to 3g+4.jpg") == "1987.12.3a-c + 1987.12.3e-g + 1987.12.4"
+  expect read("1987.12.1+3aa-1987.12.3ab.jpg") == "1987.12.1 + 1987.12.3aa-ab"
+  expect read("1987.12.3a-1987.12.3c, 2 of 3/front.jpg") == "1987.12.3a-c [1987.12.2]"
+  expect read("87.12.3a-1987.12.3c.jpg") == "1987.12.3a-c"
+  expect read("1987/12.3a-1987.12.3c was 1950.1.1.jpg") == "1987.12.3a-c | 1950.1.1"
+}
+
+test "a repeated item makes no range without a later part" {
+  ending = each("3", "3a", "3b", "3rd", "3x4", "3_v2", "3 x-ray", "3 front", "3, c")
+  expect read("1987.12.3b-{ending}.jpg") == "1987.12.3b"
+  expect read("1987.12.3a_3c.jpg") == "1987.12.3a"
+  expect read("1987.12.3c-1987.12.3a.jpg") == "1987.12.3c | 1987.12.3a"
+  expect read("1987/12.3c-1987.12.3a.jpg") == "1987.12.3c | 1987.12.3a"
+}
+
+test "a date doesn't end a range of parts" {
+  expect read("2019.4.12a-2019.04.12c.jpg") == "2019.4.12a"
 }

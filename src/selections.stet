@@ -165,17 +165,20 @@ fn alphabet_run(word: Str) -> List<Part> {
   parts
 }
 
-// Takes the current token as another part, or as the end of a range of them, if it's either.
+// Takes what comes next as another part, or as the end of a range of them, if it's either. It then
+// stands at that part's token.
 fn Reader.read_further_part(edit self, object: Number) -> Bool {
-  token = @tokens.get(@at) else return false
+  gap = @tokens.get(@at)?.gap else return false
+  part_at = @part_after_repeated_number(object) else @at
+  token = @tokens[part_at]
   part = numbers.read_part(token.text) else return false
   previous = @spans[@spans.size - 1].last_part
   looks_like_part =
     numbers.is_one_letter_repeated(token.text) or previous > numbers.last_single_letter
-  if @is_numbered_label(@at) or not looks_like_part { return false }
+  if @is_numbered_label(part_at) or not looks_like_part { return false }
 
-  if token.gap is not :list and part <= previous { return false }
-  is_range = match token.gap {
+  if gap is not :list and part <= previous { return false }
+  is_range = match gap {
     :hyphen | :range => true
     :list => false
     :plain => @habit.plain_gap_is_range
@@ -188,7 +191,45 @@ fn Reader.read_further_part(edit self, object: Number) -> Bool {
     @spans.push(Span.of(Number { ..object, part }))
   }
 
+  @at = part_at
   true
+}
+
+// Finds the c of 3a-3c or 3a-1987.12.3c, where a range's end gives the object's number again.
+fn Reader.part_after_repeated_number(self, object: Number) -> Int? {
+  rest = @tokens[@at..]
+  if rest[0].gap is not :hyphen | :range { return none }
+  word_at = try rest.find_where(token => token.is_word())
+  if rest[word_at].gap is :list | :range { return none }
+  if repeats(rest[..word_at], object) { @at + word_at } else { none }
+}
+
+// Whether these digits are the object's item, or its whole number in any form that a name may use.
+fn repeats(written: [Token], object: Number) -> Bool {
+  match written {
+    [only] => only.value() == object.item or is_run_together(only.text, object)
+    [start, item] => item.is_next_field()
+      and start.text.size > 4
+      and are_fields_of(object, start.text[..4], start.text[4..], item.text)
+    [year, gift, item] => gift.is_next_field()
+      and item.is_next_field()
+      and are_fields_of(object, year.text, gift.text, item.text)
+    else => false
+  }
+}
+
+fn is_run_together(digits: Str, object: Number) -> Bool {
+  for cut in 5..digits.size {
+    if are_fields_of(object, digits[..4], digits[4..cut], digits[cut..]) { return true }
+  }
+
+  false
+}
+
+fn are_fields_of(object: Number, year: Str, gift: Str, item: Str) -> Bool {
+  (year == "{object.year}" or year == (object.year % 100).zero_pad(2))
+    and gift.parse_digits(10) == object.gift
+    and item.parse_digits(10) == object.item
 }
 
 // Whether this token begins a label such as "v2".
