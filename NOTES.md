@@ -1,8 +1,8 @@
 # Notes
 
 ## Open questions
-SPEC.md is a short brief, so these are decisions that the owner may want to change. Where there was
-a choice, the survey would rather list a photographed object as missing than the other way around.
+These are decisions that the owner may want to change. Where there was a choice, the survey would
+rather list a photographed object as missing than the other way around.
 
 - **Should `1987.12.1, 1 of 3` give credit?** Both readings show only item 1, but a caption's number
   makes a name ambiguous whenever the catalog lists that item. So it's ambiguous, as `2 of 3` is.
@@ -10,17 +10,6 @@ a choice, the survey would rather list a photographed object as missing than the
   It's taken for a date, which never gives credit, so only part a is credited.
 - **Should `1987/12.3a-12.3c` be a range?** Its end repeats neither the item alone nor the whole
   number, so only part a is credited.
-- **Is `1987.12.1-3` items 1 to 3, or the third view of item 1?** Photographers write both, so it's
-  ambiguous, unless the catalog lists item 1 and nothing else in that range.
-- **May the catalog settle a name?** Yes. A reading that covers nothing in the catalog is ruled out,
-  so `87.12.3` is 1987.12.3 unless 1887.12.3 is listed too. The price is that a picture of an
-  uncataloged 1887.12.3 would be taken for the other.
-- **Does a picture of `1987.12.3` show its lid?** Nobody can tell, so it counts for the object and
-  for none of its parts. A picture of a part does count for its object.
-- **Is `1987.12.3a-v` a range, or the verso of part a?** It's a range.
-- **Does the catalog have numbers of other shapes,** such as loans or 1987.12.3.1? The brief has
-  none, so they're refused, and have to be left out of the export.
-- **Is a copy of an image another view?** Yes. Only links are merged, and no image is opened.
 
 ## Rules that must always hold
 1. Item one is never confused with item ten, however the number is separated or padded.
@@ -38,12 +27,16 @@ a choice, the survey would rather list a photographed object as missing than the
 - A part is named by one or two letters, or by one letter repeated. They're ordered a to z, aa to
   zz, and then aaa, bbb and so on. In the catalog, `3ab` is one part, and a range ends at z or before.
 - A catalog that has rows only for an object's parts lists the object too, with no title.
+- A catalog's numbers of other shapes, such as loans or 1987.12.3.1, have to be left out of the export.
 - The catalog's separator may be a comma, a semicolon, a tab or a bar.
 - A picture of a part that isn't listed is unknown, and gives its object no credit. If a name lists
   known and unknown things, the known ones get credit and the others are reported.
 - A letter that stands apart and has digits after it, as in `_v2`, is a label and not a part.
 - Two numbers in a name are rival readings unless `+`, `&`, a comma or "and" joins them, or they're
   the ends of a range of items in one gift, or of parts of one item.
+- `1987.12.1-3` is ambiguous, unless the catalog lists item 1 and nothing else in that range.
+- The catalog may settle a name: `87.12.3` is 1987.12.3 unless 1887.12.3 is listed too. So a picture
+  of an uncataloged 1887.12.3 is taken for the other.
 - In `1987.12.3+13.1`, the 13 could be an item or a gift, so the name is ambiguous.
 - Any punctuation sets a caption's word apart from its number, as in `, 10 (front)` or `, 10, front`.
   An "and" or a "to" that has only a label after it, as in `, 10 to scale`, is a caption's word too.
@@ -58,6 +51,7 @@ a choice, the survey would rather list a photographed object as missing than the
   unknown if it doesn't.
 - For an unknown name, the report shows the readings that are nearest to the catalog's years.
 - An image is a regular file that isn't empty, and has one of the extensions in src/store.stet.
+- A copy of an image is another view. Only links are merged.
 - Hidden names, `lost+found`, `$RECYCLE.BIN`, `#recycle` and `@eaDir` are passed over in silence.
 - Each name of an image is judged by itself, so one image can be a view of several objects.
 - Each folder is surveyed once, under its own name if it has one in the store, and otherwise under
