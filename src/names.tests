@@ -206,6 +206,7 @@ test "what can't be a file's date is a number" {
 test "digits with no separators are cut in every way" {
   expect read("1987111.jpg") == "1987.1.11 | 1987.11.1"
   expect read("198712_3.jpg") == "1987.1.2 | 1987.12.3"
+  expect read("198711-10.jpg") == "1987.1.1 | 1987.1.1 to 10? | 1987.11.10"
   expect read("1987110.jpg") == "1987.1.10"
   expect read("1987012003a.jpg") == "1987.1.2003a | 1987.12.3a | 1987.120.3a | 1987.1200.3a"
 }
