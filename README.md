@@ -89,9 +89,9 @@ is ambiguous and gives no credit until it's renamed. A picture of a part counts 
 but a picture of an object counts for none of its parts. NOTES.md has the finer rules.
 
 A date has four, two and two digits, with the same separator twice or none, and is a real day from
-1990 on. Two ways to write a day are still read as numbers, and can give false credit: dots with no
-leading zero, as in `2019.11.12`, which is the catalog's own spelling, and folders, as in
-`2019/04/12.jpg`.
+1990 on. With dots and no leading zero, as in `2019.11.12`, it's the catalog's own spelling, and is
+read as a number. So is `2019/04/12.jpg`, and a day in any other form, such as `2019 04 12` or
+`2019-4-12`. Snapshots that are named in those ways can give false credit.
 
 `b&w`, `b+w`, `x-ray`, `x_ray` and `x ray`, in either case, label the view, unless they're attached
 to the item's digits: `1987.12.3b&w` is parts b and w. No other label is known by name, so any other
