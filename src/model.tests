@@ -122,6 +122,9 @@ fn Name.meanings(self, listed: [Thing]) -> List<List<Thing>> {
       .map(item => Thing { ..object, item })
     match @subject {
       :one_thing | :captioned(_) => meanings.push([Thing { ..object, letter: @thing.letter }])
+      // If 1987111a-11c is item 1 of gift 11, then its 11 is another item, and ends no range.
+      :parts_a_to_c(:with_item | :with_padded_item) if object.item != @thing.item =>
+        meanings.push([Thing { ..object, letter: :a }])
       :parts_a_to_c(_) =>
         meanings.push([Letter.a, :b, :c].map(letter => Thing { ..object, letter }))
       :items_to_ten => meanings.push(up_to_ten)

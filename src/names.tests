@@ -339,6 +339,10 @@ test "a repeated item makes no range without a later part" {
   expect read("1987/12.3c-1987.12.3a.jpg") == "1987.12.3c | 1987.12.3a"
 }
 
+test "a repeated item ends a range only in the cut that has that item" {
+  expect read("1987111a to 011c.jpg") == "1987.1.11a-c | 1987.11.1a"
+}
+
 test "a date doesn't end a range of parts" {
   expect read("2019.4.12a-2019.04.12c.jpg") == "2019.4.12a"
 }
