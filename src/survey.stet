@@ -1,6 +1,6 @@
 // Keeps count of the views of each object and part, and of the names that need a person's eye.
 import ./catalog { Catalog, Entry }
-import ./numbers { Number }
+import ./numbers { Number, Span }
 import ./verdicts { Reading }
 import ./views { ImageId, Views }
 
@@ -40,6 +40,17 @@ spec fn gives_credit(catalog: Catalog, readings: [Reading], number: Number) -> B
   }
 }
 
+spec fn paths(names: [NameReadings]) -> [Text] { names.map(name => name.path) }
+
+spec fn only_if(is_wanted: Bool, path: Text) -> [Text] {
+  if is_wanted { [path] } else { [] }
+}
+
+// Whether the path is in one of the lists of names that need a person's eye.
+pub spec fn Survey.reports(self, path: Text) -> Bool {
+  paths(@unknown).has(path) or paths(@ambiguous).has(path) or @unnumbered.has(path)
+}
+
 // Takes in one name of an image.
 pub fn Survey.add(edit self, path: Str, image: ImageId, readings: [Reading]) {
   claim identical(@catalog, old @catalog)
@@ -59,6 +70,29 @@ pub fn Survey.add(edit self, path: Str, image: ImageId, readings: [Reading]) {
   claim every number: Number {
     is_new = @has_view(number, image) and not (old self).has_view(number, image)
     @view_count(number) == (old self).view_count(number) + Int(is_new)
+  }
+
+  // An ambiguous name, an unknown one and one with no number each join their list, and only that.
+  claim paths(@ambiguous)
+    == paths(old @ambiguous) + only_if(verdicts.is_ambiguous(@catalog, readings), path)
+  claim @unnumbered == old @unnumbered + only_if(readings.is_empty(), path)
+  claim if not verdicts.is_clear(@catalog, readings) {
+    paths(@unknown) == paths(old @unknown) + only_if(verdicts.is_unknown(@catalog, readings), path)
+  }
+
+  // A clear name is reported too if it also shows something that the catalog doesn't list.
+  claim if verdicts.is_clear(@catalog, readings) {
+    any unlisted: List<Span> {
+      verdicts.are_unlisted(@catalog, readings, unlisted)
+        and paths(@unknown) == paths(old @unknown) + only_if(not unlisted.is_empty(), path)
+    }
+  }
+
+  // No name is dropped in silence.
+  claim @reports(path) or any entry in @catalog.entries { @has_view(entry.number, image) }
+  claim @name_count == old @name_count + 1
+  claim every other: ImageId {
+    @images.has(other) == ((old @images).has(other) or other == image)
   }
 
   @images.add(image)

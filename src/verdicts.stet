@@ -56,12 +56,45 @@ pub spec fn is_clear(catalog: Catalog, readings: [Reading]) -> Bool {
   }
 }
 
+// Whether the name has readings, and the catalog lists nothing that any of them could mean.
+pub spec fn is_unknown(catalog: Catalog, readings: [Reading]) -> Bool {
+  not readings.is_empty()
+    and not has_listed_caption(catalog, readings)
+    and every reading in readings { not fits(catalog, reading) }
+}
+
+// Whether the name could mean something that's listed, and yet isn't clear.
+pub spec fn is_ambiguous(catalog: Catalog, readings: [Reading]) -> Bool {
+  not is_clear(catalog, readings)
+    and (has_listed_caption(catalog, readings)
+      or any reading in readings { fits(catalog, reading) })
+}
+
+// Whether these are just the spans that cover nothing in the catalog, in a reading that's beyond
+// doubt and fits it.
+pub spec fn are_unlisted(catalog: Catalog, readings: [Reading], unlisted: [Span]) -> Bool {
+  any reading in readings {
+    reading.doubt is none and fits(catalog, reading) and every span: Span {
+      unlisted.has(span) == (reading.spans.has(span) and not covers_any(catalog, span))
+    }
+  }
+}
+
+pub spec fn covers_any(catalog: Catalog, span: Span) -> Bool {
+  any number: Number { catalog.lists(number) and span.covers(number) }
+}
+
 pub fn judge(catalog: Catalog, readings: [Reading]) -> Verdict {
   claim (result is :no_number) == readings.is_empty()
   claim (result is :clear(_, _)) == is_clear(catalog, readings)
   claim (result is :no_number | :unknown(_))
     == (not has_listed_caption(catalog, readings)
       and every reading in readings { not fits(catalog, reading) })
+  claim (result is :ambiguous(_)) == is_ambiguous(catalog, readings)
+  claim if result is :clear(_, unlisted) { are_unlisted(catalog, readings, unlisted) }
+
+  // The report always has a reading to show beside the name.
+  claim if result is :unknown(shown) | :ambiguous(shown) { not shown.is_empty() }
 
   // A caption's number never gets credit, even if the name has that item in another place too.
   claim if result is :clear(shown, _) {
@@ -95,12 +128,29 @@ pub fn judge(catalog: Catalog, readings: [Reading]) -> Verdict {
 
   prove readings.has(chosen) and fits(catalog, chosen)
   prove every other in readings { not fits(catalog, other) or agree(catalog, chosen, other) }
-  unlisted = chosen.spans.filter(span => catalog.covered_by(span).is_empty())
-  :clear(shown_by(catalog, chosen), unlisted)
+  :clear(shown_by(catalog, chosen), unlisted_in(catalog, chosen))
+}
+
+fn unlisted_in(catalog: Catalog, reading: Reading) -> List<Span> {
+  claim every span: Span {
+    result.has(span) == (reading.spans.has(span) and not covers_any(catalog, span))
+  }
+
+  reading.spans.filter(span => covers_nothing(catalog, span))
+}
+
+fn covers_nothing(catalog: Catalog, span: Span) -> Bool {
+  claim result == not covers_any(catalog, span)
+
+  catalog.covered_by(span).is_empty()
 }
 
 fn ambiguous_among(catalog: Catalog, readings: [Reading]) -> Verdict {
   claim result is :ambiguous(_)
+  claim if has_listed_caption(catalog, readings)
+      or any reading in readings { fits(catalog, reading) } {
+    result is :ambiguous(rivals) and not rivals.is_empty()
+  }
 
   :ambiguous(spelled_out(catalog, readings).filter(reading => shows_anything(catalog, reading)))
 }
@@ -108,8 +158,12 @@ fn ambiguous_among(catalog: Catalog, readings: [Reading]) -> Verdict {
 // Returns the readings as the report gives them. A caption's number makes a second reading if the
 // catalog lists that item, and is otherwise only a label.
 fn spelled_out(catalog: Catalog, readings: [Reading]) -> List<Reading> {
+  claim every reading in readings { is_spelled_out(catalog, reading, result) }
+
   var all = List<Reading>()
-  for reading in readings {
+  for at, reading in readings {
+    invariant every earlier in readings[..at] { is_spelled_out(catalog, earlier, all) }
+
     all.push_unique(Reading { ..reading, caption_item: none })
     if listed_caption_item(catalog, reading) is some(item) {
       all.push_unique(Reading { spans: reading.spans + [Span.of(item)], doubt: :caption })
@@ -117,6 +171,13 @@ fn spelled_out(catalog: Catalog, readings: [Reading]) -> List<Reading> {
   }
 
   all
+}
+
+spec fn is_spelled_out(catalog: Catalog, reading: Reading, all: [Reading]) -> Bool {
+  all.has(Reading { ..reading, caption_item: none })
+    and if reading.caption_item is some(item) and catalog.lists(item) {
+      any each in all { shows(catalog, each, item) }
+    }
 }
 
 fn listed_caption_item(catalog: Catalog, reading: Reading) -> Number? {
