@@ -11,6 +11,9 @@ import ./report { Report }
 import ./store
 import ./survey { Survey }
 
+// The survey changes nothing.
+claim never uses files except [files.read]
+
 // Finds the objects and parts in CATALOG, a CSV file, that have no photograph in the folder STORE.
 data Options {
   catalog: cli.File,
@@ -22,6 +25,10 @@ data Options {
 Options is cli.Cli { catalog as "CATALOG", store as "STORE" }
 
 pub fn take_survey(catalog: Path, top: Path, lists_views: Bool) -> Report {
+  claim if succeeds {
+    result.leftovers.has_unreadable() == store.has_failed_to_read()
+  }
+
   var survey = Survey.new(catalog_file.parse(io.read_text(catalog)))
   leftovers = store.walk(top, (path, image) => survey.add(path, image, names.readings(path)))
   Report { survey, leftovers, lists_views }
@@ -32,6 +39,15 @@ fn complain(message: Str) {
 }
 
 fn main() -> u8 {
+  // If anything in the store couldn't be read, the survey doesn't pass for complete.
+  claim if store.has_failed_to_read() { result != 0 }
+
+  // A report that's written whole ends in 0 or 1, by whether it names an unreadable path.
+  claim cli.read<Options> failed _ or (result == 2) == (io.write_stdout never returned _)
+  claim every take_survey returned report {
+    result == 2 or result == if report.leftovers.has_unreadable() { 1 } else { 0 }
+  }
+
   options = cli.read<Options>("photosurvey") catch e { return cli.report(e) }
   report = take_survey(options.catalog.path(), options.store.path(), options.views) catch failure {
     match failure {

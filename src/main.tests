@@ -104,6 +104,23 @@ test "a survey that couldn't read a folder says so, and exits with 1" with scena
   })
 }
 
+test "whichever file call fails, only a whole report exits with 0" with scenarios {
+  with_store(["1987.12.1.jpg", "1987/12/3a.jpg", "web/1987.12.10.jpg"], () => {
+    command = each("catalog.csv store", "--csv catalog.csv store")
+    whole = run_command(command)
+    failing_call = each(0..40)
+    main_host().edit_disk(disk => { disk.failing_calls = [failing_call] })
+    outcome = run_command(command)
+    if failing_call == 39 { expect outcome == whole }  // The survey makes fewer calls than that.
+    match outcome.exit_code {
+      0 => expect outcome == whole
+      1 => expect outcome.stdout.contains("couldn't be read: ")
+        and (outcome.stdout + outcome.stderr).contains("INCOMPLETE: 1 path")
+      else => expect (outcome.exit_code, outcome.stdout) == (2, "")
+    }
+  })
+}
+
 test "--csv writes a row for each finding, and no formulas" with scenarios {
   with_store(["1987.12.3a-b.jpg", "1987.12.10+11.jpg", "=cmd.jpg", "locked/1987.12.1.jpg"], () => {
     main_host().edit_disk(disk => { disk.denied = ["store/locked"] })

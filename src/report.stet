@@ -137,6 +137,9 @@ fn Report.summary(self) -> Text {
 
 // Says that the survey is incomplete, if it is.
 pub fn Report.warning(self) -> Text? {
+  claim (result is not none) == @leftovers.has_unreadable()
+  claim if result is some(text) { text.starts_with("INCOMPLETE") }
+
   count = @leftovers.unreadable_count()
   if count == 0 { return none }
   "INCOMPLETE: {count.with_noun("path", "paths")} couldn't be read, so photographs may have been missed.\n"

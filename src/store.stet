@@ -24,7 +24,13 @@ pub data Skipped { path: Text, reason: Reason }
 // What a walk met besides images.
 pub data Leftovers { skipped: List<Skipped> = [], other_file_count: Int = 0 }
 
+pub spec fn Leftovers.has_unreadable(self) -> Bool {
+  any each in @skipped { each.reason is :unreadable(_) }
+}
+
 pub fn Leftovers.unreadable_count(self) -> Int {
+  claim (result > 0) == @has_unreadable() and result >= 0
+
   @skipped.count(each => each.reason is :unreadable(_))
 }
 
@@ -34,15 +40,29 @@ type Walk {
   folder_links: Deque<Text> = Deque(),
 }
 
+// Whether a look at a file or a folder has failed, or a folder couldn't be listed.
+pub spec fn has_failed_to_read() -> Bool {
+  io.Folder.open_to_read failed _
+    or file_trees.walk_in failed _
+    or file_trees.metadata_of failed _
+    or file_details.metadata failed _
+    or file_details.metadata_of failed _
+    or any Walk.take_entry(entry: met) returned _ { met.event is :failed(_) }
+}
+
 // Calls `on_image` for each name of each image, with its path below `top`. It only fails if `top`
 // itself can't be read.
 pub fn walk(top: Path, on_image: fn(Str, ImageId)) -> Leftovers {
+  claim if succeeds { result.has_unreadable() == has_failed_to_read() }
+
   var state = Walk {}
   state.visit_tree(top, io.Folder.open_to_read(top), "", on_image)
 
   // Links to folders go last, so that a folder in the store is surveyed under its own name. Under
   // a link's name, its images could take their year from the wrong folder.
   while state.folder_links.pop_front() is some(link) {
+    invariant state.leftovers.has_unreadable() == has_failed_to_read()
+
     state.visit_tree(
       top,
       io.Folder.open_to_read(through_links(top, link)),
@@ -68,24 +88,45 @@ fn Walk.visit_tree(
   prefix: Str,
   on_image: fn(Str, ImageId),
 ) {
+  claim if (old @leftovers).has_unreadable() { @leftovers.has_unreadable() }
+  claim if succeeds and has_failed_to_read() { @leftovers.has_unreadable() }
+  claim not @leftovers.has_unreadable() or (old @leftovers).has_unreadable() or has_failed_to_read()
+
   if not @claim_folder(prefix, file_details.metadata_of(folder)) { return }
   file_trees.walk_in(folder, entry => {
     below = system.decode_file_name(entry.relative_path)
     path = if prefix.is_empty() { below } else { "{prefix}/{below}" }
-    if is_housekeeping(file_name(path)) { return :skip }
-    match entry.event {
-      :found(kind) => {
-        return @visit(top, entry, kind, path, on_image) catch e {
-          @skip(path, :unreadable(e.reason))
-          :skip
-        }
-      }
-      :failed(reason) => @skip(path, :unreadable(reason))
-      :leaving(..) => {}
-    }
-
-    :enter
+    if is_housekeeping(file_name(path)) { :skip } else { @take_entry(top, entry, path, on_image) }
   })
+}
+
+fn Walk.take_entry(
+  edit self,
+  top: Path,
+  entry: file_trees.WalkEntry,
+  path: Str,
+  on_image: fn(Str, ImageId),
+) -> file_trees.WalkAction {
+  // A folder that can't be listed comes as an event, and not as a failure.
+  claim if entry.event is :failed(_) or has_failed_to_read() { @leftovers.has_unreadable() }
+  claim if (old @leftovers).has_unreadable() { @leftovers.has_unreadable() }
+  claim not @leftovers.has_unreadable()
+    or (old @leftovers).has_unreadable()
+    or entry.event is :failed(_)
+    or has_failed_to_read()
+
+  match entry.event {
+    :found(kind) => {
+      return @visit(top, entry, kind, path, on_image) catch e {
+        @skip(path, :unreadable(e.reason))
+        :skip
+      }
+    }
+    :failed(reason) => @skip(path, :unreadable(reason))
+    :leaving(..) => {}
+  }
+
+  :enter
 }
 
 fn Walk.visit(

@@ -26,7 +26,11 @@ test "hard links, symbolic links and chains of them are one image" {
 }
 
 test "trash and resource forks aren't photographs" {
-  for path in ["._a.jpg", ".Trash-1000/a.jpg", "$RECYCLE.BIN/a.jpg"] { add_file(path) }
+  add_file("._a.jpg")
+  for folder in [".Trash-1000", "$RECYCLE.BIN", "lost+found", "#recycle", "@eaDir"] {
+    add_file("{folder}/a.jpg")
+  }
+
   expect walk_store() == ([], [])
 }
 
@@ -77,4 +81,31 @@ test "whichever call fails, no image goes missing in silence" {
   var found = 0
   leftovers = walk("store", (_, _) => found += 1) catch _ { return }
   expect (found == 4) == (leftovers.unreadable_count() == 0)
+}
+
+test "a loop of links can't be read, unlike a broken link" {
+  add_file("a.jpg")
+  file_details.make_symlink("gone.jpg", "store/b.jpg")
+  expect walk("store", (_, _) => {}).unreadable_count() == 0
+  file_details.make_symlink("c.jpg", "store/c.jpg")
+  expect walk("store", (_, _) => {}).unreadable_count() == 1
+}
+
+test "a link is an image by its own name, and not by its target's" {
+  for path in ["a.jpg", "scan"] { add_file(path) }
+  file_details.make_symlink("a.jpg", "store/b.txt")
+  file_details.make_symlink("scan", "store/c.jpg")
+  expect walk_store() == (["a.jpg", "c.jpg"], [])
+  expect walk("store", (_, _) => {}).other_file_count == 2
+}
+
+test "an image that's removed during the walk is no longer in the store" {
+  for path in ["a.jpg", "b.jpg", "c.jpg"] { add_file(path) }
+  var found = List<Text>()
+  leftovers = walk("store", (path, _) => {
+    found.push(path)
+    io.remove("store/b.jpg") catch _ { panic("it can be removed") }
+  })
+
+  expect (found, leftovers) == (["a.jpg", "c.jpg"], Leftovers {})
 }
