@@ -29,6 +29,9 @@ pub fn take_survey(catalog: Path, top: Path, lists_views: Bool) -> Report {
     result.leftovers.has_unreadable() == store.has_failed_to_read()
   }
 
+  // Each name is judged by its own readings.
+  claim before Survey.add(_, path, _, readings) { readings == names.readings(path) }
+
   var survey = Survey.new(catalog_file.parse(io.read_text(catalog)))
   leftovers = store.walk(top, (path, image) => survey.add(path, image, names.readings(path)))
   Report { survey, leftovers, lists_views }
@@ -46,6 +49,15 @@ fn main() -> u8 {
   claim cli.read<Options> failed _ or (result == 2) == (io.write_stdout never returned _)
   claim every take_survey returned report {
     result == 2 or result == if report.leftovers.has_unreadable() { 1 } else { 0 }
+  }
+
+  // What's printed is the survey's report, in the form that was asked for.
+  claim before io.write_stdout(printed) {
+    any cli.read<Options> returned given {
+      any take_survey returned taken {
+        printed == if given.csv { taken.as_csv() } else { taken.as_text() }
+      }
+    }
   }
 
   options = cli.read<Options>("photosurvey") catch e { return cli.report(e) }

@@ -23,16 +23,31 @@ data Finding { number: Text = "", title: Text = "", path: Text = "", detail: Tex
 pub data Report { survey: Survey, leftovers: Leftovers, lists_views: Bool }
 
 pub fn Report.as_text(self) -> Text {
+  claim result == Kind.all.flat_map(kind => section(kind, @findings(kind)).bytes) + @summary()
+
   var text = ""
-  for kind in Kind.all {
-    findings = @findings(kind)
-    if findings.is_empty() { continue }
-    text.add("{kind.heading} ({findings.size.with_commas()})\n")
-    for line in lines(kind, findings) { text.add("  {line}\n") }
-    text.add("\n")
+  for kind in Kind.all { text.add(section(kind, @findings(kind))) }
+  text + @summary()
+}
+
+// A heading with the number of findings, and then a line for each.
+fn section(kind: Kind, findings: [Finding]) -> Text {
+  claim if findings.is_empty() {
+    result == ""
+  } else {
+    result == "{kind.heading} ({findings.size.with_commas()})\n{indented(lines(kind, findings))}\n"
   }
 
-  text + @summary()
+  if findings.is_empty() { return "" }
+  "{kind.heading} ({findings.size.with_commas()})\n{indented(lines(kind, findings))}\n"
+}
+
+fn indented(all: [Text]) -> Text {
+  claim result == all.flat_map(line => "  {line}\n".bytes)
+
+  var text = ""
+  for line in all { text.add("  {line}\n") }
+  text
 }
 
 // One table for a spreadsheet, which needs the byte-order mark to read it as UTF-8.
@@ -50,18 +65,65 @@ pub fn Report.as_csv(self) -> Text {
 }
 
 fn lines(kind: Kind, findings: [Finding]) -> List<Text> {
-  if kind is :photographed | :unphotographed {
-    rows = findings.map(finding => copy [finding.number, finding.title, finding.detail][..])
-    return unicode.format_table(rows, []).lines().map(line => copy line.trim_end())
+  claim result.size == findings.size
+  claim every at, finding in findings {
+    if kind is :photographed | :unphotographed {
+      begins_with(result[at], finding.number, " ")
+    } else {
+      begins_with(result[at], printf.replace_control_chars(finding.path), ": ")
+    }
   }
 
+  if kind is :photographed | :unphotographed { return entry_lines(findings) }
   findings.map(finding => {
     path = printf.replace_control_chars(finding.path)
     if finding.detail.is_empty() { path } else { "{path}: {finding.detail}" }
   })
 }
 
+// Whether the line begins with this field, and not with a longer one, as 1987.12.10 is of
+// 1987.12.1.
+spec fn begins_with(line: [u8], field: [u8], end: [u8]) -> Bool {
+  line == field or line.starts_with(field + end)
+}
+
+fn entry_lines(findings: [Finding]) -> List<Text> {
+  claim result.size == findings.size
+  claim every at, finding in findings { begins_with(result[at], finding.number, " ") }
+
+  width = findings.map(finding => finding.number.size).max() else 0
+  columns =
+    unicode.format_table(findings.map(finding => copy [finding.title, finding.detail][..]), [])
+  rests = columns.split('\n').list()
+  List.filled_by(findings.size, at => entry_line(findings[at].number, width, rests[at].trim_end()))
+}
+
+fn entry_line(number: Str, width: Int, rest: Str) -> Text {
+  claim begins_with(result, number, " ")
+
+  if rest.is_empty() { number } else { "{number}  {" ".repeat(width - number.size)}{rest}" }
+}
+
 fn Report.findings(self, kind: Kind) -> List<Finding> {
+  claim match kind {
+    :photographed => are_about(
+      result,
+      if @lists_views {
+        @survey.catalog.entries.filter(entry => @survey.view_count(entry.number) > 0)
+      } else {
+        []
+      },
+    )
+    :unphotographed => are_about(
+      result,
+      @survey.catalog.entries.filter(entry => @survey.view_count(entry.number) == 0),
+    )
+    :unknown => result.map(finding => finding.path) == @survey.unknown.map(name => name.path)
+    :ambiguous => result.map(finding => finding.path) == @survey.ambiguous.map(name => name.path)
+    :unnumbered => result.map(finding => finding.path) == @survey.unnumbered
+    :skipped => result.map(finding => finding.path) == @leftovers.skipped.map(each => each.path)
+  }
+
   match kind {
     :photographed => if @lists_views { photographed(@survey) } else { [] }
     :unphotographed => @survey.unphotographed().map(entry => about_entry(entry, ""))
@@ -73,7 +135,22 @@ fn Report.findings(self, kind: Kind) -> List<Finding> {
   }
 }
 
+spec fn are_about(findings: [Finding], entries: [Entry]) -> Bool {
+  findings.size == entries.size and every at, entry in entries {
+    findings[at].number == "{entry.number}" and findings[at].title == entry.title
+  }
+}
+
 fn photographed(survey: Survey) -> List<Finding> {
+  claim result
+    == survey.catalog.entries
+      .filter(entry => survey.view_count(entry.number) > 0)
+      .map(entry => Finding {
+        number: "{entry.number}",
+        title: entry.title,
+        detail: survey.view_count(entry.number).with_noun("view", "views"),
+      })
+
   survey.catalog.entries.filter_map(entry => {
     count = survey.view_count(entry.number)
     if count == 0 { none } else { about_entry(entry, count.with_noun("view", "views")) }
@@ -119,17 +196,44 @@ fn explain(reason: Reason) -> Text {
   }
 }
 
+data Tally { missing: Int, listed: Int }
+
+// Counts the objects, and then the parts.
+fn tallies(survey: Survey) -> (Tally, Tally) {
+  spec objects = survey.catalog.entries.filter(entry => entry.number.part == 0)
+  spec parts = survey.catalog.entries.filter(entry => entry.number.part > 0)
+  claim (result.0.listed, result.1.listed) == (objects.size, parts.size)
+  claim result.0.missing == objects.count(entry => survey.view_count(entry.number) == 0)
+  claim result.1.missing == parts.count(entry => survey.view_count(entry.number) == 0)
+
+  missing = survey.unphotographed()
+  whole = Tally {
+    missing: missing.count(entry => is_object(entry)),
+    listed: survey.catalog.entries.count(entry => is_object(entry)),
+  }
+
+  (
+    whole,
+    Tally {
+      missing: missing.size - whole.missing,
+      listed: survey.catalog.entries.size - whole.listed,
+    },
+  )
+}
+
 fn Report.summary(self) -> Text {
-  objects = @survey.catalog.entries.count(entry => is_object(entry))
-  parts = @survey.catalog.entries.size - objects
-  missing = @survey.unphotographed()
-  missing_objects = missing.count(entry => is_object(entry))
-  missing_parts = missing.size - missing_objects
+  spec totals = tallies(@survey)
+  claim result.starts_with(
+    "Unphotographed: {totals.0.missing.with_commas()} of {totals.0.listed.with_noun("object", "objects")}, and {totals.1.missing.with_commas()} of {totals.1.listed.with_noun("part", "parts")}.\n"
+  )
+  claim if @warning() is some(warning) { result.ends_with(warning) }
+
+  (objects, parts) = tallies(@survey)
   images = @survey.images.size.with_noun("image", "images")
   names = @survey.name_count.with_noun("name", "names")
   other_files = @leftovers.other_file_count.with_noun("other file", "other files")
   """
-    Unphotographed: {missing_objects.with_commas()} of {objects.with_noun("object", "objects")}, and {missing_parts.with_commas()} of {parts.with_noun("part", "parts")}.
+    Unphotographed: {objects.missing.with_commas()} of {objects.listed.with_noun("object", "objects")}, and {parts.missing.with_commas()} of {parts.listed.with_noun("part", "parts")}.
     The store has {images} under {names}, and {other_files}.
     {@warning() else ""}
     """

@@ -47,7 +47,7 @@ pub spec fn has_failed_to_read() -> Bool {
     or file_trees.metadata_of failed _
     or file_details.metadata failed _
     or file_details.metadata_of failed _
-    or any Walk.take_entry(entry: met) returned _ { met.event is :failed(_) }
+    or Walk.skip_unlisted_folder called
 }
 
 // Calls `on_image` for each name of each image, with its path below `top`. It only fails if `top`
@@ -61,7 +61,8 @@ pub fn walk(top: Path, on_image: fn(Str, ImageId)) -> Leftovers {
   // Links to folders go last, so that a folder in the store is surveyed under its own name. Under
   // a link's name, its images could take their year from the wrong folder.
   while state.folder_links.pop_front() is some(link) {
-    invariant state.leftovers.has_unreadable() == has_failed_to_read()
+    invariant if has_failed_to_read() { state.leftovers.has_unreadable() }
+    invariant if state.leftovers.has_unreadable() { has_failed_to_read() }
 
     state.visit_tree(
       top,
@@ -108,12 +109,8 @@ fn Walk.take_entry(
   on_image: fn(Str, ImageId),
 ) -> file_trees.WalkAction {
   // A folder that can't be listed comes as an event, and not as a failure.
-  claim if entry.event is :failed(_) or has_failed_to_read() { @leftovers.has_unreadable() }
-  claim if (old @leftovers).has_unreadable() { @leftovers.has_unreadable() }
-  claim not @leftovers.has_unreadable()
-    or (old @leftovers).has_unreadable()
-    or entry.event is :failed(_)
-    or has_failed_to_read()
+  claim (entry.event is :failed(_)) == Walk.skip_unlisted_folder called
+  claim @leftovers.has_unreadable() == ((old @leftovers).has_unreadable() or has_failed_to_read())
 
   match entry.event {
     :found(kind) => {
@@ -122,7 +119,7 @@ fn Walk.take_entry(
         :skip
       }
     }
-    :failed(reason) => @skip(path, :unreadable(reason))
+    :failed(reason) => @skip_unlisted_folder(path, reason)
     :leaving(..) => {}
   }
 
@@ -176,6 +173,10 @@ fn Walk.claim_folder(edit self, path: Str, folder: Metadata) -> Bool {
 
 fn Walk.skip(edit self, path: Str, reason: Reason) {
   @leftovers.skipped.push(Skipped { path, reason })
+}
+
+fn Walk.skip_unlisted_folder(edit self, path: Str, cause: system.FsError) {
+  @skip(path, :unreadable(cause))
 }
 
 fn file_name(path: Str) -> Str { path.cut_last('/').1 else path }
