@@ -52,16 +52,54 @@ fn indented(all: [Text]) -> Text {
 
 // One table for a spreadsheet, which needs the byte-order mark to read it as UTF-8.
 pub fn Report.as_csv(self) -> Text {
+  // It reads back as the header, and then a row for each finding.
+  claim result.starts_with("\u{feff}")
+    and csv.is_written_table(result.bytes[3..], @table_of(Kind.all), ',', true)
+
   var sheet = csv.Writer.for_people(',')
-  sheet.write_row(["finding", "number", "title", "path", "detail"])
-  for kind in Kind.all {
-    for finding in @findings(kind) {
-      path = printf.replace_control_chars(finding.path)
-      sheet.write_row([kind.name, finding.number, finding.title, path, finding.detail])
+  sheet.write_row(header)
+  proof csv.written_table_grows(sheet.pending_text(), "", [header], 0, sheet)
+  for kind_at, kind in Kind.all {
+    invariant holds(sheet, @table_of(Kind.all[..kind_at]))
+
+    findings = @findings(kind)
+    spec above = @table_of(Kind.all[..kind_at])
+    for at, finding in findings {
+      invariant holds(sheet, above + rows(kind, findings[..at]))
+
+      spec before = sheet.pending_text()
+      cells = row(kind, finding)
+      sheet.write_row(cells)
+      spec table = above + rows(kind, findings[..at]) + [cells]
+      proof csv.written_table_grows(sheet.pending_text(), before, table, table.size - 1, sheet)
     }
   }
 
   "\u{feff}{sheet.take_text()}"
+}
+
+const header: List<Text> = ["finding", "number", "title", "path", "detail"]
+
+fn row(kind: Kind, finding: Finding) -> List<Text> {
+  claim result.size == header.size
+  claim result[1] == finding.number and result[3] == printf.replace_control_chars(finding.path)
+
+  path = printf.replace_control_chars(finding.path)
+  [kind.name, finding.number, finding.title, path, finding.detail]
+}
+
+spec fn rows(kind: Kind, findings: [Finding]) -> [List<Text>] {
+  findings.map(finding => row(kind, finding))
+}
+
+spec fn Report.table_of(self, kinds: [Kind]) -> [List<Text>] {
+  [header] + kinds.flat_map(kind => rows(kind, @findings(kind)))
+}
+
+spec fn holds(sheet: csv.Writer, table: [List<Text>]) -> Bool {
+  sheet.separator_byte() == ','
+    and sheet.escapes_formulas()
+    and csv.is_written_table(sheet.pending_text(), table, ',', true)
 }
 
 fn lines(kind: Kind, findings: [Finding]) -> List<Text> {
