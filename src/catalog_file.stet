@@ -15,31 +15,111 @@ pub fn parse(text: Str) -> Catalog {
     fail InvalidCatalog { problems: ["line {e.line}: {e.kind.message()}"] }
   }
 
+  from_rows(rows)
+}
+
+spec fn numbers_in(row: Row) -> [Number] { read_numbers(row.number) else [] }
+
+// Each number in the rows, with its row's title.
+spec fn written_entries(rows: [Row]) -> [Entry] {
+  rows.flat_map(row => numbers_in(row).map(number => Entry { number, title: row.title }))
+}
+
+spec fn has_no_repeats(entries: [Entry]) -> Bool {
+  every later in 0..entries.size {
+    every earlier in 0..later { entries[earlier].number != entries[later].number }
+  }
+}
+
+spec fn has_number(entries: [Entry], number: Number) -> Bool {
+  any entry in entries { entry.number == number }
+}
+
+fn from_rows(rows: [Row]) -> Catalog {
+  // The catalog is refused just when a row can't be read or a number comes twice.
+  claim succeeds
+    == ((every row in rows { read_numbers(row.number) is not none })
+      and has_no_repeats(written_entries(rows)))
+
+  // It lists what the rows name and the objects of those parts, once each, and nothing else.
+  claim if succeeds {
+    every number: Number {
+      result.lists(number) == any entry in written_entries(rows) {
+        number == entry.number or number == entry.number.object()
+      }
+    }
+  }
+
+  claim if succeeds { has_no_repeats(result.entries) }
+  claim if succeeds {
+    every entry in written_entries(rows) { result.entries.has(entry) }
+  }
+
+  (entries, first_lines) = entries_of(rows)
+  Catalog.new(with_missing_objects(entries, first_lines))
+}
+
+// Also returns the line that each number is on.
+fn entries_of(rows: [Row]) -> (List<Entry>, Map<Number, Int>) {
+  claim succeeds
+    == ((every row in rows { read_numbers(row.number) is not none })
+      and has_no_repeats(written_entries(rows)))
+  claim if succeeds { result.0 == written_entries(rows) }
+  claim if succeeds {
+    every number: Number { result.1.has(number) == has_number(result.0, number) }
+  }
+
   var entries = List<Entry>(), first_lines = Map<Number, Int>(), problems = List<Text>()
-  for row in rows {
+  for at, row in rows {
+    invariant every number: Number { first_lines.has(number) == has_number(entries, number) }
+    invariant problems.is_empty()
+      == ((every earlier in rows[..at] { read_numbers(earlier.number) is not none })
+        and has_no_repeats(entries))
+    invariant entries == written_entries(rows[..at])
+
     listed = read_numbers(row.number) else {
       problems.push("line {row.line}: \"{row.number}\" isn't a number like 1987.12.3 or 1987.12.3a")
       continue
     }
 
-    for number in listed {
+    spec before = entries
+    for count, number in listed {
+      invariant every each: Number { first_lines.has(each) == has_number(entries, each) }
+      invariant problems.is_empty()
+        == ((every earlier in rows[..at] { read_numbers(earlier.number) is not none })
+          and has_no_repeats(entries))
+      invariant entries
+        == before + listed[..count].map(each => Entry { number: each, title: row.title })
+
       if first_lines.get(number) is some(line) {
         problems.push("line {row.line}: {number} is already on line {line}")
       } else {
         first_lines[number] = row.line
-        entries.push(Entry { number, title: row.title })
       }
+
+      entries.push(Entry { number, title: row.title })
     }
   }
 
   if not problems.is_empty() { fail InvalidCatalog { problems } }
+  (entries, first_lines)
+}
 
-  // A catalog may have rows for an object's parts, and none for the object.
+// A catalog may have rows for an object's parts, and none for the object.
+fn with_missing_objects(take entries: List<Entry>, first_lines: Map<Number, Int>) -> List<Entry> {
+  proved require every number: Number { first_lines.has(number) == has_number(entries, number) }
+  proved require has_no_repeats(entries)
+  claim has_no_repeats(result) and every entry in old entries { result.has(entry) }
+  claim every number: Number {
+    has_number(result, number)
+      == any entry in old entries { number == entry.number or number == entry.number.object() }
+  }
+
   for object in Set.of(entries.map(entry => entry.number.object())) {
     if not first_lines.has(object) { entries.push(Entry { number: object, title: "" }) }
   }
 
-  Catalog.new(entries)
+  entries
 }
 
 fn read_rows(text: Str) -> List<Row> {
