@@ -1,6 +1,8 @@
 // Reads the catalog from CSV. Unlike a file name, a number here has to be written in the standard
 // way, and any doubt about one stops the survey: a row that was skipped could be the one that makes
 // a name ambiguous.
+part proofs/catalog_rows
+
 import csv
 import ./catalog { Catalog, Entry }
 import ./numbers { Number, Part }
@@ -158,17 +160,56 @@ fn read_numbers(written: Str) -> List<Number>? {
   parts.map(part => Number { ..object, part })
 }
 
-fn read_parts(written: Str) -> List<Part>? {
-  var parts = List<Part>()
-  for piece in written.split(',') {
-    (from, to) = piece.cut('-')
-    first = try numbers.read_part(from.trim())
-    last = try numbers.read_part((to else from).trim())
+// Whether a piece such as a-c or e takes in the part.
+spec fn has_part(piece: Str, part: Part) -> Bool {
+  read_range(piece) is some((first, last)) and first <= part <= last
+}
 
-    // Past z, a range doesn't say whether the museum goes on with aa, ab or with aa, bb.
-    if to is not none and not (first < last <= numbers.last_single_letter) { return none }
-    for part in first..=last { parts.push(part) }
+fn read_parts(written: Str) -> List<Part>? {
+  claim (result is not none) == every piece in written.split(',') { read_range(piece) is not none }
+  claim if result is some(parts) {
+    every part: Part {
+      parts.has(part) == any piece in written.split(',') { has_part(piece, part) }
+    }
+  }
+
+  var parts = List<Part>()
+  spec var done: [Str] = []
+  for piece in written.split(',') {
+    invariant done + _rest.remaining() == written.split(',').remaining()
+    invariant every earlier in done { read_range(earlier) is not none }
+    invariant every part: Part {
+      parts.has(part) == any earlier in done { has_part(earlier, part) }
+    }
+
+    (first, last) = try read_range(piece)
+    parts.append(parts_between(first, last))
+    spec done = done + [piece]
   }
 
   parts
+}
+
+fn parts_between(first: Part, last: Part) -> List<Part> {
+  claim every part: Part { result.has(part) == (first <= part <= last) }
+
+  var parts = List<Part>()
+  for part in first..last + 1 {
+    invariant every each: Part { parts.has(each) == (first <= each < part) }
+
+    parts.push(part)
+  }
+
+  parts
+}
+
+// Reads the ends of a range such as a-c. A single part is both ends.
+fn read_range(piece: Str) -> (Part, Part)? {
+  (from, to) = piece.cut('-')
+  first = try numbers.read_part(from.trim())
+  last = try numbers.read_part((to else from).trim())
+
+  // Past z, a range doesn't say whether the museum goes on with aa, ab or with aa, bb.
+  if to is not none and not (first < last <= numbers.last_single_letter) { return none }
+  (first, last)
 }

@@ -59,3 +59,33 @@ test "a file that isn't a catalog is refused" {
   expect problems(each("", "1987.12.3\n")) == ["the first row has to name a column \"number\""]
   expect problems("number,title\n1987.12.3,\"Jug\n") == ["line 2: a quote isn't closed"]
 }
+
+type Letter = Int where 0 <= it < 26
+
+// An object's row has any set of parts, and each stretch of them is written as a range.
+test "rows list exactly their parts, with any separator" (objects: List<Set<Letter>>) {
+  alphabet = "abcdefghijklmnopqrstuvwxyz"
+  separator = each(",", ";", "\t", "|")
+  var text = "title{separator}number\n", expected = List<Text>()
+  for index, letters in objects {
+    number = "1987.12.{index + 1}"
+    var pieces = List<Text>(), piece = ""
+    expected.push(if letters.is_empty() { "{number} Set {index}" } else { number })
+    for at in 0..26 {
+      if not letters.any(letter => letter == at) { continue }
+      letter = alphabet[at..at + 1]
+      expected.push("{number}{letter} Set {index}")
+      piece = if piece.is_empty() { letter } else { "{piece[..1]}-{letter}" }
+      if not letters.any(next => next == at + 1) { pieces.push(replace(edit piece, "")) }
+    }
+
+    text.add("Set {index}{separator}\"{number}{pieces.join(",")}\"\n")
+  }
+
+  expect listing(text) == expected
+}
+
+test "years run from 1600 to 2099" {
+  expect listing("number\n2099.1.1\n1600.1.1\n") == ["1600.1.1", "2099.1.1"]
+  expect problems("number\n1599.1.1\n2100.1.1\n").size == 2
+}

@@ -16,6 +16,9 @@ pub const whole: Part = 0
 pub const last_single_letter = 26
 const last_letter_pair = 26 + 26 * 26
 
+// A letter's place in the alphabet, counted from 1.
+pub spec fn place_of(letter: u8) -> Int { Int(letter) - 96 }
+
 // Reads a part's name, which is one or two lower-case letters, or one letter repeated.
 pub fn read_part(letters: Str) -> Part? {
   if not letters.bytes.all(letter => letter is 'a'..='z') { return none }
@@ -31,6 +34,10 @@ pub fn is_one_letter_repeated(letters: Str) -> Bool {
 }
 
 pub fn part_letters(part: Part) -> Text {
+  // No two parts are printed alike.
+  claim if part == whole { result == "" } else { read_part(result) == part }
+  claim if 1 <= part <= last_single_letter { result.size == 1 }
+
   if part == whole { return "" }
   last = "{Char(u8(Int('a') + (part - 1) % 26))}"
   if part <= last_single_letter { return last }
