@@ -6,28 +6,47 @@ import ./tokens { Token }
 // Nobody named files by the day's date before this, so 1987-12-10 is a catalog number.
 const first_digital_year = 1990
 
-// Joins each date into one token, which is neither a number nor a word.
+// What's left of a date. It has no digits and no letters, so nothing can be read from it.
+pub const blank = "#"
+
+// The name with one blank in place of each date, and nothing else changed.
+pub spec fn without_dates(name: [Token]) -> [Token] {
+  decreases name.size
+
+  first = name.first() else return []
+  match date_size(name) {
+    some(size) => [Token { ..first, text: blank }] + without_dates(name[size..])
+    none => [first] + without_dates(name[1..])
+  }
+}
+
 pub fn set_aside(name: [Token]) -> List<Token> {
-  var joined = List<Token>(), at = 0
+  claim result == without_dates(name)
+
+  var kept = List<Token>(), at = 0
   while at < name.size {
-    if date_at_start(name[at..]) is some((date, token_count)) {
-      joined.push(Token { ..name[at], text: "{date}" })
+    invariant 0 <= at <= name.size and kept + without_dates(name[at..]) == without_dates(name)
+
+    if date_size(name[at..]) is some(token_count) {
+      kept.push(Token { ..name[at], text: blank })
       at += token_count
     } else {
-      joined.push(name[at])
+      kept.push(name[at])
       at += 1
     }
   }
 
-  joined
+  kept
 }
 
-// Returns a date that's written as 20190412, 2019-04-12, 2019_04_12 or 2019.04.12, and how many
-// tokens it takes.
-fn date_at_start(name: [Token]) -> (time.Date, Int)? {
+// Returns how many tokens a date takes, if the name begins with one that's written as 20190412,
+// 2019-04-12, 2019_04_12 or 2019.04.12.
+fn date_size(name: [Token]) -> Int? {
+  claim if result is some(size) { 1 <= size <= name.size }
+
   first = name[0]
   if first.text.size == 8 and not first.is_word() {
-    return (try file_date(first.text[..4], first.text[4..6], first.text[6..]), 1)
+    return if is_file_date(first.text[..4], first.text[4..6], first.text[6..]) { 1 } else { none }
   }
 
   [year, month, day, ..] = name else return none
@@ -36,10 +55,9 @@ fn date_at_start(name: [Token]) -> (time.Date, Int)? {
   // With dots and no leading zero, as in 2019.11.12, it's the catalog's own spelling of a number.
   is_padded = month.text.starts_with("0") or day.text.starts_with("0")
   if month.separator == "." and not is_padded { return none }
-  (try file_date(year.text, month.text, day.text), 3)
+  if is_file_date(year.text, month.text, day.text) { 3 } else { none }
 }
 
-fn file_date(year: Str, month: Str, day: Str) -> time.Date? {
-  date = try time.Date.read("{year}-{month}-{day}")
-  if date.year >= first_digital_year { date } else { none }
+fn is_file_date(year: Str, month: Str, day: Str) -> Bool {
+  time.Date.read("{year}-{month}-{day}") is some(date) and date.year >= first_digital_year
 }

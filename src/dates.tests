@@ -77,3 +77,14 @@ test "the catalog's own spelling is never a date, nor are folders" (days: DaysSi
     expect credited(path, date) == [number]
   }
 }
+
+test "every day from 1990 to 2099 is blanked out, in each spelling" {
+  for days in 0..40_177 {
+    date = day_after(days)
+    for separator in ["-", "_", ".", ""] {
+      if separator == "." and date.month >= 10 and date.day >= 10 { continue }
+      name = tokens.tokenize("img {written(date, separator)} 7")
+      expect set_aside(name).map(token => token.text) == ["img", blank, "7"]
+    }
+  }
+}

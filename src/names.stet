@@ -8,7 +8,18 @@ import ./verdicts { Doubt, Reading }
 
 // `path` is below the top of the store, and ends in the image's extension.
 pub fn readings(path: Str) -> List<Reading> {
-  names = path.cut_last('.').0.split('/').map(name => tokenize(name))
+  read_tokens(path.cut_last('.').0.split('/').map(name => tokenize(name)))
+}
+
+// `names` has the folders' names, and then the image's.
+fn read_tokens(names: [List<Token>]) -> List<Reading> {
+  // A reading is doubtful unless it's found with the dates blanked out.
+  spec blanked = names.map(name => dates.without_dates(name))
+  claim every reading in result {
+    reading.doubt is some(:date)
+      or read_below(blanked[..names.size - 1], blanked[names.size - 1]).has(reading)
+  }
+
   undated = names.map(name => dates.set_aside(name))
   found = read_below(undated[..undated.size - 1], undated[undated.size - 1])
   if not found.is_empty() { return found }

@@ -66,6 +66,17 @@ pub fn Survey.add(edit self, path: Str, image: ImageId, readings: [Reading]) {
     }
   }
 
+  // A doubtful reading, such as a date's, never gives credit that a sure one doesn't.
+  claim every number: Number {
+    if @has_view(number, image) and not (old self).has_view(number, image) {
+      any reading in readings {
+        reading.doubt is none and any shown: Number {
+          counts_for(shown, number) and verdicts.shows(@catalog, reading, shown)
+        }
+      }
+    }
+  }
+
   // An image is one view at most, however many links lead to it.
   claim every number: Number {
     is_new = @has_view(number, image) and not (old self).has_view(number, image)
