@@ -1,7 +1,7 @@
 // Finds every way to read a catalog number in an image's path. It doesn't look at the catalog.
 import ./dates
 import ./folders
-import ./numbers { Number }
+import ./numbers { Number, Span }
 import ./selections { Selection }
 import ./tokens { Token, tokenize }
 import ./verdicts { Doubt, Reading }
@@ -29,29 +29,71 @@ fn read_tokens(names: [List<Token>]) -> List<Reading> {
   doubted(without_separators(name) + with_full_year(name), :date)
 }
 
+// Whether the item is all of some run of digits, or the end of a number with no separators that
+// begins the name.
+spec fn has_item(name: [Token], item: Int) -> Bool {
+  selections.writes_item(name, item)
+    or (name.first() is some(first)
+      and any cut in 5..first.text.size { first.text.bytes[cut..].parse_digits(10) == item })
+}
+
+spec fn has_span(name: [Token], span: Span) -> Bool {
+  has_item(name, span.first_item)
+    and has_item(name, span.last_item)
+    and selections.writes_part(name, span.first_part)
+    and selections.writes_part(name, span.last_part)
+}
+
+spec fn has_all(name: [Token], readings: [Reading]) -> Bool {
+  every reading in readings {
+    every span in reading.spans { has_span(name, span) }
+  }
+}
+
 fn read_below(above: [List<Token>], name: [Token]) -> List<Reading> {
-  // The inside of a full number isn't read again as a shorter one.
-  head = name[..first_full_number(name) else name.size]
-  ranges = ranges_ending_at(head.size, name, above)
-  if not ranges.is_empty() {
-    return Set.of(ranges + with_full_year(name[head.size + 3..])).keys()
+  // Items and parts come only from the tokens that spell them, in the name or its own folder.
+  claim every reading in result {
+    every span in reading.spans {
+      has_span(name, span)
+        or (above.last() is some(folder) and selections.writes_span(folder, span))
+    }
   }
 
-  var found = in_shorter_forms(head, above) + with_full_year(name)
-  if head.size == name.size and above.last() is some(folder) {
-    found.extend(with_full_year(folder))
+  full_at = first_full_number(name) else name.size
+  ranges = ranges_ending_at(full_at, name, above)
+  if not ranges.is_empty() {
+    return Set.of(ranges + with_full_year(name[full_at + 3..])).keys()
   }
+
+  // The inside of a full number isn't read again as a shorter one.
+  var found = in_shorter_forms(head_before(name, full_at), above) + with_full_year(name)
+  if full_at == name.size and above.last() is some(folder) { found.extend(with_full_year(folder)) }
 
   Set.of(found).keys()
 }
 
+// In "12.3 c1950.1.1", the c goes with the full number, and isn't a part of item 3.
+fn head_before(name: [Token], at: Int) -> [Token] {
+  claim every span: Span {
+    if has_span(result, span) { has_span(name, span) }
+  }
+
+  has_letters =
+    0 < at < name.size and name[at].gap is :attached and name[at - 1].gap is not :attached
+  if has_letters { name[..at - 1] } else { name[..at] }
+}
+
 fn in_shorter_forms(name: [Token], above: [List<Token>]) -> List<Reading> {
+  claim has_all(name, result)
+
   with_short_year(name) + without_separators(name) + with_help_of_folders(name, above)
 }
 
 // In 87.12.3a-1987.12.3c, the full number isn't a rival to the shorter one, but ends its range of
 // parts. Returns the readings in which the full number at this position does that.
 fn ranges_ending_at(at: Int, name: [Token], above: [List<Token>]) -> List<Reading> {
+  claim has_all(name, result)
+
   object = tokens.full_number(name[at..]) else return []
   if name[at].gap is not :hyphen | :range { return [] }
   part = numbers.read_part(name.get(at + 3)?.text else return []) else return []
@@ -62,6 +104,8 @@ fn ranges_ending_at(at: Int, name: [Token], above: [List<Token>]) -> List<Readin
 
 // The rest of the number has to begin the name, or 2019/DSC_0012-3.jpg would be 2019.12.3.
 fn with_help_of_folders(name: [Token], above: [List<Token>]) -> List<Reading> {
+  claim selections.writes_all(name, result)
+
   var found = above
     .filter_map(folder => folders.year_of(folder))
     .flat_map(year => from_gift(year, name).readings)
@@ -82,6 +126,8 @@ fn first_full_number(name: [Token]) -> Int? {
 
 // Two digits are common in labels, so they're only a year if they're the name's first.
 fn with_short_year(name: [Token]) -> List<Reading> {
+  claim selections.writes_all(name, result)
+
   at = name.find_where(token => not token.is_word()) else return []
   if name[at].text.size != 2 { return [] }
   short_year = name[at].value() else return []
@@ -95,6 +141,8 @@ fn with_short_year(name: [Token]) -> List<Reading> {
 
 // Reads a name that begins with digits such as 1987012003, by every cut between gift and item.
 fn without_separators(name: [Token]) -> List<Reading> {
+  claim has_all(name, result)
+
   first = name.first() else return []
   if first.value() is none or first.text.size < 6 { return [] }
   digits = first.text
@@ -115,6 +163,8 @@ fn without_separators(name: [Token]) -> List<Reading> {
 
 // A number with all four digits of its year can be anywhere in the name.
 fn with_full_year(name: [Token]) -> List<Reading> {
+  claim selections.writes_all(name, result)
+
   var found = List<Reading>(), listed = Set<Int>()
   for at, token in name {
     year = token.full_year() else continue
@@ -130,6 +180,8 @@ fn with_full_year(name: [Token]) -> List<Reading> {
 }
 
 fn from_year_at(name: [Token], at: Int, year: Int) -> Selection {
+  claim selections.writes_all(name, result.readings)
+
   if not (name.get(at + 1)?.is_next_field() else false) { return Selection {} }
   selection = from_gift(year, name[at + 1..])
   if not tokens.has_series_letters(name, at) { return selection }
@@ -137,6 +189,9 @@ fn from_year_at(name: [Token], at: Int, year: Int) -> Selection {
 }
 
 fn from_gift(year: Int, rest: [Token]) -> Selection {
+  claim result.readings.is_empty()
+    or (rest.size > 1 and selections.writes_all(rest[1..], result.readings))
+
   [gift, item, ..] = rest else return Selection {}
   if not item.is_next_field() { return Selection {} }
   selections.read(year, gift.value() else return Selection {}, rest[1..])

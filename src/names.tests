@@ -346,3 +346,10 @@ test "a repeated item ends a range only in the cut that has that item" {
 test "a date doesn't end a range of parts" {
   expect read("2019.4.12a-2019.04.12c.jpg") == "2019.4.12a"
 }
+
+test "a letter that has a full number after it isn't a part of the number before it" {
+  expect read("1987.12.3 c1950.1.1.jpg") == "1987.12.3 | 1950.1.1?"
+  expect read("1987/12.3 c1950.1.1.jpg") == "1987.12.3 | 1950.1.1?"
+  expect read("1987.12/3a-L1950.1.1.jpg") == "1987.12.3a | 1950.1.1?"
+  expect read("1987/12.3c1950.1.1.jpg") == "1987.12.3c | 1950.1.1?"
+}

@@ -1,4 +1,5 @@
 // Reads the end of a number: the items, and the parts of them, that the picture shows.
+import ./dates
 import ./numbers { Number, Part, Span }
 import ./tokens { Gap, Token, full_number }
 import ./verdicts { Doubt, Reading }
@@ -10,6 +11,8 @@ data Habit {
   plain_gap_is_range: Bool,  // a_c is a to c, and not a and c
   run_is_one_part: Bool,     // ab is the part after aa, and not a and b
 }
+
+const alphabet = "abcdefghijklmnopqrstuvwxyz"
 
 const habits = all_habits()
 
@@ -29,12 +32,63 @@ fn all_habits() -> List<Habit> {
 // `token_count` is how far the longest reading goes.
 pub data Selection { readings: List<Reading> = [], token_count: Int = 0 }
 
+// Whether the word is the part's name, or a stretch of the alphabet that has it, as abc has b.
+pub spec fn names_part(word: Str, part: Part) -> Bool {
+  numbers.read_part(word) == part
+    or (alphabet.contains(word) and any letter in word.bytes { numbers.place_of(letter) == part })
+}
+
+// A letter that stands apart and has digits after it, as in _v2, doesn't count.
+pub spec fn writes_part(tokens: [Token], part: Part) -> Bool {
+  part == numbers.whole or any at, token in tokens {
+    names_part(token.text, part)
+      and (token.gap is :attached or tokens.get(at + 1)?.gap != Gap.attached)
+  }
+}
+
+pub spec fn writes_item(tokens: [Token], item: Int) -> Bool {
+  any token in tokens { token.value() == item }
+}
+
+// Whether each end of the span is spelled out by a token, and not by a piece of one.
+pub spec fn writes_span(tokens: [Token], span: Span) -> Bool {
+  writes_item(tokens, span.first_item)
+    and writes_item(tokens, span.last_item)
+    and writes_part(tokens, span.first_part)
+    and writes_part(tokens, span.last_part)
+}
+
+pub spec fn writes_all(tokens: [Token], readings: [Reading]) -> Bool {
+  every reading in readings {
+    every span in reading.spans { writes_span(tokens, span) }
+  }
+}
+
+// The labels that are known by name spell no item and no part, and nor does a date's blank.
+pub proof fn labels_spell_nothing(word: Str, part: Part) {
+  require word is "b&w" | "b+w" | "x-ray" | "x_ray" | "x ray" or word == dates.blank
+
+  claim word.parse_digits(10) is none and not names_part(word, part)
+}
+
+// Nor does any word of three letters or more, unless it's like ccc or abc.
+pub proof fn words_spell_nothing(word: Str, part: Part) {
+  require word.size >= 3, word[0].is_letter()
+  require not alphabet.contains(word), any letter in word.bytes { letter != word[0] }
+
+  claim word.parse_digits(10) is none and not names_part(word, part)
+}
+
 // Finds each way to read the tokens from the item on. Whatever follows the number, such as "front"
 // or "02", labels the view and is ignored.
 pub fn read(year: Int, gift: Int, tokens: [Token]) -> Selection {
+  claim writes_all(tokens, result.readings)
+
   var selection = Selection {}
   item = tokens.first()?.value() else return selection
   for habit in habits {
+    invariant writes_all(tokens, selection.readings)
+
     var reader = Reader { tokens, habit }
     reader.read_list(Number { year, gift, item })
     selection.token_count = max(selection.token_count, reader.at)
@@ -56,11 +110,19 @@ type Reader {
   doubt: Doubt? = none,
   caption_item: Number? = none,
 }
+  claim every span in @spans { writes_span(@tokens, span) }
 
 // Reads a list such as 3a+5-7+1990.1.2, whose first item is the current token.
 fn Reader.read_list(edit self, first: Number) {
+  proved require writes_item(@tokens, first.item) and first.part == numbers.whole
+  claim @tokens == old @tokens
+
   var object = first
   loop {
+    invariant @tokens == old @tokens
+      and writes_item(@tokens, object.item)
+      and object.part == numbers.whole
+
     @read_item(object)
     if @tokens.get(@at)?.gap != Gap.list { return }
     if full_number(@tokens[@at..]) is some(next) {
@@ -80,6 +142,9 @@ fn Reader.read_list(edit self, first: Number) {
 
 // Reads an item, whose token is the current one, and its parts or the end of its range.
 fn Reader.read_item(edit self, object: Number) {
+  proved require writes_item(@tokens, object.item) and object.part == numbers.whole
+  claim @tokens == old @tokens
+
   @at += 1
   parts = @first_parts(@at)
   if parts.is_empty() {
@@ -93,6 +158,9 @@ fn Reader.read_item(edit self, object: Number) {
 }
 
 fn Reader.read_range_end(edit self, first: Number) -> Int? {
+  claim @tokens == old @tokens
+  claim if result is some(item) { writes_item(@tokens, item) }
+
   gap = (try @tokens.get(@at)).gap
   if gap is not :hyphen | :range { return none }
   if full_number(@tokens[@at..]) is some(last) {
@@ -140,6 +208,8 @@ fn Reader.doubt_if_number_goes_on(edit self) {
 
 // Returns the parts in the word that follows an item, if it isn't a label.
 fn Reader.first_parts(self, at: Int) -> List<Part> {
+  claim every part in result { writes_part(@tokens, part) }
+
   token = @tokens.get(at) else return []
   is_attached = token.gap is :attached
   if not is_attached and @is_numbered_label(at) { return [] }
@@ -156,7 +226,9 @@ fn Reader.first_parts(self, at: Int) -> List<Part> {
 
 // Returns the parts in a stretch of the alphabet, such as "abc", or nothing for any other word.
 fn alphabet_run(word: Str) -> List<Part> {
-  if not "abcdefghijklmnopqrstuvwxyz".contains(word) { return [] }
+  claim every part in result { names_part(word, part) }
+
+  if not alphabet.contains(word) { return [] }
   var parts = List<Part>()
   for at in 0..word.size {
     parts.push(numbers.read_part(word[at..at + 1]) else panic("a letter is a part"))
@@ -168,6 +240,9 @@ fn alphabet_run(word: Str) -> List<Part> {
 // Takes what comes next as another part, or as the end of a range of them, if it's either. It then
 // stands at that part's token.
 fn Reader.read_further_part(edit self, object: Number) -> Bool {
+  proved require writes_item(@tokens, object.item)
+  claim @tokens == old @tokens
+
   gap = @tokens.get(@at)?.gap else return false
   part_at = @part_after_repeated_number(object) else @at
   token = @tokens[part_at]

@@ -51,17 +51,38 @@ fn class_of(byte: u8) -> Class {
   }
 }
 
-pub fn tokenize(name: Str) -> List<Token> {
-  text = name.lower_ascii().replace("–", "-")
+pub fn tokenize(name: Str) -> List<Token> { tokens_in(name.lower_ascii().replace("–", "-")) }
+
+// Whether these digits stand in the text with no digit on either side, unlike the 1 of 10.
+spec fn is_whole_run(text: [u8], digits: [u8]) -> Bool {
+  any start in 0..text.size {
+    end = start + digits.size
+    appears_at(text, digits, start)
+      and (start == 0 or not text[start - 1].is_digit())
+      and (end == text.size or not text[end].is_digit())
+  }
+}
+
+spec fn keeps_digits_whole(text: [u8], tokens: [Token]) -> Bool {
+  every token in tokens {
+    if token.value() is not none { is_whole_run(text, token.text) }
+  }
+}
+
+fn tokens_in(text: Str) -> List<Token> {
+  claim keeps_digits_whole(text, result)
+
   var tokens = List<Token>(), separator = "", at = 0
   var joining_word: Gap? = none
   while at < text.size {
-    class = class_of(text[at])
+    invariant keeps_digits_whole(text, tokens)
+    invariant 0 <= at <= text.size
+    invariant not (0 < at < text.size and text[at - 1].is_digit() and text[at].is_digit())
+
     start = at
-    while at < text.size and class_of(text[at]) == class { at += 1 }
-    if class is :letter { at = end_of_label(text, start) else at }
+    at = end_of_run(text, start)
     run = text[start..at]
-    if class is :punctuation {
+    if class_of(text[start]) is :punctuation {
       separator = run
     } else if gap_of_word(run) is some(gap) {
       joining_word = gap
@@ -74,12 +95,31 @@ pub fn tokenize(name: Str) -> List<Token> {
   tokens
 }
 
+fn end_of_run(text: Str, start: Int) -> Int {
+  require 0 <= start < text.size
+  claim start < result <= text.size
+  claim if class_of(text[start]) is :letter and end_of_label(text, start) is some(end) {
+    result == end
+  } else {
+    (every at in start..result { class_of(text[at]) == class_of(text[start]) })
+      and (result == text.size or class_of(text[result]) != class_of(text[start]))
+  }
+
+  class = class_of(text[start])
+  if class is :letter and end_of_label(text, start) is some(end) { return end }
+  var end = start + 1
+  while end < text.size and class_of(text[end]) == class { end += 1 }
+  end
+}
+
 // Each of these is kept as one word, so that its single letters aren't taken for parts.
 const compound_labels: List<Text> = ["b&w", "b+w", "x-ray", "x_ray", "x ray"]
 
 // Returns where a compound label ends, if one begins here. Attached to digits, as in 3b&w, its
 // first letter is a part after all.
 fn end_of_label(text: Str, start: Int) -> Int? {
+  claim if result is some(end) { start < end <= text.size and text[end - 1].is_letter() }
+
   if text.get(start - 1) is some(before) and before.is_digit() { return none }
   label = try compound_labels.first_where(label => text[start..].starts_with(label))
   end = start + label.size
