@@ -9,6 +9,8 @@ const first_digital_year = 1990
 // What's left of a date. It has no digits and no letters, so nothing can be read from it.
 pub const blank = "#"
 
+pub fn is_blank(token: Token) -> Bool { token.text == blank }
+
 // The name with one blank in place of each date, and nothing else changed.
 pub spec fn without_dates(name: [Token]) -> [Token] {
   decreases name.size

@@ -353,3 +353,14 @@ test "a letter that has a full number after it isn't a part of the number before
   expect read("1987.12/3a-L1950.1.1.jpg") == "1987.12.3a | 1950.1.1?"
   expect read("1987/12.3c1950.1.1.jpg") == "1987.12.3c | 1950.1.1?"
 }
+
+test "a date after a list or a range of items is ignored too" {
+  date = each("2019_04_12", "2019-04-12", "20190412")
+  expect read("1987_12_1_to_3_{date}.jpg") == "1987.12.1 to 3"
+  expect read("1987_12_1+3_{date}.jpg") == "1987.12.1 + 1987.12.3"
+  expect read("1987_12_1, 3_{date}.jpg") == "1987.12.1 + 1987.12.3"
+}
+
+test "a date doesn't hide a caption's word" {
+  expect read("1987.12.1, 10{each(" ", ".")}2019-04-12 scale.jpg") == "1987.12.1 [1987.12.10]"
+}

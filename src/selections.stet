@@ -194,16 +194,15 @@ fn Reader.further_item(self) -> Int? {
 fn Reader.may_begin_caption(self) -> Bool {
   separator = @tokens[@at].separator
   if not (separator.ends_with(" ") and separator.trim_end().ends_with(",")) { return false }
-  next = @tokens.get(@at + 1) else return false
+  next = @tokens[@at + 1..].first_where(token => not dates.is_blank(token)) else return false
   next.is_word() and next.gap is not :attached and @first_parts(@at + 1).is_empty()
 }
 
 // In 1987.12.3+13.1, the 13 could be an item or a gift.
 fn Reader.doubt_if_number_goes_on(edit self) {
   next = @tokens.get(@at + 1) else return
-  if not next.is_word() and next.is_next_field() and next.separator == @tokens[0].separator {
-    @doubt = :shortened_number
-  }
+  if next.is_word() or dates.is_blank(next) { return }
+  if next.is_next_field() and next.separator == @tokens[0].separator { @doubt = :shortened_number }
 }
 
 // Returns the parts in the word that follows an item, if it isn't a label.
