@@ -3,6 +3,7 @@ import ./dates
 import ./folders
 import ./numbers { Number, Span }
 import ./selections { Selection }
+import ./spellings
 import ./tokens { Token, tokenize }
 import ./verdicts { Doubt, Reading }
 
@@ -32,7 +33,7 @@ fn read_tokens(names: [List<Token>]) -> List<Reading> {
 // Whether the item is all of some run of digits, or the end of a number with no separators that
 // begins the name.
 spec fn has_item(name: [Token], item: Int) -> Bool {
-  selections.writes_item(name, item)
+  spellings.writes_item(name, item)
     or (name.first() is some(first)
       and any cut in 5..first.text.size { first.text.bytes[cut..].parse_digits(10) == item })
 }
@@ -40,8 +41,8 @@ spec fn has_item(name: [Token], item: Int) -> Bool {
 spec fn has_span(name: [Token], span: Span) -> Bool {
   has_item(name, span.first_item)
     and has_item(name, span.last_item)
-    and selections.writes_part(name, span.first_part)
-    and selections.writes_part(name, span.last_part)
+    and spellings.writes_part(name, span.first_part)
+    and spellings.writes_part(name, span.last_part)
 }
 
 spec fn has_all(name: [Token], readings: [Reading]) -> Bool {
@@ -50,12 +51,25 @@ spec fn has_all(name: [Token], readings: [Reading]) -> Bool {
   }
 }
 
+spec fn has_no_full_number(name: [Token]) -> Bool {
+  every at in 0..name.size { tokens.full_number(name[at..]) is none }
+}
+
+// What a name means if it begins with a full number in a usual form, and has no other.
+spec fn usual_meaning(name: [Token]) -> Span? {
+  object = try tokens.full_number(name)
+  if name[0].gap is not :attached or not has_no_full_number(name[1..]) { return none }
+  spellings.usual_span(object, name[2..])
+}
+
 fn read_below(above: [List<Token>], name: [Token]) -> List<Reading> {
+  // A usual name has just the one reading, whatever folder it's in.
+  claim if usual_meaning(name) is some(span) { result == [Reading { spans: [span] }] }
+
   // Items and parts come only from the tokens that spell them, in the name or its own folder.
   claim every reading in result {
     every span in reading.spans {
-      has_span(name, span)
-        or (above.last() is some(folder) and selections.writes_span(folder, span))
+      has_span(name, span) or (above.last() is some(folder) and spellings.writes_span(folder, span))
     }
   }
 
@@ -85,6 +99,7 @@ fn head_before(name: [Token], at: Int) -> [Token] {
 
 fn in_shorter_forms(name: [Token], above: [List<Token>]) -> List<Reading> {
   claim has_all(name, result)
+  claim if name.is_empty() { result.is_empty() }
 
   with_short_year(name) + without_separators(name) + with_help_of_folders(name, above)
 }
@@ -104,7 +119,7 @@ fn ranges_ending_at(at: Int, name: [Token], above: [List<Token>]) -> List<Readin
 
 // The rest of the number has to begin the name, or 2019/DSC_0012-3.jpg would be 2019.12.3.
 fn with_help_of_folders(name: [Token], above: [List<Token>]) -> List<Reading> {
-  claim selections.writes_all(name, result)
+  claim spellings.writes_all(name, result)
 
   var found = above
     .filter_map(folder => folders.year_of(folder))
@@ -117,6 +132,9 @@ fn with_help_of_folders(name: [Token], above: [List<Token>]) -> List<Reading> {
 }
 
 fn first_full_number(name: [Token]) -> Int? {
+  claim (result is none) == has_no_full_number(name)
+  claim if tokens.full_number(name) is not none { result == 0 }
+
   for at in 0..name.size {
     if tokens.full_number(name[at..]) is not none { return at }
   }
@@ -126,7 +144,7 @@ fn first_full_number(name: [Token]) -> Int? {
 
 // Two digits are common in labels, so they're only a year if they're the name's first.
 fn with_short_year(name: [Token]) -> List<Reading> {
-  claim selections.writes_all(name, result)
+  claim spellings.writes_all(name, result)
 
   at = name.find_where(token => not token.is_word()) else return []
   if name[at].text.size != 2 { return [] }
@@ -163,10 +181,17 @@ fn without_separators(name: [Token]) -> List<Reading> {
 
 // A number with all four digits of its year can be anywhere in the name.
 fn with_full_year(name: [Token]) -> List<Reading> {
-  claim selections.writes_all(name, result)
+  claim spellings.writes_all(name, result)
+  claim if usual_meaning(name) is some(span) { result == [Reading { spans: [span] }] }
 
   var found = List<Reading>(), listed = Set<Int>()
   for at, token in name {
+    invariant spellings.writes_all(name, found)
+    invariant if at == 0 { found.is_empty() and listed.is_empty() }
+    invariant if at > 0 and usual_meaning(name) is some(span) {
+      found == [Reading { spans: [span] }]
+    }
+
     year = token.full_year() else continue
     if listed.has(at) { continue }
     selection = from_year_at(name, at, year)
@@ -180,7 +205,12 @@ fn with_full_year(name: [Token]) -> List<Reading> {
 }
 
 fn from_year_at(name: [Token], at: Int, year: Int) -> Selection {
-  claim selections.writes_all(name, result.readings)
+  claim spellings.writes_all(name, result.readings)
+  claim if 0 <= at < name.size
+      and name[at].full_year() is not none
+      and tokens.full_number(name[at..]) is none {
+    result.readings.is_empty()
+  }
 
   if not (name.get(at + 1)?.is_next_field() else false) { return Selection {} }
   selection = from_gift(year, name[at + 1..])
@@ -190,7 +220,7 @@ fn from_year_at(name: [Token], at: Int, year: Int) -> Selection {
 
 fn from_gift(year: Int, rest: [Token]) -> Selection {
   claim result.readings.is_empty()
-    or (rest.size > 1 and selections.writes_all(rest[1..], result.readings))
+    or (rest.size > 1 and spellings.writes_all(rest[1..], result.readings))
 
   [gift, item, ..] = rest else return Selection {}
   if not item.is_next_field() { return Selection {} }

@@ -13,6 +13,7 @@ pub type Part = Int where it >= 0
 // Stands for the object itself, and sorts before its parts.
 pub const whole: Part = 0
 
+pub const alphabet = "abcdefghijklmnopqrstuvwxyz"
 pub const last_single_letter = 26
 const last_letter_pair = 26 + 26 * 26
 

@@ -1,6 +1,9 @@
 // Reads the end of a number: the items, and the parts of them, that the picture shows.
 import ./dates
-import ./numbers { Number, Part, Span }
+import ./numbers { Number, Part, Span, alphabet }
+import ./spellings {
+  is_end, letter_at, names_part, usual_span, writes_all, writes_item, writes_part, writes_span,
+}
 import ./tokens { Gap, Token, full_number }
 import ./verdicts { Doubt, Reading }
 
@@ -11,8 +14,6 @@ data Habit {
   plain_gap_is_range: Bool,  // a_c is a to c, and not a and c
   run_is_one_part: Bool,     // ab is the part after aa, and not a and b
 }
-
-const alphabet = "abcdefghijklmnopqrstuvwxyz"
 
 const habits = all_habits()
 
@@ -32,62 +33,26 @@ fn all_habits() -> List<Habit> {
 // `token_count` is how far the longest reading goes.
 pub data Selection { readings: List<Reading> = [], token_count: Int = 0 }
 
-// Whether the word is the part's name, or a stretch of the alphabet that has it, as abc has b.
-pub spec fn names_part(word: Str, part: Part) -> Bool {
-  numbers.read_part(word) == part
-    or (alphabet.contains(word) and any letter in word.bytes { numbers.place_of(letter) == part })
-}
-
-// A letter that stands apart and has digits after it, as in _v2, doesn't count.
-pub spec fn writes_part(tokens: [Token], part: Part) -> Bool {
-  part == numbers.whole or any at, token in tokens {
-    names_part(token.text, part)
-      and (token.gap is :attached or tokens.get(at + 1)?.gap != Gap.attached)
-  }
-}
-
-pub spec fn writes_item(tokens: [Token], item: Int) -> Bool {
-  any token in tokens { token.value() == item }
-}
-
-// Whether each end of the span is spelled out by a token, and not by a piece of one.
-pub spec fn writes_span(tokens: [Token], span: Span) -> Bool {
-  writes_item(tokens, span.first_item)
-    and writes_item(tokens, span.last_item)
-    and writes_part(tokens, span.first_part)
-    and writes_part(tokens, span.last_part)
-}
-
-pub spec fn writes_all(tokens: [Token], readings: [Reading]) -> Bool {
-  every reading in readings {
-    every span in reading.spans { writes_span(tokens, span) }
-  }
-}
-
-// The labels that are known by name spell no item and no part, and nor does a date's blank.
-pub proof fn labels_spell_nothing(word: Str, part: Part) {
-  require word is "b&w" | "b+w" | "x-ray" | "x_ray" | "x ray" or word == dates.blank
-
-  claim word.parse_digits(10) is none and not names_part(word, part)
-}
-
-// Nor does any word of three letters or more, unless it's like ccc or abc.
-pub proof fn words_spell_nothing(word: Str, part: Part) {
-  require word.size >= 3, word[0].is_letter()
-  require not alphabet.contains(word), any letter in word.bytes { letter != word[0] }
-
-  claim word.parse_digits(10) is none and not names_part(word, part)
-}
-
 // Finds each way to read the tokens from the item on. Whatever follows the number, such as "front"
 // or "02", labels the view and is ignored.
 pub fn read(year: Int, gift: Int, tokens: [Token]) -> Selection {
   claim writes_all(tokens, result.readings)
+  claim result.readings.is_empty() == (tokens.first()?.value() is none)
+
+  // A usual form has just the one reading, which is beyond doubt.
+  claim if tokens.first()?.value() is some(item)
+      and usual_span(Number { year, gift, item }, tokens) is some(span) {
+    result.readings == [Reading { spans: [span] }]
+  }
 
   var selection = Selection {}
   item = tokens.first()?.value() else return selection
-  for habit in habits {
+  for at, habit in habits {
     invariant writes_all(tokens, selection.readings)
+    invariant selection.readings.is_empty() == (at == 0)
+    invariant if at > 0 and usual_span(Number { year, gift, item }, tokens) is some(span) {
+      selection.readings == [Reading { spans: [span] }]
+    }
 
     var reader = Reader { tokens, habit }
     reader.read_list(Number { year, gift, item })
@@ -115,10 +80,22 @@ type Reader {
 // Reads a list such as 3a+5-7+1990.1.2, whose first item is the current token.
 fn Reader.read_list(edit self, first: Number) {
   proved require writes_item(@tokens, first.item) and first.part == numbers.whole
+  proved require @at == 0 and @spans.is_empty() and @doubt is none and @caption_item is none
   claim @tokens == old @tokens
+  claim if usual_span(first, @tokens) is some(span) {
+    @spans == [span] and @doubt is none and @caption_item is none
+  }
 
   var object = first
   loop {
+    invariant if usual_span(first, @tokens) is not none {
+      object == first
+        and @at == 0
+        and @spans.is_empty()
+        and @doubt is none
+        and @caption_item is none
+    }
+
     invariant @tokens == old @tokens
       and writes_item(@tokens, object.item)
       and object.part == numbers.whole
@@ -144,6 +121,12 @@ fn Reader.read_list(edit self, first: Number) {
 fn Reader.read_item(edit self, object: Number) {
   proved require writes_item(@tokens, object.item) and object.part == numbers.whole
   claim @tokens == old @tokens
+  claim if old @at == 0 and usual_span(object, @tokens) is some(span) {
+    @spans == old @spans + [span]
+      and is_end(@tokens, @at)
+      and @doubt == old @doubt
+      and @caption_item == old @caption_item
+  }
 
   @at += 1
   parts = @first_parts(@at)
@@ -154,12 +137,33 @@ fn Reader.read_item(edit self, object: Number) {
 
   for part in parts { @spans.push(Span.of(Number { ..object, part })) }
   @at += 1
-  while @read_further_part(object) { @at += 1 }
+  while @read_further_part(object) {
+    invariant @tokens == old @tokens
+    invariant if old @at == 0 and usual_span(object, @tokens) is some(span) {
+      @doubt == old @doubt
+        and @caption_item == old @caption_item
+        and if is_end(@tokens, @at) {
+          @spans == old @spans + [span]
+        } else {
+          @at == 2 and @spans == old @spans + [Span { ..span, last_part: span.first_part }]
+        }
+    }
+
+    @at += 1
+  }
 }
 
 fn Reader.read_range_end(edit self, first: Number) -> Int? {
   claim @tokens == old @tokens
   claim if result is some(item) { writes_item(@tokens, item) }
+  claim if is_end(@tokens, old @at) { result is none and identical(self, old self) }
+  claim if @tokens.get(old @at) is some(token)
+      and token.gap is :range
+      and token.value() is some(last)
+      and last > first.item
+      and is_end(@tokens, old @at + 1) {
+    result == last and identical(self, Reader { ..old self, at: old @at + 1 })
+  }
 
   gap = (try @tokens.get(@at)).gap
   if gap is not :hyphen | :range { return none }
@@ -208,6 +212,10 @@ fn Reader.doubt_if_number_goes_on(edit self) {
 // Returns the parts in the word that follows an item, if it isn't a label.
 fn Reader.first_parts(self, at: Int) -> List<Part> {
   claim every part in result { writes_part(@tokens, part) }
+  claim if is_end(@tokens, at) or @tokens[at].value() is not none { result.is_empty() }
+  claim if letter_at(@tokens, at) is some(part) and @tokens[at].gap is :attached {
+    result == [part]
+  }
 
   token = @tokens.get(at) else return []
   is_attached = token.gap is :attached
@@ -226,6 +234,7 @@ fn Reader.first_parts(self, at: Int) -> List<Part> {
 // Returns the parts in a stretch of the alphabet, such as "abc", or nothing for any other word.
 fn alphabet_run(word: Str) -> List<Part> {
   claim every part in result { names_part(word, part) }
+  claim result.size == if alphabet.contains(word) { word.size } else { 0 }
 
   if not alphabet.contains(word) { return [] }
   var parts = List<Part>()
@@ -240,7 +249,16 @@ fn alphabet_run(word: Str) -> List<Part> {
 // stands at that part's token.
 fn Reader.read_further_part(edit self, object: Number) -> Bool {
   proved require writes_item(@tokens, object.item)
-  claim @tokens == old @tokens
+  claim @tokens == old @tokens and @doubt == old @doubt and @caption_item == old @caption_item
+  claim if is_end(@tokens, old @at) { not result and identical(self, old self) }
+  claim if old @at == 2
+      and not is_end(@tokens, 1)
+      and letter_at(@tokens, 1) is not none
+      and not is_end(@tokens, 2)
+      and usual_span(object, @tokens) is some(span)
+      and (old @spans).last() == Span { ..span, last_part: span.first_part } {
+    result and is_end(@tokens, @at + 1) and @spans == (old @spans)[..(old @spans).size - 1] + [span]
+  }
 
   gap = @tokens.get(@at)?.gap else return false
   part_at = @part_after_repeated_number(object) else @at
