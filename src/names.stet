@@ -62,7 +62,36 @@ spec fn usual_meaning(name: [Token]) -> Span? {
   spellings.usual_span(object, name[2..])
 }
 
+// Whether a name such as 12.3 has a reading for each year that a folder gives.
+spec fn has_folder_years(readings: [Reading], name: [Token], above: [List<Token>]) -> Bool {
+  every folder in above {
+    if folders.year_of(folder) is some(year) { spellings.has_usual_in_year(readings, year, name) }
+  }
+}
+
+// Whether a name such as 3 has a reading in the gift that its own folder gives.
+spec fn has_folder_gift(readings: [Reading], name: [Token], above: [List<Token>]) -> Bool {
+  (year, gift) = folders.gift_of(above) else return true
+  spellings.has_usual(readings, year, gift, name)
+}
+
+// Whether a name such as 87.12.3 has a reading in each century.
+spec fn has_every_century(readings: [Reading], name: [Token]) -> Bool {
+  [first, gift, ..] = name else return true
+  short_year = first.value() else return true
+  first.text.size != 2 or not gift.is_next_field() or every century in 16..21 {
+    spellings.has_usual_in_year(readings, century * 100 + short_year, name[1..])
+  }
+}
+
 fn read_below(above: [List<Token>], name: [Token]) -> List<Reading> {
+  // A shorter form keeps all its rival meanings, so none gets credit by another being overlooked.
+  claim if has_no_full_number(name) {
+    has_folder_years(result, name, above)
+      and has_folder_gift(result, name, above)
+      and has_every_century(result, name)
+  }
+
   // A usual name has just the one reading, whatever folder it's in.
   claim if usual_meaning(name) is some(span) { result == [Reading { spans: [span] }] }
 
@@ -88,6 +117,7 @@ fn read_below(above: [List<Token>], name: [Token]) -> List<Reading> {
 
 // In "12.3 c1950.1.1", the c goes with the full number, and isn't a part of item 3.
 fn head_before(name: [Token], at: Int) -> [Token] {
+  claim if at == name.size { result == name }
   claim every span: Span {
     if has_span(result, span) { has_span(name, span) }
   }
@@ -100,6 +130,9 @@ fn head_before(name: [Token], at: Int) -> [Token] {
 fn in_shorter_forms(name: [Token], above: [List<Token>]) -> List<Reading> {
   claim has_all(name, result)
   claim if name.is_empty() { result.is_empty() }
+  claim has_folder_years(result, name, above)
+    and has_folder_gift(result, name, above)
+    and has_every_century(result, name)
 
   with_short_year(name) + without_separators(name) + with_help_of_folders(name, above)
 }
@@ -120,10 +153,15 @@ fn ranges_ending_at(at: Int, name: [Token], above: [List<Token>]) -> List<Readin
 // The rest of the number has to begin the name, or 2019/DSC_0012-3.jpg would be 2019.12.3.
 fn with_help_of_folders(name: [Token], above: [List<Token>]) -> List<Reading> {
   claim spellings.writes_all(name, result)
+  claim has_folder_years(result, name, above) and has_folder_gift(result, name, above)
 
-  var found = above
-    .filter_map(folder => folders.year_of(folder))
-    .flat_map(year => from_gift(year, name).readings)
+  var found = List<Reading>()
+  for at, folder in above {
+    invariant spellings.writes_all(name, found) and has_folder_years(found, name, above[..at])
+
+    if folders.year_of(folder) is some(year) { found.extend(from_gift(year, name).readings) }
+  }
+
   if folders.gift_of(above) is some((year, gift)) {
     found.extend(selections.read(year, gift, name).readings)
   }
@@ -145,13 +183,21 @@ fn first_full_number(name: [Token]) -> Int? {
 // Two digits are common in labels, so they're only a year if they're the name's first.
 fn with_short_year(name: [Token]) -> List<Reading> {
   claim spellings.writes_all(name, result)
+  claim has_every_century(result, name)
 
   at = name.find_where(token => not token.is_word()) else return []
   if name[at].text.size != 2 { return [] }
   short_year = name[at].value() else return []
   var found = List<Reading>()
-  for year in numbers.earliest_year + short_year..=numbers.latest_year by 100 {
-    found.extend(from_year_at(name, at, year).readings)
+  for century in numbers.earliest_year / 100..numbers.latest_year / 100 + 1 {
+    invariant spellings.writes_all(name, found)
+    invariant if at == 0 and name.size > 1 and name[1].is_next_field() {
+      every earlier in 16..century {
+        spellings.has_usual_in_year(found, earlier * 100 + short_year, name[1..])
+      }
+    }
+
+    found.extend(from_year_at(name, at, century * 100 + short_year).readings)
   }
 
   found
@@ -219,6 +265,7 @@ fn from_year_at(name: [Token], at: Int, year: Int) -> Selection {
 }
 
 fn from_gift(year: Int, rest: [Token]) -> Selection {
+  claim spellings.has_usual_in_year(result.readings, year, rest)
   claim result.readings.is_empty()
     or (rest.size > 1 and spellings.writes_all(rest[1..], result.readings))
 

@@ -97,3 +97,16 @@ pub spec fn usual_span(object: Number, tokens: [Token]) -> Span? {
     none
   }
 }
+
+// If the tokens are an item in a usual form, whether the readings have what it means in this gift.
+pub spec fn has_usual(readings: [Reading], year: Int, gift: Int, tokens: [Token]) -> Bool {
+  item = tokens.first()?.value() else return true
+  span = usual_span(Number { year, gift, item }, tokens) else return true
+  readings.has(Reading { spans: [span] })
+}
+
+// The same, for tokens that begin with the gift.
+pub spec fn has_usual_in_year(readings: [Reading], year: Int, tokens: [Token]) -> Bool {
+  gift = tokens.first()?.value() else return true
+  tokens.size < 2 or not tokens[1].is_next_field() or has_usual(readings, year, gift, tokens[1..])
+}
