@@ -22,6 +22,10 @@ pub spec fn without_dates(name: [Token]) -> [Token] {
   }
 }
 
+pub spec fn has_none(name: [Token]) -> Bool {
+  every at in 0..name.size { date_size(name[at..]) is none }
+}
+
 pub fn set_aside(name: [Token]) -> List<Token> {
   claim result == without_dates(name)
 
@@ -61,5 +65,7 @@ fn date_size(name: [Token]) -> Int? {
 }
 
 fn is_file_date(year: Str, month: Str, day: Str) -> Bool {
-  time.Date.read("{year}-{month}-{day}") is some(date) and date.year >= first_digital_year
+  (year.size, month.size, day.size) == (4, 2, 2)
+    and (year.parse_digits(10) else 0) >= first_digital_year
+    and time.Date.read("{year}-{month}-{day}") is not none
 }

@@ -1,4 +1,6 @@
 // Finds every way to read a catalog number in an image's path. It doesn't look at the catalog.
+part proofs/usual_paths
+
 import ./dates
 import ./folders
 import ./numbers { Number, Span }
@@ -9,13 +11,25 @@ import ./verdicts { Doubt, Reading }
 
 // `path` is below the top of the store, and ends in the image's extension.
 pub fn readings(path: Str) -> List<Reading> {
+  spec stem = path.cut_last('.').0.split('/').remaining().last() else ""
+  claim if meaning_of(stem) is some(span) { result == [Reading { spans: [span] }] }
+
   read_tokens(path.cut_last('.').0.split('/').map(name => tokenize(name)))
+}
+
+spec fn meaning_of(stem: Str) -> Span? {
+  text = stem.lower_ascii().replace("–", "-")
+  usual_meaning(dates.without_dates(tokens.tokens_from(text, 0, "", none)))
 }
 
 // `names` has the folders' names, and then the image's.
 fn read_tokens(names: [List<Token>]) -> List<Reading> {
   // A reading is doubtful unless it's found with the dates blanked out.
   spec blanked = names.map(name => dates.without_dates(name))
+  claim if usual_meaning(blanked[names.size - 1]) is some(span) {
+    result == [Reading { spans: [span] }]
+  }
+
   claim every reading in result {
     reading.doubt is some(:date)
       or read_below(blanked[..names.size - 1], blanked[names.size - 1]).has(reading)

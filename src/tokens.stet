@@ -1,4 +1,6 @@
 // Cuts a name into runs of digits and runs of letters, and notes what stands between them.
+part proofs/token_steps
+
 import ./numbers { Number }
 
 pub type Gap =
@@ -51,7 +53,24 @@ fn class_of(byte: u8) -> Class {
   }
 }
 
-pub fn tokenize(name: Str) -> List<Token> { tokens_in(name.lower_ascii().replace("–", "-")) }
+pub fn tokenize(name: Str) -> List<Token> {
+  claim result == tokens_from(name.lower_ascii().replace("–", "-"), 0, "", none)
+
+  tokens_in(name.lower_ascii().replace("–", "-"))
+}
+
+// The tokens from this position on, after this punctuation and this joining word.
+pub spec fn tokens_from(text: Str, at: Int, separator: Str, joining_word: Gap?) -> [Token] {
+  decreases text.size - at
+
+  if not 0 <= at < text.size { return [] }
+  end = end_of_run(text, at)
+  run = text.slice(at, end) else return []
+  if class_of(text[at]) is :punctuation { return tokens_from(text, end, run, joining_word) }
+  if gap_of_word(run) is some(gap) { return tokens_from(text, end, separator, gap) }
+  [Token { text: run, separator, gap: joining_word else gap_of(separator) }]
+    + tokens_from(text, end, "", none)
+}
 
 // Whether these digits stand in the text with no digit on either side, unlike the 1 of 10.
 spec fn is_whole_run(text: [u8], digits: [u8]) -> Bool {
@@ -71,12 +90,15 @@ spec fn keeps_digits_whole(text: [u8], tokens: [Token]) -> Bool {
 
 fn tokens_in(text: Str) -> List<Token> {
   claim keeps_digits_whole(text, result)
+  claim result == tokens_from(text, 0, "", none)
 
   var tokens = List<Token>(), separator = "", at = 0
   var joining_word: Gap? = none
   while at < text.size {
     invariant keeps_digits_whole(text, tokens)
     invariant 0 <= at <= text.size
+    invariant tokens + tokens_from(text, at, separator, joining_word)
+      == tokens_from(text, 0, "", none)
     invariant not (0 < at < text.size and text[at - 1].is_digit() and text[at].is_digit())
 
     start = at
@@ -95,9 +117,11 @@ fn tokens_in(text: Str) -> List<Token> {
   tokens
 }
 
-fn end_of_run(text: Str, start: Int) -> Int {
+fn end_of_run(text: [u8], start: Int) -> Int {
   require 0 <= start < text.size
   claim start < result <= text.size
+  claim never panics
+  claim terminates
   claim if class_of(text[start]) is :letter and end_of_label(text, start) is some(end) {
     result == end
   } else {
@@ -117,7 +141,7 @@ const compound_labels: List<Text> = ["b&w", "b+w", "x-ray", "x_ray", "x ray"]
 
 // Returns where a compound label ends, if one begins here. Attached to digits, as in 3b&w, its
 // first letter is a part after all.
-fn end_of_label(text: Str, start: Int) -> Int? {
+fn end_of_label(text: [u8], start: Int) -> Int? {
   claim if result is some(end) { start < end <= text.size and text[end - 1].is_letter() }
 
   if text.get(start - 1) is some(before) and before.is_digit() { return none }

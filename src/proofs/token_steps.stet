@@ -1,0 +1,61 @@
+// How the tokens go on from a position, by what stands there.
+part of tokens
+
+pub spec fn is_plain_text(text: [u8]) -> Bool {
+  every byte in text { byte < 128 and not 'A' <= byte <= 'Z' }
+}
+
+pub proof fn plain_text_is_unchanged(text: Str) {
+  require is_plain_text(text)
+
+  claim text.lower_ascii().replace("–", "-") == text
+}
+
+pub proof fn digits_are_a_token(text: Str, at: Int, digits: Str, separator: Str, word: Gap?) {
+  require is_plain_text(text), appears_at(text, digits, at)
+  require digits.size > 0, every byte in digits.bytes { byte.is_digit() }
+  require at + digits.size == text.size or not text[at + digits.size].is_digit()
+
+  claim tokens_from(text, at, separator, word)
+    == [Token { text: digits, separator, gap: word else gap_of(separator) }]
+      + tokens_from(text, at + digits.size, "", none)
+
+  prove end_of_run(text, at) == at + digits.size
+  prove text.slice(at, at + digits.size) == digits
+}
+
+pub proof fn mark_is_a_separator(text: Str, at: Int, mark: Str, earlier: Str, word: Gap?) {
+  require is_plain_text(text), appears_at(text, mark, at), mark is "." | "_" | "-" | " "
+  require at + 1 < text.size, text[at + 1].is_digit() or text[at + 1].is_letter()
+
+  claim tokens_from(text, at, earlier, word) == tokens_from(text, at + 1, mark, word)
+
+  prove end_of_run(text, at) == at + 1
+  prove text.slice(at, at + 1) == mark
+}
+
+// A letter that ends the text, or that's attached to digits, doesn't begin a label.
+pub proof fn letter_is_a_token(text: Str, at: Int, letter: Str, separator: Str) {
+  require is_plain_text(text), appears_at(text, letter, at), letter.size == 1, letter[0].is_letter()
+  require at + 1 == text.size
+    or (at > 0 and text[at - 1].is_digit() and not text[at + 1].is_letter())
+
+  claim tokens_from(text, at, separator, none)
+    == [Token { text: letter, separator, gap: gap_of(separator) }]
+      + tokens_from(text, at + 1, "", none)
+
+  prove end_of_label(text, at) is none
+  prove end_of_run(text, at) == at + 1
+  prove text.slice(at, at + 1) == letter
+}
+
+pub proof fn to_is_a_range(text: Str, at: Int, separator: Str) {
+  require is_plain_text(text), appears_at(text, "to ", at)
+
+  claim tokens_from(text, at, separator, none) == tokens_from(text, at + 2, separator, :range)
+
+  prove text[at] == 't' and text[at + 1] == 'o' and text[at + 2] == ' '
+  prove end_of_label(text, at) is none
+  prove end_of_run(text, at) == at + 2
+  prove text.slice(at, at + 2) == "to"
+}
