@@ -24,11 +24,25 @@ table Item | value: Int {
   eleven   | 11
 }
 
+// These are in the museum's order, in which aa comes after z.
 table Letter | text: Str {
   whole      | ""
   a          | "a"
   b          | "b"
   c          | "c"
+  e          | "e"
+  z          | "z"
+  aa         | "aa"
+  bb         | "bb"
+}
+
+type Part = Letter where it != :whole
+data Parts { first: Part, last: Part } where Int(first) < Int(last)
+
+table Joiner | text: Str {
+  plus       | "+"
+  ampersand  | " & "
+  word       | " and "
 }
 
 table Separator | text: Str {
@@ -47,19 +61,40 @@ table Label       | text: Str {
   x_hyphen_ray    | "X-ray"
   x_underline_ray | "x_ray"
   x_space_ray     | "x ray"
+  version         | "v2"
+  day             | "2019-04-12"
 }
 
 data Thing { year: Year, gift: Gift, item: Item, letter: Letter }
 
 type RangeEnd = part_alone | with_item | with_padded_item | with_number
-type Subject = one_thing | parts_a_to_c(RangeEnd) | items_to_ten | hyphen_ten | captioned(Item)
-type YearPlace = in_name | in_folder | shortened | run_together
+
+type Subject =
+  | one_thing
+  | part_range(Parts, RangeEnd)
+  | items_to_ten
+  | hyphen_ten
+  | captioned(Item)
+  | two_parts(Parts)
+  | two_items(Joiner, Item)
+  | two_numbers(Joiner, Thing)
+
+// Where the start of the number is, and how it's written.
+type Place =
+  | in_name
+  | year_folder
+  | gift_folder
+  | nested_folders
+  | object_folder
+  | shortened
+  | run_together
+
 type Inode = Int where 0 <= it <= 3
 
 data Name {
   thing: Thing,
   subject: Subject,
-  year_place: YearPlace,
+  place: Place,
   separator: Separator,
   is_padded: Bool,
   label: Label,
@@ -74,32 +109,52 @@ fn Name.written(self) -> Text {
   width = if @is_padded { 3 } else { 1 }
   subject = match @subject {
     :one_thing => copy @thing.letter.text
-    :parts_a_to_c(:part_alone) => "a-c"
-    :parts_a_to_c(:with_item) => "a-{@thing.item.value}c"
-    :parts_a_to_c(:with_padded_item) => "a to {@thing.item.value.zero_pad(3)}c"
-    :parts_a_to_c(:with_number) => "a-{@thing.object().number()}c"
+    :part_range(parts, end) => "{parts.first.text}{@range_joint(end)}{parts.last.text}"
     :items_to_ten => " to 10"
     :hyphen_ten => "-10"
     :captioned(size) => "{@thing.letter.text}, {size.value} cm"
+    :two_parts(parts) => "{parts.first.text},{parts.last.text}"
+    :two_items(joiner, item) => "{@thing.letter.text}{joiner.text}{item.value.zero_pad(width)}"
+    :two_numbers(joiner, other) => "{@thing.letter.text}{joiner.text}{other.number()}"
   }
 
-  ending = if @label is :unlabeled { subject } else { "{subject}{@separator.text}{@label.text}" }
+  mark = @separator.text
+  ending = if @label is :unlabeled { subject } else { "{subject}{mark}{@label.text}" }
   year = @thing.year.value
-  rest = "{@thing.gift.value.zero_pad(width)}{@separator.text}{@thing.item.value.zero_pad(width)}"
-  match @year_place {
-    :in_name => "{year}{@separator.text}{rest}{ending}"
-    :in_folder => "{year}/{rest}{ending}"
-    :shortened => "{year % 100}{@separator.text}{rest}{ending}"
+  gift = @thing.gift.value.zero_pad(width)
+  rest = "{@thing.item.value.zero_pad(width)}{ending}"
+  match @place {
+    :in_name => "{year}{mark}{gift}{mark}{rest}"
+    :year_folder => "{year}/{gift}{mark}{rest}"
+    :gift_folder => "{year}{mark}{gift}/{rest}"
+    :nested_folders => "{year}/{gift}/{rest}"
+    :object_folder => "{year}{mark}{gift}{mark}{rest}/10"  // The 10 numbers the view.
+    :shortened => "{year % 100}{mark}{gift}{mark}{rest}"
     :run_together => "{year}{@thing.gift.value}{@thing.item.value}{ending}"
+  }
+}
+
+// What stands between the two letters of a range.
+fn Name.range_joint(self, end: RangeEnd) -> Text {
+  match end {
+    :part_alone => "-"
+    :with_item => "-{@thing.item.value}"
+    :with_padded_item => " to {@thing.item.value.zero_pad(3)}"
+    :with_number => "-{@thing.object().number()}"
   }
 }
 
 // The objects that would have been written in just the same way as this name's.
 fn Name.lookalikes(self) -> List<Thing> {
   own = @thing.object()
-  if @subject is :parts_a_to_c(:with_number) { return [own] }
-  match @year_place {
-    :in_name | :in_folder => [own]
+  if @subject is :part_range(_, :with_number) { return [own] }
+  match @place {
+    :in_name | :year_folder | :object_folder => [own]
+    // In 1987.1/11-10, the name could also be gift 11 and item 10, with the folder's year.
+    :gift_folder | :nested_folders => [own]
+      + Gift.all
+        .filter(gift => @subject is :hyphen_ten and gift.value == own.item.value)
+        .map(gift => Thing { ..own, gift, item: :ten })
     :shortened => Year.all.map(year => Thing { ..own, year })
     // 198711-10 is also gift 11, with its item after the hyphen.
     :run_together if @subject is :hyphen_ten and own.gift is :one and own.item is :one => [
@@ -112,32 +167,63 @@ fn Name.lookalikes(self) -> List<Thing> {
   }
 }
 
-// Everything that the name could mean, each as the listed things that the picture would show.
-fn Name.meanings(self, listed: [Thing]) -> List<List<Thing>> {
-  var meanings = List<List<Thing>>()
-  for object in @lookalikes() {
-    last_item = max(object.item.value, 10)
-    up_to_ten = Item.all
-      .filter(item => object.item.value <= item.value <= last_item)
-      .map(item => Thing { ..object, item })
-    match @subject {
-      :one_thing | :captioned(_) => meanings.push([Thing { ..object, letter: @thing.letter }])
-      // If 1987111a-11c is item 1 of gift 11, then its 11 is another item, and ends no range.
-      :parts_a_to_c(:with_item | :with_padded_item) if object.item != @thing.item =>
-        meanings.push([Thing { ..object, letter: :a }])
-      :parts_a_to_c(_) =>
-        meanings.push([Letter.a, :b, :c].map(letter => Thing { ..object, letter }))
-      :items_to_ten => meanings.push(up_to_ten)
-      :hyphen_ten => {
-        meanings.push([object])
-        meanings.push(up_to_ten)
-      }
+// The listed things that the picture would show, and whether it would show an unlisted one too.
+data Meaning { shown: Set<Thing>, has_unlisted: Bool = false }
+
+// A range passes over what isn't listed, while a list reports it.
+fn range_of(things: [Thing], listed: [Thing]) -> Meaning {
+  Meaning { shown: Set.of(things.filter(thing => listed.has(thing))) }
+}
+
+fn list_of(things: [Thing], listed: [Thing]) -> Meaning {
+  Meaning { ..range_of(things, listed), has_unlisted: things.any(thing => not listed.has(thing)) }
+}
+
+// What the name could mean if it begins with this object's number.
+fn Name.meanings_from(self, object: Thing, listed: [Thing]) -> List<Meaning> {
+  own = Thing { ..object, letter: @thing.letter }
+  up_to_ten = Item.all
+    .filter(item => object.item.value <= item.value <= max(object.item.value, 10))
+    .map(item => Thing { ..object, item })
+  match @subject {
+    :one_thing | :captioned(_) => [list_of([own], listed)]
+    // If 1987111a-11c is item 1 of gift 11, then its 11 is another item, and ends no range.
+    :part_range(parts, :with_item | :with_padded_item) if object.item != @thing.item => [
+      list_of([Thing { ..object, letter: parts.first }], listed),
+    ]
+    :part_range(parts, _) => {
+      letters = Letter.all[Int(parts.first)..Int(parts.last) + 1]
+      [range_of(letters.map(letter => Thing { ..object, letter }), listed)]
     }
+    :items_to_ten => [range_of(up_to_ten, listed)]
+    :hyphen_ten => [list_of([object], listed), range_of(up_to_ten, listed)]
+    :two_parts(parts) => [
+      list_of(
+        [Thing { ..object, letter: parts.first }, Thing { ..object, letter: parts.last }],
+        listed,
+      ),
+    ]
+    :two_items(_, item) => [list_of([own, Thing { ..object, item }], listed)]
+    :two_numbers(_, other) if @place is :in_name | :object_folder => [list_of([own, other], listed)]
+    // A full number after a shorter form is its rival, even if they're joined.
+    :two_numbers(_, other) => [list_of([own], listed), list_of([other], listed)]
+  }
+}
+
+// Everything that the name could mean, and that the catalog doesn't rule out.
+fn Name.meanings(self, listed: [Thing]) -> List<Meaning> {
+  objects = @lookalikes()
+  var meanings = objects.flat_map(object => @meanings_from(object, listed))
+
+  // 19871110+2 could also be gift 1's item 110, which is never listed, and its item 2.
+  if @place is :run_together
+      and @subject is :two_items(_, item)
+      and not objects.any(object => object.gift is :one) {
+    second = Thing { ..@thing.object(), gift: :one, item }
+    meanings.push(Meaning { ..list_of([second], listed), has_unlisted: true })
   }
 
-  meanings
-    .map(things => things.filter(thing => listed.has(thing)))
-    .filter(things => not things.is_empty())
+  meanings.filter(meaning => not meaning.shown.is_empty())
 }
 
 // The objects that a reader could take the caption's number for.
@@ -146,7 +232,7 @@ fn Name.caption_lookalikes(self) -> List<Thing> {
   var objects = @lookalikes()
 
   // Any digits that are run together could begin with gift 1.
-  if @year_place is :run_together { objects.push(Thing { ..@thing.object(), gift: :one }) }
+  if @place is :run_together { objects.push(Thing { ..@thing.object(), gift: :one }) }
   objects.map(object => Thing { ..object, item })
 }
 
@@ -155,7 +241,7 @@ fn Name.is_ambiguous(self, listed: [Thing]) -> Bool {
   meanings = @meanings(listed)
   first = meanings.first() else return false
   is_only_a_range = @subject is :hyphen_ten and not @lookalikes().any(object => listed.has(object))
-  is_only_a_range or meanings.any(other => other != first)
+  is_only_a_range or meanings.any(other => other.shown != first.shown)
 }
 
 fn expected_findings(listed: [Thing], names: [Name]) -> List<Text> {
@@ -163,10 +249,12 @@ fn expected_findings(listed: [Thing], names: [Name]) -> List<Text> {
   for index, name in names {
     if name.is_ambiguous(listed) {
       findings.push("ambiguous {path_of(index, name)}")
-    } else if name.meanings(listed).first() is some(shown) {
-      for thing in shown {
+    } else if name.meanings(listed).first() is some(meaning) {
+      for thing in meaning.shown {
         views.extend([(thing, name.image), (thing.object(), name.image)])
       }
+
+      if meaning.has_unlisted { findings.push("unknown {path_of(index, name)}") }
     } else {
       findings.push("unknown {path_of(index, name)}")
     }
@@ -184,6 +272,25 @@ fn expected_findings(listed: [Thing], names: [Name]) -> List<Text> {
   }
 
   findings.sorted()
+}
+
+// In the catalog's order.
+fn every_thing() -> List<Thing> {
+  var things = List<Thing>()
+  for year in Year.all {
+    for gift in Gift.all {
+      for item in Item.all {
+        things.append(Letter.all.map(letter => Thing { year, gift, item, letter }))
+      }
+    }
+  }
+
+  things
+}
+
+// What the photographer had in mind, if the museum had every object and part.
+fn Name.all_meant(self) -> List<Thing> {
+  @meanings_from(@thing.object(), every_thing()).flat_map(meaning => meaning.shown.keys())
 }
 
 // Each name has a folder to itself, which has no digits that could be read as a number.
@@ -217,7 +324,9 @@ fn actual_findings(rows: [Thing], names: [Name]) -> List<Text> {
 test "a survey agrees with the model" (things: List<Thing>, names: List<Name>)
     with Fs, Disk, FileInfo, FileControl = FakeDisk.new() {
   // Most names are of listed things, or few would give any credit.
-  rows = Set.of(things + names.filter(name => name.image != 0).map(name => name.thing)).keys()
+  meant = names.filter(name => name.image == 3).flat_map(name => name.all_meant())
+  rows =
+    Set.of(things + meant + names.filter(name => name.image != 0).map(name => name.thing)).keys()
   listed = Set.of(rows + rows.map(thing => thing.object())).keys()
   expect actual_findings(rows, names) == expected_findings(listed, names)
 }
