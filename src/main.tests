@@ -136,6 +136,22 @@ test "--csv writes a row for each finding, and no formulas" with scenarios {
   })
 }
 
+test "a title can't forge a line of the report, or put the columns out of line" with scenarios {
+  expect_report(
+    "number,title\n1987.12.1,\"Jug\n1987.12.2\"\n1987.12.10,茶碗\n1987.12.100,\n",
+    ["1987.12.1+10+100.jpg"],
+    """
+      Photographed (3)
+        1987.12.1    Jug\u{fffd}1987.12.2  1 view
+        1987.12.10   茶碗           1 view
+        1987.12.100                 1 view
+
+      Unphotographed: 0 of 3 objects, and 0 of 0 parts.
+      The store has 1 image under 1 name, and 0 other files.
+      """,
+  )
+}
+
 test "a name can't forge a line of the report" with scenarios {
   with_store(["a\n\u{1b}[2Jb.jpg"], () => {
     expect run_command("catalog.csv store").stdout.contains("\n  a\u{fffd}\u{fffd}[2Jb.jpg\n")

@@ -5,6 +5,7 @@ import file_details
 import io
 import system { FakeDisk }
 import ./main
+import ./report { Report }
 
 // These few values collide as text in every way: 1, 10 and 11, and '87 in two centuries.
 table Year | value: Int {
@@ -296,7 +297,7 @@ fn Name.all_meant(self) -> List<Thing> {
 // Each name has a folder to itself, which has no digits that could be read as a number.
 fn path_of(index: Int, name: Name) -> Text { "box {"x".repeat(index)}/{name.written()}.jpg" }
 
-fn actual_findings(rows: [Thing], names: [Name]) -> List<Text> {
+fn survey_of(rows: [Thing], names: [Name]) -> Report {
   io.save("catalog.csv", "number\n" + rows.map(thing => thing.number()).join("\n"))
   io.make_folders("store/.masters")
   for image in 0..=3 { io.save("store/.masters/{image}", "pixels") }
@@ -312,13 +313,53 @@ fn actual_findings(rows: [Thing], names: [Name]) -> List<Text> {
     }
   }
 
-  sheet = csv.rows(main.take_survey("catalog.csv", "store", true).as_csv(), ',')
-  sheet[1..]
+  main.take_survey("catalog.csv", "store", true)
+}
+
+fn findings_in_csv(sheet: Str) -> List<Text> {
+  csv.rows(sheet, ',')[1..]
     .map(row => {
       count = if row[0] == "photographed" { " {row[4].cut(' ').0}" } else { "" }
       "{row[0]} {row[1]}{row[3]}{count}"
     })
     .sorted()
+}
+
+table kind_under(heading: Str) -> Str {
+  "Photographed"                     => "photographed"
+  "Unphotographed"                   => "unphotographed"
+  "Images of unknown objects"        => "unknown"
+  "Names with more than one reading" => "ambiguous"
+  else                               => "unexpected"
+}
+
+// Also checks that each heading counts the lines under it.
+fn findings_in_text(sections: [Str]) -> List<Text> {
+  var findings = List<Text>()
+  for section in sections {
+    lines = section.lines()
+    (heading, count) = lines[0].cut_text(" (")
+    expect count == "{lines.size - 1})"
+    for line in lines[1..] {
+      findings.push(match kind_under(heading) {
+        "photographed" => "photographed {line.words().list()[..2].join(" ")}"
+        kind => "{kind} {line.trim().cut(':').0}"
+      })
+    }
+  }
+
+  findings.sorted()
+}
+
+fn expected_totals(listed: [Thing], names: [Name], findings: [Text]) -> Text {
+  missing = listed.filter(thing => findings.has("unphotographed {thing.number()}"))
+  objects = listed.count(thing => thing.letter is :whole)
+  missing_objects = missing.count(thing => thing.letter is :whole)
+  images = Set.of(names.map(name => name.image)).size
+  "Unphotographed: {missing_objects} of {objects.with_noun("object")}, "
+    + "and {missing.size - missing_objects} of {(listed.size - objects).with_noun("part")}.\n"
+    + "The store has {images.with_noun("image")} under {names.size.with_noun("name")}, "
+    + "and 0 other files.\n"
 }
 
 test "a survey agrees with the model" (things: List<Thing>, names: List<Name>)
@@ -328,5 +369,12 @@ test "a survey agrees with the model" (things: List<Thing>, names: List<Name>)
   rows =
     Set.of(things + meant + names.filter(name => name.image != 0).map(name => name.thing)).keys()
   listed = Set.of(rows + rows.map(thing => thing.object())).keys()
-  expect actual_findings(rows, names) == expected_findings(listed, names)
+  expected = expected_findings(listed, names)
+  surveyed = survey_of(rows, names)
+  expect findings_in_csv(surveyed.as_csv()) == expected
+
+  text = surveyed.as_text()
+  sections = text.split_text("\n\n").list()
+  expect findings_in_text(sections[..sections.size - 1]) == expected
+  expect sections.last() == expected_totals(listed, names, expected)
 }

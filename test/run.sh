@@ -10,6 +10,7 @@ ln store/masters/1987.12.10.tif store/web/1987_012_010.tif
 ln -s ../masters/1987.12.10.tif store/web/1987-12-10.tif
 ln -s "$PWD/store/masters/1987.12.10.tif" store/web/1987.12.10.tif
 ln -s .. store/web/up
+ln -s nowhere.jpg "store/$(printf '1987.12.1 \351.jpg')"
 mkfifo store/1987.12.1.jpg
 echo pixels > "store/$(printf '1987.12.2 caf\351.jpg')"
 echo pixels > disk2/box/1987.12.3.jpg
@@ -27,7 +28,8 @@ Photographed (3)
 Unphotographed (1)
   1987.12.1  Sampler
 
-Not counted (2)
+Not counted (3)
+  1987.12.1 �.jpg: a broken link
   1987.12.1.jpg: not a regular file
   web/up: a folder that's surveyed under another name
 
