@@ -17,6 +17,10 @@ test "a spreadsheet's export is read" {
     == ["1987.12.3 Jug; blue"]
 }
 
+test "a title loses the spaces around it" {
+  expect listing("number,title\n1987.12.3,  Jug\n") == ["1987.12.3 Jug"]
+}
+
 test "a part brings its object with it" {
   expect listing("number,title\n1987.12.3B,Lid\n") == ["1987.12.3", "1987.12.3b Lid"]
   expect listing("number,title\n1987.12.3.b,Lid\n1987.12.3,Teapot\n")
@@ -39,6 +43,7 @@ test "a number in any other form is refused" {
     "1987.12.1-3",
     "1987.12.3lid",
     "1987.12.3c-a",
+    "1987.12.3a-a",
     "1987.12.3a-bb",
     "1987.12.3é",
     "L1987.12.3",

@@ -94,7 +94,7 @@ test "a survey that couldn't read a folder says so, and exits with 1" with scena
   with_store(["locked/1987.12.1.jpg"], () => {
     main_host().edit_disk(disk => { disk.denied = ["store/locked"] })
     outcome = run_command("catalog.csv store")
-    expect outcome.exit_code == 1
+    expect (outcome.exit_code, outcome.stderr) == (1, "")
     expect outcome.stdout.contains(
       "Not counted (1)\n  locked: couldn't be read: access is denied\n"
     )

@@ -364,3 +364,52 @@ test "a date after a list or a range of items is ignored too" {
 test "a date doesn't hide a caption's word" {
   expect read("1987.12.1, 10{each(" ", ".")}2019-04-12 scale.jpg") == "1987.12.1 [1987.12.10]"
 }
+
+test "a folder's second number is a gift only if it's set off as one" {
+  expect read("1987{each(" (12)", "+12", " to 12")}/3.jpg") == ""
+}
+
+test "a year has just four digits" { expect read("01987.12.3.jpg") == "" }
+
+test "each word for a range makes one" {
+  expect read("1987.12.3a {each("to", "thru", "Through")} c.jpg") == "1987.12.3a-c"
+}
+
+test "a full number ends a range of items only later in the same gift" {
+  expect read("1987.12.1-1988.12.5.jpg") == "1987.12.1 | 1988.12.5"
+  expect read("1987.12.10-1987.12.1.jpg") == "1987.12.10 | 1987.12.1"
+}
+
+test "a full number after a shorter form is its rival, unless it ends a range of parts" {
+  expect read("1987/12.3a-1987.12.3a.jpg") == "1987.12.3a"
+  expect read("1987/12.3c+4a-1987.12.3c.jpg") == "1987.12.3c + 1987.12.4a | 1987.12.3c"
+  expect read("1987/12.3a-c+1987.12.3c.jpg") == "1987.12.3a-c | 1987.12.3c"
+  expect read("1987/12.3 and 1990.1.2.jpg") == "1987.12.3 | 1990.1.2"
+  expect read("1987/12.1-1987.12.3.jpg") == "1987.12.1 | 1987.12.3"
+}
+
+test "a letter in brackets after a part isn't another part" {
+  expect read("1987.12.3a (c).jpg") == "1987.12.3a"
+}
+
+test "a list of parts may be in any order" {
+  expect read("1987.12.3c,a.jpg") == "1987.12.3c + 1987.12.3a"
+}
+
+test "a later item in a list may have a run of parts" {
+  expect read("1987.12.1+3abc.jpg") == "1987.12.1 + 1987.12.3a + 1987.12.3b + 1987.12.3c"
+}
+
+test "a number that only one habit lists isn't a rival too" {
+  expect read("1987.12.3ab-ad+1990.1.2.jpg")
+    == "1987.12.3a + 1987.12.3b | 1987.12.3ab-ad + 1990.1.2"
+  expect read("1987.12.3ab-c+1990.1.2.jpg") == "1987.12.3a + 1987.12.3b-c + 1990.1.2 | 1987.12.3ab"
+}
+
+test "digits that aren't set off as one number don't end a range of parts" {
+  expect read("1987.12.3a-{each("198712(3", "87(12.3", "87.12(3")}c.jpg") == "1987.12.3a"
+}
+
+test "two different letters don't end a range that began at z or before" {
+  expect read("1987.12.3a-ab.jpg") == "1987.12.3a"
+}

@@ -36,7 +36,7 @@ pub fn Leftovers.unreadable_count(self) -> Int {
 
 type Walk {
   leftovers: Leftovers = Leftovers {},
-  seen_folders: Set<(Int, Int)> = Set(),
+  seen_folders: Set<ImageId> = Set(),
   folder_links: Deque<Text> = Deque(),
 }
 
@@ -158,15 +158,23 @@ fn Walk.visit(
     some(_) if not is_image_name(name) => @leftovers.other_file_count += 1
     some(file) if file.kind is not :file => @skip(path, :not_a_file)
     some(file) if file.size == 0 => @skip(path, :empty)
-    some(file) => on_image(path, ImageId { device: file.device, inode: file.inode })
+    some(file) => on_image(path, identity(file))
   }
 
   :skip
 }
 
+fn identity(file: Metadata) -> ImageId { ImageId { device: file.device, inode: file.inode } }
+
+// No test has two disks that use the same inode, so only this keeps their files apart.
+pub proof fn same_file_is_same_device_and_inode(one: Metadata, other: Metadata) {
+  claim (identity(one) == identity(other))
+    == (one.device == other.device and one.inode == other.inode)
+}
+
 // Returns true the first time that a folder is met. Visiting each once also ends loops of links.
 fn Walk.claim_folder(edit self, path: Str, folder: Metadata) -> Bool {
-  is_new = @seen_folders.add((folder.device, folder.inode))
+  is_new = @seen_folders.add(identity(folder))
   if not is_new { @skip(path, :folder_seen_already) }
   is_new
 }

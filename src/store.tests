@@ -109,3 +109,29 @@ test "an image that's removed during the walk is no longer in the store" {
 
   expect (found, leftovers) == (["a.jpg", "c.jpg"], Leftovers {})
 }
+
+test "a folder isn't surveyed again through a link to the folder above it" {
+  add_file(".disk/box/a.jpg")
+  file_details.make_symlink(".disk/box", "store/1987")
+  file_details.make_symlink(".disk", "store/all")
+  expect walk_store()
+    == (["1987/a.jpg"], [Skipped { path: "all/box", reason: :folder_seen_already }])
+}
+
+test "whichever call fails, the path that's reported leads to what was missed" {
+  images = ["a.jpg", "box/b.jpg", "linked/c.jpg"]
+  for path in ["a.jpg", "box/b.jpg", ".disk/c.jpg"] { add_file(path) }
+  file_details.make_symlink(".disk", "store/linked")
+  Fs.failing_calls = [each(0..40)]
+  (found, skipped) = walk_store() catch _ { return }
+  for image in images {
+    is_reported = skipped.any(each => image == each.path or image.starts_with("{each.path}/"))
+    expect found.has(image) != is_reported
+  }
+}
+
+test "a scan or a camera's raw file is an image, however small" {
+  name = "a.{each("jpeg", "tiff", "png", "jp2", "psd", "heic", "dng", "cr2", "NEF")}"
+  Fs.write_file("store/{name}", "p")
+  expect walk_store() == ([name], [])
+}
