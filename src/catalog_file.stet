@@ -73,7 +73,6 @@ fn entries_of(rows: [Row]) -> (List<Entry>, Map<Number, Int>) {
 
   var entries = List<Entry>(), first_lines = Map<Number, Int>(), problems = List<Text>()
   for at, row in rows {
-    invariant every number: Number { first_lines.has(number) == has_number(entries, number) }
     invariant problems.is_empty()
       == ((every earlier in rows[..at] { read_numbers(earlier.number) is not none })
         and has_no_repeats(entries))
@@ -194,11 +193,7 @@ fn parts_between(first: Part, last: Part) -> List<Part> {
   claim every part: Part { result.has(part) == (first <= part <= last) }
 
   var parts = List<Part>()
-  for part in first..last + 1 {
-    invariant every each: Part { parts.has(each) == (first <= each < part) }
-
-    parts.push(part)
-  }
+  for part in first..last + 1 { parts.push(part) }
 
   parts
 }

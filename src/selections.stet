@@ -48,7 +48,6 @@ pub fn read(year: Int, gift: Int, tokens: [Token]) -> Selection {
   var selection = Selection {}
   item = tokens.first()?.value() else return selection
   for at, habit in habits {
-    invariant writes_all(tokens, selection.readings)
     invariant selection.readings.is_empty() == (at == 0)
     invariant if at > 0 and usual_span(Number { year, gift, item }, tokens) is some(span) {
       selection.readings == [Reading { spans: [span] }]
@@ -96,10 +95,6 @@ fn Reader.read_list(edit self, first: Number) {
         and @caption_item is none
     }
 
-    invariant @tokens == old @tokens
-      and writes_item(@tokens, object.item)
-      and object.part == numbers.whole
-
     @read_item(object)
     if @tokens.get(@at)?.gap != Gap.list { return }
     if full_number(@tokens[@at..]) is some(next) {
@@ -138,7 +133,6 @@ fn Reader.read_item(edit self, object: Number) {
   for part in parts { @spans.push(Span.of(Number { ..object, part })) }
   @at += 1
   while @read_further_part(object) {
-    invariant @tokens == old @tokens
     invariant if old @at == 0 and usual_span(object, @tokens) is some(span) {
       @doubt == old @doubt
         and @caption_item == old @caption_item

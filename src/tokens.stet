@@ -96,7 +96,6 @@ fn tokens_in(text: Str) -> List<Token> {
   var joining_word: Gap? = none
   while at < text.size {
     invariant keeps_digits_whole(text, tokens)
-    invariant 0 <= at <= text.size
     invariant tokens + tokens_from(text, at, separator, joining_word)
       == tokens_from(text, 0, "", none)
     invariant not (0 < at < text.size and text[at - 1].is_digit() and text[at].is_digit())

@@ -127,7 +127,6 @@ pub fn judge(catalog: Catalog, readings: [Reading]) -> Verdict {
   }
 
   prove readings.has(chosen) and fits(catalog, chosen)
-  prove every other in readings { not fits(catalog, other) or agree(catalog, chosen, other) }
   :clear(shown_by(catalog, chosen), unlisted_in(catalog, chosen))
 }
 

@@ -51,12 +51,9 @@ pub proof fn row_lists_its_parts(
   gift = zero_padded(object.gift, width)
   item = zero_padded(object.item, width)
   rest = item + letters
-  prove start.lower_ascii() == start
   prove written.lower_ascii() == written
   prove written.bytes.cut('.') == (year, some(gift + "." + rest))
   prove (gift + "." + rest).cut('.') == (gift, some(rest))
-  prove rest.find_where(byte => not byte.is_digit()) == item.size
-  prove rest[..item.size] == item and rest[item.size..] == letters
 }
 
 pub proof fn letter_is_its_part(piece: Str, letter: u8) {

@@ -19,9 +19,6 @@ pub proof fn digits_are_a_token(text: Str, at: Int, digits: Str, separator: Str,
   claim tokens_from(text, at, separator, word)
     == [Token { text: digits, separator, gap: word else gap_of(separator) }]
       + tokens_from(text, at + digits.size, "", none)
-
-  prove end_of_run(text, at) == at + digits.size
-  prove text.slice(at, at + digits.size) == digits
 }
 
 pub proof fn mark_is_a_separator(text: Str, at: Int, mark: Str, earlier: Str, word: Gap?) {
@@ -29,9 +26,6 @@ pub proof fn mark_is_a_separator(text: Str, at: Int, mark: Str, earlier: Str, wo
   require at + 1 < text.size, text[at + 1].is_digit() or text[at + 1].is_letter()
 
   claim tokens_from(text, at, earlier, word) == tokens_from(text, at + 1, mark, word)
-
-  prove end_of_run(text, at) == at + 1
-  prove text.slice(at, at + 1) == mark
 }
 
 // A letter that ends the text, or that's attached to digits, doesn't begin a label.
@@ -43,19 +37,10 @@ pub proof fn letter_is_a_token(text: Str, at: Int, letter: Str, separator: Str) 
   claim tokens_from(text, at, separator, none)
     == [Token { text: letter, separator, gap: gap_of(separator) }]
       + tokens_from(text, at + 1, "", none)
-
-  prove end_of_label(text, at) is none
-  prove end_of_run(text, at) == at + 1
-  prove text.slice(at, at + 1) == letter
 }
 
 pub proof fn to_is_a_range(text: Str, at: Int, separator: Str) {
   require is_plain_text(text), appears_at(text, "to ", at)
 
   claim tokens_from(text, at, separator, none) == tokens_from(text, at + 2, separator, :range)
-
-  prove text[at] == 't' and text[at + 1] == 'o' and text[at + 2] == ' '
-  prove end_of_label(text, at) is none
-  prove end_of_run(text, at) == at + 2
-  prove text.slice(at, at + 2) == "to"
 }

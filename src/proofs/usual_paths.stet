@@ -59,11 +59,8 @@ pub proof fn object_is_read_as_itself(path: Str, pieces: Pieces, object: Number)
 
   claim if readings(path) returns found { found == [Reading { spans: [Span.of(object)] }] }
 
-  stem = pieces.stem_in(path)
   start_is_three_tokens(path, pieces, object)
-  prove tokens.tokens_from(stem, 0, "", none) == pieces.start_tokens()
   no_dates(pieces.start_tokens())
-  prove meaning_of(stem) == Span.of(object)
 }
 
 // 1987.12.3b is part b, and no other part.
@@ -173,7 +170,6 @@ proof fn stem_is_last_name(path: Str, pieces: Pieces, object: Number) {
   claim path.cut_last('.').0.split('/').remaining().last() == stem
 
   prove every byte in pieces.start() { byte.is_digit() or byte is '.' | '_' | '-' | ' ' }
-  prove path.cut_last('.').0 == pieces.folders.bytes + pieces.start() + pieces.ending
 }
 
 proof fn start_is_three_tokens(path: Str, pieces: Pieces, object: Number) {
