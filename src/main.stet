@@ -45,6 +45,10 @@ fn main() -> u8 {
   // If anything in the store couldn't be read, the survey doesn't pass for complete.
   claim if store.has_failed_to_read() { result != 0 }
 
+  // A valid command line gets its survey, and a survey gets its report.
+  claim cli.read<Options> failed _ or take_survey called
+  claim take_survey never returned _ or io.write_stdout called
+
   // A report that's written whole ends in 0 or 1, by whether it names an unreadable path.
   claim cli.read<Options> failed _ or (result == 2) == (io.write_stdout never returned _)
   claim every take_survey returned report {
