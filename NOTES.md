@@ -10,6 +10,11 @@ rather list a photographed object as missing than the other way around.
   It's taken for a date, which never gives credit, so only part a is credited.
 - **Should `1987/12.3a-12.3c` be a range?** Its end repeats neither the item alone nor the whole
   number, so only part a is credited.
+- **Should `1987.12.3a-ab` be a range?** Rule 2 suggests so, but it looks just like `3a-bw`, which
+  is a label. Two different letters end a range only if it began past z, so only part a is credited.
+- **Should `1987/12.3 and 1990.1.2` credit both?** A full number after a shorter form is its rival,
+  even if they're joined. So the name is ambiguous if both are listed. If just one is, that one gets
+  credit, and the other isn't reported as unknown.
 
 ## Rules that must always hold
 1. Item one is never confused with item ten, however the number is separated or padded.
@@ -21,6 +26,7 @@ rather list a photographed object as missing than the other way around.
 7. The survey never changes the image store or the catalog.
 8. What's taken for a date, a label or a caption never takes an object or a part off the
    unphotographed list.
+9. Every name of an image gives credit, or is in one of the report's lists.
 
 ## Other rules
 - Years run from 1600 to 2099.
@@ -33,7 +39,8 @@ rather list a photographed object as missing than the other way around.
   known and unknown things, the known ones get credit and the others are reported.
 - A letter that stands apart and has digits after it, as in `_v2`, is a label and not a part.
 - Two numbers in a name are rival readings unless `+`, `&`, a comma or "and" joins them, or they're
-  the ends of a range of items in one gift, or of parts of one item.
+  the ends of a range of items in one gift, or of parts of one item. Except in a range of parts, the
+  first has to be written in full for that.
 - `1987.12.1-3` is ambiguous, unless the catalog lists item 1 and nothing else in that range.
 - The catalog may settle a name: `87.12.3` is 1987.12.3 unless 1887.12.3 is listed too. So a picture
   of an uncataloged 1887.12.3 is taken for the other.

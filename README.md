@@ -109,23 +109,75 @@ unreadable, unless it leads into one of the folders in `MORE_IMAGES`, which has 
 
 ## How sure it is
 
-Proved, for any catalog and any readings of a name:
+### Proved
+
+The proofs are about runs that don't crash. They take Stet's libraries and the system's answers as
+given.
+
+**The catalog,** from the cells of its rows on:
+- It lists exactly the numbers that the rows name, with their titles, and the objects of those parts,
+  once each. It's refused just when a row's number can't be read or a number comes twice.
+- A row such as `1987.12.3` lists that object, and one such as `1987.12.3a-c,e` exactly those parts,
+  for any numbers and letters. That's proved for rows in lower case with no spaces, whose gift and
+  item are padded alike.
+
+**A path's readings:**
+- A name such as `1987_012_010`, `1987.12.3b`, `1987.12.3a-c` or `1987.12.1 to 10` has exactly the one
+  reading that it spells, in any folder. So item 1 isn't read as item 10, and a range has the ends
+  that were written. That holds for any year, any numbers of up to seven digits with their padding,
+  any single lower-case letters, and a dot, underscore, hyphen or space between the fields, unless
+  the number has the shape of a date.
+
+The rest of these start from a name that has been cut into words and runs of digits. The cutting is
+proved never to split a run of digits.
+- Those forms, and `3a-3c`, keep their one reading when a date or a label such as `front` follows, if
+  the name has no second full number.
+- If such a name has a two-digit year, or starts in its folders, it has a reading for each century,
+  each folder's year and its own folder's gift.
+- In any name, an item is a whole run of digits, or the end of a number with no separators, and a
+  part comes from a word that names it. So `b&w`, `x-ray`, `front` and the `v` of `_v2` never supply a
+  part. A label such as `bw` or `_a` could be a part's name, and isn't covered.
+- A date that has been recognized is blanked out before the name is read. The only readings that use
+  its digits are marked as doubtful.
+
+**Credit,** for any catalog and any readings of a name:
 - A number covers only itself, so item 1 never covers item 10.
 - A range covers exactly those numbers within it that the catalog lists.
 - A name gives credit exactly when the readings that fit the catalog all cover the same things, one
   of them isn't marked as doubtful, and no number that's marked as a possible caption is a listed
   item. It then credits those things and their objects, and nothing else. So an ambiguous name gives
-  none.
+  none, and nor does a date alone.
 - A number that's marked as a possible caption makes the name ambiguous if the catalog lists that
   item, so it never takes anything off the unphotographed list.
 - An image adds one view at most to an object or a part, under however many names it's found.
+- Every name that the walk finds gives credit or is reported. An ambiguous name, an unknown one and
+  one with no number each go in their own list. A name that gives credit is also reported if the
+  reading that it's credited by has something unlisted.
+
+**The report:**
 - The list of what's unphotographed has exactly the catalog's entries that have no view.
+- The text has a line for each of those, and for each reported name and skipped path, which begins
+  with its number or path. Each heading counts its lines, and the totals count the objects and parts
+  with no view. The CSV has a row for each of the same things. That report is what's printed.
+- The survey is incomplete exactly when a look at the store failed, or a folder couldn't be listed.
+  The text then ends with the warning, and the exit code is 1, or 2 if there's no whole report.
 
-Only tested: reading the catalog file, finding a path's readings and marking the doubtful ones,
-recognizing dates, labels and captions, the walk, recognizing that two links are one image, and the
-rest of the report. The tests compare whole surveys with a model, fail each of a walk's file calls in
-turn, and run the built program on real links and on 100,000 objects. A million objects with two
-parts each and 500,000 names took 6 seconds and 900 MB.
+### Only tested
 
-Enforced at run time, by the limits in package.stet: it can read only the catalog, the store and
-`MORE_IMAGES`, and can't write a file.
+- Splitting the catalog file into rows and cells.
+- Recognizing dates, captions and loans, keeping `b&w` and `x-ray` in one piece, and which year or
+  gift a folder's name gives.
+- The readings of every other form of name: lists, `1987.12.1-3`, numbers with no separators, parts
+  past z, capitals, and ranges that end in a whole number.
+- That the walk finds every image and follows links, and which files it takes for images.
+- The report's wording, and what follows the number or the path on a line.
+
+The tests compare whole surveys, as text and as CSV, with a model of the photographers, try every
+date from 1990 to 2099, fail each of a survey's file calls in turn, and run the built program on real
+links and on 100,000 objects. A million objects with two parts each and 500,000 names took 4 seconds
+and 800 MB.
+
+### Checked by the compiler, or at run time
+
+The compiler checks that the program's only use of files is to read them. At run time, the limits in
+package.stet let it read only the catalog, the store and `MORE_IMAGES`, and write no file.
