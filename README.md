@@ -130,13 +130,14 @@ given.
 
 The rest of these start from a name that has been cut into words and runs of digits. The cutting is
 proved never to split a run of digits.
-- Those forms, and `3a-3c`, keep their one reading when a date or a label such as `front` follows, if
-  the name has no second full number.
-- If such a name has a two-digit year, or starts in its folders, it has a reading for each century,
-  each folder's year and its own folder's gift.
-- In any name, an item is a whole run of digits, or the end of a number with no separators, and a
-  part comes from a word that names it. So `b&w`, `x-ray`, `front` and the `v` of `_v2` never supply a
-  part. A label such as `bw` or `_a` could be a part's name, and isn't covered.
+- Those forms, and `3a-3c`, keep their one reading when a date or a label such as `front` follows,
+  set apart, if the name has no second full number.
+- If such a name has no full number, but begins with a two-digit year or leaves its start to the
+  folders, it has a reading for each century, each folder's year and its own folder's gift.
+- In any name, each item or end of a range that can get credit is a whole run of digits, or the end
+  of a number with no separators, and each part comes from a word that names it. So `b&w`, `x-ray`,
+  `front` and the `v` of `_v2` never supply a part. A label such as `bw` or `_a` could be a part's
+  name, and isn't covered.
 - A date that has been recognized is blanked out before the name is read. The only readings that use
   its digits are marked as doubtful.
 
@@ -150,9 +151,9 @@ proved never to split a run of digits.
 - A number that's marked as a possible caption makes the name ambiguous if the catalog lists that
   item, so it never takes anything off the unphotographed list.
 - An image adds one view at most to an object or a part, under however many names it's found.
-- Every name that the walk finds gives credit or is reported. An ambiguous name, an unknown one and
-  one with no number each go in their own list. A name that gives credit is also reported if the
-  reading that it's credited by has something unlisted.
+- Every name that the survey takes in gives credit or is reported. An ambiguous name, an unknown
+  one and one with no number each go in their own list. A name that gives credit is also reported if
+  the reading that it's credited by has something unlisted.
 
 **The report:**
 - The list of what's unphotographed has exactly the catalog's entries that have no view.
@@ -169,8 +170,9 @@ proved never to split a run of digits.
   gift a folder's name gives.
 - The readings of every other form of name: lists, `1987.12.1-3`, numbers with no separators, parts
   past z, capitals, and ranges that end in a whole number.
-- That the walk finds every image and follows links, and which files it takes for images.
-- The report's wording, and what follows the number or the path on a line.
+- That the walk finds every image, follows links and hands each name to the survey, and which names
+  it takes for images or passes over.
+- The report's wording, how a number is printed, and what follows the number or the path on a line.
 
 The tests compare whole surveys, as text and as CSV, with a model of the photographers, try every
 date from 1990 to 2099, fail each of a survey's file calls in turn, and run the built program on real
