@@ -126,6 +126,21 @@ test "a second number that's cut short isn't taken for an item" {
   expect read("1987.12.3 to 87.12.5.jpg") == "1987.12.3 to 87?"
 }
 
+test "a second number is doubted even if the first has no separator like it" {
+  expect read("1987.12/1+13.2.jpg") == "1987.12.1 + 1987.12.13?"
+  expect read("1987_12_1+13.2.jpg") == "1987.12.1 + 1987.12.13?"
+  expect read("1987.12.1+1990_1_2+13_2.jpg") == "1987.12.1 + 1990.1.2 + 1990.1.13?"
+  expect read(each("1987.12/1 to 87.12.3.jpg", "1987.12.1 to 87_12_3.jpg")) == "1987.12.1 to 87?"
+  expect read("1987.12/1,2,3.jpg") == "1987.1.2 + 1987.1.3 | 1987.12.1 + 1987.12.2 + 1987.12.3"
+}
+
+test "a number that begins with a year doesn't surely end a range of items" {
+  expect read("1987.12.1 to 1987012003.jpg") == "1987.12.1 to 1987012003?"
+  expect read("1987.12.1 to 198712_3.jpg") == "1987.12.1 to 198712?"
+  expect read("1987.12.3 to 2019 exhibition.jpg") == "1987.12.3 to 2019?"
+  expect read("1987.12.1590 to 1610.jpg") == "1987.12.1590 to 1610"
+}
+
 test "a range doesn't cross gifts" {
   expect read("1987.12.3-1987.13.5.jpg") == "1987.12.3 | 1987.13.5"
 }
