@@ -1,0 +1,59 @@
+// However a path is written, it gives no credit to what its photographer can't have meant.
+import ./catalog { Catalog, Entry }
+import ./names
+import ./numbers { Number }
+import ./survey { Survey }
+import ./views { ImageId }
+
+fn survey_of(path: Str, listed: [Number]) -> Survey {
+  var survey = Survey.new(Catalog.new(listed.map(number => Entry { number, title: "" })))
+  survey.add(path, ImageId { device: 1, inode: 1 }, names.readings(path))
+  survey
+}
+
+fn credited(path: Str, listed: [Number]) -> List<Number> {
+  survey = survey_of(path, listed)
+  listed.filter(number => survey.view_count(number) > 0)
+}
+
+type Small = Int where 1 <= it <= 30
+
+// Each way to write a whole number in a file's name.
+fn in_a_name(gift: Int, item: Int) -> List<Text> {
+  padded = "1987{gift.zero_pad(3)}"
+  ["{padded}{item.zero_pad(3)}", "1987{gift}{item}", "{padded}_{item}"]
+    + [".", "_", "-", " "].flat_map(
+      mark => copy ["1987{mark}{gift}{mark}{item}", "87{mark}{gift}{mark}{item}"][..]
+    )
+}
+
+// Each way to begin a path with a number.
+fn in_a_path(gift: Int, item: Int) -> List<Text> {
+  in_a_name(gift, item) + ["1987/{gift}_{item}", "1987.{gift}/{item}", "1987/{gift}/{item}"]
+}
+
+test "two numbers credit nothing beyond them, however each is written" (
+  gift: Small,
+  item: Small,
+  step: Small,
+) {
+  listed = List.filled_by(100, at => Number { year: 1987, gift, item: at + 1 })
+  last = item + step
+  for first in in_a_path(gift, item) {
+    for second in in_a_name(gift, last) + ["{gift}.{last}"] {
+      for joint in ["+", ", ", " and "] {
+        path = "{first}{joint}{second}.jpg"
+        expect (
+          path,
+          credited(path, listed).filter(each => each.item != item and each.item != last),
+        ) == (path, [])
+      }
+
+      for joint in [" to ", "-.", "-"] {
+        path = "{first}{joint}{second}.jpg"
+        expect (path, credited(path, listed).filter(each => not item <= each.item <= last))
+          == (path, [])
+      }
+    }
+  }
+}
