@@ -44,7 +44,11 @@ rather list a photographed object as missing than the other way around.
 - `1987.12.1-3` is ambiguous, unless the catalog lists item 1 and nothing else in that range.
 - The catalog may settle a name: `87.12.3` is 1987.12.3 unless 1887.12.3 is listed too. So a picture
   of an uncataloged 1887.12.3 is taken for the other.
-- In `1987.12.3+13.1`, the 13 could be an item or a gift, so the name is ambiguous.
+- In `1987.12.3+13.1`, the 13 could be an item or a gift, so the name is ambiguous. A further field
+  numbers the view only if a new separator, other than a dot, sets it off just once, as in
+  `1987.12.3+13_02`. With no separator before the first item, as in `1987.12/3+13_02`, none is new.
+- A range of items is ambiguous if its end begins like a year and has more digits than its first
+  item, as in `1987.12.1 to 1987012003` or `1987.12.1 to 2019`.
 - Any punctuation sets a caption's word apart from its number, as in `, 10 (front)` or `, 10, front`.
   An "and" or a "to" that has only a label after it, as in `, 10 to scale`, is a caption's word too.
 - After a hyphen, `-.` or a word for "to", a range of parts may repeat its item or its whole number,

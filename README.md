@@ -126,7 +126,7 @@ given.
   reading that it spells, in any folder. So item 1 isn't read as item 10, and a range has the ends
   that were written. That holds for any year, any numbers of up to seven digits with their padding,
   any single lower-case letters, and a dot, underscore, hyphen or space between the fields, unless
-  the number has the shape of a date.
+  the number has the shape of a date, or the range's end begins like a year.
 
 The rest of these start from a name that has been cut into words and runs of digits. The cutting is
 proved never to split a run of digits.

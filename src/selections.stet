@@ -155,6 +155,7 @@ fn Reader.read_range_end(edit self, first: Number) -> Int? {
       and token.gap is :range
       and token.value() is some(last)
       and last > first.item
+      and not token.begins_with_year()
       and is_end(@tokens, old @at + 1) {
     result == last and identical(self, Reader { ..old self, at: old @at + 1 })
   }
@@ -170,6 +171,10 @@ fn Reader.read_range_end(edit self, first: Number) -> Int? {
   last_item = try @further_item()
   if last_item <= first.item or (gap is :hyphen and not @habit.hyphen_is_range) { return none }
   @doubt_if_number_goes_on()
+
+  // As an item, the end of "1 to 1987012003" would take in the rest of the gift.
+  end = @tokens[@at]
+  if end.begins_with_year() and end.text.size > "{first.item}".size { @doubt = :leading_year }
 
   // The other habit's reading isn't rival enough, since the catalog may rule it out. View 10 of an
   // unlisted item 1 would then be credited to item 10.
@@ -196,11 +201,30 @@ fn Reader.may_begin_caption(self) -> Bool {
   next.is_word() and next.gap is not :attached and @first_parts(@at + 1).is_empty()
 }
 
-// In 1987.12.3+13.1, the 13 could be an item or a gift.
+// In 1987.12.3+13.1, the 13 could be an item or a gift. But in 1987.12.3+13_02, the change of
+// separator shows that the 02 numbers the view.
 fn Reader.doubt_if_number_goes_on(edit self) {
-  next = @tokens.get(@at + 1) else return
-  if next.is_word() or dates.is_blank(next) { return }
-  if next.is_next_field() and next.separator == @tokens[0].separator { @doubt = :shortened_number }
+  separator = @separator_of_field(@at + 1) else return
+  item_separator = @tokens[0].separator
+  may_go_on = if separator == "," {
+    item_separator == ","
+  } else {
+    separator == "."
+      or item_separator.is_empty()  // In 1987.12/3+13_02, there's no change to go by.
+      or @tokens[..@at].any(earlier => earlier.separator == separator)
+      or @separator_of_field(@at + 2) == separator
+  }
+
+  if may_go_on { @doubt = :shortened_number }
+}
+
+// Returns what stands before this token, if it's digits that could be a number's next field.
+fn Reader.separator_of_field(self, at: Int) -> Text? {
+  claim if is_end(@tokens, at) { result is none }
+
+  token = try @tokens.get(at)
+  if token.is_word() or dates.is_blank(token) or not token.is_next_field() { return none }
+  token.separator
 }
 
 // Returns the parts in the word that follows an item, if it isn't a label.

@@ -77,7 +77,7 @@ pub spec fn usual_span(object: Number, tokens: [Token]) -> Span? {
   whole = Span.of(object)
   if is_end(tokens, 1) { return whole }
   if tokens[1].gap is :range and tokens[1].value() is some(last_item) {
-    return if last_item > object.item and is_end(tokens, 2) {
+    return if last_item > object.item and not tokens[1].begins_with_year() and is_end(tokens, 2) {
       Span { ..whole, last_item }
     } else {
       none

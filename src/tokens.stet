@@ -22,6 +22,11 @@ pub fn Token.full_year(self) -> Int? {
   if @text.size == 4 and numbers.is_year(value) { value } else { none }
 }
 
+// Whether the token is like 1987, 198712 or 1987012003.
+pub fn Token.begins_with_year(self) -> Bool {
+  @text.size >= 4 and @text.bytes[..4].parse_digits(10) is some(year) and numbers.is_year(year)
+}
+
 pub fn Token.is_word(self) -> Bool { class_of(@text[0]) is :letter }
 
 // Whether the token is set off as the fields of one number are.

@@ -7,6 +7,7 @@ pub table Doubt    | caveat: Str {
   other_series     | "the letters before it mark a loan or the like"
   view_number      | "the hyphen numbers a view"
   shortened_number | "the second number lacks its year or century"
+  leading_year     | "the second number begins with a year"
   date             | "it's a date"
   caption          | "the number begins a caption"
 }

@@ -123,6 +123,7 @@ pub proof fn range_of_items_has_its_ends(
 ) {
   require pieces.spell(object), pieces.make_up(path), pieces.ending == " to ".bytes + last
   require is_field(last, last_item), object.item < last_item
+  require not Token { text: last, separator: " ", gap: :range }.begins_with_year()
 
   spec span = Span { ..Span.of(object), last_item }
   claim if readings(path) returns found { found == [Reading { spans: [span] }] }
