@@ -428,3 +428,14 @@ test "digits that aren't set off as one number don't end a range of parts" {
 test "two different letters don't end a range that began at z or before" {
   expect read("1987.12.3a-ab.jpg") == "1987.12.3a"
 }
+
+test "a folder further out still gives a rival to a name that takes its year from a folder" {
+  folder = each("1987.12/tiff", "1987/12/web/300dpi", "1987/1987.12.1/web", "1987.3/1987.12/web")
+  expect read("{folder}/1_10.jpg") == "1987.1.10 | 1987.12.1?"
+}
+
+test "a folder further out gives no number by itself, and no rival to a name's own year" {
+  expect read(each("1987.12/tiff/1.jpg", "1987.12.1/tiff/front.jpg")) == ""
+  expect read("1987.12/tiff/1987.12.3.jpg") == "1987.12.3"
+  expect read("1987.12.3/1987.12.3a/front.jpg") == "1987.12.3a"
+}
