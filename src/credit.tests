@@ -57,3 +57,23 @@ test "two numbers credit nothing beyond them, however each is written" (
     }
   }
 }
+
+test "filing a picture in a subfolder gives no new credit" (
+  gift: Small,
+  item: Small,
+  view: Small,
+  lists_item: Bool,
+) {
+  lookalike = Number { year: 1987, gift: item, item: view }
+  listed = Set.of([lookalike, Number { year: 1987, gift, item: item + Int(not lists_item) }]).keys()
+  folders = ["1987", "1987.{gift}", "1987/{gift}", "Gift 1987_0{gift}", "1987/1987.{gift}.{item}"]
+  for folder in folders {
+    for name in ["{item}", "{item}_{view}", "{item}-{view}", "0{item}.0{view} front", "front"] {
+      before = credited("{folder}/{name}.jpg", listed)
+      for subfolder in ["tiff", "web/small", "box 4", "300dpi", "2019-04-12"] {
+        path = "{folder}/{subfolder}/{name}.jpg"
+        expect (path, credited(path, listed).filter(each => not before.has(each))) == (path, [])
+      }
+    }
+  }
+}
