@@ -109,9 +109,10 @@ fn read_below(above: [List<Token>], name: [Token]) -> List<Reading> {
   // A usual name has just the one reading, whatever folder it's in.
   claim if usual_meaning(name) is some(span) { result == [Reading { spans: [span] }] }
 
-  // Items and parts come only from the tokens that spell them, in the name or its own folder.
+  // Items and parts that can get credit come only from the tokens that spell them, in the name or
+  // its own folder.
   claim every reading in result {
-    every span in reading.spans {
+    reading.doubt is some(:outer_folder) or every span in reading.spans {
       has_span(name, span) or (above.last() is some(folder) and spellings.writes_span(folder, span))
     }
   }
@@ -123,10 +124,37 @@ fn read_below(above: [List<Token>], name: [Token]) -> List<Reading> {
   }
 
   // The inside of a full number isn't read again as a shorter one.
-  var found = in_shorter_forms(head_before(name, full_at), above) + with_full_year(name)
+  head = head_before(name, full_at)
+  var found = in_shorter_forms(head, above) + with_full_year(name)
   if full_at == name.size and above.last() is some(folder) { found.extend(with_full_year(folder)) }
 
-  Set.of(found).keys()
+  Set.of(found + rivals_from_further_out(head, above)).keys()
+}
+
+// A folder that's trusted for its year isn't overlooked for the rest of its number. So in
+// 1987.12/tiff/1_10, item 1 of gift 12 is a rival to item 10 of gift 1.
+fn rivals_from_further_out(name: [Token], above: [List<Token>]) -> List<Reading> {
+  claim every reading in result { reading.doubt is some(:outer_folder) }
+  claim if name.is_empty() { result.is_empty() }
+
+  at = innermost_number(above) else return []
+  if at == above.size - 1 or with_help_of_folders(name, above).is_empty() { return [] }
+  rivals = match folders.gift_of(above[..at + 1]) {
+    some((year, gift)) => selections.read(year, gift, name).readings
+    none => with_full_year(above[at])
+  }
+
+  doubted(rivals, :outer_folder)
+}
+
+// Returns the position of the innermost folder that's named for a gift or a whole number.
+fn innermost_number(above: [List<Token>]) -> Int? {
+  for at, folder in reverse above {
+    is_gift = folders.gift_of(above[..at + 1]) is not none
+    if is_gift or first_full_number(folder) is not none { return at }
+  }
+
+  none
 }
 
 // In "12.3 c1950.1.1", the c goes with the full number, and isn't a part of item 3.
@@ -168,6 +196,7 @@ fn ranges_ending_at(at: Int, name: [Token], above: [List<Token>]) -> List<Readin
 fn with_help_of_folders(name: [Token], above: [List<Token>]) -> List<Reading> {
   claim spellings.writes_all(name, result)
   claim has_folder_years(result, name, above) and has_folder_gift(result, name, above)
+  claim if name.is_empty() { result.is_empty() }
 
   var found = List<Reading>()
   for at, folder in above {

@@ -8,6 +8,7 @@ pub table Doubt    | caveat: Str {
   view_number      | "the hyphen numbers a view"
   shortened_number | "the second number lacks its year or century"
   leading_year     | "the second number begins with a year"
+  outer_folder     | "a folder further out isn't part of the number"
   date             | "it's a date"
   caption          | "the number begins a caption"
 }
