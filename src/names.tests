@@ -439,3 +439,8 @@ test "a folder further out gives no number by itself, and no rival to a name's o
   expect read("1987.12/tiff/1987.12.3.jpg") == "1987.12.3"
   expect read("1987.12.3/1987.12.3a/front.jpg") == "1987.12.3a"
 }
+
+test "a numbered folder in a gift's folder isn't another gift" {
+  expect read(each("1987.12/1/10.jpg", "1987_012/001/10.jpg", "Gift 1987-12/1/10.jpg")) == ""
+  expect read(each("1987/1/10.jpg", "1987 box 12/1/10.jpg")) == "1987.1.10"
+}
