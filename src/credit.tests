@@ -77,3 +77,27 @@ test "filing a picture in a subfolder gives no new credit" (
     }
   }
 }
+
+test "a numbered view credits only its object, wherever the folders cut the number" (
+  gift: Small,
+  item: Small,
+  view: Small,
+) {
+  object = Number { year: 1987, gift, item }
+  values = [gift, item, view]
+  listed = Set.of(values.flat_map(first => values.map(second => Number {
+    year: 1987,
+    gift: first,
+    item: second,
+  }))).keys()
+
+  marks = ["/", ".", "_", "-", " "]
+  for first in marks {
+    for second in marks {
+      for third in marks {
+        path = "1987{first}{gift}{second}{item}{third}{view}.jpg"
+        expect (path, credited(path, listed).filter(each => each != object)) == (path, [])
+      }
+    }
+  }
+}
