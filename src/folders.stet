@@ -16,11 +16,16 @@ fn year_position(folder: [Token]) -> Int? {
 // Returns the year and the gift that the innermost folder is named for, as in 1987.12 or 1987/12.
 pub fn gift_of(folders: [List<Token>]) -> (Int, Int)? {
   innermost = try folders.last()
-  if year_position(innermost) is some(at) {
-    gift = try innermost.get(at + 1)
-    return if gift.is_next_field() { (try year_of(innermost), try gift.value()) } else { none }
-  }
+  if innermost.size != 1 { return year_and_gift(innermost) }
 
-  if innermost.size != 1 { return none }
-  (try year_of(try folders.get(folders.size - 2)), try innermost[0].value())
+  // In 1987.12/3, the 3 comes after the gift, and in 1987/1990 the 1990 is another year.
+  parent = try folders.get(folders.size - 2)
+  if year_and_gift(parent) is not none or year_of(innermost) is not none { return none }
+  (try year_of(parent), try innermost[0].value())
+}
+
+fn year_and_gift(folder: [Token]) -> (Int, Int)? {
+  at = try year_position(folder)
+  gift = try folder.get(at + 1)
+  if gift.is_next_field() { (try folder[at].full_year(), try gift.value()) } else { none }
 }

@@ -443,4 +443,5 @@ test "a folder further out gives no number by itself, and no rival to a name's o
 test "a numbered folder in a gift's folder isn't another gift" {
   expect read(each("1987.12/1/10.jpg", "1987_012/001/10.jpg", "Gift 1987-12/1/10.jpg")) == ""
   expect read(each("1987/1/10.jpg", "1987 box 12/1/10.jpg")) == "1987.1.10"
+  expect read("1987/1990/10.jpg") == ""
 }
