@@ -445,3 +445,17 @@ test "a numbered folder in a gift's folder isn't another gift" {
   expect read(each("1987/1/10.jpg", "1987 box 12/1/10.jpg")) == "1987.1.10"
   expect read("1987/1990/10.jpg") == ""
 }
+
+test "a folder for a decade or a span of years gives no sure year, however it's written" {
+  expect read(each("1980's/12.3.jpg", "1980’s/12.3.jpg", "1980-89/12/3.jpg")) == ""
+  expect read(each("1980-89/1987/12.3.jpg", "1985-94/1987/12.3.jpg")) == "1987.12.3"
+  expect read("1980 to 89/12.3.jpg") == "1980.12.3?"
+  expect read("1999-00/12.3.jpg") == "1999.12.3? | 1999.0.12"
+}
+
+test "a folder that could be a span of years still gives its gift" {
+  expect read("1987-88/3.jpg") == "1987.88.3"
+  expect read("1987-88/12.3.jpg") == "1987.12.3? | 1987.88.12"
+  expect read("1987-88/scans 2019/12.3.jpg") == "1987.12.3? | 2019.12.3 | 1987.88.12?"
+  expect read("1987-12/12.3.jpg") == "1987.12.3 | 1987.12.12"
+}
