@@ -101,3 +101,20 @@ test "a numbered view credits only its object, wherever the folders cut the numb
     }
   }
 }
+
+type Year = Int where 1900 <= it <= 2030
+type Length = Int where 1 <= it <= 9
+
+test "a folder for several years never decides the year" (first: Year, length: Length) {
+  last = first + length
+  listed = List.filled_by(length + 1, at => Number { year: first + at, gift: 123, item: 3 })
+  periods = ["{first}s", "{first}'s", "{first}’s"] + ["-", "–", " - ", " to "].flat_map(
+    joint => copy ["{first}{joint}{last}", "{first}{joint}{(last % 100).zero_pad(2)}"][..]
+  )
+  for period in periods {
+    for rest in ["123.3", "123/3", "web/123_3"] {
+      expect (period, credited("Gifts {period}/{rest}.jpg", listed)) == (period, [])
+      expect (period, credited("{period}/{last}/{rest}.jpg", listed)) == (period, [listed[length]])
+    }
+  }
+}
