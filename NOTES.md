@@ -58,6 +58,8 @@ rather list a photographed object as missing than the other way around.
   or one whose start is in a folder, has to begin the name.
 - Any folder below the top of the store may give the year, in four digits, but not one that's named
   for a decade, a span of years or a date. Only the innermost gives a gift or a whole number.
+- A folder such as `1987-88` or `1999-00` may be a gift or a span of years. It gives its gift, but its
+  year alone gets no credit. If one of its years has a folder within it, it's just a span.
 - A folder that's just a number is a gift only in a year's folder. So `1987.12/3/1` has no number.
 - If a name takes its year from a folder, the nearest gift or whole number further out gives a rival
   reading, which can't get credit. So `1987.12/tiff/1_10` is ambiguous if 1987.12.1 is listed.

@@ -3,12 +3,33 @@ import ./tokens { Token }
 
 // Returns the year that a folder such as "1987", "Gifts 1987" or "1987.12" is named for. A decade,
 // a span of years, a date and a loan's number aren't one.
-pub fn year_of(folder: [Token]) -> Int? { folder[try year_position(folder)].full_year() }
+pub fn year_of(folder: [Token]) -> Int? {
+  if short_span(folder) is not none { return none }
+  folder[try year_position(folder)].full_year()
+}
+
+// Returns the first and last year of a folder such as 1980-89 or 1999-00, whose two digits could be
+// a later year as well as a gift.
+pub fn short_span(folder: [Token]) -> (Int, Int)? {
+  at = try year_position(folder)
+  end = try folder.get(at + 1)
+  if end.gap is not :hyphen | :range or end.text.size != 2 { return none }
+  first = try folder[at].full_year()
+  last = first - first % 100 + try end.value()
+  if last > first { return (first, last) }
+  if last + 100 <= first + 10 { (first, last + 100) } else { none }
+}
+
+// Whether the first folder is surely a span, since one of its years has a folder within it.
+pub fn is_span_around(folders: [List<Token>]) -> Bool {
+  (first, last) = short_span(folders[0]) else return false
+  folders[1..].any(inner => year_of(inner) is some(year) and first <= year <= last)
+}
 
 fn year_position(folder: [Token]) -> Int? {
   at = try folder.find_where(token => token.full_year() is not none)
   is_only_year = folder.count(token => token.full_year() is not none) == 1
-  is_decade = folder.get(at + 1) is some(next) and next.text == "s"
+  is_decade = folder.get(at + 1) is some(next) and next.text is "s" | "’s"
   is_more = tokens.full_number(folder[at..]) is not none or tokens.has_series_letters(folder, at)
   if is_only_year and not is_decade and not is_more { at } else { none }
 }

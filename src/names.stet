@@ -150,6 +150,7 @@ fn rivals_from_further_out(name: [Token], above: [List<Token>]) -> List<Reading>
 // Returns the position of the innermost folder that's named for a gift or a whole number.
 fn innermost_number(above: [List<Token>]) -> Int? {
   for at, folder in reverse above {
+    if folders.is_span_around(above[at..]) { continue }
     is_gift = folders.gift_of(above[..at + 1]) is not none
     if is_gift or first_full_number(folder) is not none { return at }
   }
@@ -202,7 +203,12 @@ fn with_help_of_folders(name: [Token], above: [List<Token>]) -> List<Reading> {
   for at, folder in above {
     invariant spellings.writes_all(name, found) and has_folder_years(found, name, above[..at])
 
-    if folders.year_of(folder) is some(year) { found.extend(from_gift(year, name).readings) }
+    if folders.year_of(folder) is some(year) {
+      found.extend(from_gift(year, name).readings)
+    } else if folders.short_span(folder) is some((year, _))
+        and not folders.is_span_around(above[at..]) {
+      found.extend(doubted(from_gift(year, name).readings, :span_of_years))
+    }
   }
 
   if folders.gift_of(above) is some((year, gift)) {

@@ -9,6 +9,7 @@ pub table Doubt    | caveat: Str {
   shortened_number | "the second number lacks its year or century"
   leading_year     | "the second number begins with a year"
   outer_folder     | "a folder further out isn't part of the number"
+  span_of_years    | "the folder is named for a span of years"
   date             | "it's a date"
   caption          | "the number begins a caption"
 }
