@@ -346,6 +346,10 @@ test "a range that repeats its number goes on as any other does" {
   expect read("1987/12.3a-1987.12.3c was 1950.1.1.jpg") == "1987.12.3a-c | 1950.1.1"
 }
 
+test "a range of parts may repeat the gift and item, as the name has them" {
+  expect read("1987/12.3a-12.3c.jpg") == "1987.12.3a-c"
+}
+
 test "a repeated item makes no range without a later part" {
   ending = each("3", "3a", "3b", "3rd", "3x4", "3_v2", "3 x-ray", "3 front", "3, c")
   expect read("1987.12.3b-{ending}.jpg") == "1987.12.3b"
