@@ -300,6 +300,12 @@ fn spellings(gift: Int, item: Int) -> List<Text> {
   ]
 }
 
+// Those, and each way to leave the start of the number to a folder.
+fn starts(gift: Int, item: Int) -> List<Text> {
+  spellings(gift, item)
+    + ["1987/{gift}.{item}", "1987/0{gift}_0{item}", "1987.{gift}/{item}", "1987/{gift}/00{item}"]
+}
+
 // The spans of this object among the path's readings.
 fn spans_of(path: Str, gift: Int, item: Int) -> Set<List<Text>> {
   object = Number { year: 1987, gift, item }
@@ -322,8 +328,9 @@ test "a range of parts is the same however its end is written" (
   last = numbers.part_letters(max(from, to) + 1)
   joint = each("-", " - ", "-.", " to ", "_thru_")
   before_part = each("", "_")
-  for start in spellings(123, item) + ["1987/123.{item}", "1987.123/{item}"] {
-    for end in spellings(123, item) + ["{item}", "00{item}"] {
+  for start in starts(123, item) {
+    // Whatever a file's name can begin with can also end the range.
+    for end in starts(123, item).map(path => copy path.cut_last('/').1 else path) {
       path = "{start}{before_part}{first}{joint}{end}{before_part}{last}.jpg"
       expect spans_of(path, 123, item) == Set.of<List<Text>>([["1987.123.{item}{first}-{last}"]])
     }
@@ -331,8 +338,10 @@ test "a range of parts is the same however its end is written" (
 }
 
 test "another number never ends a range of parts" (item: Item) {
-  others = [item * 10, item + 1, item + 100].flat_map(other => spellings(123, other) + ["{other}"])
-  for end in others + spellings(124, item) + ["1988.123.{item}", "88.123.{item}"] {
+  others = [item * 10, item + 1, item + 100].flat_map(
+    other => spellings(123, other) + ["{other}", "123.{other}"]
+  )
+  for end in others + spellings(124, item) + ["124.{item}", "1988.123.{item}", "88.123.{item}"] {
     expect spans_of("1987.123.{item}a-{end}c.jpg", 123, item)
       == Set.of<List<Text>>([["1987.123.{item}a"]])
   }
