@@ -8,8 +8,6 @@ rather list a photographed object as missing than the other way around.
   makes a name ambiguous whenever the catalog lists that item. So it's ambiguous, as `2 of 3` is.
 - **Does `2019.4.12a-2019.04.12c` end in a date, or in the same number, padded?** Both rules fit.
   It's taken for a date, which never gives credit, so only part a is credited.
-- **Should `1987/12.3a-12.3c` be a range?** Its end repeats neither the item alone nor the whole
-  number, so only part a is credited.
 - **Should `1987.12.3a-ab` be a range?** Rule 2 suggests so, but it looks just like `3a-bw`, which
   is a label. Two different letters end a range only if it began past z, so only part a is credited.
 - **Should `1987/12.3 and 1990.1.2` credit both?** A full number after a shorter form is its rival,
@@ -51,9 +49,9 @@ rather list a photographed object as missing than the other way around.
   item, as in `1987.12.1 to 1987012003` or `1987.12.1 to 2019`.
 - Any punctuation sets a caption's word apart from its number, as in `, 10 (front)` or `, 10, front`.
   An "and" or a "to" that has only a label after it, as in `, 10 to scale`, is a caption's word too.
-- After a hyphen, `-.` or a word for "to", a range of parts may repeat its item or its whole number,
-  with any padding, a year of two digits or no separators. The letters that follow are read as they
-  would be without it, so `3a-3rd` and `4a-4x5` are part a with a label.
+- After a hyphen, `-.` or a word for "to", a range of parts may repeat its item, its gift and item,
+  or its whole number, with any padding, a year of two digits or no separators. The letters that
+  follow are read as they would be without it, so `3a-3rd` and `4a-4x5` are part a with a label.
 - Otherwise a year of two digits has to be the name's first digits, and a number with no separators,
   or one whose start is in a folder, has to begin the name.
 - Any folder below the top of the store may give the year, in four digits, but not one that's named

@@ -314,13 +314,14 @@ fn Reader.part_after_repeated_number(self, object: Number) -> Int? {
   if repeats(rest[..word_at], object) { @at + word_at } else { none }
 }
 
-// Whether these digits are the object's item, or its whole number in any form that a name may use.
+// Whether these digits are the object's number, or the end of it, in any form that a name may use.
 fn repeats(written: [Token], object: Number) -> Bool {
   match written {
     [only] => only.value() == object.item or is_run_together(only.text, object)
     [start, item] => item.is_next_field()
-      and start.text.size > 4
-      and are_fields_of(object, start.text[..4], start.text[4..], item.text)
+      and ((start.value() == object.gift and item.value() == object.item)
+        or (start.text.size > 4
+          and are_fields_of(object, start.text[..4], start.text[4..], item.text)))
     [year, gift, item] => gift.is_next_field()
       and item.is_next_field()
       and are_fields_of(object, year.text, gift.text, item.text)
