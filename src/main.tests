@@ -366,3 +366,27 @@ test "a range of parts may repeat its item" with scenarios {
       """,
   )
 }
+
+test "two letters that name a listed part aren't passed over as a label" with scenarios {
+  expect_report(
+    "number,title\n1987.12.3,Chess set\n1987.12.3a-b,King\n1987.12.3af,Pawn\n",
+    ["1987.12.3a-af.jpg", "1987.12.3b,af.jpg", "1987.12.3b-bw.jpg", "1987_12_3_af.jpg"],
+    """
+      Photographed (2)
+        1987.12.3   Chess set  1 view
+        1987.12.3b  King       1 view
+
+      Unphotographed (2)
+        1987.12.3a   King
+        1987.12.3af  Pawn
+
+      Names with more than one reading (3)
+        1987.12.3a-af.jpg: 1987.12.3a, or 1987.12.3a + 1987.12.3b-af (unless the letters label the view)
+        1987.12.3b,af.jpg: 1987.12.3b, or 1987.12.3b + 1987.12.3af (unless the letters label the view)
+        1987_12_3_af.jpg: 1987.12.3, or 1987.12.3 + 1987.12.3af (unless the letters label the view)
+
+      Unphotographed: 0 of 1 object, and 2 of 3 parts.
+      The store has 4 images under 4 names, and 0 other files.
+      """,
+  )
+}
