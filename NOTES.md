@@ -8,8 +8,8 @@ rather list a photographed object as missing than the other way around.
   makes a name ambiguous whenever the catalog lists that item. So it's ambiguous, as `2 of 3` is.
 - **Does `2019.4.12a-2019.04.12c` end in a date, or in the same number, padded?** Both rules fit.
   It's taken for a date, which never gives credit, so only part a is credited.
-- **Should `1987.12.3a-ab` be a range?** Rule 2 suggests so, but it looks just like `3a-bw`, which
-  is a label. Two different letters end a range only if it began past z, so only part a is credited.
+- **Should `1987.12.3a-af` give credit when the catalog lists part af?** Rule 2 suggests so, but it
+  looks just like `3a-bw` or `3a-AT`, which are labels. So it's ambiguous.
 - **Should `1987/12.3 and 1990.1.2` credit both?** A full number after a shorter form is its rival,
   even if they're joined. So the name is ambiguous if both are listed. If just one is, that one gets
   credit, and the other isn't reported as unknown.
@@ -30,6 +30,7 @@ rather list a photographed object as missing than the other way around.
 - Years run from 1600 to 2099.
 - A part is named by one or two letters, or by one letter repeated. They're ordered a to z, aa to
   zz, and then aaa, bbb and so on. In the catalog, `3ab` is one part, and a range ends at z or before.
+  No name can spell the part "to", since that word joins a range.
 - A catalog that has rows only for an object's parts lists the object too, with no title.
 - A catalog's numbers of other shapes, such as loans or 1987.12.3.1, have to be left out of the export.
 - The catalog's separator may be a comma, a semicolon, a tab or a bar.

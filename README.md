@@ -81,6 +81,7 @@ A number in any other form, or one that's listed twice, stops the survey, and ea
 | `1987.12.1, 10 cm scale` | item 1 with a caption, or items 1 and 10 |
 | `1987_12_3_a_c` | parts a and c, or a to c |
 | `1987.12.3ab` | parts a and b, or the part named ab |
+| `1987.12.3a-af`, `1987.12.3_bw` | two letters that label the view, but ambiguous if the catalog lists that part. Write a long range as `1987.12.3a-z,aa-af` |
 | `2019-04-12`, `2019_04_12`, `2019.04.12`, `20190412` | perhaps a date, so never credited. As a folder, it gives no number |
 | `L1987.12.3` | perhaps a loan's number, so never credited |
 
@@ -145,11 +146,11 @@ proved never to split a run of digits.
 - A number covers only itself, so item 1 never covers item 10.
 - A range covers exactly those numbers within it that the catalog lists.
 - A name gives credit exactly when the readings that fit the catalog all cover the same things, one
-  of them isn't marked as doubtful, and no number that's marked as a possible caption is a listed
-  item. It then credits those things and their objects, and nothing else. So an ambiguous name gives
+  of them isn't marked as doubtful, and nothing that's marked as a possible caption or label is a
+  listed item or part. It then credits those things and their objects, and nothing else. So an ambiguous name gives
   none, and nor does a date alone.
-- A number that's marked as a possible caption makes the name ambiguous if the catalog lists that
-  item, so it never takes anything off the unphotographed list.
+- What's marked as a possible caption or label makes the name ambiguous if the catalog lists that
+  item or part, so it never takes anything off the unphotographed list.
 - An image adds one view at most to an object or a part, under however many names it's found.
 - Every name that the survey takes in gives credit or is reported. An ambiguous name, an unknown
   one and one with no number each go in their own list. A name that gives credit is also reported if

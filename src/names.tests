@@ -1,12 +1,12 @@
-// Readings are joined by " | ", and a doubtful one has a question mark. A number that may begin a
-// caption comes last, in brackets.
+// Readings are joined by " | ", and a doubtful one has a question mark. What a caption or a label
+// could also name comes last, in brackets.
 fn read(path: Str) -> Text {
   readings(path)
     .map(reading => {
       spans = reading.spans.map(span => "{span}").join(" + ")
       mark = if reading.doubt is none { "" } else { "?" }
-      caption = if reading.caption_item is some(item) { " [{item}]" } else { "" }
-      "{spans}{mark}{caption}"
+      aside = if reading.aside is some(label) { " [{label.span()}]" } else { "" }
+      "{spans}{mark}{aside}"
     })
     .join(" | ")
 }
@@ -44,12 +44,12 @@ test "words and counters around the number are ignored" {
     "acc1987.12.3",
     "004 1987.12.3",
     "1987.12.3back",
-    "1987.12.3_bw",
     "1987.12.3_v2",
     "1987.12.3 détail",
     "1987.12.3.tif",
   )
   expect read("old/{name}.jpg") == "1987.12.3"
+  expect read("old/1987.12.3_bw.jpg") == "1987.12.3 [1987.12.3bw]"
 }
 
 test "a letter after the item is a part" {
@@ -94,8 +94,10 @@ test "parts come in ranges and lists" {
 }
 
 test "a label after a part doesn't make a range" {
-  expect read("1987.12.3c-{each("a", "bw", "detail", "v2", "2")}.jpg") == "1987.12.3c"
-  expect read(each("1987.12.3_hi_res.jpg", "1987.12.3det.jpg")) == "1987.12.3"
+  expect read("1987.12.3c-{each("a", "detail", "v2", "2")}.jpg") == "1987.12.3c"
+  expect read("1987.12.3c-bw.jpg") == "1987.12.3c [1987.12.3d-bw]"
+  expect read("1987.12.3_hi_res.jpg") == "1987.12.3 [1987.12.3hi]"
+  expect read("1987.12.3det.jpg") == "1987.12.3"
 }
 
 test "letters that could be a list, a range or one part are read each way" {
@@ -360,8 +362,9 @@ test "a range of parts may repeat the gift and item, as the name has them" {
 }
 
 test "a repeated item makes no range without a later part" {
-  ending = each("3", "3a", "3b", "3rd", "3x4", "3_v2", "3 x-ray", "3 front", "3, c")
+  ending = each("3", "3a", "3b", "3x4", "3_v2", "3 x-ray", "3 front", "3, c")
   expect read("1987.12.3b-{ending}.jpg") == "1987.12.3b"
+  expect read("1987.12.3b-3rd.jpg") == "1987.12.3b [1987.12.3c-rd]"
   expect read("1987.12.3a_3c.jpg") == "1987.12.3a"
   expect read("1987.12.3c-1987.12.3a.jpg") == "1987.12.3c | 1987.12.3a"
   expect read("1987/12.3c-1987.12.3a.jpg") == "1987.12.3c | 1987.12.3a"
@@ -430,7 +433,7 @@ test "a later item in a list may have a run of parts" {
 
 test "a number that only one habit lists isn't a rival too" {
   expect read("1987.12.3ab-ad+1990.1.2.jpg")
-    == "1987.12.3a + 1987.12.3b | 1987.12.3ab-ad + 1990.1.2"
+    == "1987.12.3a + 1987.12.3b [1987.12.3c-ad] | 1987.12.3ab-ad + 1990.1.2"
   expect read("1987.12.3ab-c+1990.1.2.jpg") == "1987.12.3a + 1987.12.3b-c + 1990.1.2 | 1987.12.3ab"
 }
 
@@ -439,7 +442,8 @@ test "digits that aren't set off as one number don't end a range of parts" {
 }
 
 test "two different letters don't end a range that began at z or before" {
-  expect read("1987.12.3a-ab.jpg") == "1987.12.3a"
+  expect read("1987.12.3a-ab.jpg") == "1987.12.3a [1987.12.3b-ab]"
+  expect read("1987.12.3a-z,aa-af.jpg") == "1987.12.3a-z + 1987.12.3aa-af"
 }
 
 test "a folder further out still gives a rival to a name that takes its year from a folder" {

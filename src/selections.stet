@@ -5,7 +5,7 @@ import ./spellings {
   is_end, letter_at, names_part, usual_span, writes_all, writes_item, writes_part, writes_span,
 }
 import ./tokens { Gap, Token, full_number }
-import ./verdicts { Doubt, Reading }
+import ./verdicts { Aside, Doubt, Reading }
 
 // The marks that photographers have used in two senses. Each habit gives one reading. A habit holds
 // for a whole name, so a long one still has only a few readings.
@@ -59,7 +59,7 @@ pub fn read(year: Int, gift: Int, tokens: [Token]) -> Selection {
     selection.readings.push_unique(Reading {
       spans: reader.spans,
       doubt: reader.doubt,
-      caption_item: reader.caption_item,
+      aside: reader.aside,
     })
   }
 
@@ -72,30 +72,27 @@ type Reader {
   at: Int = 0,
   spans: List<Span> = [],
   doubt: Doubt? = none,
-  caption_item: Number? = none,
+  aside: Aside? = none,
 }
   claim every span in @spans { writes_span(@tokens, span) }
 
 // Reads a list such as 3a+5-7+1990.1.2, whose first item is the current token.
 fn Reader.read_list(edit self, first: Number) {
   proved require writes_item(@tokens, first.item) and first.part == numbers.whole
-  proved require @at == 0 and @spans.is_empty() and @doubt is none and @caption_item is none
+  proved require @at == 0 and @spans.is_empty() and @doubt is none and @aside is none
   claim @tokens == old @tokens
   claim if usual_span(first, @tokens) is some(span) {
-    @spans == [span] and @doubt is none and @caption_item is none
+    @spans == [span] and @doubt is none and @aside is none
   }
 
   var object = first
   loop {
     invariant if usual_span(first, @tokens) is not none {
-      object == first
-        and @at == 0
-        and @spans.is_empty()
-        and @doubt is none
-        and @caption_item is none
+      object == first and @at == 0 and @spans.is_empty() and @doubt is none and @aside is none
     }
 
     @read_item(object)
+    @aside = @label_like_a_part(object)
     if @tokens.get(@at)?.gap != Gap.list { return }
     if full_number(@tokens[@at..]) is some(next) {
       object = copy next
@@ -103,7 +100,7 @@ fn Reader.read_list(edit self, first: Number) {
     } else {
       object.item = @further_item() else return
       if @may_begin_caption() {
-        @caption_item = object
+        @aside = Aside.of(object)
         return
       }
 
@@ -120,7 +117,7 @@ fn Reader.read_item(edit self, object: Number) {
     @spans == old @spans + [span]
       and is_end(@tokens, @at)
       and @doubt == old @doubt
-      and @caption_item == old @caption_item
+      and @aside == old @aside
   }
 
   @at += 1
@@ -135,7 +132,7 @@ fn Reader.read_item(edit self, object: Number) {
   while @read_further_part(object) {
     invariant if old @at == 0 and usual_span(object, @tokens) is some(span) {
       @doubt == old @doubt
-        and @caption_item == old @caption_item
+        and @aside == old @aside
         and if is_end(@tokens, @at) {
           @spans == old @spans + [span]
         } else {
@@ -267,7 +264,7 @@ fn alphabet_run(word: Str) -> List<Part> {
 // stands at that part's token.
 fn Reader.read_further_part(edit self, object: Number) -> Bool {
   proved require writes_item(@tokens, object.item)
-  claim @tokens == old @tokens and @doubt == old @doubt and @caption_item == old @caption_item
+  claim @tokens == old @tokens and @doubt == old @doubt and @aside == old @aside
   claim if is_end(@tokens, old @at) { not result and identical(self, old self) }
   claim if old @at == 2
       and not is_end(@tokens, 1)
@@ -303,6 +300,24 @@ fn Reader.read_further_part(edit self, object: Number) -> Bool {
 
   @at = part_at
   true
+}
+
+// Two different letters are taken for a label, as in 3a-bw. But in 3a-af they may be a chess set's
+// last piece, and only the catalog can tell.
+fn Reader.label_like_a_part(self, object: Number) -> Aside? {
+  claim if is_end(@tokens, @at) { result is none }
+
+  gap = (try @tokens.get(@at)).gap
+  label_at = @part_after_repeated_number(object) else @at
+  letters = @tokens[label_at].text
+  if numbers.is_one_letter_repeated(letters) or @is_numbered_label(label_at) { return none }
+  number = Number { ..object, part: try numbers.read_part(letters) }
+  previous = @spans[@spans.size - 1].last_part
+  if gap is :hyphen | :range and numbers.whole < previous < number.part {
+    Aside { number, first_part: previous + 1 }
+  } else {
+    Aside.of(number)
+  }
 }
 
 // Finds the c of 3a-3c or 3a-1987.12.3c, where a range's end gives the object's number again.

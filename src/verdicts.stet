@@ -1,6 +1,6 @@
 // Decides what a name gives credit for, from all the ways in which it can be read.
 import ./catalog { Catalog }
-import ./numbers { Number, Span }
+import ./numbers { Number, Part, Span }
 
 // A reason to think that the name means something else, which the catalog can't rule out.
 pub table Doubt    | caveat: Str {
@@ -12,15 +12,22 @@ pub table Doubt    | caveat: Str {
   span_of_years    | "the folder is named for a span of years"
   date             | "it's a date"
   caption          | "the number begins a caption"
+  label            | "the letters label the view"
 }
+
+// What comes after a number and is taken for a label, but could name one more item or part, as the
+// 10 of "1987.12.1, 10 cm scale" or the af of 1987.12.3a-af could. If it would end a range of
+// parts, `first_part` is the first that it would add.
+pub data Aside { number: Number, first_part: Part } where first_part <= number.part
+
+pub fn Aside.of(number: Number) -> Aside { Aside { number, first_part: number.part } }
+pub fn Aside.span(self) -> Span { Span { ..Span.of(@number), first_part: @first_part } }
 
 // One way to read a name: all that the picture shows, if the photographer meant it this way.
 pub data Reading {
   spans: List<Span>,
   doubt: Doubt? = none,
-  // What the 10 of "1987.12.1, 10 cm scale" would be as an item. It's kept out of the spans, which
-  // are all that can get credit.
-  caption_item: Number? = none,
+  aside: Aside? = none,  // It's kept out of the spans, which are all that can get credit.
 }
 
 pub type Verdict =
@@ -44,15 +51,15 @@ pub spec fn agree(catalog: Catalog, one: Reading, other: Reading) -> Bool {
   every number: Number { shows(catalog, one, number) == shows(catalog, other, number) }
 }
 
-// Whether a number that may begin a caption could also be an item that the catalog lists.
-pub spec fn has_listed_caption(catalog: Catalog, readings: [Reading]) -> Bool {
-  any reading in readings { reading.caption_item is some(item) and catalog.lists(item) }
+// Whether a caption or a label could also be an item or a part that the catalog lists.
+pub spec fn has_listed_aside(catalog: Catalog, readings: [Reading]) -> Bool {
+  any reading in readings { reading.aside is some(aside) and catalog.lists(aside.number) }
 }
 
-// Whether the readings that fit all mean the same, one of them is beyond doubt, and no caption
-// could be taken for an item.
+// Whether the readings that fit all mean the same, one of them is beyond doubt, and no caption or
+// label could be taken for something that's listed.
 pub spec fn is_clear(catalog: Catalog, readings: [Reading]) -> Bool {
-  not has_listed_caption(catalog, readings) and any chosen in readings {
+  not has_listed_aside(catalog, readings) and any chosen in readings {
     chosen.doubt is none
       and fits(catalog, chosen)
       and every other in readings { not fits(catalog, other) or agree(catalog, chosen, other) }
@@ -62,15 +69,14 @@ pub spec fn is_clear(catalog: Catalog, readings: [Reading]) -> Bool {
 // Whether the name has readings, and the catalog lists nothing that any of them could mean.
 pub spec fn is_unknown(catalog: Catalog, readings: [Reading]) -> Bool {
   not readings.is_empty()
-    and not has_listed_caption(catalog, readings)
+    and not has_listed_aside(catalog, readings)
     and every reading in readings { not fits(catalog, reading) }
 }
 
 // Whether the name could mean something that's listed, and yet isn't clear.
 pub spec fn is_ambiguous(catalog: Catalog, readings: [Reading]) -> Bool {
   not is_clear(catalog, readings)
-    and (has_listed_caption(catalog, readings)
-      or any reading in readings { fits(catalog, reading) })
+    and (has_listed_aside(catalog, readings) or any reading in readings { fits(catalog, reading) })
 }
 
 // Whether these are just the spans that cover nothing in the catalog, in a reading that's beyond
@@ -91,7 +97,7 @@ pub fn judge(catalog: Catalog, readings: [Reading]) -> Verdict {
   claim (result is :no_number) == readings.is_empty()
   claim (result is :clear(_, _)) == is_clear(catalog, readings)
   claim (result is :no_number | :unknown(_))
-    == (not has_listed_caption(catalog, readings)
+    == (not has_listed_aside(catalog, readings)
       and every reading in readings { not fits(catalog, reading) })
   claim (result is :ambiguous(_)) == is_ambiguous(catalog, readings)
   claim if result is :clear(_, unlisted) { are_unlisted(catalog, readings, unlisted) }
@@ -99,9 +105,11 @@ pub fn judge(catalog: Catalog, readings: [Reading]) -> Verdict {
   // The report always has a reading to show beside the name.
   claim if result is :unknown(shown) | :ambiguous(shown) { not shown.is_empty() }
 
-  // A caption's number never gets credit, even if the name has that item in another place too.
+  // What's taken for a caption or a label never gets credit, even if the name has it twice.
   claim if result is :clear(shown, _) {
-    every reading in readings { not (reading.caption_item is some(item) and shown.has(item)) }
+    every reading in readings {
+      not (reading.aside is some(aside) and shown.has(aside.number))
+    }
   }
 
   // Whichever fitting reading the photographer meant, the credit is exactly right.
@@ -114,7 +122,7 @@ pub fn judge(catalog: Catalog, readings: [Reading]) -> Verdict {
   }
 
   if readings.is_empty() { return :no_number }
-  if readings.any(reading => listed_caption_item(catalog, reading) is not none) {
+  if readings.any(reading => listed_aside(catalog, reading) is not none) {
     return ambiguous_among(catalog, readings)
   }
 
@@ -149,7 +157,7 @@ fn covers_nothing(catalog: Catalog, span: Span) -> Bool {
 
 fn ambiguous_among(catalog: Catalog, readings: [Reading]) -> Verdict {
   claim result is :ambiguous(_)
-  claim if has_listed_caption(catalog, readings)
+  claim if has_listed_aside(catalog, readings)
       or any reading in readings { fits(catalog, reading) } {
     result is :ambiguous(rivals) and not rivals.is_empty()
   }
@@ -157,8 +165,8 @@ fn ambiguous_among(catalog: Catalog, readings: [Reading]) -> Verdict {
   :ambiguous(spelled_out(catalog, readings).filter(reading => shows_anything(catalog, reading)))
 }
 
-// Returns the readings as the report gives them. A caption's number makes a second reading if the
-// catalog lists that item, and is otherwise only a label.
+// Returns the readings as the report gives them. An aside makes a second reading if the catalog
+// lists what it names, and is otherwise only a label.
 fn spelled_out(catalog: Catalog, readings: [Reading]) -> List<Reading> {
   claim every reading in readings { is_spelled_out(catalog, reading, result) }
 
@@ -166,9 +174,10 @@ fn spelled_out(catalog: Catalog, readings: [Reading]) -> List<Reading> {
   for at, reading in readings {
     invariant every earlier in readings[..at] { is_spelled_out(catalog, earlier, all) }
 
-    all.push_unique(Reading { ..reading, caption_item: none })
-    if listed_caption_item(catalog, reading) is some(item) {
-      all.push_unique(Reading { spans: reading.spans + [Span.of(item)], doubt: :caption })
+    all.push_unique(Reading { ..reading, aside: none })
+    if listed_aside(catalog, reading) is some(aside) {
+      doubt = if aside.number.part == numbers.whole { Doubt.caption } else { Doubt.label }
+      all.push_unique(Reading { spans: reading.spans + [aside.span()], doubt })
     }
   }
 
@@ -176,17 +185,17 @@ fn spelled_out(catalog: Catalog, readings: [Reading]) -> List<Reading> {
 }
 
 spec fn is_spelled_out(catalog: Catalog, reading: Reading, all: [Reading]) -> Bool {
-  all.has(Reading { ..reading, caption_item: none })
-    and if reading.caption_item is some(item) and catalog.lists(item) {
-      any each in all { shows(catalog, each, item) }
+  all.has(Reading { ..reading, aside: none })
+    and if reading.aside is some(aside) and catalog.lists(aside.number) {
+      any each in all { shows(catalog, each, aside.number) }
     }
 }
 
-fn listed_caption_item(catalog: Catalog, reading: Reading) -> Number? {
-  claim (result is not none) == (reading.caption_item is some(item) and catalog.lists(item))
+fn listed_aside(catalog: Catalog, reading: Reading) -> Aside? {
+  claim (result is not none) == (reading.aside is some(aside) and catalog.lists(aside.number))
 
-  item = try reading.caption_item
-  if catalog.covered_by(Span.of(item)).has(item) { item } else { none }
+  aside = try reading.aside
+  if catalog.covered_by(Span.of(aside.number)).has(aside.number) { aside } else { none }
 }
 
 fn shows_anything(catalog: Catalog, reading: Reading) -> Bool {
