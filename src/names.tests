@@ -476,3 +476,10 @@ test "a folder that could be a span of years still gives its gift" {
   expect read("1987-88/scans 2019/12.3.jpg") == "1987.12.3? | 2019.12.3 | 1987.88.12?"
   expect read("1987-12/12.3.jpg") == "1987.12.3 | 1987.12.12"
 }
+
+test "a part isn't lost beside a dash or a space that was pasted from a document" {
+  expect read("1987.12.3a{each("\u{2011}", "—")}c.jpg") == "1987.12.3a-c"
+  expect read("1987.12.3b{each("\u{a0}", "\u{3000}", "—")}lid.jpg") == "1987.12.3b"
+  expect read("1987.12.1\u{2011}10.jpg") == "1987.12.1 | 1987.12.1 to 10?"
+  expect read("1987.12.3 d’après.jpg") == "1987.12.3"
+}
