@@ -1,3 +1,5 @@
+import unicode
+
 fn cut_up(name: Str) -> Text {
   tokenize(name).map(token => "{token.gap.name} {token.text}").join(", ")
 }
@@ -13,4 +15,17 @@ test "a name of only punctuation has no tokens" { expect cut_up(each("", "._-"))
 
 test "a joining word is a gap" {
   expect cut_up("a_to_c and 4, 5-.7") == "attached a, range c, list 4, list 5, range 7"
+}
+
+test "every dash is a hyphen, every space is a space, and no other character is either" {
+  name = "1987_12_3a_c_lid"
+  for code in 0x80..0x2_0000 {
+    mark = Char.of(u32(code)) else continue
+    cut = tokenize(name.replace("_", "{mark}"))
+    match unicode.category(mark).label {
+      "Pd" => expect cut == tokenize(name.replace("_", "-"))
+      "Zs" => expect cut == tokenize(name.replace("_", " "))
+      else => expect (mark, cut.any(token => token.gap is not :attached)) == (mark, mark == '−')
+    }
+  }
 }
