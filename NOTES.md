@@ -36,6 +36,8 @@ rather list a photographed object as missing than the other way around.
 - The catalog's separator may be a comma, a semicolon, a tab or a bar.
 - A picture of a part that isn't listed is unknown, and gives its object no credit. If a name lists
   known and unknown things, the known ones get credit and the others are reported.
+- Any of Unicode's dashes, or its minus sign, is a hyphen, and any of its spaces is a space. Every
+  other character beyond ASCII is taken for a letter of a label.
 - A letter that stands apart and has digits after it, as in `_v2`, is a label and not a part.
 - Two numbers in a name are rival readings unless `+`, `&`, a comma or "and" joins them, or they're
   the ends of a range of items in one gift, or of parts of one item. Except in a range of parts, the

@@ -18,8 +18,7 @@ pub fn readings(path: Str) -> List<Reading> {
 }
 
 spec fn meaning_of(stem: Str) -> Span? {
-  text = stem.lower_ascii().replace("–", "-")
-  usual_meaning(dates.without_dates(tokens.tokens_from(text, 0, "", none)))
+  usual_meaning(dates.without_dates(tokens.tokens_from(tokens.simplified(stem), 0, "", none)))
 }
 
 // `names` has the folders' names, and then the image's.

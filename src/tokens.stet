@@ -1,6 +1,7 @@
 // Cuts a name into runs of digits and runs of letters, and notes what stands between them.
 part proofs/token_steps
 
+import unicode
 import ./numbers { Number }
 
 pub type Gap =
@@ -48,6 +49,7 @@ pub fn has_series_letters(name: [Token], year_at: Int) -> Bool {
 type Class = digit | letter | punctuation
 
 // Bytes beyond ASCII count as letters, so that "détail" is one word and doesn't begin with part d.
+// Dashes and spaces have been simplified by then.
 fn class_of(byte: u8) -> Class {
   if byte.is_digit() {
     :digit
@@ -59,9 +61,27 @@ fn class_of(byte: u8) -> Class {
 }
 
 pub fn tokenize(name: Str) -> List<Token> {
-  claim result == tokens_from(name.lower_ascii().replace("–", "-"), 0, "", none)
+  claim result == tokens_from(simplified(name), 0, "", none)
 
-  tokens_in(name.lower_ascii().replace("–", "-"))
+  tokens_in(simplified(name))
+}
+
+// The name with no ASCII capitals, and with an ordinary hyphen or space for each of Unicode's.
+pub fn simplified(name: Str) -> Text {
+  if name.is_ascii() { return name.lower_ascii() }
+  var text = ""
+  for each in name.chars { text.push_char(simplified_char(each)) }
+  text
+}
+
+const minus_sign = '\u{2212}'
+
+fn simplified_char(c: Char) -> Char {
+  match unicode.category(c) {
+    :dash_punctuation => '-'
+    :space_separator => ' '
+    else => if c == minus_sign { '-' } else { c.lower_ascii() }
+  }
 }
 
 // The tokens from this position on, after this punctuation and this joining word.

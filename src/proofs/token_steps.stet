@@ -8,7 +8,7 @@ pub spec fn is_plain_text(text: [u8]) -> Bool {
 pub proof fn plain_text_is_unchanged(text: Str) {
   require is_plain_text(text)
 
-  claim text.lower_ascii().replace("–", "-") == text
+  claim simplified(text) == text
 }
 
 pub proof fn digits_are_a_token(text: Str, at: Int, digits: Str, separator: Str, word: Gap?) {

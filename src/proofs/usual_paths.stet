@@ -180,7 +180,7 @@ proof fn start_is_three_tokens(path: Str, pieces: Pieces, object: Number) {
 
   spec stem = pieces.stem_in(path)
   claim stem == pieces.start() + pieces.ending and tokens.is_plain_text(stem)
-  claim stem.lower_ascii().replace("–", "-") == stem
+  claim tokens.simplified(stem) == stem
   claim path.cut_last('.').0.split('/').remaining().last() == stem
   claim tokens.tokens_from(stem, 0, "", none)
     == pieces.start_tokens() + tokens.tokens_from(stem, pieces.start().size, "", none)
