@@ -17,6 +17,10 @@ test "a spreadsheet's export is read" {
     == ["1987.12.3 Jug; blue"]
 }
 
+test "other columns are ignored, even if two have the same name" {
+  expect listing("number,Notes,title,notes\n1987.12.3,chipped,Jug,mended\n") == ["1987.12.3 Jug"]
+}
+
 test "a title loses the spaces around it" {
   expect listing("number,title\n1987.12.3,  Jug\n") == ["1987.12.3 Jug"]
 }
@@ -58,6 +62,13 @@ test "every problem is reported" {
     "line 3: \"x\" isn't a number like 1987.12.3 or 1987.12.3a",
     "line 4: 1987.12.3b is already on line 2",
   ]
+}
+
+test "a catalog is refused if it's unclear which cell is the number or the title" {
+  expect problems(each("number,Number\n", "title,number,title\n"))
+    == ["line 1: two columns have the same name"]
+  expect problems("number,title\n{each("1987.12.3a,b,Jug", "1987.12.3")}\n")
+    == ["line 2: a row has a different number of cells than the header"]
 }
 
 test "a file that isn't a catalog is refused" {
