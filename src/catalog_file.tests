@@ -105,3 +105,21 @@ test "years run from 1600 to 2099" {
   expect listing("number\n2099.1.1\n1600.1.1\n") == ["1600.1.1", "2099.1.1"]
   expect problems("number\n1599.1.1\n2100.1.1\n").size == 2
 }
+
+table Heading | text: Str {
+  blank       | ""
+  notes       | "notes"
+  capitals    | " Notes"
+  near_miss   | "old number"
+}
+
+test "other columns change nothing, whatever they're called" (others: List<Heading>, at: u8) {
+  var header = others.map(other => copy other.text), row = others.map(_ => copy "1950.1.1")
+  for (name, cell) in [("title", "Jug"), ("number", "1987.12.3")] {
+    position = Int(at) % (header.size + 1)
+    header.insert(position, name)
+    row.insert(position, cell)
+  }
+
+  expect listing("{header.join(",")}\n{row.join(",")}\n") == ["1987.12.3 Jug"]
+}
