@@ -123,19 +123,26 @@ fn with_missing_objects(take entries: List<Entry>, first_lines: Map<Number, Int>
   entries
 }
 
+// The library's named reader won't do, since it refuses any two columns with the same name.
 fn read_rows(text: Str) -> List<Row> {
-  var reader = csv.named_reader(text, csv.guess_separator(text))
-  reader.rename_columns(name => name.trim().lower_ascii())
-  if not reader.names.has("number") {
-    fail InvalidCatalog { problems: ["the first row has to name a column \"number\""] }
+  var reader = csv.reader(text, csv.guess_separator(text))
+  header = if reader.next() { reader.row.map(name => name.trim().lower_ascii()) } else { [] }
+  if ["number", "title"].any(wanted => header.count(name => name == wanted) > 1) {
+    fail csv.ParseError { line: reader.line, kind: :duplicate_column }
   }
 
+  number_at = header.find("number")
+    else fail InvalidCatalog { problems: ["the first row has to name a column \"number\""] }
+  title_at = header.find("title")
   var rows = List<Row>()
   while reader.next() {
+    if reader.row.size != header.size {
+      fail csv.ParseError { line: reader.line, kind: :wrong_cell_count }
+    }
+
     if reader.row.all(cell => cell.is_blank()) { continue }
-    number = reader.get("number") else panic("the header has that column")
-    title = reader.get("title") else ""
-    rows.push(Row { line: reader.line, number: number.trim(), title: title.trim() })
+    title = if title_at is some(at) { reader.row[at].trim() } else { "" }
+    rows.push(Row { line: reader.line, number: reader.row[number_at].trim(), title })
   }
 
   rows
