@@ -152,6 +152,23 @@ test "a title can't forge a line of the report, or put the columns out of line" 
   )
 }
 
+test "one long title doesn't widen the other lines" with scenarios {
+  inscription = "Sampler, inscribed{" with a verse".repeat(20)}"
+  expect_report(
+    "number,title\n1987.12.1,\"{inscription}\"\n1987.12.2,Cup\n1987.12.3,Teapot\n",
+    ["1987.12.1 to 3.jpg"],
+    """
+      Photographed (3)
+        1987.12.1  {inscription}  1 view
+        1987.12.2  Cup     1 view
+        1987.12.3  Teapot  1 view
+
+      Unphotographed: 0 of 3 objects, and 0 of 0 parts.
+      The store has 1 image under 1 name, and 0 other files.
+      """,
+  )
+}
+
 test "a name can't forge a line of the report" with scenarios {
   with_store(["a\n\u{1b}[2Jb.jpg"], () => {
     expect run_command("catalog.csv store").stdout.contains("\n  a\u{fffd}\u{fffd}[2Jb.jpg\n")
