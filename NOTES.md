@@ -67,6 +67,7 @@ rather list a photographed object as missing than the other way around.
 - A date beside a number is ignored. A date alone is ambiguous if the catalog has that number, and
   unknown if it doesn't.
 - For an unknown name, the report shows the readings that are nearest to the catalog's years.
+- With `--views`, a title of more than 60 characters puts its own count out of line, and no other.
 - An image is a regular file that isn't empty, and has one of the extensions in src/store.stet.
 - A copy of an image is another view. Only links are merged.
 - Hidden names, `lost+found`, `$RECYCLE.BIN`, `#recycle` and `@eaDir` are passed over in silence.

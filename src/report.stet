@@ -130,11 +130,27 @@ fn entry_lines(findings: [Finding]) -> List<Text> {
   claim every at, finding in findings { begins_with(result[at], finding.number, " ") }
 
   width = findings.map(finding => finding.number.size).max() else 0
-  columns =
-    unicode.format_table(findings.map(finding => copy [finding.title, finding.detail][..]), [])
-  rests = columns.split('\n').list()
-  List.filled_by(findings.size, at => entry_line(findings[at].number, width, rests[at].trim_end()))
+  rests = titles_and_details(findings)
+  List.filled_by(findings.size, at => entry_line(findings[at].number, width, rests[at]))
 }
+
+// A longer title sticks out, or every line would be padded to its width.
+const longest_aligned_title = 60
+
+fn titles_and_details(findings: [Finding]) -> List<Text> {
+  columns = unicode.format_table(
+    findings.map(finding => if sticks_out(finding) { [""] } else { cells(finding) }),
+    [],
+  )
+  aligned = columns.split('\n').list()
+  List.filled_by(findings.size, at => {
+    if not sticks_out(findings[at]) { return aligned[at].trim_end() }
+    unicode.format_table([cells(findings[at])], []).trim_end()
+  })
+}
+
+fn sticks_out(finding: Finding) -> Bool { finding.title.char_count() > longest_aligned_title }
+fn cells(finding: Finding) -> List<Text> { [finding.title, finding.detail] }
 
 fn entry_line(number: Str, width: Int, rest: Str) -> Text {
   claim begins_with(result, number, " ")
