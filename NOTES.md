@@ -4,6 +4,27 @@
 These are decisions that the owner may want to change. Where there was a choice, the survey would
 rather list a photographed object as missing than the other way around.
 
+These can give false credit, and nothing is reported:
+- **May the catalog rule out a number that's written in full?** If 1987.12.77 isn't listed, then
+  `1987.12/01_1987.12.77` credits item 1 by its counter, and `1987.12.77 next to 1987.12.1` credits
+  item 1 alone. Such a name could be ambiguous instead, or 1987.12.77 reported as unknown.
+- **Does each picture in a folder for a range show all of it?** `1987.12.1 to 5/2.jpg` credits all
+  five items, and `1987.12.3a-e/b.jpg` all five parts. They could be ambiguous instead.
+- **Is `L_1987.12.3` or `TR-1987-12-3` a loan?** The letters mark one only if they're attached or
+  have a dot, so these credit 1987.12.3. Doubting them would also doubt a photographer's initials.
+- **Does the store have folders for months, or names that are times?** `2019-12/003` credits
+  2019.12.3, and `2019-12-03/12.05.03` credits 2012.5.3.
+- **Should more labels and captions be known?** `1987.12.3 b-w` credits parts b to w, and
+  `1987.12.3 c.1850` part c. `1987.12.1,_10_cm` credits item 10, and `1987.12.1, 3D scan` part 3d.
+- **Is `1987/12.3` or `1987/12/3` an object's folder?** Only a full number makes one. So `front` in
+  it has no number, but `1_2` takes just the year, and credits 1987.1.2.
+
+These withhold credit, or leave something out of the report:
+- **Should a link to a disk that isn't mounted make the survey incomplete?** If it leads into
+  `MORE_IMAGES`, it's reported as a broken link and the exit code is 0, though that disk's objects
+  are all listed as unphotographed.
+- **Do photographers list parts in other ways?** `3a;c`, `3(a)-(c)` and `3a-4b` credit only part a,
+  and `3abd` only the object.
 - **Should `1987.12.1, 1 of 3` give credit?** Both readings show only item 1, but a caption's number
   makes a name ambiguous whenever the catalog lists that item. So it's ambiguous, as `2 of 3` is.
 - **Does `2019.4.12a-2019.04.12c` end in a date, or in the same number, padded?** Both rules fit.

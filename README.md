@@ -167,8 +167,11 @@ proved never to split a run of digits.
 ### Only tested
 
 - Splitting the catalog file into rows and cells.
-- Recognizing dates, captions and loans, keeping `b&w` and `x-ray` in one piece, and which year or
-  gift a folder's name gives.
+- Recognizing dates, captions, loans and labels that could be parts, keeping `b&w` and `x-ray` in one
+  piece, and dashes and spaces beyond ASCII.
+- Which year or gift a folder's name gives, and the rival that a folder further out gives.
+- That a second number's year or gift isn't taken for an item. The proofs say only that an item is
+  some run of the name's digits.
 - The readings of every other form of name: lists, `1987.12.1-3`, numbers with no separators, parts
   past z, capitals, and ranges that end in a whole number.
 - That the walk finds every image, follows links and hands each name to the survey, and which names
