@@ -16,7 +16,7 @@ These can give false credit, and nothing is reported:
   2019.12.3, and `2019-12-03/12.05.03` credits 2012.5.3.
 - **Should more labels and captions be known?** `1987.12.3 b-w` credits parts b to w, and
   `1987.12.3 c.1850` part c. `1987.12.1,_10_cm` credits item 10, and `1987.12.1, 3D scan` part 3d.
-- **Is `1987/12.3` or `1987/12/3` an object's folder?** Only a full number makes one. So `front` in
+- **Is `1987/12.3` an object's folder?** Only a full number makes one. So `front` in
   it has no number, but `1_2` takes just the year, and credits 1987.1.2.
 
 These withhold credit, or leave something out of the report:

@@ -119,14 +119,12 @@ test "a folder for several years never decides the year" (first: Year, length: L
   }
 }
 
-// The parts from b to zz.
-type LaterPart = Int where 2 <= it <= 702
-
-test "a listed part that a name spells gets credit, or the name is reported" (part: LaterPart) {
+test "a listed part that a name spells gets credit, or the name is reported" {
+  part = each(2..=702)  // These are b to zz.
   letters = numbers.part_letters(part)
   if letters == "to" { return }  // That word joins a range, and nobody has 535 parts.
   listed = List.filled_by(part + 1, each => Number { year: 1987, gift: 12, item: 3, part: each })
-  for before in ["", "_", " (", "a-", "a to ", "a-3", "a-1987.12.3", "a,", "a and ", "a-b+"] {
+  for before in ["", "_", " (", "a-", "a to ", "a-3", "a-1987.12.3", "a,", "a and ", "a-c+"] {
     path = "1987.12.3{before}{letters}.jpg"
     survey = survey_of(path, listed)
     is_credited = survey.view_count(listed[part]) > 0
