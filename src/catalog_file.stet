@@ -73,6 +73,7 @@ fn entries_of(rows: [Row]) -> (List<Entry>, Map<Number, Int>) {
 
   var entries = List<Entry>(), first_lines = Map<Number, Int>(), problems = List<Text>()
   for at, row in rows {
+    // There's no problem just while every row so far can be read, and none repeats a number.
     invariant problems.is_empty()
       == ((every earlier in rows[..at] { read_numbers(earlier.number) is not none })
         and has_no_repeats(entries))

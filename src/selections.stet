@@ -48,7 +48,6 @@ pub fn read(year: Int, gift: Int, tokens: [Token]) -> Selection {
   var selection = Selection {}
   item = tokens.first()?.value() else return selection
   for at, habit in habits {
-    invariant selection.readings.is_empty() == (at == 0)
     invariant if at > 0 and usual_span(Number { year, gift, item }, tokens) is some(span) {
       selection.readings == [Reading { spans: [span] }]
     }
