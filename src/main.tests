@@ -407,3 +407,72 @@ test "two letters that name a listed part aren't passed over as a label" with sc
       """,
   )
 }
+
+test "a folder for several items credits none of them" with scenarios {
+  expect_report(
+    """
+      number,title
+      1987.12.1,Sampler
+      1987.12.2,Cup
+      1987.12.3,Teapot
+      1987.12.10,Jug
+      """,
+    [
+      "1987.12.1 to 3/1987.12.2.jpg",
+      "1987.12.1 to 3/2.jpg",
+      "1987.12.1+10/front.jpg",
+      "1987.12.10 to 12/IMG_0042.jpg",
+    ],
+    """
+      Photographed (1)
+        1987.12.2  Cup  1 view
+
+      Unphotographed (3)
+        1987.12.1   Sampler
+        1987.12.3   Teapot
+        1987.12.10  Jug
+
+      Names with more than one reading (3)
+        1987.12.1 to 3/2.jpg: 1987.12.1 to 3 (unless the picture shows only some of them)
+        1987.12.1+10/front.jpg: 1987.12.1 + 1987.12.10 (unless the picture shows only some of them)
+        1987.12.10 to 12/IMG_0042.jpg: 1987.12.10 to 12 (unless the picture shows only some of them)
+
+      Unphotographed: 3 of 4 objects, and 0 of 0 parts.
+      The store has 4 images under 4 names, and 0 other files.
+      """,
+  )
+}
+
+test "a folder for several parts credits none of them" with scenarios {
+  expect_report(
+    """
+      number,title
+      1987.12.3,Teapot
+      1987.12.3a,Pot
+      1987.12.3b,Lid
+      1987.12.3c,Stand
+      1987.12.3d,Burner
+      """,
+    [
+      "1987.12.3a-d/1987.12.3a-b.jpg", "1987.12.3a-d/b.jpg", "1987.12.3a-d/lid.jpg",
+      "1987.12.3c/front.jpg",
+    ],
+    """
+      Photographed (4)
+        1987.12.3   Teapot  2 views
+        1987.12.3a  Pot     1 view
+        1987.12.3b  Lid     1 view
+        1987.12.3c  Stand   1 view
+
+      Unphotographed (1)
+        1987.12.3d  Burner
+
+      Names with more than one reading (2)
+        1987.12.3a-d/b.jpg: 1987.12.3a-d (unless the picture shows only some of them)
+        1987.12.3a-d/lid.jpg: 1987.12.3a-d (unless the picture shows only some of them)
+
+      Unphotographed: 0 of 1 object, and 1 of 4 parts.
+      The store has 4 images under 4 names, and 0 other files.
+      """,
+  )
+}
