@@ -131,3 +131,37 @@ test "a listed part that a name spells gets credit, or the name is reported" {
     expect (path, is_credited or not survey.ambiguous.is_empty()) == (path, true)
   }
 }
+
+// Items 1 to 3 of a gift, and parts a to c of the first.
+const tea_set: List<Number> = [(1, 0), (1, 1), (1, 2), (1, 3), (2, 0), (3, 0)].map(
+  ((item, part)) => Number { year: 1987, gift: 12, item, part }
+)
+
+// Each catalog that has some of those. One that lists a part lists its object too.
+fn each_catalog() -> List<Number> {
+  chosen = tea_set.filter(_ => each(false, true))
+  Set.of(chosen + chosen.map(number => number.object())).keys()
+}
+
+// Each way to go on from item 1 to more items, or to several of its parts.
+const several: List<Text> = [
+  " to 3", "-3", "-.3", "-1987.12.3", "+2", ", 2, 3", " and 1987.12.3", "+1a", "a-c", " a to c",
+  "a-1c", "a-1987.12.1c", "a,c", "abc", "ab", "_a_c", "a & 2",
+]
+
+test "a folder for several things credits none, whatever is listed" {
+  listed = each_catalog()
+  for ending in several {
+    for folder in ["1987.12.1{ending}", "1987/Set 1987_012_001{ending} front"] {
+      for name in ["front", "2", "b", "IMG_0042", "2019-04-12"] {
+        path = "{folder}/{name}.jpg"
+        expect (path, credited(path, listed)) == (path, [])
+      }
+
+      // An image that has its own number in full doesn't need the folder.
+      for number in listed {
+        expect credited("{folder}/{number}.jpg", listed) == credited("{number}.jpg", listed)
+      }
+    }
+  }
+}

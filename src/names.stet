@@ -116,6 +116,13 @@ fn read_below(above: [List<Token>], name: [Token]) -> List<Reading> {
     }
   }
 
+  // A range or a list can get credit only if the image's own name spells it.
+  claim every reading in result {
+    if reading.doubt is none and reading.is_of_several() {
+      every span in reading.spans { has_span(name, span) }
+    }
+  }
+
   full_at = first_full_number(name) else name.size
   ranges = ranges_ending_at(full_at, name, above)
   if not ranges.is_empty() {

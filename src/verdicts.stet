@@ -30,6 +30,13 @@ pub data Reading {
   aside: Aside? = none,  // It's kept out of the spans, which are all that can get credit.
 }
 
+// Whether the reading is a range or a list, and not just one object or part.
+pub fn Reading.is_of_several(self) -> Bool {
+  claim not result == every span in @spans { span == Span.of(@spans[0].first()) }
+
+  @spans.any(span => span.first() != span.last() or span != @spans[0])
+}
+
 pub type Verdict =
   | no_number
   | unknown(readings: List<Reading>)
