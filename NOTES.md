@@ -8,8 +8,6 @@ These can give false credit, and nothing is reported:
 - **May the catalog rule out a number that's written in full?** If 1987.12.77 isn't listed, then
   `1987.12/01_1987.12.77` credits item 1 by its counter, and `1987.12.77 next to 1987.12.1` credits
   item 1 alone. Such a name could be ambiguous instead, or 1987.12.77 reported as unknown.
-- **Does each picture in a folder for a range show all of it?** `1987.12.1 to 5/2.jpg` credits all
-  five items, and `1987.12.3a-e/b.jpg` all five parts. They could be ambiguous instead.
 - **Is `L_1987.12.3` or `TR-1987-12-3` a loan?** The letters mark one only if they're attached or
   have a dot, so these credit 1987.12.3. Doubting them would also doubt a photographer's initials.
 - **Does the store have folders for months, or names that are times?** `2019-12/003` credits
@@ -46,6 +44,8 @@ These withhold credit, or leave something out of the report:
 8. What's taken for a date, a label or a caption never takes an object or a part off the
    unphotographed list.
 9. Every name of an image gives credit, or is in one of the report's lists.
+10. No object or part comes off the unphotographed list just because a picture is in a folder that's
+    named for several.
 
 ## Other rules
 - Years run from 1600 to 2099.
@@ -85,6 +85,9 @@ These withhold credit, or leave something out of the report:
 - A folder that's just a number is a gift only in a year's folder. So `1987.12/3/1` has no number.
 - If a name takes its year from a folder, the nearest gift or whole number further out gives a rival
   reading, which can't get credit. So `1987.12/tiff/1_10` is ambiguous if 1987.12.1 is listed.
+- A folder's range or list that fits the catalog makes the name ambiguous even if another reading
+  covers the same things, as in `1987.12.1-3/front` when only item 1 is listed. Its caveat takes the
+  place of any other, in a folder further out too.
 - A date beside a number is ignored. A date alone is ambiguous if the catalog has that number, and
   unknown if it doesn't.
 - For an unknown name, the report shows the readings that are nearest to the catalog's years.

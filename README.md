@@ -77,6 +77,7 @@ A number in any other form, or one that's listed twice, stops the survey, and ea
 | `1987.12.3a-3d`, `1987.12.3a to 1987.12.3d` | the same, with the item or the whole number repeated |
 | `1987.12.3a,c`, `1987.12.3abc`, `1987.12.3+5`, `1987.12.3 and 1990.1.2` | each of those |
 | `1987.12.1 to 3`, `1987.12.1-.3`, `1987.12.1-1987.12.3` | the listed items from 1 to 3 |
+| `1987.12.1 to 3/front`, `1987.12.3a,c/lid` | perhaps only some of those, so never credited. The image needs a full number of its own |
 | `1987.12.1-3` | items 1 to 3, or view 3 of item 1 |
 | `1987.12.1, 10 cm scale` | item 1 with a caption, or items 1 and 10 |
 | `1987_12_3_a_c` | parts a and c, or a to c |

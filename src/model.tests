@@ -237,8 +237,22 @@ fn Name.caption_lookalikes(self) -> List<Thing> {
   objects.map(object => Thing { ..object, item })
 }
 
+// Whether the number is a folder's, and is a range or a list that has something listed.
+fn Name.is_folder_for_several(self, listed: [Thing]) -> Bool {
+  is_several = match @subject {
+    :one_thing | :captioned(_) => false
+    :part_range(_, _) | :two_parts(_) => true
+    :items_to_ten | :hyphen_ten => @thing.item.value < 10
+    :two_items(_, item) => Thing { ..@thing.object(), item } != @thing
+    :two_numbers(_, other) => other != @thing
+  }
+
+  @place is :object_folder and is_several and not @meanings(listed).is_empty()
+}
+
 fn Name.is_ambiguous(self, listed: [Thing]) -> Bool {
   if @caption_lookalikes().any(object => listed.has(object)) { return true }
+  if @is_folder_for_several(listed) { return true }
   meanings = @meanings(listed)
   first = meanings.first() else return false
   is_only_a_range = @subject is :hyphen_ten and not @lookalikes().any(object => listed.has(object))

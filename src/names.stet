@@ -111,7 +111,7 @@ fn read_below(above: [List<Token>], name: [Token]) -> List<Reading> {
   // Items and parts that can get credit come only from the tokens that spell them, in the name or
   // its own folder.
   claim every reading in result {
-    reading.doubt is some(:outer_folder) or every span in reading.spans {
+    reading.doubt is some(:outer_folder | :some_of_them) or every span in reading.spans {
       has_span(name, span) or (above.last() is some(folder) and spellings.writes_span(folder, span))
     }
   }
@@ -132,25 +132,34 @@ fn read_below(above: [List<Token>], name: [Token]) -> List<Reading> {
   // The inside of a full number isn't read again as a shorter one.
   head = head_before(name, full_at)
   var found = in_shorter_forms(head, above) + with_full_year(name)
-  if full_at == name.size and above.last() is some(folder) { found.extend(with_full_year(folder)) }
+  if full_at == name.size and above.last() is some(folder) {
+    found.extend(as_folder(with_full_year(folder)))
+  }
 
   Set.of(found + rivals_from_further_out(head, above)).keys()
+}
+
+// A folder for a range or a list holds pictures of each thing in it, as well as of them all.
+fn as_folder(readings: [Reading]) -> List<Reading> {
+  readings.map(reading => if reading.is_of_several() {
+    Reading { ..reading, doubt: :some_of_them }
+  } else {
+    reading
+  })
 }
 
 // A folder that's trusted for its year isn't overlooked for the rest of its number. So in
 // 1987.12/tiff/1_10, item 1 of gift 12 is a rival to item 10 of gift 1.
 fn rivals_from_further_out(name: [Token], above: [List<Token>]) -> List<Reading> {
-  claim every reading in result { reading.doubt is some(:outer_folder) }
+  claim every reading in result { reading.doubt is some(:outer_folder | :some_of_them) }
   claim if name.is_empty() { result.is_empty() }
 
   at = innermost_number(above) else return []
   if at == above.size - 1 or with_help_of_folders(name, above).is_empty() { return [] }
-  rivals = match folders.gift_of(above[..at + 1]) {
-    some((year, gift)) => selections.read(year, gift, name).readings
-    none => with_full_year(above[at])
+  match folders.gift_of(above[..at + 1]) {
+    some((year, gift)) => doubted(selections.read(year, gift, name).readings, :outer_folder)
+    none => as_folder(doubted(with_full_year(above[at]), :outer_folder))
   }
-
-  doubted(rivals, :outer_folder)
 }
 
 // Returns the position of the innermost folder that's named for a gift or a whole number.

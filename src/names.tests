@@ -278,7 +278,7 @@ test "a number between a comma and a word may begin a caption" {
 test "a caption may follow any list or range" {
   expect read("1987.12.3a-c, 2 of 3.jpg") == "1987.12.3a-c [1987.12.2]"
   expect read("1987.12.1, 2, 3 of 3.jpg") == "1987.12.1 + 1987.12.2 [1987.12.3]"
-  expect read("1987.12.1+1990.1.2, 3 May/a.jpg") == "1987.12.1 + 1990.1.2 [1990.1.3]"
+  expect read("1987.12.1+1990.1.2, 3 May/a.jpg") == "1987.12.1 + 1990.1.2? [1990.1.3]"
   expect read("1987.12.1-3, 10 cm.jpg") == "1987.12.1 | 1987.12.1 to 3? [1987.12.10]"
 }
 
@@ -352,7 +352,7 @@ test "another number never ends a range of parts" (item: Item) {
 test "a range that repeats its number goes on as any other does" {
   expect read("1987.12.3a-3c,e to 3g+4.jpg") == "1987.12.3a-c + 1987.12.3e-g + 1987.12.4"
   expect read("1987.12.1+3aa-1987.12.3ab.jpg") == "1987.12.1 + 1987.12.3aa-ab"
-  expect read("1987.12.3a-1987.12.3c, 2 of 3/front.jpg") == "1987.12.3a-c [1987.12.2]"
+  expect read("1987.12.3a-1987.12.3c, 2 of 3/front.jpg") == "1987.12.3a-c? [1987.12.2]"
   expect read("87.12.3a-1987.12.3c.jpg") == "1987.12.3a-c"
   expect read("1987/12.3a-1987.12.3c was 1950.1.1.jpg") == "1987.12.3a-c | 1950.1.1"
 }
@@ -482,4 +482,14 @@ test "a part isn't lost beside a dash or a space that was pasted from a document
   expect read("1987.12.3b{each("\u{a0}", "\u{3000}", "—")}lid.jpg") == "1987.12.3b"
   expect read("1987.12.1\u{2011}10.jpg") == "1987.12.1 | 1987.12.1 to 10?"
   expect read("1987.12.3 d’après.jpg") == "1987.12.3"
+}
+
+test "a folder's range or list has the same doubt, wherever the folder is" {
+  folder = each("1987.12.1 to 3", "L1987.12.1+3", "1987.12.1 to 3/tiff")
+  expect readings("1987/{folder}/1_2.jpg").map(reading => reading.doubt) == [none, :some_of_them]
+  expect readings("1987.12.1-3/front.jpg").map(reading => reading.doubt) == [none, :some_of_them]
+}
+
+test "a range in an image's own name is sure, though a folder gives its gift" {
+  expect read("1987.12/1 to 3.jpg") == "1987.12.1 to 3"
 }

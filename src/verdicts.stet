@@ -9,6 +9,7 @@ pub table Doubt    | caveat: Str {
   shortened_number | "the second number lacks its year or century"
   leading_year     | "the second number begins with a year"
   outer_folder     | "a folder further out isn't part of the number"
+  some_of_them     | "the picture shows only some of them"
   span_of_years    | "the folder is named for a span of years"
   date             | "it's a date"
   caption          | "the number begins a caption"
@@ -63,14 +64,24 @@ pub spec fn has_listed_aside(catalog: Catalog, readings: [Reading]) -> Bool {
   any reading in readings { reading.aside is some(aside) and catalog.lists(aside.number) }
 }
 
-// Whether the readings that fit all mean the same, one of them is beyond doubt, and no caption or
-// label could be taken for something that's listed.
-pub spec fn is_clear(catalog: Catalog, readings: [Reading]) -> Bool {
-  not has_listed_aside(catalog, readings) and any chosen in readings {
-    chosen.doubt is none
-      and fits(catalog, chosen)
-      and every other in readings { not fits(catalog, other) or agree(catalog, chosen, other) }
+// Whether a folder is named for several things, and the catalog lists any of them. Even if it lists
+// just one, the picture may be of another.
+pub spec fn has_listed_group(catalog: Catalog, readings: [Reading]) -> Bool {
+  any reading in readings {
+    reading.doubt is some(:some_of_them) and fits(catalog, reading)
   }
+}
+
+// Whether the readings that fit all mean the same, one of them is beyond doubt, and nothing else in
+// the path stands in its way.
+pub spec fn is_clear(catalog: Catalog, readings: [Reading]) -> Bool {
+  not has_listed_aside(catalog, readings)
+    and not has_listed_group(catalog, readings)
+    and any chosen in readings {
+      chosen.doubt is none
+        and fits(catalog, chosen)
+        and every other in readings { not fits(catalog, other) or agree(catalog, chosen, other) }
+    }
 }
 
 // Whether the name has readings, and the catalog lists nothing that any of them could mean.
@@ -135,6 +146,9 @@ pub fn judge(catalog: Catalog, readings: [Reading]) -> Verdict {
 
   fitting = readings.filter(reading => shows_anything(catalog, reading))
   if fitting.is_empty() { return :unknown(spelled_out(catalog, readings)) }
+  if fitting.any(reading => reading.doubt is some(:some_of_them)) {
+    return ambiguous_among(catalog, fitting)
+  }
 
   chosen = fitting.first_where(reading => reading.doubt is none)
     else return ambiguous_among(catalog, fitting)
