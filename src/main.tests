@@ -476,3 +476,69 @@ test "a folder for several parts credits none of them" with scenarios {
       """,
   )
 }
+
+test "a shorter form gets no credit when the catalog lacks the full number" with scenarios {
+  expect_report(
+    """
+      number,title
+      1987.1.2,Fan
+      1987.12.1,Sampler
+      1987.12.3,Teapot
+      """,
+    [
+      "1987/1987.12.77/1_2.jpg",
+      "1987.12/01_1987.12.77.jpg",
+      "1987.12/03_1987.12.3.jpg",
+      "87.12.1 and 1990.1.7.jpg",
+    ],
+    """
+      Photographed (1)
+        1987.12.3  Teapot  1 view
+
+      Unphotographed (2)
+        1987.1.2   Fan
+        1987.12.1  Sampler
+
+      Names with more than one reading (3)
+        1987/1987.12.77/1_2.jpg: 1987.1.2, or 1987.12.77
+        1987.12/01_1987.12.77.jpg: 1987.12.1, or 1987.12.77
+        87.12.1 and 1990.1.7.jpg: 1987.12.1, or 1990.1.7
+
+      Unphotographed: 2 of 3 objects, and 0 of 0 parts.
+      The store has 4 images under 4 names, and 0 other files.
+      """,
+  )
+}
+
+test "a full number that fits still settles a name, and a date is still ignored" with scenarios {
+  expect_report(
+    """
+      number,title
+      1987.12.1,Sampler
+      1987.12.2,Cup
+      1987.12.3,Teapot
+      1987.12.4,Bowl
+      """,
+    [
+      "1987/12.2 2019_04_12.jpg",
+      "1987.12/09_1987.12.77.jpg",
+      "1987.12.1+1987.12.77.jpg",
+      "1987.12.77 next to 1987.12.4.jpg",
+      "2019_1987.12.3.jpg",
+    ],
+    """
+      Photographed (4)
+        1987.12.1  Sampler  1 view
+        1987.12.2  Cup      1 view
+        1987.12.3  Teapot   1 view
+        1987.12.4  Bowl     1 view
+
+      Images of unknown objects (2)
+        1987.12/09_1987.12.77.jpg: 1987.12.9, or 1987.12.77
+        1987.12.1+1987.12.77.jpg: 1987.12.77
+
+      Unphotographed: 0 of 4 objects, and 0 of 0 parts.
+      The store has 5 images under 5 names, and 0 other files.
+      """,
+  )
+}
