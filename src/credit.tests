@@ -153,7 +153,7 @@ test "a folder for several things credits none, whatever is listed" {
   listed = each_catalog()
   for ending in several {
     for folder in ["1987.12.1{ending}", "1987/Set 1987_012_001{ending} front"] {
-      for name in ["front", "2", "b", "IMG_0042", "2019-04-12"] {
+      for name in ["front", "2", "b", "IMG_0042", "2019-04-12", "87.12.1", "12_1", "tiff/12_1"] {
         path = "{folder}/{name}.jpg"
         expect (path, credited(path, listed)) == (path, [])
       }
@@ -164,4 +164,31 @@ test "a folder for several things credits none, whatever is listed" {
       }
     }
   }
+}
+
+// Each path has item 1 in a shorter form, and a place for a number in full.
+const short_and_full: List<Text> = [
+  "1987.12/01_FULL", "1987/12/1 FULL", "1987/12.1, FULL", "87.12.1 and FULL", "1987012001 FULL",
+  "1987/FULL/12_1", "1987/FULL/tiff/12_1", "FULL/87.12.1", "FULL/198712_1",
+]
+
+test "taking a full number out of the catalog gives nothing else credit" (
+  gift: Small,
+  item: Small,
+) {
+  full = Number { year: 1987, gift, item: item + 1 }
+  others = each_catalog().filter(number => number.object() != full)
+  for written in ["{full}", "1987_0{gift}_0{full.item} back", "L{full}", "{full}-3", "{full}b"] {
+    listed = others + [full, Number { ..full, part: 2 }]
+    for form in short_and_full {
+      path = "{form.replace("FULL", written)}.jpg"
+      before = credited(path, listed)
+      expect (path, credited(path, others).filter(number => not before.has(number))) == (path, [])
+    }
+  }
+}
+
+test "a counter gets no credit through a full number's doubtful range or list" {
+  path = "1987.12/03_1987.12.2{each("-3", "+3.1", " to 2019")}.jpg"
+  expect credited(path, [Number { year: 1987, gift: 12, item: 3 }]) == []
 }
