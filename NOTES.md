@@ -5,9 +5,6 @@ These are decisions that the owner may want to change. Where there was a choice,
 rather list a photographed object as missing than the other way around.
 
 These can give false credit, and nothing is reported:
-- **May the catalog rule out a number that's written in full?** If 1987.12.77 isn't listed, then
-  `1987.12/01_1987.12.77` credits item 1 by its counter, and `1987.12.77 next to 1987.12.1` credits
-  item 1 alone. Such a name could be ambiguous instead, or 1987.12.77 reported as unknown.
 - **Is `L_1987.12.3` or `TR-1987-12-3` a loan?** The letters mark one only if they're attached or
   have a dot, so these credit 1987.12.3. Doubting them would also doubt a photographer's initials.
 - **Does the store have folders for months, or names that are times?** `2019-12/003` credits
@@ -46,6 +43,7 @@ These withhold credit, or leave something out of the report:
 9. Every name of an image gives credit, or is in one of the report's lists.
 10. No object or part comes off the unphotographed list just because a picture is in a folder that's
     named for several.
+11. A shorter form never gets credit because the catalog lacks the number that's written in full.
 
 ## Other rules
 - Years run from 1600 to 2099.
@@ -66,6 +64,10 @@ These withhold credit, or leave something out of the report:
 - `1987.12.1-3` is ambiguous, unless the catalog lists item 1 and nothing else in that range.
 - The catalog may settle a name: `87.12.3` is 1987.12.3 unless 1887.12.3 is listed too. So a picture
   of an uncataloged 1887.12.3 is taken for the other.
+- A number is written in full if its year has four digits, and its year, gift and item are set apart
+  within one name. So `1987012003` is a shorter form. A range of parts that ends in a full number
+  counts as one. In a doubtful range or list only the first number does, so `1987.12/02_1987.12.1-2`
+  gives no credit if item 1 isn't listed.
 - In `1987.12.3+13.1`, the 13 could be an item or a gift, so the name is ambiguous. A further field
   numbers the view only if a new separator, other than a dot, sets it off just once, as in
   `1987.12.3+13_02`. With no separator before the first item, as in `1987.12/3+13_02`, none is new.

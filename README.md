@@ -87,8 +87,10 @@ A number in any other form, or one that's listed twice, stops the survey, and ea
 | `L1987.12.3` | perhaps a loan's number, so never credited |
 
 A reading that covers nothing in the catalog is ruled out. If those that are left differ, the name
-is ambiguous and gives no credit until it's renamed. A picture of a part counts for its object too,
-but a picture of an object counts for none of its parts. NOTES.md has the finer rules.
+is ambiguous and gives no credit until it's renamed. If a path has numbers that are written in full,
+and they're all ruled out, then no shorter form gets credit. So `1987.12/01_1987.12.77` is ambiguous
+if item 1 is listed, whether item 77 is or not. A picture of a part counts for its object too, but a
+picture of an object counts for none of its parts. NOTES.md has the finer rules.
 
 A date has four, two and two digits, with the same separator twice or none, and is a real day from
 1990 on. With dots and no leading zero, as in `2019.11.12`, it's the catalog's own spelling, and is

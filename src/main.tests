@@ -542,3 +542,32 @@ test "a full number that fits still settles a name, and a date is still ignored"
       """,
   )
 }
+
+test "the report gives the shorter readings that fit, and then the full ones" with scenarios {
+  expect_report(
+    "number,title\n1987.1.2,Fan\n1987.12.1,Sampler\n2019.4.12,Quilt\n",
+    [
+      "1987/1987.12.77/tiff/1_2.jpg",
+      "1987.12/77_1987.12.77.jpg",
+      "1987.12/tiff/1_2 1987.12.77 or L1990.1.7.jpg",
+      "20190412 2019-04-13.jpg",
+    ],
+    """
+      Unphotographed (3)
+        1987.1.2   Fan
+        1987.12.1  Sampler
+        2019.4.12  Quilt
+
+      Images of unknown objects (1)
+        1987.12/77_1987.12.77.jpg: 1987.12.77
+
+      Names with more than one reading (3)
+        1987/1987.12.77/tiff/1_2.jpg: 1987.1.2, or 1987.12.77 (unless a folder further out isn't part of the number)
+        1987.12/tiff/1_2 1987.12.77 or L1990.1.7.jpg: 1987.1.2, or 1987.12.1 (unless a folder further out isn't part of the number), or 1987.12.77, or 1990.1.7 (unless the letters before it mark a loan or the like)
+        20190412 2019-04-13.jpg: 2019.4.12 (unless it's a date)
+
+      Unphotographed: 3 of 3 objects, and 0 of 0 parts.
+      The store has 4 images under 4 names, and 0 other files.
+      """,
+  )
+}

@@ -250,13 +250,22 @@ fn Name.is_folder_for_several(self, listed: [Thing]) -> Bool {
   @place is :object_folder and is_several and not @meanings(listed).is_empty()
 }
 
+// Whether a shorter form has a number in full after it, which the catalog lacks.
+fn Name.has_unlisted_full_rival(self, listed: [Thing]) -> Bool {
+  @subject is :two_numbers(_, other)
+    and @place is not :in_name | :object_folder
+    and not listed.has(other)
+}
+
 fn Name.is_ambiguous(self, listed: [Thing]) -> Bool {
   if @caption_lookalikes().any(object => listed.has(object)) { return true }
   if @is_folder_for_several(listed) { return true }
   meanings = @meanings(listed)
   first = meanings.first() else return false
   is_only_a_range = @subject is :hyphen_ten and not @lookalikes().any(object => listed.has(object))
-  is_only_a_range or meanings.any(other => other.shown != first.shown)
+  is_only_a_range
+    or @has_unlisted_full_rival(listed)
+    or meanings.any(other => other.shown != first.shown)
 }
 
 fn expected_findings(listed: [Thing], names: [Name]) -> List<Text> {

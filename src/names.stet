@@ -12,7 +12,7 @@ import ./verdicts { Doubt, Reading }
 // `path` is below the top of the store, and ends in the image's extension.
 pub fn readings(path: Str) -> List<Reading> {
   spec stem = path.cut_last('.').0.split('/').remaining().last() else ""
-  claim if meaning_of(stem) is some(span) { result == [Reading { spans: [span] }] }
+  claim if meaning_of(stem) is some(span) { result == [Reading { spans: [span], is_full: true }] }
 
   read_tokens(path.cut_last('.').0.split('/').map(name => tokenize(name)))
 }
@@ -26,7 +26,7 @@ fn read_tokens(names: [List<Token>]) -> List<Reading> {
   // A reading is doubtful unless it's found with the dates blanked out.
   spec blanked = names.map(name => dates.without_dates(name))
   claim if usual_meaning(blanked[names.size - 1]) is some(span) {
-    result == [Reading { spans: [span] }]
+    result == [Reading { spans: [span], is_full: true }]
   }
 
   claim every reading in result {
@@ -106,7 +106,9 @@ fn read_below(above: [List<Token>], name: [Token]) -> List<Reading> {
   }
 
   // A usual name has just the one reading, whatever folder it's in.
-  claim if usual_meaning(name) is some(span) { result == [Reading { spans: [span] }] }
+  claim if usual_meaning(name) is some(span) {
+    result == [Reading { spans: [span], is_full: true }]
+  }
 
   // Items and parts that can get credit come only from the tokens that spell them, in the name or
   // its own folder.
@@ -126,14 +128,14 @@ fn read_below(above: [List<Token>], name: [Token]) -> List<Reading> {
   full_at = first_full_number(name) else name.size
   ranges = ranges_ending_at(full_at, name, above)
   if not ranges.is_empty() {
-    return Set.of(ranges + with_full_year(name[full_at + 3..])).keys()
+    return Set.of(in_full(ranges + with_full_year(name[full_at + 3..]))).keys()
   }
 
   // The inside of a full number isn't read again as a shorter one.
   head = head_before(name, full_at)
-  var found = in_shorter_forms(head, above) + with_full_year(name)
+  var found = in_shorter_forms(head, above) + in_full(with_full_year(name))
   if full_at == name.size and above.last() is some(folder) {
-    found.extend(as_folder(with_full_year(folder)))
+    found.extend(as_folder(in_full(with_full_year(folder))))
   }
 
   Set.of(found + rivals_from_further_out(head, above)).keys()
@@ -158,7 +160,7 @@ fn rivals_from_further_out(name: [Token], above: [List<Token>]) -> List<Reading>
   if at == above.size - 1 or with_help_of_folders(name, above).is_empty() { return [] }
   match folders.gift_of(above[..at + 1]) {
     some((year, gift)) => doubted(selections.read(year, gift, name).readings, :outer_folder)
-    none => as_folder(doubted(with_full_year(above[at]), :outer_folder))
+    none => as_folder(doubted(in_full(with_full_year(above[at])), :outer_folder))
   }
 }
 
@@ -340,4 +342,8 @@ fn from_gift(year: Int, rest: [Token]) -> Selection {
 
 fn doubted(readings: [Reading], doubt: Doubt) -> List<Reading> {
   readings.map(reading => Reading { ..reading, doubt })
+}
+
+fn in_full(readings: [Reading]) -> List<Reading> {
+  readings.map(reading => Reading { ..reading, is_full: true })
 }

@@ -412,7 +412,7 @@ test "a full number ends a range of items only later in the same gift" {
 }
 
 test "a full number after a shorter form is its rival, unless it ends a range of parts" {
-  expect read("1987/12.3a-1987.12.3a.jpg") == "1987.12.3a"
+  expect read("1987/12.3a-1987.12.3a.jpg") == "1987.12.3a | 1987.12.3a"
   expect read("1987/12.3c+4a-1987.12.3c.jpg") == "1987.12.3c + 1987.12.4a | 1987.12.3c"
   expect read("1987/12.3a-c+1987.12.3c.jpg") == "1987.12.3a-c | 1987.12.3c"
   expect read("1987/12.3 and 1990.1.2.jpg") == "1987.12.3 | 1990.1.2"

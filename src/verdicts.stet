@@ -28,7 +28,8 @@ pub fn Aside.span(self) -> Span { Span { ..Span.of(@number), first_part: @first_
 pub data Reading {
   spans: List<Span>,
   doubt: Doubt? = none,
-  aside: Aside? = none,  // It's kept out of the spans, which are all that can get credit.
+  aside: Aside? = none,   // It's kept out of the spans, which are all that can get credit.
+  is_full: Bool = false,  // Its year has four digits, and is set apart from its gift and its item.
 }
 
 // Whether the reading is a range or a list, and not just one object or part.
@@ -72,11 +73,27 @@ pub spec fn has_listed_group(catalog: Catalog, readings: [Reading]) -> Bool {
   }
 }
 
+// Whether the reading has a number in full that the catalog bears out. The doubtful range in
+// 1987.12.1-2 may fit by its item 2, but it's item 1 that's written in full.
+spec fn has_listed_full_number(catalog: Catalog, reading: Reading) -> Bool {
+  reading.is_full
+    and fits(catalog, reading)
+    and (reading.doubt is none or catalog.lists(reading.spans[0].first().object()))
+}
+
+// Whether the path has numbers in full, and the catalog rules them all out. The picture is then
+// likely to be of something uncataloged, whatever a shorter form could mean.
+pub spec fn lacks_full_numbers(catalog: Catalog, readings: [Reading]) -> Bool {
+  (any reading in readings { reading.is_full })
+    and every reading in readings { not has_listed_full_number(catalog, reading) }
+}
+
 // Whether the readings that fit all mean the same, one of them is beyond doubt, and nothing else in
 // the path stands in its way.
 pub spec fn is_clear(catalog: Catalog, readings: [Reading]) -> Bool {
   not has_listed_aside(catalog, readings)
     and not has_listed_group(catalog, readings)
+    and not lacks_full_numbers(catalog, readings)
     and any chosen in readings {
       chosen.doubt is none
         and fits(catalog, chosen)
@@ -146,20 +163,42 @@ pub fn judge(catalog: Catalog, readings: [Reading]) -> Verdict {
 
   fitting = readings.filter(reading => shows_anything(catalog, reading))
   if fitting.is_empty() { return :unknown(spelled_out(catalog, readings)) }
-  if fitting.any(reading => reading.doubt is some(:some_of_them)) {
-    return ambiguous_among(catalog, fitting)
+  if fitting.any(reading => reading.doubt is some(:some_of_them))
+      or are_full_numbers_ruled_out(catalog, readings) {
+    return ambiguous_among(catalog, readings)
   }
 
   chosen = fitting.first_where(reading => reading.doubt is none)
-    else return ambiguous_among(catalog, fitting)
+    else return ambiguous_among(catalog, readings)
   for at, other in fitting {
     invariant every earlier in fitting[..at] { agree(catalog, chosen, earlier) }
 
-    if not show_the_same(catalog, chosen, other) { return ambiguous_among(catalog, fitting) }
+    if not show_the_same(catalog, chosen, other) { return ambiguous_among(catalog, readings) }
   }
 
   prove readings.has(chosen) and fits(catalog, chosen)
   :clear(shown_by(catalog, chosen), unlisted_in(catalog, chosen))
+}
+
+fn are_full_numbers_ruled_out(catalog: Catalog, readings: [Reading]) -> Bool {
+  claim result == lacks_full_numbers(catalog, readings)
+
+  readings.any(reading => reading.is_full)
+    and not readings.any(reading => is_full_and_listed(catalog, reading))
+}
+
+fn is_full_and_listed(catalog: Catalog, reading: Reading) -> Bool {
+  claim result == has_listed_full_number(catalog, reading)
+
+  reading.is_full
+    and shows_anything(catalog, reading)
+    and (reading.doubt is none or is_listed(catalog, reading.spans[0].first().object()))
+}
+
+fn is_listed(catalog: Catalog, number: Number) -> Bool {
+  claim result == catalog.lists(number)
+
+  catalog.covered_by(Span.of(number)).has(number)
 }
 
 fn unlisted_in(catalog: Catalog, reading: Reading) -> List<Span> {
@@ -183,11 +222,22 @@ fn ambiguous_among(catalog: Catalog, readings: [Reading]) -> Verdict {
     result is :ambiguous(rivals) and not rivals.is_empty()
   }
 
-  :ambiguous(spelled_out(catalog, readings).filter(reading => shows_anything(catalog, reading)))
+  // Full numbers that don't fit are shown too, if they're what keeps a shorter form from credit.
+  full = readings.filter(reading => reading.is_full)
+  shorter = fitting_among(catalog, readings.filter(reading => not reading.is_full))
+  if shorter.is_empty() or full.any(reading => shows_anything(catalog, reading)) {
+    return :ambiguous(fitting_among(catalog, readings))
+  }
+
+  :ambiguous(Set.of(shorter + spelled_out(catalog, full)).keys())
 }
 
-// Returns the readings as the report gives them. An aside makes a second reading if the catalog
-// lists what it names, and is otherwise only a label.
+fn fitting_among(catalog: Catalog, readings: [Reading]) -> List<Reading> {
+  spelled_out(catalog, readings).filter(reading => shows_anything(catalog, reading))
+}
+
+// Returns the readings as the report gives them, once each however they were written. An aside
+// makes a second reading if the catalog lists what it names, and is otherwise only a label.
 fn spelled_out(catalog: Catalog, readings: [Reading]) -> List<Reading> {
   claim every reading in readings { is_spelled_out(catalog, reading, result) }
 
@@ -195,7 +245,7 @@ fn spelled_out(catalog: Catalog, readings: [Reading]) -> List<Reading> {
   for at, reading in readings {
     invariant every earlier in readings[..at] { is_spelled_out(catalog, earlier, all) }
 
-    all.push_unique(Reading { ..reading, aside: none })
+    all.push_unique(Reading { spans: reading.spans, doubt: reading.doubt })
     if listed_aside(catalog, reading) is some(aside) {
       doubt = if aside.number.part == numbers.whole { Doubt.caption } else { Doubt.label }
       all.push_unique(Reading { spans: reading.spans + [aside.span()], doubt })
@@ -206,7 +256,7 @@ fn spelled_out(catalog: Catalog, readings: [Reading]) -> List<Reading> {
 }
 
 spec fn is_spelled_out(catalog: Catalog, reading: Reading, all: [Reading]) -> Bool {
-  all.has(Reading { ..reading, aside: none })
+  all.has(Reading { spans: reading.spans, doubt: reading.doubt })
     and if reading.aside is some(aside) and catalog.lists(aside.number) {
       any each in all { shows(catalog, each, aside.number) }
     }
@@ -216,7 +266,7 @@ fn listed_aside(catalog: Catalog, reading: Reading) -> Aside? {
   claim (result is not none) == (reading.aside is some(aside) and catalog.lists(aside.number))
 
   aside = try reading.aside
-  if catalog.covered_by(Span.of(aside.number)).has(aside.number) { aside } else { none }
+  if is_listed(catalog, aside.number) { aside } else { none }
 }
 
 fn shows_anything(catalog: Catalog, reading: Reading) -> Bool {

@@ -57,7 +57,9 @@ spec fn Pieces.stem_in(self, path: Str) -> Str {
 pub proof fn object_is_read_as_itself(path: Str, pieces: Pieces, object: Number) {
   require pieces.spell(object), pieces.make_up(path), pieces.ending == ""
 
-  claim if readings(path) returns found { found == [Reading { spans: [Span.of(object)] }] }
+  claim if readings(path) returns found {
+    found == [Reading { spans: [Span.of(object)], is_full: true }]
+  }
 
   start_is_three_tokens(path, pieces, object)
   no_dates(pieces.start_tokens())
@@ -68,7 +70,7 @@ pub proof fn part_is_read_as_itself(path: Str, pieces: Pieces, object: Number, l
   require pieces.spell(object), pieces.make_up(path), is_letter(letter), pieces.ending == letter
 
   spec span = Span.of(Number { ..object, part: numbers.place_of(letter[0]) })
-  claim if readings(path) returns found { found == [Reading { spans: [span] }] }
+  claim if readings(path) returns found { found == [Reading { spans: [span], is_full: true }] }
 
   stem = pieces.stem_in(path)
   name = pieces.start_tokens() + [Token { text: letter, separator: "", gap: :attached }]
@@ -96,7 +98,7 @@ pub proof fn range_of_parts_has_its_ends(
     last_part: numbers.place_of(last[0]),
   }
 
-  claim if readings(path) returns found { found == [Reading { spans: [span] }] }
+  claim if readings(path) returns found { found == [Reading { spans: [span], is_full: true }] }
 
   stem = pieces.stem_in(path)
   at = pieces.start().size
@@ -126,7 +128,7 @@ pub proof fn range_of_items_has_its_ends(
   require not Token { text: last, separator: " ", gap: :range }.begins_with_year()
 
   spec span = Span { ..Span.of(object), last_item }
-  claim if readings(path) returns found { found == [Reading { spans: [span] }] }
+  claim if readings(path) returns found { found == [Reading { spans: [span], is_full: true }] }
 
   stem = pieces.stem_in(path)
   at = pieces.start().size
