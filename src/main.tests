@@ -571,3 +571,36 @@ test "the report gives the shorter readings that fit, and then the full ones" wi
       """,
   )
 }
+
+test "an object's folder in a year's gives a rival to its numbered views" with scenarios {
+  expect_report(
+    """
+      number,title
+      1987.1.2,Fan
+      1987.12.3,Teapot
+      1987.12.4,Bowl
+      """,
+    [
+      "1987/04-12/12.4.jpg", "1987/12.3/12.3_back.jpg", "1987/12.3/1_2.jpg", "1987/12.3/front.jpg",
+      "1987/12.3/tiff/1_2.jpg",
+    ],
+    """
+      Photographed (2)
+        1987.12.3  Teapot  1 view
+        1987.12.4  Bowl    1 view
+
+      Unphotographed (1)
+        1987.1.2  Fan
+
+      Names with more than one reading (2)
+        1987/12.3/1_2.jpg: 1987.1.2, or 1987.12.3 (unless a folder further out isn't part of the number)
+        1987/12.3/tiff/1_2.jpg: 1987.1.2, or 1987.12.3 (unless a folder further out isn't part of the number)
+
+      Images with no number (1)
+        1987/12.3/front.jpg
+
+      Unphotographed: 1 of 3 objects, and 0 of 0 parts.
+      The store has 5 images under 5 names, and 0 other files.
+      """,
+  )
+}
