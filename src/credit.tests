@@ -192,3 +192,25 @@ test "a counter gets no credit through a full number's doubtful range or list" {
   path = "1987.12/03_1987.12.2{each("-3", "+3.1", " to 2019")}.jpg"
   expect credited(path, [Number { year: 1987, gift: 12, item: 3 }]) == []
 }
+
+test "a view that looks like a gift and an item credits only the object whose folder it's in" (
+  gift: Small,
+  item: Small,
+  first: Small,
+  second: Small,
+) {
+  object = Number { year: 1987, gift, item }
+  lookalike = Number { year: 1987, gift: first, item: second }
+  listed = Set.of([object, Number { ..object, part: 1 }, lookalike]).keys()
+  for start in ["1987", "Gifts 1987", "1987/1987"] {
+    for mark in [".", "_0", "-", " "] {
+      for year_mark in ["/", mark] {
+        for ending in ["", "a", " teapot", " to 40", "/tiff", "/web/small"] {
+          path = "{start}{year_mark}{gift}{mark}{item}{ending}/{first}_{second}.jpg"
+          expect (path, credited(path, listed).filter(each => each.object() != object))
+            == (path, [])
+        }
+      }
+    }
+  }
+}
