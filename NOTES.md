@@ -11,8 +11,6 @@ These can give false credit, and nothing is reported:
   2019.12.3, and `2019-12-03/12.05.03` credits 2012.5.3.
 - **Should more labels and captions be known?** `1987.12.3 b-w` credits parts b to w, and
   `1987.12.3 c.1850` part c. `1987.12.1,_10_cm` credits item 10, and `1987.12.1, 3D scan` part 3d.
-- **Is `1987/12.3` an object's folder?** Only a full number makes one. So `front` in
-  it has no number, but `1_2` takes just the year, and credits 1987.1.2.
 
 These withhold credit, or leave something out of the report:
 - **Should a link to a disk that isn't mounted make the survey incomplete?** If it leads into
@@ -87,6 +85,9 @@ These withhold credit, or leave something out of the report:
 - A folder that's just a number is a gift only in a year's folder. So `1987.12/3/1` has no number.
 - If a name takes its year from a folder, the nearest gift or whole number further out gives a rival
   reading, which can't get credit. So `1987.12/tiff/1_10` is ambiguous if 1987.12.1 is listed.
+- For that rule, a folder that begins with a gift and an item, directly in a year's folder, is a whole
+  number, even if the image is directly in it. So `1987/12.3/1_2` is ambiguous if 1987.12.3 is listed.
+  It isn't written in full, so the catalog may rule it out, and `1987/04-12/12.4` can get credit.
 - A folder's range or list that fits the catalog makes the name ambiguous even if another reading
   covers the same things, as in `1987.12.1-3/front` when only item 1 is listed. Its caveat takes the
   place of any other, in a folder further out too.

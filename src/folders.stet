@@ -39,10 +39,24 @@ pub fn gift_of(folders: [List<Token>]) -> (Int, Int)? {
   innermost = try folders.last()
   if innermost.size != 1 { return year_and_gift(innermost) }
 
-  // In 1987.12/3, the 3 comes after the gift, and in 1987/1990 the 1990 is another year.
+  // In 1987/1990, the 1990 is another year.
+  if year_of(innermost) is not none { return none }
+  (try year_just_above(folders), try innermost[0].value())
+}
+
+// Returns the year, if the innermost folder goes on from it with a gift and an item, as in
+// 1987/12.3.
+pub fn year_of_object(folders: [List<Token>]) -> Int? {
+  [gift, item, ..] = try folders.last() else return none
+  if gift.value() is none or gift.full_year() is not none { return none }
+  if item.value() is none or not item.is_next_field() { return none }
+  year_just_above(folders)
+}
+
+// In 1987.12/3, the 3 comes after the gift, and so isn't in a year's folder.
+fn year_just_above(folders: [List<Token>]) -> Int? {
   parent = try folders.get(folders.size - 2)
-  if year_and_gift(parent) is not none or year_of(innermost) is not none { return none }
-  (try year_of(parent), try innermost[0].value())
+  if year_and_gift(parent) is none { year_of(parent) } else { none }
 }
 
 fn year_and_gift(folder: [Token]) -> (Int, Int)? {

@@ -151,17 +151,27 @@ fn as_folder(readings: [Reading]) -> List<Reading> {
 }
 
 // A folder that's trusted for its year isn't overlooked for the rest of its number. So in
-// 1987.12/tiff/1_10, item 1 of gift 12 is a rival to item 10 of gift 1.
+// 1987.12/tiff/1_10, item 1 of gift 12 is a rival to item 10 of gift 1, and in 1987/12.3/1_10,
+// item 3 is.
 fn rivals_from_further_out(name: [Token], above: [List<Token>]) -> List<Reading> {
   claim every reading in result { reading.doubt is some(:outer_folder | :some_of_them) }
   claim if name.is_empty() { result.is_empty() }
 
   at = innermost_number(above) else return []
-  if at == above.size - 1 or with_help_of_folders(name, above).is_empty() { return [] }
-  match folders.gift_of(above[..at + 1]) {
-    some((year, gift)) => doubted(selections.read(year, gift, name).readings, :outer_folder)
-    none => as_folder(doubted(in_full(with_full_year(above[at])), :outer_folder))
+  var rivals = List<Reading>()
+  if folders.year_of_object(above[..at + 1]) is some(year) {
+    rivals.extend(as_folder(doubted(from_gift(year, above[at]).readings, :outer_folder)))
   }
+
+  // The gift or the full number of the image's own folder has been read already.
+  if at < above.size - 1 {
+    rivals.extend(match folders.gift_of(above[..at + 1]) {
+      some((year, gift)) => doubted(selections.read(year, gift, name).readings, :outer_folder)
+      none => as_folder(doubted(in_full(with_full_year(above[at])), :outer_folder))
+    })
+  }
+
+  if rivals.is_empty() or with_help_of_folders(name, above).is_empty() { [] } else { rivals }
 }
 
 // Returns the position of the innermost folder that's named for a gift or a whole number.
@@ -169,7 +179,8 @@ fn innermost_number(above: [List<Token>]) -> Int? {
   for at, folder in reverse above {
     if folders.is_span_around(above[at..]) { continue }
     is_gift = folders.gift_of(above[..at + 1]) is not none
-    if is_gift or first_full_number(folder) is not none { return at }
+    is_object = folders.year_of_object(above[..at + 1]) is not none
+    if is_gift or is_object or first_full_number(folder) is not none { return at }
   }
 
   none

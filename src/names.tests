@@ -493,3 +493,21 @@ test "a folder's range or list has the same doubt, wherever the folder is" {
 test "a range in an image's own name is sure, though a folder gives its gift" {
   expect read("1987.12/1 to 3.jpg") == "1987.12.1 to 3"
 }
+
+test "an object's folder in a year's gives a rival, and no number by itself" {
+  folder = each("1987/12.3", "Gifts 1987/012_003 teapot/tiff", "1987/12-3/2019-04-12")
+  expect read("{folder}/1_2.jpg") == "1987.1.2 | 1987.12.3?"
+  expect read("{folder}/{each("front", "1")}.jpg") == ""
+  expect read("{folder}/1987.1.2.jpg") == "1987.1.2"
+}
+
+test "only a folder that's directly in a year's, and begins with a gift and an item, is an object's" {
+  folder = each("web/12.3", "box 12.3", "12 (3)", "12 teapots", "1980-1989", "2019-04-12")
+  expect read("1987/{folder}/1_2.jpg") == "1987.1.2"
+  expect read("1987.12/3.4/1_2.jpg") == "1987.1.2 | 1987.12.1?"
+}
+
+test "an object's folder in a year's is a rival only if it's the nearest" {
+  expect read("1987.5/1987/12.3/1_2.jpg") == "1987.1.2 | 1987.12.3?"
+  expect read("1987/12.3/1987.12.4/tiff/1_2.jpg") == "1987.1.2 | 1987.12.4?"
+}
