@@ -166,6 +166,19 @@ test "a folder for several things credits none, whatever is listed" {
   }
 }
 
+test "a folder for a range of parts credits none, however its ends are written" (
+  gift: Small,
+  item: Small,
+) {
+  listed = List.filled_by(4, part => Number { year: 1987, gift, item, part })
+  for first in in_a_path(gift, item) {
+    for last in in_a_name(gift, item) {
+      path = "{first}a-{last}c/front.jpg"
+      expect (path, credited(path, listed)) == (path, [])
+    }
+  }
+}
+
 // Each path has item 1 in a shorter form, and a place for a number in full.
 const short_and_full: List<Text> = [
   "1987.12/01_FULL", "1987/12/1 FULL", "1987/12.1, FULL", "87.12.1 and FULL", "1987012001 FULL",

@@ -511,3 +511,8 @@ test "an object's folder in a year's is a rival only if it's the nearest" {
   expect read("1987.5/1987/12.3/1_2.jpg") == "1987.1.2 | 1987.12.3?"
   expect read("1987/12.3/1987.12.4/tiff/1_2.jpg") == "1987.1.2 | 1987.12.4?"
 }
+
+test "a folder's range of parts may begin in a shorter form, as an image's may" {
+  folder = each("87.12.3a-1987.12.3c", "1987/12.3a to 1987.12.3c", "1987.12/3a-1987.12.3c")
+  expect read("{folder}/front.jpg") == "1987.12.3a-c?"
+}
