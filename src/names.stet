@@ -134,11 +134,24 @@ fn read_below(above: [List<Token>], name: [Token]) -> List<Reading> {
   // The inside of a full number isn't read again as a shorter one.
   head = head_before(name, full_at)
   var found = in_shorter_forms(head, above) + in_full(with_full_year(name))
-  if full_at == name.size and above.last() is some(folder) {
-    found.extend(as_folder(in_full(with_full_year(folder))))
-  }
+  if full_at == name.size { found.extend(as_folder(full_numbers_of_folder(above))) }
 
   Set.of(found + rivals_from_further_out(head, above)).keys()
+}
+
+// Reads the innermost folder. A shorter form counts there only if a full number ends its range.
+fn full_numbers_of_folder(above: [List<Token>]) -> List<Reading> {
+  claim every reading in result {
+    reading.is_of_several() or every span in reading.spans {
+      above.last() is some(folder) and spellings.writes_span(folder, span)
+    }
+  }
+
+  folder = above.last() else return []
+  at = first_full_number(folder) else return []
+  ranges = ranges_ending_at(at, folder, above[..above.size - 1])
+  rest = if ranges.is_empty() { folder[..] } else { folder[at + 3..] }
+  in_full(ranges + with_full_year(rest))
 }
 
 // A folder for a range or a list holds pictures of each thing in it, as well as of them all.
@@ -167,7 +180,7 @@ fn rivals_from_further_out(name: [Token], above: [List<Token>]) -> List<Reading>
   if at < above.size - 1 {
     rivals.extend(match folders.gift_of(above[..at + 1]) {
       some((year, gift)) => doubted(selections.read(year, gift, name).readings, :outer_folder)
-      none => as_folder(doubted(in_full(with_full_year(above[at])), :outer_folder))
+      none => as_folder(doubted(full_numbers_of_folder(above[..at + 1]), :outer_folder))
     })
   }
 
