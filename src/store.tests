@@ -135,3 +135,10 @@ test "a scan or a camera's raw file is an image, however small" {
   Fs.write_file("store/{name}", "p")
   expect walk_store() == ([name], [])
 }
+
+test "a link to a disk that isn't mounted couldn't be read" {
+  add_file("a.jpg")
+  name = each("masters", "b.jpg")
+  file_details.make_symlink("/mnt/disk2/masters", "store/{name}")
+  expect walk_store() == (["a.jpg"], [Skipped { path: name, reason: :unreadable(:missing) }])
+}

@@ -47,6 +47,28 @@ grep -qF "box: couldn't be read: access is denied" out
 grep -q '^INCOMPLETE' out
 grep -q MORE_IMAGES err
 
+# So it is when that disk isn't mounted, whether or not its mount point is left.
+mkdir -p offline empty_mount
+ln -s "$PWD/empty_mount/masters" offline/masters
+ln -s ../no_mount/masters offline/scans
+ln -s masters/1987.12.1.tif offline/1987.12.1.tif
+ln -s "$PWD/offline/gone.jpg" offline/1987.12.2.jpg
+cat > expected <<'END'
+Not counted (4)
+  1987.12.1.tif: couldn't be read: no such file or folder
+  1987.12.2.jpg: a broken link
+  masters: couldn't be read: no such file or folder
+  scans: couldn't be read: no such file or folder
+
+Unphotographed: 4 of 4 objects, and 0 of 0 parts.
+The store has 0 images under 0 names, and 0 other files.
+INCOMPLETE: 3 paths couldn't be read, so photographs may have been missed.
+END
+code=0
+MORE_IMAGES="$PWD/empty_mount,$PWD/no_mount" "$PROGRAM" catalog.csv offline > out || code=$?
+[ "$code" = 1 ]
+sed -n '/^Not counted/,$p' out | diff expected -
+
 code=0
 "$PROGRAM" catalog.csv store > /dev/full 2> err || code=$?
 [ "$code" = 2 ]
