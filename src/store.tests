@@ -142,3 +142,43 @@ test "a link to a disk that isn't mounted couldn't be read" {
   file_details.make_symlink("/mnt/disk2/masters", "store/{name}")
   expect walk_store() == (["a.jpg"], [Skipped { path: name, reason: :unreadable(:missing) }])
 }
+
+// The folders that links are put in or lead to. The store has a link to the one on the other disk.
+table Place  | path: Str        | from_store: Str {
+  top        | "store"          | ""
+  subfolder  | "store/1987/web" | "1987/web/"
+  other_disk | "disk2/box"      | "box/"
+  lookalike  | "store2"         | "../store2/"
+}
+
+type Spelling = absolute | relative | roundabout | by_way_of_store
+
+// Makes a link in `from` that leads to a name in `to`.
+fn add_link(from: Place, name: Str, to: Place, target: Str, spelling: Spelling) {
+  up = "../".repeat(from.path.count("/") + 1)
+  written = match spelling {
+    :absolute => "/here/{to.path}/{target}"
+    :relative => if from == to { "{target}" } else { "{up}{to.path}/{target}" }
+    :roundabout => "./{up}store/1987//../../{to.path}/{target}"
+    :by_way_of_store => "{up}store/{to.from_store}{target}"
+  }
+
+  file_details.make_symlink(system.any_path(written), system.any_path("{from.path}/{name}"))
+}
+
+test "a link to nothing is only broken just when what's missing would be in the store" {
+  for place in Place.all { Fs.write_file("{place.path}/notes.txt", "x") }
+  file_details.make_symlink("../disk2/box", "store/box")
+  (from, to) = (each(Place.top, :subfolder, :other_disk), each(Place.all))
+  (name, spelling) = (each("masters", "a.jpg"), each(Spelling.all))
+  missing = each("gone", "gone/box/a.jpg", "notes.txt/a.jpg")
+  if each(false, true) {
+    add_link(from, name, to, missing, spelling)
+  } else {
+    add_link(from, name, :subfolder, ".next", spelling)
+    add_link(:subfolder, ".next", to, missing, spelling)
+  }
+
+  reason: Reason = if to is :top | :subfolder { :broken_link } else { :unreadable(:missing) }
+  expect walk_store() == ([], [Skipped { path: "{from.from_store}{name}", reason }])
+}
