@@ -13,9 +13,6 @@ These can give false credit, and nothing is reported:
   `1987.12.3 c.1850` part c. `1987.12.1,_10_cm` credits item 10, and `1987.12.1, 3D scan` part 3d.
 
 These withhold credit, or leave something out of the report:
-- **Should a link to a disk that isn't mounted make the survey incomplete?** If it leads into
-  `MORE_IMAGES`, it's reported as a broken link and the exit code is 0, though that disk's objects
-  are all listed as unphotographed.
 - **Do photographers list parts in other ways?** `3a;c`, `3(a)-(c)` and `3a-4b` credit only part a,
   and `3abd` only the object.
 - **Should `1987.12.1, 1 of 3` give credit?** Both readings show only item 1, but a caption's number
@@ -34,7 +31,7 @@ These withhold credit, or leave something out of the report:
 3. An ambiguous name gives no object credit for a photograph.
 4. Several links to one image count as a single view.
 5. An object or a part is listed as unphotographed exactly when no image is credited to it.
-6. If some of the store couldn't be read, the survey says so, and doesn't pass for complete.
+6. If some of the store couldn't be reached or read, the survey says so, and doesn't pass for complete.
 7. The survey never changes the image store or the catalog.
 8. What's taken for a date, a label or a caption never takes an object or a part off the
    unphotographed list.
@@ -101,4 +98,8 @@ These withhold credit, or leave something out of the report:
 - Each name of an image is judged by itself, so one image can be a view of several objects.
 - Each folder is surveyed once, under its own name if it has one in the store, and otherwise under
   the first link to it.
-- A broken link is reported, and doesn't make the survey incomplete. A loop of links does.
+- A link to something missing is just a broken link only if the survey can follow it to a missing name
+  under the store's own folder. It can't if the way there goes through another place outside the
+  store, or has `..` after the missing name. A folder in `MORE_IMAGES` is outside the store, even if
+  the link is in that folder too.
+- A loop of links makes the survey incomplete.

@@ -110,6 +110,10 @@ credit both items.
 
 Hard and symbolic links to one image are one view. A link that leaves the store is reported as
 unreadable, unless it leads into one of the folders in `MORE_IMAGES`, which has commas between them.
+If its target there is missing, as when a disk isn't mounted, it's unreadable too, and so is a link
+that the survey can't follow to its end. A link to something missing inside the store is reported as
+broken, and the survey is still complete. Link to a folder on the other disk, and not to its mount
+point, which looks like any empty folder while the disk is away.
 
 ## How sure it is
 

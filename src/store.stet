@@ -4,6 +4,7 @@ import file_trees
 import io
 import system
 import unix { Metadata }
+import ./links
 import ./views { ImageId }
 
 const image_extensions = [
@@ -40,7 +41,8 @@ type Walk {
   folder_links: Deque<Text> = Deque(),
 }
 
-// Whether a look at a file or a folder has failed, or a folder couldn't be listed.
+// Whether a look at a file or a folder has failed, a folder couldn't be listed, or a link leads to
+// something missing that may be outside the store.
 pub spec fn has_failed_to_read() -> Bool {
   io.Folder.open_to_read failed _
     or file_trees.walk_in failed _
@@ -48,6 +50,8 @@ pub spec fn has_failed_to_read() -> Bool {
     or file_details.metadata failed _
     or file_details.metadata_of failed _
     or Walk.skip_unlisted_folder called
+    or links.ends_in_store failed _
+    or links.ends_in_store returned false
 }
 
 // Calls `on_image` for each name of each image, with its path below `top`. It only fails if `top`
@@ -66,7 +70,7 @@ pub fn walk(top: Path, on_image: fn(Str, ImageId)) -> Leftovers {
 
     state.visit_tree(
       top,
-      io.Folder.open_to_read(through_links(top, link)),
+      io.Folder.open_to_read(links.through(top, link)),
       link,
       on_image,
     ) catch e {
@@ -75,11 +79,6 @@ pub fn walk(top: Path, on_image: fn(Str, ImageId)) -> Leftovers {
   }
 
   state.leftovers
-}
-
-// The limits in package.stet still keep links within the store and $MORE_IMAGES.
-fn through_links(top: Path, path: Str) -> Path {
-  (top.inside(path) else panic("a walk finds only names below its top")).any_links()
 }
 
 fn Walk.visit_tree(
@@ -134,6 +133,11 @@ fn Walk.visit(
   path: Str,
   on_image: fn(Str, ImageId),
 ) -> file_trees.WalkAction {
+  claim if fails { has_failed_to_read() }
+  claim if succeeds {
+    @leftovers.has_unreadable() == ((old @leftovers).has_unreadable() or has_failed_to_read())
+  }
+
   name = file_name(path)
   if kind is :file and not is_image_name(name) {
     @leftovers.other_file_count += 1
@@ -147,13 +151,15 @@ fn Walk.visit(
   }
 
   target = if found.kind is :link {
-    file_details.metadata(through_links(top, path), follow: true)
+    file_details.metadata(links.through(top, path), follow: true)
   } else {
     found
   }
 
   match target {
-    none => @skip(path, :broken_link)
+    none if links.ends_in_store(top, path) => @skip(path, :broken_link)
+    // It may lead to a disk that isn't mounted, and to any number of photographs.
+    none => @skip(path, :unreadable(:missing))
     some(file) if file.kind is :folder => @folder_links.push_back(path)
     some(_) if not is_image_name(name) => @leftovers.other_file_count += 1
     some(file) if file.kind is not :file => @skip(path, :not_a_file)

@@ -182,3 +182,28 @@ test "a link to nothing is only broken just when what's missing would be in the 
   reason: Reason = if to is :top | :subfolder { :broken_link } else { :unreadable(:missing) }
   expect walk_store() == ([], [Skipped { path: "{from.from_store}{name}", reason }])
 }
+
+test "a link couldn't be read if the survey can't tell where it ends" {
+  add_file("box/notes.txt")
+  file_details.make_symlink("store", "alias")
+  target = each("gone/../../disk2/a.jpg", "/here/alias/gone.jpg")
+  file_details.make_symlink(system.any_path(target), "store/a.jpg")
+  expect walk_store() == ([], [Skipped { path: "a.jpg", reason: :unreadable(:missing) }])
+}
+
+test "a broken link may name the store as the command line does" {
+  add_file("notes.txt")
+  file_details.make_symlink("store", "alias")
+  file_details.make_symlink("/here/alias/gone.jpg", "store/a.jpg")
+  top = system.any_path(each("/here/alias", "/here/alias/"))
+  expect walk(top, (_, _) => {}).skipped == [Skipped { path: "a.jpg", reason: :broken_link }]
+}
+
+test "whichever call fails, a disk that isn't mounted is never just a broken link" {
+  add_file("box/notes.txt")
+  file_details.make_symlink("/mnt/disk2", "store/.disk")
+  file_details.make_symlink("../.disk/masters", "store/box/masters")
+  Fs.failing_calls = [each(0..40)]
+  (_, skipped) = walk_store() catch _ { return }
+  expect not skipped.is_empty() and skipped.all(each => each.reason is :unreadable(_))
+}
