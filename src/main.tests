@@ -604,3 +604,33 @@ test "an object's folder in a year's gives a rival to its numbered views" with s
       """,
   )
 }
+
+test "a caption may begin with the item that the name already credits" with scenarios {
+  expect_report(
+    """
+      number,title
+      1987.12.1,Sampler
+      1987.12.2,Cup
+      1987.12.3,Teapot
+      1987.12.3a,Pot
+      1987.12.3b,Lid
+      """,
+    ["1987.12.1, 1 of 3.jpg", "1987.12.1, 2 of 3.jpg", "1987.12.3a, 3 of 3.jpg"],
+    """
+      Photographed (3)
+        1987.12.1   Sampler  1 view
+        1987.12.3   Teapot   1 view
+        1987.12.3a  Pot      1 view
+
+      Unphotographed (2)
+        1987.12.2   Cup
+        1987.12.3b  Lid
+
+      Names with more than one reading (1)
+        1987.12.1, 2 of 3.jpg: 1987.12.1, or 1987.12.1 + 1987.12.2 (unless the number begins a caption)
+
+      Unphotographed: 1 of 3 objects, and 1 of 2 parts.
+      The store has 3 images under 3 names, and 0 other files.
+      """,
+  )
+}
