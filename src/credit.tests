@@ -227,3 +227,18 @@ test "a view that looks like a gift and an item credits only the object whose fo
     }
   }
 }
+
+test "a caption takes a name's credit away just when it could add an item" {
+  listed = each_catalog()
+  for ending in ["", "a", "e", " to 2"] + several {
+    for start in ["1987.12.1", "87_12_1", "1987.12/1"] {
+      before = credited("{start}{ending}.jpg", listed)
+      for item in 1..=4 {
+        object = Number { year: 1987, gift: 12, item }
+        path = "{start}{ending}, {item} of 4.jpg"
+        could_add = listed.has(object) and not before.has(object)
+        expect (path, credited(path, listed)) == (path, if could_add { [] } else { copy before })
+      }
+    }
+  }
+}
