@@ -15,8 +15,6 @@ These can give false credit, and nothing is reported:
 These withhold credit, or leave something out of the report:
 - **Do photographers list parts in other ways?** `3a;c`, `3(a)-(c)` and `3a-4b` credit only part a,
   and `3abd` only the object.
-- **Should `1987.12.1, 1 of 3` give credit?** Both readings show only item 1, but a caption's number
-  makes a name ambiguous whenever the catalog lists that item. So it's ambiguous, as `2 of 3` is.
 - **Does `2019.4.12a-2019.04.12c` end in a date, or in the same number, padded?** Both rules fit.
   It's taken for a date, which never gives credit, so only part a is credited.
 - **Should `1987.12.3a-af` give credit when the catalog lists part af?** Rule 2 suggests so, but it

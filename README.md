@@ -103,10 +103,10 @@ letter after a number can be taken for a part. `1987.12.3 b & w` credits part b,
 is a range, even if the v meant verso.
 
 A bare item number that follows a comma and a space may begin a caption, if a word comes next, set
-apart from it. The name is then ambiguous if the catalog lists that item, and otherwise the number is
-only a label. That doesn't apply if the word is read as a part, as in `, 2 b` or `, 5 mm`, or joins a
-list or a range, as in `, 2 and 10`. `1987.12.1, 2`, `1987.12.1,2 front` and `1987.12.1+2 front`
-credit both items.
+apart from it. The name is then ambiguous if the catalog lists that item, unless the rest of the name
+credits it already, as in `1987.12.3a, 3 of 3`. Otherwise the number is only a label. The rule doesn't
+apply if the word is read as a part, as in `, 2 b` or `, 5 mm`, or joins a list or a range, as in
+`, 2 and 10`. `1987.12.1, 2`, `1987.12.1,2 front` and `1987.12.1+2 front` credit both items.
 
 Hard and symbolic links to one image are one view. A link that leaves the store is reported as
 unreadable, unless it leads into one of the folders in `MORE_IMAGES`, which has commas between them.

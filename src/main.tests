@@ -319,7 +319,7 @@ test "a list with no caption credits each item" with scenarios {
   )
 }
 
-test "a caption's number is reported just when the catalog lists it" with scenarios {
+test "a caption's number is reported just when it could add a listed item" with scenarios {
   expect_report(
     three_items,
     [
@@ -331,8 +331,10 @@ test "a caption's number is reported just when the catalog lists it" with scenar
       "L1987.12.1, 30 cm.jpg",
     ],
     """
-      Unphotographed (3)
-        1987.12.1   Sampler
+      Photographed (1)
+        1987.12.1  Sampler  1 view
+
+      Unphotographed (2)
         1987.12.2   Cup
         1987.12.10  Jug
 
@@ -340,13 +342,12 @@ test "a caption's number is reported just when the catalog lists it" with scenar
         1987.12.7/87.12.7, 30 cm.jpg: 1987.12.7
         1987.12.7, 30 cm.jpg: 1987.12.7
 
-      Names with more than one reading (4)
-        1987.12.1, 1 of 3.jpg: 1987.12.1, or 1987.12.1 + 1987.12.1 (unless the number begins a caption)
+      Names with more than one reading (3)
         1987.12.1-2, 30 cm.jpg: 1987.12.1, or 1987.12.1 to 2 (unless the hyphen numbers a view)
         L1987.12.1, 10 cm.jpg: 1987.12.1 (unless the letters before it mark a loan or the like), or 1987.12.1 + 1987.12.10 (unless the number begins a caption)
         L1987.12.1, 30 cm.jpg: 1987.12.1 (unless the letters before it mark a loan or the like)
 
-      Unphotographed: 3 of 3 objects, and 0 of 0 parts.
+      Unphotographed: 2 of 3 objects, and 0 of 0 parts.
       The store has 6 images under 6 names, and 0 other files.
       """,
   )

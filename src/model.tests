@@ -258,9 +258,13 @@ fn Name.has_unlisted_full_rival(self, listed: [Thing]) -> Bool {
 }
 
 fn Name.is_ambiguous(self, listed: [Thing]) -> Bool {
-  if @caption_lookalikes().any(object => listed.has(object)) { return true }
-  if @is_folder_for_several(listed) { return true }
   meanings = @meanings(listed)
+  credited = meanings.flat_map(meaning => meaning.shown.map(thing => thing.object()))
+  if @caption_lookalikes().any(object => listed.has(object) and not credited.has(object)) {
+    return true
+  }
+
+  if @is_folder_for_several(listed) { return true }
   first = meanings.first() else return false
   is_only_a_range = @subject is :hyphen_ten and not @lookalikes().any(object => listed.has(object))
   is_only_a_range

@@ -60,9 +60,23 @@ pub spec fn agree(catalog: Catalog, one: Reading, other: Reading) -> Bool {
   every number: Number { shows(catalog, one, number) == shows(catalog, other, number) }
 }
 
-// Whether a caption or a label could also be an item or a part that the catalog lists.
+// Whether the reading would give credit to that object, for itself or for one of its parts.
+spec fn shows_object(catalog: Catalog, reading: Reading, object: Number) -> Bool {
+  any number: Number {
+    shows(catalog, reading, number) and number.object() == object
+  }
+}
+
+// Whether a caption or a label could also be an item or a part that the catalog lists. An item that
+// the name shows anyway, as in "1987.12.1, 1 of 3", doesn't count.
 pub spec fn has_listed_aside(catalog: Catalog, readings: [Reading]) -> Bool {
-  any reading in readings { reading.aside is some(aside) and catalog.lists(aside.number) }
+  any reading in readings { is_listed_aside(catalog, reading.aside, readings) }
+}
+
+spec fn is_listed_aside(catalog: Catalog, aside: Aside?, readings: [Reading]) -> Bool {
+  aside is some(named)
+    and catalog.lists(named.number)
+    and every reading in readings { not shows_object(catalog, reading, named.number) }
 }
 
 // Whether a folder is named for several things, and the catalog lists any of them. Even if it lists
@@ -140,10 +154,21 @@ pub fn judge(catalog: Catalog, readings: [Reading]) -> Verdict {
   // The report always has a reading to show beside the name.
   claim if result is :unknown(shown) | :ambiguous(shown) { not shown.is_empty() }
 
-  // What's taken for a caption or a label never gets credit, even if the name has it twice.
+  // What's taken for a label never gets credit, even if the name has it twice.
   claim if result is :clear(shown, _) {
     every reading in readings {
-      not (reading.aside is some(aside) and shown.has(aside.number))
+      not (reading.aside is some(aside)
+        and aside.number.part != numbers.whole
+        and shown.has(aside.number))
+    }
+  }
+
+  // A caption's number is passed over only if it's unlisted, or a reading credits that item anyway.
+  claim if result is :clear(_, _) {
+    every reading in readings {
+      if reading.aside is some(aside) and catalog.lists(aside.number) {
+        any other in readings { shows_object(catalog, other, aside.number) }
+      }
     }
   }
 
@@ -157,7 +182,7 @@ pub fn judge(catalog: Catalog, readings: [Reading]) -> Verdict {
   }
 
   if readings.is_empty() { return :no_number }
-  if readings.any(reading => listed_aside(catalog, reading) is not none) {
+  if readings.any(reading => listed_aside(catalog, reading.aside, readings) is not none) {
     return ambiguous_among(catalog, readings)
   }
 
@@ -237,7 +262,7 @@ fn fitting_among(catalog: Catalog, readings: [Reading]) -> List<Reading> {
 }
 
 // Returns the readings as the report gives them, once each however they were written. An aside
-// makes a second reading if the catalog lists what it names, and is otherwise only a label.
+// makes a second reading if it could add something that's listed, and is otherwise only a label.
 fn spelled_out(catalog: Catalog, readings: [Reading]) -> List<Reading> {
   claim every reading in readings { is_spelled_out(catalog, reading, result) }
 
@@ -246,7 +271,7 @@ fn spelled_out(catalog: Catalog, readings: [Reading]) -> List<Reading> {
     invariant every earlier in readings[..at] { is_spelled_out(catalog, earlier, all) }
 
     all.push_unique(Reading { spans: reading.spans, doubt: reading.doubt })
-    if listed_aside(catalog, reading) is some(aside) {
+    if listed_aside(catalog, reading.aside, [reading]) is some(aside) {
       doubt = if aside.number.part == numbers.whole { Doubt.caption } else { Doubt.label }
       all.push_unique(Reading { spans: reading.spans + [aside.span()], doubt })
     }
@@ -257,16 +282,24 @@ fn spelled_out(catalog: Catalog, readings: [Reading]) -> List<Reading> {
 
 spec fn is_spelled_out(catalog: Catalog, reading: Reading, all: [Reading]) -> Bool {
   all.has(Reading { spans: reading.spans, doubt: reading.doubt })
-    and if reading.aside is some(aside) and catalog.lists(aside.number) {
+    and if reading.aside is some(aside) and is_listed_aside(catalog, aside, [reading]) {
       any each in all { shows(catalog, each, aside.number) }
     }
 }
 
-fn listed_aside(catalog: Catalog, reading: Reading) -> Aside? {
-  claim (result is not none) == (reading.aside is some(aside) and catalog.lists(aside.number))
+// Returns the aside if the catalog lists what it names, and none of the readings credits that item.
+fn listed_aside(catalog: Catalog, aside: Aside?, readings: [Reading]) -> Aside? {
+  claim result == if is_listed_aside(catalog, aside, readings) { aside } else { none }
 
-  aside = try reading.aside
-  if is_listed(catalog, aside.number) { aside } else { none }
+  number = (try aside).number
+  if not is_listed(catalog, number) { return none }
+  if readings.any(reading => credits_object(catalog, reading, number)) { none } else { aside }
+}
+
+fn credits_object(catalog: Catalog, reading: Reading, object: Number) -> Bool {
+  claim result == shows_object(catalog, reading, object)
+
+  shown_by(catalog, reading).any(number => number.object() == object)
 }
 
 fn shows_anything(catalog: Catalog, reading: Reading) -> Bool {
