@@ -635,3 +635,34 @@ test "a caption may begin with the item that the name already credits" with scen
       """,
   )
 }
+
+test "a folder's range or list has one caveat if it fits, and is unknown as any name is if not"
+    with scenarios {
+  expect_report(
+    "number,title\n1987.1.2,Fan\n1987.12.1,Sampler\n",
+    [
+      "1987/1987.12.1 to 3/tiff/1_2.jpg",
+      "1987.12.1-3/front.jpg",
+      "1987.12.7 to 9/front.jpg",
+      "1987.12.7-9/front.jpg",
+      "L1987.12.1+3/front.jpg",
+    ],
+    """
+      Unphotographed (2)
+        1987.1.2   Fan
+        1987.12.1  Sampler
+
+      Images of unknown objects (2)
+        1987.12.7 to 9/front.jpg: 1987.12.7 to 9
+        1987.12.7-9/front.jpg: 1987.12.7, or 1987.12.7 to 9 (unless the hyphen numbers a view)
+
+      Names with more than one reading (3)
+        1987/1987.12.1 to 3/tiff/1_2.jpg: 1987.1.2, or 1987.12.1 to 3 (unless the picture shows only some of them)
+        1987.12.1-3/front.jpg: 1987.12.1, or 1987.12.1 to 3 (unless the picture shows only some of them)
+        L1987.12.1+3/front.jpg: 1987.12.1 + 1987.12.3 (unless the picture shows only some of them)
+
+      Unphotographed: 2 of 2 objects, and 0 of 0 parts.
+      The store has 5 images under 5 names, and 0 other files.
+      """,
+  )
+}

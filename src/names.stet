@@ -113,14 +113,14 @@ fn read_below(above: [List<Token>], name: [Token]) -> List<Reading> {
   // Items and parts that can get credit come only from the tokens that spell them, in the name or
   // its own folder.
   claim every reading in result {
-    reading.doubt is some(:outer_folder | :some_of_them) or every span in reading.spans {
+    reading.doubt is some(:outer_folder) or reading.is_group or every span in reading.spans {
       has_span(name, span) or (above.last() is some(folder) and spellings.writes_span(folder, span))
     }
   }
 
   // A range or a list can get credit only if the image's own name spells it.
   claim every reading in result {
-    if reading.doubt is none and reading.is_of_several() {
+    if reading.doubt is none and not reading.is_group and reading.is_of_several() {
       every span in reading.spans { has_span(name, span) }
     }
   }
@@ -156,18 +156,14 @@ fn full_numbers_of_folder(above: [List<Token>]) -> List<Reading> {
 
 // A folder for a range or a list holds pictures of each thing in it, as well as of them all.
 fn as_folder(readings: [Reading]) -> List<Reading> {
-  readings.map(reading => if reading.is_of_several() {
-    Reading { ..reading, doubt: :some_of_them }
-  } else {
-    reading
-  })
+  readings.map(reading => Reading { ..reading, is_group: reading.is_of_several() })
 }
 
 // A folder that's trusted for its year isn't overlooked for the rest of its number. So in
 // 1987.12/tiff/1_10, item 1 of gift 12 is a rival to item 10 of gift 1, and in 1987/12.3/1_10,
 // item 3 is.
 fn rivals_from_further_out(name: [Token], above: [List<Token>]) -> List<Reading> {
-  claim every reading in result { reading.doubt is some(:outer_folder | :some_of_them) }
+  claim every reading in result { reading.doubt is some(:outer_folder) }
   claim if name.is_empty() { result.is_empty() }
 
   at = innermost_number(above) else return []

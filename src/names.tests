@@ -1,10 +1,10 @@
-// Readings are joined by " | ", and a doubtful one has a question mark. What a caption or a label
-// could also name comes last, in brackets.
+// Readings are joined by " | ", and one that can't get credit has a question mark. What a caption
+// or a label could also name comes last, in brackets.
 fn read(path: Str) -> Text {
   readings(path)
     .map(reading => {
       spans = reading.spans.map(span => "{span}").join(" + ")
-      mark = if reading.doubt is none { "" } else { "?" }
+      mark = if reading.doubt is none and not reading.is_group { "" } else { "?" }
       aside = if reading.aside is some(label) { " [{label.span()}]" } else { "" }
       "{spans}{mark}{aside}"
     })
@@ -482,12 +482,6 @@ test "a part isn't lost beside a dash or a space that was pasted from a document
   expect read("1987.12.3b{each("\u{a0}", "\u{3000}", "—")}lid.jpg") == "1987.12.3b"
   expect read("1987.12.1\u{2011}10.jpg") == "1987.12.1 | 1987.12.1 to 10?"
   expect read("1987.12.3 d’après.jpg") == "1987.12.3"
-}
-
-test "a folder's range or list has the same doubt, wherever the folder is" {
-  folder = each("1987.12.1 to 3", "L1987.12.1+3", "1987.12.1 to 3/tiff")
-  expect readings("1987/{folder}/1_2.jpg").map(reading => reading.doubt) == [none, :some_of_them]
-  expect readings("1987.12.1-3/front.jpg").map(reading => reading.doubt) == [none, :some_of_them]
 }
 
 test "a range in an image's own name is sure, though a folder gives its gift" {

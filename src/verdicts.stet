@@ -28,8 +28,9 @@ pub fn Aside.span(self) -> Span { Span { ..Span.of(@number), first_part: @first_
 pub data Reading {
   spans: List<Span>,
   doubt: Doubt? = none,
-  aside: Aside? = none,   // It's kept out of the spans, which are all that can get credit.
-  is_full: Bool = false,  // Its year has four digits, and is set apart from its gift and its item.
+  aside: Aside? = none,    // It's kept out of the spans, which are all that can get credit.
+  is_full: Bool = false,   // Its year has four digits, and is set apart from its gift and its item.
+  is_group: Bool = false,  // It's a folder's range or list, of which a picture may show only some.
 }
 
 // Whether the reading is a range or a list, and not just one object or part.
@@ -82,9 +83,7 @@ spec fn is_listed_aside(catalog: Catalog, aside: Aside?, readings: [Reading]) ->
 // Whether a folder is named for several things, and the catalog lists any of them. Even if it lists
 // just one, the picture may be of another.
 pub spec fn has_listed_group(catalog: Catalog, readings: [Reading]) -> Bool {
-  any reading in readings {
-    reading.doubt is some(:some_of_them) and fits(catalog, reading)
-  }
+  any reading in readings { reading.is_group and fits(catalog, reading) }
 }
 
 // Whether the reading has a number in full that the catalog bears out. The doubtful range in
@@ -188,8 +187,7 @@ pub fn judge(catalog: Catalog, readings: [Reading]) -> Verdict {
 
   fitting = readings.filter(reading => shows_anything(catalog, reading))
   if fitting.is_empty() { return :unknown(spelled_out(catalog, readings)) }
-  if fitting.any(reading => reading.doubt is some(:some_of_them))
-      or are_full_numbers_ruled_out(catalog, readings) {
+  if fitting.any(reading => reading.is_group) or are_full_numbers_ruled_out(catalog, readings) {
     return ambiguous_among(catalog, readings)
   }
 
@@ -244,14 +242,19 @@ fn ambiguous_among(catalog: Catalog, readings: [Reading]) -> Verdict {
   claim result is :ambiguous(_)
   claim if has_listed_aside(catalog, readings)
       or any reading in readings { fits(catalog, reading) } {
-    result is :ambiguous(rivals) and not rivals.is_empty()
+    result is :ambiguous(shown) and not shown.is_empty()
   }
 
+  rivals = readings.map(reading => Reading {
+    ..reading,
+    doubt: if reading.is_group { :some_of_them } else { reading.doubt },
+  })
+
   // Full numbers that don't fit are shown too, if they're what keeps a shorter form from credit.
-  full = readings.filter(reading => reading.is_full)
-  shorter = fitting_among(catalog, readings.filter(reading => not reading.is_full))
+  full = rivals.filter(reading => reading.is_full)
+  shorter = fitting_among(catalog, rivals.filter(reading => not reading.is_full))
   if shorter.is_empty() or full.any(reading => shows_anything(catalog, reading)) {
-    return :ambiguous(fitting_among(catalog, readings))
+    return :ambiguous(fitting_among(catalog, rivals))
   }
 
   :ambiguous(Set.of(shorter + spelled_out(catalog, full)).keys())
