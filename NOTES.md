@@ -4,24 +4,18 @@
 These are decisions that the owner may want to change. Where there was a choice, the survey would
 rather list a photographed object as missing than the other way around.
 
-These can give false credit, and nothing is reported:
-- **Is `L_1987.12.3` or `TR-1987-12-3` a loan?** The letters mark one only if they're attached or
-  have a dot, so these credit 1987.12.3. Doubting them would also doubt a photographer's initials.
-- **Does the store have folders for months, or names that are times?** `2019-12/003` credits
-  2019.12.3, and `2019-12-03/12.05.03` credits 2012.5.3.
-- **Should more labels and captions be known?** `1987.12.3 b-w` credits parts b to w, and
-  `1987.12.3 c.1850` part c. `1987.12.1,_10_cm` credits item 10, and `1987.12.1, 3D scan` part 3d.
-
-These withhold credit, or leave something out of the report:
-- **Do photographers list parts in other ways?** `3a;c`, `3(a)-(c)` and `3a-4b` credit only part a,
-  and `3abd` only the object.
-- **Does `2019.4.12a-2019.04.12c` end in a date, or in the same number, padded?** Both rules fit.
-  It's taken for a date, which never gives credit, so only part a is credited.
-- **Should `1987.12.3a-af` give credit when the catalog lists part af?** Rule 2 suggests so, but it
-  looks just like `3a-bw` or `3a-AT`, which are labels. So it's ambiguous.
-- **Should `1987/12.3 and 1990.1.2` credit both?** A full number after a shorter form is its rival,
-  even if they're joined. So the name is ambiguous if both are listed. If just one is, that one gets
-  credit, and the other isn't reported as unknown.
+- **Is a folder named for several things if its name isn't read as a range or a list?** Rule 10
+  suggests so, but these forms are settled as one number, or as rivals. So `1987.12.3a;c/front` credits
+  part a, and `1987/12.1 to 1987.12.3/front` item 3. `1987.12.3-1987.13.5/front` credits whichever is
+  listed, if just one is.
+- **Should a folder such as `04-12` hide a gift further out?** It counts as a whole number in a year's
+  folder, and only the nearest gives a rival. So `1987.12/scans 2019/04-12/1_10` credits 1987.1.10
+  if 2019.4.12 isn't listed, even if 1987.12.1 is. Keeping both rivals would make it ambiguous.
+- **Should `1987/12.3/12.3a` credit the part?** Its folder's rival, 1987.12.3, covers something else.
+  So it's ambiguous, as `1987/1987.12.3/12.3a` is.
+- **Is an empty folder in `MORE_IMAGES` a disk that isn't mounted?** A link straight to a mount point
+  still leads to a folder, so the survey passes for complete, against rule 6. Treating it as
+  unreadable would do the same to a folder that's really empty.
 
 ## Rules that must always hold
 1. Item one is never confused with item ten, however the number is separated or padded.
@@ -29,7 +23,8 @@ These withhold credit, or leave something out of the report:
 3. An ambiguous name gives no object credit for a photograph.
 4. Several links to one image count as a single view.
 5. An object or a part is listed as unphotographed exactly when no image is credited to it.
-6. If some of the store couldn't be reached or read, the survey says so, and doesn't pass for complete.
+6. If some of the store couldn't be reached or read, the survey says so, and doesn't pass for
+   complete.
 7. The survey never changes the image store or the catalog.
 8. What's taken for a date, a label or a caption never takes an object or a part off the
    unphotographed list.
@@ -51,9 +46,16 @@ These withhold credit, or leave something out of the report:
 - Any of Unicode's dashes, or its minus sign, is a hyphen, and any of its spaces is a space. Every
   other character beyond ASCII is taken for a letter of a label.
 - A letter that stands apart and has digits after it, as in `_v2`, is a label and not a part.
+- Letters before a year mark a loan only if there are one or two, attached to it or set off by a dot.
+- A month or a time of day is never taken for a date.
+- Parts are listed only in the ways that README.md gives. `3a;c`, `3(a)-(c)` and `3a-4b` credit only
+  part a, and `3abd` only the object.
+- A range of parts doesn't end in what looks like a date, so `2019.4.12a-2019.04.12c` credits only
+  part a.
 - Two numbers in a name are rival readings unless `+`, `&`, a comma or "and" joins them, or they're
   the ends of a range of items in one gift, or of parts of one item. Except in a range of parts, the
-  first has to be written in full for that.
+  first has to be written in full for that. So `1987/12.3 and 1990.1.2` is ambiguous if 1987.12.3 is
+  listed. If only 1990.1.2 is, it gets credit, and the other isn't reported as unknown.
 - `1987.12.1-3` is ambiguous, unless the catalog lists item 1 and nothing else in that range.
 - The catalog may settle a name: `87.12.3` is 1987.12.3 unless 1887.12.3 is listed too. So a picture
   of an uncataloged 1887.12.3 is taken for the other.
@@ -86,6 +88,8 @@ These withhold credit, or leave something out of the report:
 - A folder's range or list that fits the catalog makes the name ambiguous even if another reading
   covers the same things, as in `1987.12.1-3/front` when only item 1 is listed. Its caveat takes the
   place of any other, in a folder further out too.
+- A caption's number is passed over if any reading of the name credits that item, so
+  `1987.12.3ab, 3 of 3` is judged as `1987.12.3ab` is.
 - A date beside a number is ignored. A date alone is ambiguous if the catalog has that number, and
   unknown if it doesn't.
 - For an unknown name, the report shows the readings that are nearest to the catalog's years.

@@ -11,7 +11,7 @@ Build it with `stet release -o out/photosurvey`.
 
 `--views` also lists what has been photographed, with its number of views, and `--csv` writes one
 table for a spreadsheet. The exit code is 0 after a complete survey, whatever it found, 1 if some of
-the store couldn't be read, and 2 if there's no report.
+the store couldn't be reached or read, and 2 if there's no report.
 
 ## An example
 
@@ -69,6 +69,7 @@ A number in any other form, or one that's listed twice, stops the survey, and ea
 |-|-|
 | `1987.12.3`, `1987_012_003`, `IMG 1987-12-3 back`, `1987.12.3_02` | 1987.12.3. What follows a number labels the view |
 | `1987/12_3`, `Gifts 1987/web/12.3`, `1987/12/3`, `1987.12.3/front` | the same, with help from the folders |
+| `1987/12.3/1_2` | 1987.1.2, but ambiguous if the folder's 1987.12.3 is listed |
 | `87.12.3` | that number in any century |
 | `1987111` | 1987.1.11 or 1987.11.1 |
 | `1987.12.3b`, `1987-12-3-B` | part b |
@@ -115,6 +116,21 @@ that the survey can't follow to its end. A link to something missing inside the 
 broken, and the survey is still complete. Link to a folder on the other disk, and not to its mount
 point, which looks like any empty folder while the disk is away.
 
+## What can still give false credit
+
+In each of these cases, something may come off the unphotographed list with nothing reported.
+
+| Limit | Example |
+|-|-|
+| A loan's letters have to be attached to the year, or have a dot | `L_1987.12.3` and `TR-1987-12-3` credit 1987.12.3 |
+| A month, a time or a day in another form isn't a date | `2019-12/003` credits 2019.12.3, `2019-12-03/12.05.03` credits 2012.5.3, and `2019 04 12` credits 2019.4.12 |
+| Only `b&w` and `x-ray` are known as labels | `1987.12.3 b-w` credits parts b to w, and `1987.12.3 c.1850` part c |
+| A caption needs a comma and a space, and then a number that's set apart from a word | `1987.12.1,_10_cm` credits item 10, and `1987.12.1, 3D scan` part 3d |
+| The catalog chooses among shorter forms, among full numbers, and for a full number over a shorter form | `87.12.3` credits 1987.12.3 though it shows an uncataloged 1887.12.3. `1987.12.77 next to 1987.12.4` and `1987/12.77 and 1987.12.4` credit item 4 if 77 isn't listed |
+| A folder is for several things only if it's read as a range or a list | `1987.12.3a;c/front`, `1987.12.3a-4b/front` and `1987.12.3a-af/front` credit part a, the last if af isn't listed. `2019.4.12a-2019.04.12c/front` does too, and `1987/12.1 to 1987.12.3/front` credits item 3 |
+| An object's folder in a shorter form is only a rival, which has to be listed, and to be like `12.3` and directly in a year's folder | `1987/12.77/1_2`, if 77 isn't listed, `1987/web/12.3/1_2` and `1987/87.12.3/1_2` credit 1987.1.2 |
+| Only the nearest gift or whole number further out is a rival | `1987.12/scans 2019/04-12/1_10` credits 1987.1.10, if 2019.4.12 isn't listed |
+
 ## How sure it is
 
 ### Proved
@@ -146,6 +162,7 @@ proved never to split a run of digits.
   of a number with no separators, and each part comes from a word that names it. So `b&w`, `x-ray`,
   `front` and the `v` of `_v2` never supply a part. A label such as `bw` or `_a` could be a part's
   name, and isn't covered.
+- A range or a list can get credit only if the image's own name has its items and parts.
 - A date that has been recognized is blanked out before the name is read. The only readings that use
   its digits are marked as doubtful.
 
@@ -153,11 +170,15 @@ proved never to split a run of digits.
 - A number covers only itself, so item 1 never covers item 10.
 - A range covers exactly those numbers within it that the catalog lists.
 - A name gives credit exactly when the readings that fit the catalog all cover the same things, one
-  of them isn't marked as doubtful, and nothing that's marked as a possible caption or label is a
-  listed item or part. It then credits those things and their objects, and nothing else. So an ambiguous name gives
-  none, and nor does a date alone.
+  of them isn't marked as doubtful, and none of the next three rules stops it. It then credits those
+  things and their objects, and nothing else. So an ambiguous name gives none, and nor does a date
+  alone.
 - What's marked as a possible caption or label makes the name ambiguous if the catalog lists that
-  item or part, so it never takes anything off the unphotographed list.
+  item or part, unless it's an item that a reading credits anyway. So it never takes anything off the
+  unphotographed list.
+- What's marked as a folder's range or list makes the name ambiguous if it fits the catalog.
+- If any readings are marked as written in full, the name gives no credit unless one of those fits.
+  If that one is doubtful, its first object has to be listed too.
 - An image adds one view at most to an object or a part, under however many names it's found.
 - Every name that the survey takes in gives credit or is reported. An ambiguous name, an unknown
   one and one with no number each go in their own list. A name that gives credit is also reported if
@@ -168,8 +189,9 @@ proved never to split a run of digits.
 - The text has a line for each of those, and for each reported name and skipped path, which begins
   with its number or path. Each heading counts its lines, and the totals count the objects and parts
   with no view. The CSV has a row for each of the same things. That report is what's printed.
-- The survey is incomplete exactly when a look at the store failed, or a folder couldn't be listed.
-  The text then ends with the warning, and the exit code is 1, or 2 if there's no whole report.
+- The survey is incomplete exactly when a look at the store failed, a folder couldn't be listed, or
+  a link to nothing was followed and not found to end in the store. The text then ends with the
+  warning, and the exit code is 1, or 2 if there's no whole report.
 
 ### Only tested
 
@@ -177,13 +199,17 @@ proved never to split a run of digits.
 - Recognizing dates, captions, loans and labels that could be parts, keeping `b&w` and `x-ray` in one
   piece, and dashes and spaces beyond ASCII.
 - Which year or gift a folder's name gives, and the rival that a folder further out gives.
+- That each range or list in a folder is marked as one, and which readings are marked as written in
+  full, outside the usual forms.
 - That a second number's year or gift isn't taken for an item. The proofs say only that an item is
   some run of the name's digits.
 - The readings of every other form of name: lists, `1987.12.1-3`, numbers with no separators, parts
   past z, capitals, and ranges that end in a whole number.
 - That the walk finds every image, follows links and hands each name to the survey, and which names
   it takes for images or passes over.
-- The report's wording, how a number is printed, and what follows the number or the path on a line.
+- That each link to nothing is followed, and whether it ends in the store.
+- The report's wording, which readings it gives for a name, how a number is printed, and what follows
+  the number or the path on a line.
 
 The tests compare whole surveys, as text and as CSV, with a model of the photographers, try every
 date from 1990 to 2099, fail each of a survey's file calls in turn, and run the built program on real
