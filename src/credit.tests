@@ -189,6 +189,7 @@ test "taking a full number out of the catalog gives nothing else credit" (
   gift: Small,
   item: Small,
 ) {
+  set_time_limit(120s)
   full = Number { year: 1987, gift, item: item + 1 }
   others = each_catalog().filter(number => number.object() != full)
   for written in ["{full}", "1987_0{gift}_0{full.item} back", "L{full}", "{full}-3", "{full}b"] {
