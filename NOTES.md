@@ -4,18 +4,12 @@
 These are decisions that the owner may want to change. Where there was a choice, the survey would
 rather list a photographed object as missing than the other way around.
 
-- **Is a folder named for several things if its name isn't read as a range or a list?** Rule 10
-  suggests so, but these forms are settled as one number, or as rivals. So `1987.12.3a;c/front` credits
-  part a, and `1987/12.1 to 1987.12.3/front` item 3. `1987.12.3-1987.13.5/front` credits whichever is
-  listed, if just one is.
-- **Should a folder such as `04-12` hide a gift further out?** It counts as a whole number in a year's
-  folder, and only the nearest gives a rival. So `1987.12/scans 2019/04-12/1_10` credits 1987.1.10
-  if 2019.4.12 isn't listed, even if 1987.12.1 is. Keeping both rivals would make it ambiguous.
-- **Should `1987/12.3/12.3a` credit the part?** Its folder's rival, 1987.12.3, covers something else.
-  So it's ambiguous, as `1987/1987.12.3/12.3a` is.
-- **Is an empty folder in `MORE_IMAGES` a disk that isn't mounted?** A link straight to a mount point
-  still leads to a folder, so the survey passes for complete, against rule 6. Treating it as
-  unreadable would do the same to a folder that's really empty.
+- **Should a ruling tell apart two names that the report prints alike?** A control character or a byte
+  that isn't UTF-8 is printed as U+FFFD, and a ruling's path is the printed one. So if two paths differ
+  only there, one ruling decides both, and its count shows that.
+- **Is a mount point with a stray file in it a disk that's away?** Only a folder with nothing at all in
+  it is taken for one, since a mounted disk may have just `lost+found`. So a `.keep` or a `.DS_Store`
+  left in the mount point lets the survey pass for complete.
 
 ## Rules that must always hold
 1. Item one is never confused with item ten, however the number is separated or padded.
@@ -28,10 +22,15 @@ rather list a photographed object as missing than the other way around.
 7. The survey never changes the image store or the catalog.
 8. What's taken for a date, a label or a caption never takes an object or a part off the
    unphotographed list.
-9. Every name of an image gives credit, or is in one of the report's lists.
+9. Nothing is dropped in silence. Every ruling is in the report, and every name of an image gives
+   credit, is in one of the report's lists, or is counted under an `ignore`.
 10. No object or part comes off the unphotographed list just because a picture is in a folder that's
     named for several.
 11. A shorter form never gets credit because the catalog lacks the number that's written in full.
+12. A name that a ruling decides credits only what that ruling gives. Every other name is judged just
+    as it is without rulings.
+
+Rules 8, 10 and 11 are about the names that no ruling decides.
 
 ## Other rules
 - Years run from 1600 to 2099.
@@ -82,9 +81,13 @@ rather list a photographed object as missing than the other way around.
 - A folder that's just a number is a gift only in a year's folder. So `1987.12/3/1` has no number.
 - If a name takes its year from a folder, the nearest gift or whole number further out gives a rival
   reading, which can't get credit. So `1987.12/tiff/1_10` is ambiguous if 1987.12.1 is listed.
-- For that rule, a folder that begins with a gift and an item, directly in a year's folder, is a whole
-  number, even if the image is directly in it. So `1987/12.3/1_2` is ambiguous if 1987.12.3 is listed.
-  It isn't written in full, so the catalog may rule it out, and `1987/04-12/12.4` can get credit.
+- Each folder on the way there that begins with a gift and an item, directly in a year's folder, gives
+  a rival too, even if the image is directly in it. So `1987/12.3/1_2` and `1987/12.3/12.3a` are
+  ambiguous if 1987.12.3 is listed. It isn't written in full, so the catalog may rule it out, and
+  `1987/04-12/12.4` can get credit. It hides nothing further out, so `1987.12/scans 2019/04-12/1_10`
+  has the rivals 2019.4.12 and 1987.12.1.
+- A folder is for several things only if it's read as a range or a list. So `1987.12.3a;c/front` credits
+  part a, and `1987.12.3-1987.13.5/front` whichever is listed, if just one is.
 - A folder's range or list that fits the catalog makes the name ambiguous even if another reading
   covers the same things, as in `1987.12.1-3/front` when only item 1 is listed. Its caveat takes the
   place of any other, in a folder further out too.
@@ -105,3 +108,20 @@ rather list a photographed object as missing than the other way around.
   store, or has `..` after the missing name. A folder in `MORE_IMAGES` is outside the store, even if
   the link is in that folder too.
 - A loop of links makes the survey incomplete.
+- A link to an empty folder outside the store is unreadable, even if the folder is really empty. An
+  empty folder that's met while walking another disk isn't, and nor is a link to one in the store.
+
+### Rulings
+- A ruling's path is taken exactly as it's written if the store has something of that name. Otherwise
+  it loses the spaces around it, and the `'` that the CSV report puts before a `=` or the like.
+- Paths and a pattern's own text are matched exactly, capitals and Unicode's dashes included. So
+  `./events` and `/` name nothing, and are unused. A path whose folder is surveyed under another name
+  is unused too.
+- A range in a ruling has to end later than it begins, and a range of items has no parts.
+- A ruling's numbers are reported in numerical order, once each, however they were written.
+- `{year}` takes only the years from 1600 to 2099. `{item}` takes a part's letters in either case, and
+  `3ab` is one part, as in the catalog. A letter beyond ASCII counts as attached, so `3détail` is no
+  item.
+- A pattern that matches decides the name and counts it, even if the catalog rules its reading out.
+- If a path's rulings clash, all of their lines are named. A file that isn't valid CSV is refused at
+  its first fault, as a catalog is.
