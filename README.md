@@ -129,7 +129,7 @@ In each of these cases, something may come off the unphotographed list with noth
 | The catalog chooses among shorter forms, among full numbers, and for a full number over a shorter form | `87.12.3` credits 1987.12.3 though it shows an uncataloged 1887.12.3. `1987.12.77 next to 1987.12.4` and `1987/12.77 and 1987.12.4` credit item 4 if 77 isn't listed |
 | A folder is for several things only if it's read as a range or a list | `1987.12.3a;c/front`, `1987.12.3a-4b/front` and `1987.12.3a-af/front` credit part a, the last if af isn't listed. `2019.4.12a-2019.04.12c/front` does too, and `1987/12.1 to 1987.12.3/front` credits item 3 |
 | An object's folder in a shorter form is only a rival, which has to be listed, and to be like `12.3` and directly in a year's folder | `1987/12.77/1_2`, if 77 isn't listed, `1987/web/12.3/1_2` and `1987/87.12.3/1_2` credit 1987.1.2 |
-| Only the nearest gift or whole number further out is a rival | `1987.12/scans 2019/04-12/1_10` credits 1987.1.10, if 2019.4.12 isn't listed |
+| Only the nearest gift or full number further out is a rival | `1987.12/1987.5/tiff/1_10` credits 1987.1.10, if 1987.5.1 isn't listed |
 
 ## How sure it is
 

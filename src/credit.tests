@@ -70,7 +70,7 @@ test "filing a picture in a subfolder gives no new credit" (
   for folder in folders {
     for name in ["{item}", "{item}_{view}", "{item}-{view}", "0{item}.0{view} front", "front"] {
       before = credited("{folder}/{name}.jpg", listed)
-      for subfolder in ["tiff", "web/small", "box 4", "300dpi", "2019-04-12"] {
+      for subfolder in ["tiff", "web/small", "box 4", "300dpi", "2019-04-12", "scans 2019/04-12"] {
         path = "{folder}/{subfolder}/{name}.jpg"
         expect (path, credited(path, listed).filter(each => not before.has(each))) == (path, [])
       }

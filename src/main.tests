@@ -666,3 +666,21 @@ test "a folder's range or list has one caveat if it fits, and is unknown as any 
       """,
   )
 }
+
+test "a folder such as 04-12 doesn't hide a gift further out" with scenarios {
+  expect_report(
+    "number,title\n1987.1.10,Jug\n1987.12.1,Sampler\n",
+    ["1987.12/scans 2019/04-12/1_10.jpg"],
+    """
+      Unphotographed (2)
+        1987.1.10  Jug
+        1987.12.1  Sampler
+
+      Names with more than one reading (1)
+        1987.12/scans 2019/04-12/1_10.jpg: 1987.1.10, or 1987.12.1 (unless a folder further out isn't part of the number)
+
+      Unphotographed: 2 of 2 objects, and 0 of 0 parts.
+      The store has 1 image under 1 name, and 0 other files.
+      """,
+  )
+}

@@ -166,33 +166,30 @@ fn rivals_from_further_out(name: [Token], above: [List<Token>]) -> List<Reading>
   claim every reading in result { reading.doubt is some(:outer_folder) }
   claim if name.is_empty() { result.is_empty() }
 
-  at = innermost_number(above) else return []
   var rivals = List<Reading>()
-  if folders.year_of_object(above[..at + 1]) is some(year) {
-    rivals.extend(as_folder(doubted(from_gift(year, above[at]).readings, :outer_folder)))
-  }
+  for at, folder in reverse above {
+    if folders.is_span_around(above[at..]) { continue }
 
-  // The gift or the full number of the image's own folder has been read already.
-  if at < above.size - 1 {
-    rivals.extend(match folders.gift_of(above[..at + 1]) {
-      some((year, gift)) => doubted(selections.read(year, gift, name).readings, :outer_folder)
-      none => as_folder(doubted(full_numbers_of_folder(above[..at + 1]), :outer_folder))
-    })
+    // A folder such as 12.3 may be a month and a day, so the search goes on past it.
+    if folders.year_of_object(above[..at + 1]) is some(year) {
+      rivals.extend(as_folder(doubted(from_gift(year, folder).readings, :outer_folder)))
+    }
+
+    named_gift = folders.gift_of(above[..at + 1])
+    if named_gift is none and first_full_number(folder) is none { continue }
+
+    // The gift or the full number of the image's own folder has been read already.
+    if at < above.size - 1 {
+      rivals.extend(match named_gift {
+        some((year, gift)) => doubted(selections.read(year, gift, name).readings, :outer_folder)
+        none => as_folder(doubted(full_numbers_of_folder(above[..at + 1]), :outer_folder))
+      })
+    }
+
+    break
   }
 
   if rivals.is_empty() or with_help_of_folders(name, above).is_empty() { [] } else { rivals }
-}
-
-// Returns the position of the innermost folder that's named for a gift or a whole number.
-fn innermost_number(above: [List<Token>]) -> Int? {
-  for at, folder in reverse above {
-    if folders.is_span_around(above[at..]) { continue }
-    is_gift = folders.gift_of(above[..at + 1]) is not none
-    is_object = folders.year_of_object(above[..at + 1]) is not none
-    if is_gift or is_object or first_full_number(folder) is not none { return at }
-  }
-
-  none
 }
 
 // In "12.3 c1950.1.1", the c goes with the full number, and isn't a part of item 3.

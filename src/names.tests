@@ -501,8 +501,14 @@ test "only a folder that's directly in a year's, and begins with a gift and an i
   expect read("1987.12/3.4/1_2.jpg") == "1987.1.2 | 1987.12.1?"
 }
 
-test "an object's folder in a year's is a rival only if it's the nearest" {
-  expect read("1987.5/1987/12.3/1_2.jpg") == "1987.1.2 | 1987.12.3?"
+test "an object's folder in a year's hides no rival further out" {
+  expect read("1987.5/1987/12.3/1_2.jpg") == "1987.1.2 | 1987.12.3? | 1987.5.1?"
+  expect read("1987/12.3/1987/04-12/1_2.jpg") == "1987.1.2 | 1987.4.12? | 1987.12.3?"
+  expect read("1987.12.3/1987/04-12/tiff/1_2.jpg") == "1987.1.2 | 1987.4.12? | 1987.12.3?"
+}
+
+test "an object's folder in a year's is no rival beyond a gift or a full number" {
+  expect read("1987/12.3/1987.5/tiff/1_2.jpg") == "1987.1.2 | 1987.5.1?"
   expect read("1987/12.3/1987.12.4/tiff/1_2.jpg") == "1987.1.2 | 1987.12.4?"
 }
 
