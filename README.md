@@ -113,8 +113,8 @@ Hard and symbolic links to one image are one view. A link that leaves the store 
 unreadable, unless it leads into one of the folders in `MORE_IMAGES`, which has commas between them.
 If its target there is missing, as when a disk isn't mounted, it's unreadable too, and so is a link
 that the survey can't follow to its end. A link to something missing inside the store is reported as
-broken, and the survey is still complete. Link to a folder on the other disk, and not to its mount
-point, which looks like any empty folder while the disk is away.
+broken, and the survey is still complete. A link to an empty folder outside the store is unreadable,
+since a mount point looks like that while its disk is away.
 
 ## What can still give false credit
 

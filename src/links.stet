@@ -52,6 +52,13 @@ pub fn ends_in_store(top: Path, path: Str) -> Bool {
   false
 }
 
+// For a link to a folder, whether that's empty and outside the store, as the mount point of a disk
+// is while the disk is away.
+pub fn ends_in_empty_folder_outside(top: Path, path: Str) -> Bool {
+  folder = through(top, path)
+  not io.is_within(folder, top) and io.list_names(folder).is_empty()
+}
+
 // If the store was named by way of a link, as its own links may name it, this gives its real name.
 fn target_of(top: Path, link: Str) -> Text {
   target = system.decode_file_name(file_details.link_target(through(top, link)))

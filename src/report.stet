@@ -246,6 +246,7 @@ fn explain(reason: Reason) -> Text {
     :not_a_file => "not a regular file"
     :broken_link => "a broken link"
     :folder_seen_already => "a folder that's surveyed under another name"
+    :empty_folder_outside => "couldn't be read: an empty folder, perhaps a disk that isn't mounted"
     :unreadable(cause) => "couldn't be read: {cause}"
   }
 }

@@ -18,7 +18,11 @@ pub type Reason =
   | not_a_file
   | broken_link
   | folder_seen_already
+  | empty_folder_outside
   | unreadable(system.FsError)
+
+// Whether photographs may have been missed there.
+pub fn Reason.is_unreadable(self) -> Bool { self is :unreadable(_) | :empty_folder_outside }
 
 pub data Skipped { path: Text, reason: Reason }
 
@@ -26,23 +30,24 @@ pub data Skipped { path: Text, reason: Reason }
 pub data Leftovers { skipped: List<Skipped> = [], other_file_count: Int = 0 }
 
 pub spec fn Leftovers.has_unreadable(self) -> Bool {
-  any each in @skipped { each.reason is :unreadable(_) }
+  any each in @skipped { each.reason.is_unreadable() }
 }
 
 pub fn Leftovers.unreadable_count(self) -> Int {
   claim (result > 0) == @has_unreadable() and result >= 0
 
-  @skipped.count(each => each.reason is :unreadable(_))
+  @skipped.count(each => each.reason.is_unreadable())
 }
 
 type Walk {
   leftovers: Leftovers = Leftovers {},
   seen_folders: Set<ImageId> = Set(),
   folder_links: Deque<Text> = Deque(),
+  present_targets: Set<ImageId> = Set(),  // So that many links to a large folder list it only once.
 }
 
 // Whether a look at a file or a folder has failed, a folder couldn't be listed, or a link leads to
-// something missing that may be outside the store.
+// something missing that may be outside the store, or to an empty folder that is.
 pub spec fn has_failed_to_read() -> Bool {
   io.Folder.open_to_read failed _
     or file_trees.walk_in failed _
@@ -52,6 +57,8 @@ pub spec fn has_failed_to_read() -> Bool {
     or Walk.skip_unlisted_folder called
     or links.ends_in_store failed _
     or links.ends_in_store returned false
+    or links.ends_in_empty_folder_outside failed _
+    or links.ends_in_empty_folder_outside returned true
 }
 
 // Calls `on_image` for each name of each image, with its path below `top`. It only fails if `top`
@@ -68,17 +75,26 @@ pub fn walk(top: Path, on_image: fn(Str, ImageId)) -> Leftovers {
     invariant if has_failed_to_read() { state.leftovers.has_unreadable() }
     invariant if state.leftovers.has_unreadable() { has_failed_to_read() }
 
-    state.visit_tree(
-      top,
-      io.Folder.open_to_read(links.through(top, link)),
-      link,
-      on_image,
-    ) catch e {
-      state.skip(link, :unreadable(e.reason))
-    }
+    state.visit_link(top, link, on_image) catch e { state.skip(link, :unreadable(e.reason)) }
   }
 
   state.leftovers
+}
+
+fn Walk.visit_link(edit self, top: Path, link: Str, on_image: fn(Str, ImageId)) {
+  claim if (old @leftovers).has_unreadable() { @leftovers.has_unreadable() }
+  claim if succeeds and has_failed_to_read() { @leftovers.has_unreadable() }
+  claim not @leftovers.has_unreadable() or (old @leftovers).has_unreadable() or has_failed_to_read()
+  claim if fails { has_failed_to_read() }
+
+  folder = io.Folder.open_to_read(links.through(top, link))
+  target = identity(file_details.metadata_of(folder))
+  if not @present_targets.has(target) and links.ends_in_empty_folder_outside(top, link) {
+    return @skip(link, :empty_folder_outside)
+  }
+
+  @present_targets.add(target)
+  @visit_tree(top, folder, link, on_image)
 }
 
 fn Walk.visit_tree(

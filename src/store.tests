@@ -77,9 +77,11 @@ test "whichever call fails, no image goes missing in silence" {
   for path in ["a.jpg", "box/b.jpg", ".disk/c.jpg"] { add_file(path) }
   file_details.make_symlink(".disk", "store/linked")
   file_details.make_symlink("a.jpg", "store/z.jpg")
-  Fs.failing_calls = [each(0..40)]
+  failing_call = each(0..40)
+  Fs.failing_calls = [failing_call]
   var found = 0
   leftovers = walk("store", (_, _) => found += 1) catch _ { return }
+  if failing_call == 39 { expect found == 4 }  // The walk makes fewer calls than that.
   expect (found == 4) == (leftovers.unreadable_count() == 0)
 }
 
@@ -206,4 +208,35 @@ test "whichever call fails, a disk that isn't mounted is never just a broken lin
   Fs.failing_calls = [each(0..40)]
   (_, skipped) = walk_store() catch _ { return }
   expect not skipped.is_empty() and skipped.all(each => each.reason is :unreadable(_))
+}
+
+test "each link to an empty folder couldn't be read, just when that's outside the store" {
+  for place in Place.all { Fs.write_file("{place.path}/notes.txt", "x") }
+  file_details.make_symlink("../disk2/box", "store/box")
+  (from, to) = (each(Place.top, :subfolder, :other_disk), each(Place.all))
+  io.make_folders(system.any_path("{to.path}/mount"))
+  for name in ["masters", "scans"] { add_link(from, name, to, "mount", each(Spelling.all)) }
+  reason: Reason = if to is :top | :subfolder {
+    :folder_seen_already
+  } else {
+    :empty_folder_outside
+  }
+
+  expect walk_store()
+    == ([], ["masters", "scans"].map(name => Skipped { path: "{from.from_store}{name}", reason }))
+}
+
+test "a disk is there if it has anything on it, even an empty or a hidden folder" {
+  add_file("a.jpg")
+  io.make_folders("disk2/{each("lost+found", ".snapshots", "1987")}")
+  file_details.make_symlink("../disk2", "store/masters")
+  expect walk_store() == (["a.jpg"], [])
+}
+
+test "whichever call fails, an empty mount point makes the survey incomplete" {
+  for folder in ["store", "disk2"] { io.make_folders("./{folder}") }
+  file_details.make_symlink("../disk2", "store/masters")
+  Fs.failing_calls = [each(0..40)]
+  leftovers = walk("store", (_, _) => {}) catch _ { return }
+  expect leftovers.unreadable_count() == 1
 }

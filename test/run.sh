@@ -51,18 +51,20 @@ grep -q MORE_IMAGES err
 mkdir -p offline empty_mount
 ln -s "$PWD/empty_mount/masters" offline/masters
 ln -s ../no_mount/masters offline/scans
+ln -s ../empty_mount offline/disk
 ln -s masters/1987.12.1.tif offline/1987.12.1.tif
 ln -s "$PWD/offline/gone.jpg" offline/1987.12.2.jpg
 cat > expected <<'END'
-Not counted (4)
+Not counted (5)
   1987.12.1.tif: couldn't be read: no such file or folder
   1987.12.2.jpg: a broken link
   masters: couldn't be read: no such file or folder
   scans: couldn't be read: no such file or folder
+  disk: couldn't be read: an empty folder, perhaps a disk that isn't mounted
 
 Unphotographed: 4 of 4 objects, and 0 of 0 parts.
 The store has 0 images under 0 names, and 0 other files.
-INCOMPLETE: 3 paths couldn't be read, so photographs may have been missed.
+INCOMPLETE: 4 paths couldn't be read, so photographs may have been missed.
 END
 code=0
 MORE_IMAGES="$PWD/empty_mount,$PWD/no_mount" "$PROGRAM" catalog.csv offline > out || code=$?
