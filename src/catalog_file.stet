@@ -3,19 +3,17 @@
 // a name ambiguous.
 part proofs/catalog_rows
 
-import csv
 import ./catalog { Catalog, Entry }
 import ./numbers { Number, Part }
-
-// Everything that's wrong with the file, so that it can all be mended at once.
-pub data InvalidCatalog { problems: List<Text> }
+import ./sheets { InvalidSheet }
 
 data Row { line: Int, number: Text, title: Text }
 
 pub fn parse(text: Str) -> Catalog {
-  rows = read_rows(text) catch csv.ParseError(e) {
-    fail InvalidCatalog { problems: ["line {e.line}: {e.kind.message()}"] }
-  }
+  var rows = List<Row>()
+  sheets.for_each_row(text, ["number"], ["title"], (line, cells) => {
+    rows.push(Row { line, number: cells[0].trim(), title: cells[1].trim() })
+  })
 
   from_rows(rows)
 }
@@ -103,7 +101,7 @@ fn entries_of(rows: [Row]) -> (List<Entry>, Map<Number, Int>) {
     }
   }
 
-  if not problems.is_empty() { fail InvalidCatalog { problems } }
+  if not problems.is_empty() { fail InvalidSheet { problems } }
   (entries, first_lines)
 }
 
@@ -122,31 +120,6 @@ fn with_missing_objects(take entries: List<Entry>, first_lines: Map<Number, Int>
   }
 
   entries
-}
-
-// The library's named reader won't do, since it refuses any two columns with the same name.
-fn read_rows(text: Str) -> List<Row> {
-  var reader = csv.reader(text, csv.guess_separator(text))
-  header = if reader.next() { reader.row.map(name => name.trim().lower_ascii()) } else { [] }
-  if ["number", "title"].any(wanted => header.count(name => name == wanted) > 1) {
-    fail csv.ParseError { line: reader.line, kind: :duplicate_column }
-  }
-
-  number_at = header.find("number")
-    else fail InvalidCatalog { problems: ["the first row has to name a column \"number\""] }
-  title_at = header.find("title")
-  var rows = List<Row>()
-  while reader.next() {
-    if reader.row.size != header.size {
-      fail csv.ParseError { line: reader.line, kind: :wrong_cell_count }
-    }
-
-    if reader.row.all(cell => cell.is_blank()) { continue }
-    title = if title_at is some(at) { reader.row[at].trim() } else { "" }
-    rows.push(Row { line: reader.line, number: reader.row[number_at].trim(), title })
-  }
-
-  rows
 }
 
 // Reads 1987.12.3, or a number with parts, such as 1987.12.3a or 1987.12.3a-c,e.

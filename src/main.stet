@@ -5,9 +5,10 @@
 import cli
 import io
 import system
-import ./catalog_file { InvalidCatalog }
+import ./catalog_file
 import ./names
 import ./report { Report }
+import ./sheets { InvalidSheet }
 import ./store
 import ./survey { Survey }
 
@@ -68,7 +69,7 @@ fn main() -> u8 {
   report = take_survey(options.catalog.path(), options.store.path(), options.views) catch failure {
     match failure {
       io.Error(e) => complain(e.unquoted())
-      InvalidCatalog(e) => for problem in e.problems {
+      InvalidSheet(e) => for problem in e.problems {
         complain("{options.catalog.text()}: {problem}")
       }
     }
