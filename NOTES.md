@@ -112,8 +112,8 @@ Rules 8, 10 and 11 are about the names that no ruling decides.
   empty folder that's met while walking another disk isn't, and nor is a link to one in the store.
 
 ### Rulings
-- A ruling's path is taken exactly as it's written if the store has something of that name. Otherwise
-  it loses the spaces around it, and the `'` that the CSV report puts before a `=` or the like.
+- A ruling's path loses the `'` that the CSV report puts before a `=` or the like. It also loses any
+  spaces around it, unless the store has something of just that name.
 - Paths and a pattern's own text are matched exactly, capitals and Unicode's dashes included. So
   `./events` and `/` name nothing, and are unused. A path whose folder is surveyed under another name
   is unused too.

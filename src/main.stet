@@ -8,6 +8,8 @@ import system
 import ./catalog_file
 import ./names
 import ./report { Report }
+import ./rulings { Rulings }
+import ./rulings_file
 import ./sheets { InvalidSheet }
 import ./store
 import ./survey { Survey }
@@ -19,13 +21,16 @@ claim never uses files except [files.read]
 data Options {
   catalog: cli.File,
   store: cli.File,
-  views: Bool,  // also list what has been photographed, with its number of views
-  csv: Bool,    // write the report as one table, for a spreadsheet
+  views: Bool,         // also list what has been photographed, with its number of views
+  csv: Bool,           // write the report as one table, for a spreadsheet
+  rulings: cli.File?,  // settle names by the rulings in this CSV file
 }
 
 Options is cli.Cli { catalog as "CATALOG", store as "STORE" }
 
-pub fn take_survey(catalog: Path, top: Path, lists_views: Bool) -> Report {
+data InvalidRulings { problems: List<Text> }
+
+pub fn take_survey(catalog: Path, top: Path, rulings_path: Path?, lists_views: Bool) -> Report {
   claim if succeeds {
     result.leftovers.has_unreadable() == store.has_failed_to_read()
   }
@@ -34,8 +39,19 @@ pub fn take_survey(catalog: Path, top: Path, lists_views: Bool) -> Report {
   claim before Survey.add(_, path, _, readings) { readings == names.readings(path) }
 
   var survey = Survey.new(catalog_file.parse(io.read_text(catalog)))
-  leftovers = store.walk(top, (path, image) => survey.add(path, image, names.readings(path)))
-  Report { survey, leftovers, lists_views }
+  var given = if rulings_path is some(file) { read_rulings(file, top) } else { Rulings.new([]) }
+  leftovers = store.walk(top, (path, image) => match given.apply(path) {
+    none => survey.add(path, image, names.readings(path))
+    some(:ignored) => survey.add_ignored(image)
+  })
+
+  Report { survey, rulings: given, leftovers, lists_views }
+}
+
+fn read_rulings(file: Path, top: Path) -> Rulings {
+  rulings_file.parse(io.read_text(file), path => store.may_have(top, path)) catch InvalidSheet(e) {
+    fail InvalidRulings { problems: e.problems.map(problem => "{file.display()}: {problem}") }
+  }
 }
 
 fn complain(message: Str) {
@@ -66,12 +82,18 @@ fn main() -> u8 {
   }
 
   options = cli.read<Options>("photosurvey") catch e { return cli.report(e) }
-  report = take_survey(options.catalog.path(), options.store.path(), options.views) catch failure {
+  report = take_survey(
+    options.catalog.path(),
+    options.store.path(),
+    options.rulings?.path(),
+    options.views,
+  ) catch failure {
     match failure {
       io.Error(e) => complain(e.unquoted())
       InvalidSheet(e) => for problem in e.problems {
         complain("{options.catalog.text()}: {problem}")
       }
+      InvalidRulings(e) => for problem in e.problems { complain(problem) }
     }
 
     return 2

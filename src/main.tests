@@ -1,5 +1,6 @@
 // These tests run the real main on a simulated machine.
 import csv
+import file_details
 import server/scenarios { CommandResult, main_host, run_command, write_file }
 
 const catalog_text = """
@@ -683,4 +684,71 @@ test "a folder such as 04-12 doesn't hide a gift further out" with scenarios {
       The store has 1 image under 1 name, and 0 other files.
       """,
   )
+}
+
+test "an ignored name is only counted, and another link to its image is judged" with scenarios {
+  with_store(["events/1987.12.1.jpg", "events/gala.jpg", "events/locked/a.jpg"], () => {
+    write_file("rulings.csv", "path,ruling\nevents,ignore\nevents/locked,IGNORE\n")
+    write_file("store/events/empty.jpg", "")
+    main_host().edit_disk(disk => {
+      disk.denied = ["store/events/locked"]
+      with Fs, Disk, FileInfo, FileControl = edit disk {
+        file_details.make_symlink("events/gala.jpg", "store/1987.12.3a-b.jpg") catch _ {
+          panic("the link can be made")
+        }
+      }
+    })
+
+    expect run_command("--rulings rulings.csv catalog.csv store") == CommandResult {
+      exit_code: 1,
+      stdout: """
+        Unphotographed (2)
+          1987.12.1   Sampler
+          1987.12.10  Jug
+
+        Not counted (2)
+          events/empty.jpg: an empty file
+          events/locked: couldn't be read: access is denied
+
+        Rulings (2)
+          events: ignore (2 names)
+          events/locked: IGNORE (unused)
+
+        Unphotographed: 2 of 3 objects, and 0 of 2 parts.
+        The store has 2 images under 3 names, and 1 other file.
+        INCOMPLETE: 1 path couldn't be read, so photographs may have been missed.
+
+        """,
+    }
+  })
+}
+
+test "a row of the CSV report rules its own name and no other, however odd" with scenarios {
+  names: List<Str> = [
+    "a.jpg", " a.jpg", "=a.jpg", "'=a.jpg", "-a.jpg", "'87.jpg", "87.jpg", "a,=b.jpg", "a;b.jpg",
+    "a\"b.jpg", "a\nb.jpg", "a\tb/c.jpg", "a /b.jpg", "é.jpg",
+  ]
+  with_store(names, () => {
+    report = csv.rows(run_command("--csv catalog.csv store").stdout, ',')
+    chosen = report.filter(row => row[0] == "unnumbered")[each(0..names.size)]
+    var sheet = csv.Writer.for_programs(',')
+    for at, row in report {
+      sheet.write_row(
+        row + [if at == 0 { "ruling" } else if row == chosen { "ignore" } else { "" }]
+      )
+    }
+
+    write_file("rulings.csv", sheet.take_text())
+    expect csv.rows(run_command("--csv --rulings rulings.csv catalog.csv store").stdout, ',')
+      == report.filter(row => row != chosen) + [["ruling", "", "", chosen[3], "ignore (1 name)"]]
+  })
+}
+
+test "if the rulings can't be read, there's no report" with scenarios {
+  with_store([], () => {
+    write_file("bad.csv", "path,ruling\n,ignore\n")
+    expect run_command("--rulings x catalog.csv store") == refusal("x: no such file or folder")
+    expect run_command("--rulings bad.csv catalog.csv store")
+      == refusal("bad.csv: line 2: the ruling has no path")
+  })
 }

@@ -340,7 +340,7 @@ fn survey_of(rows: [Thing], names: [Name]) -> Report {
     }
   }
 
-  main.take_survey("catalog.csv", "store", true)
+  main.take_survey("catalog.csv", "store", none, true)
 }
 
 fn findings_in_csv(sheet: Str) -> List<Text> {

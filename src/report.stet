@@ -4,6 +4,7 @@ import printf
 import unicode
 import ./catalog { Catalog, Entry }
 import ./numbers
+import ./rulings { Ruling, Rulings }
 import ./store { Leftovers, Reason }
 import ./survey { NameReadings, Survey }
 import ./verdicts { Reading }
@@ -15,12 +16,13 @@ table Kind       | heading: Str {
   ambiguous      | "Names with more than one reading"
   unnumbered     | "Images with no number"
   skipped        | "Not counted"
+  ruling         | "Rulings"
 }
 
 // A finding is about a catalog entry or about a path.
 data Finding { number: Text = "", title: Text = "", path: Text = "", detail: Text = "" }
 
-pub data Report { survey: Survey, leftovers: Leftovers, lists_views: Bool }
+pub data Report { survey: Survey, rulings: Rulings, leftovers: Leftovers, lists_views: Bool }
 
 pub fn Report.as_text(self) -> Text {
   claim result == Kind.all.flat_map(kind => section(kind, @findings(kind)).bytes) + @summary()
@@ -176,6 +178,7 @@ fn Report.findings(self, kind: Kind) -> List<Finding> {
     :ambiguous => result.map(finding => finding.path) == @survey.ambiguous.map(name => name.path)
     :unnumbered => result.map(finding => finding.path) == @survey.unnumbered
     :skipped => result.map(finding => finding.path) == @leftovers.skipped.map(each => each.path)
+    :ruling => result.map(finding => finding.path) == @rulings.all.map(ruling => ruling.path)
   }
 
   match kind {
@@ -186,6 +189,10 @@ fn Report.findings(self, kind: Kind) -> List<Finding> {
     :unnumbered => @survey.unnumbered.map(path => Finding { path })
     :skipped =>
       @leftovers.skipped.map(each => Finding { path: each.path, detail: explain(each.reason) })
+    :ruling => List.filled_by(
+      @rulings.all.size,
+      at => about_ruling(@rulings.all[at], @rulings.name_counts[at]),
+    )
   }
 }
 
@@ -217,6 +224,11 @@ fn about_entry(entry: Entry, detail: Str) -> Finding {
 
 fn about_name(name: NameReadings) -> Finding {
   Finding { path: name.path, detail: name.readings.map(reading => describe(reading)).join(", or ") }
+}
+
+fn about_ruling(ruling: Ruling, name_count: Int) -> Finding {
+  usage = if name_count == 0 { "unused" } else { name_count.with_noun("name", "names") }
+  Finding { path: ruling.path, detail: "{printf.replace_control_chars(ruling.text)} ({usage})" }
 }
 
 // An unknown 87.12.3 has a reading for each century, and only those nearest to the museum's years

@@ -9,7 +9,7 @@ fn text_with_titles(titles: [Text]) -> Text {
   var survey = Survey.new(Catalog.new(entries))
   span = numbers.Span { year: 1987, gift: 12, first_item: 0, last_item: titles.size / 2 }
   survey.add("gift.jpg", ImageId { device: 1, inode: 1 }, [Reading { spans: [span] }])
-  Report { survey, leftovers: Leftovers {}, lists_views: true }.as_text()
+  Report { survey, rulings: Rulings.new([]), leftovers: Leftovers {}, lists_views: true }.as_text()
 }
 
 type TitleSize = Int where 0 <= it <= 2000

@@ -186,6 +186,11 @@ fn Walk.visit(
   :skip
 }
 
+// Whether the store has something of this name, or may have if it can't be looked up.
+pub fn may_have(top: Path, path: Str) -> Bool {
+  top.inside(path) is some(inside) and (io.exists(inside.any_links()) catch _ { true })
+}
+
 fn identity(file: Metadata) -> ImageId { ImageId { device: file.device, inode: file.inode } }
 
 // No test has two disks that use the same inode, so only this keeps their files apart.

@@ -121,6 +121,17 @@ pub fn Survey.add(edit self, path: Str, image: ImageId, readings: [Reading]) {
   }
 }
 
+// Takes in a name that only the totals count.
+pub fn Survey.add_ignored(edit self, image: ImageId) {
+  claim identical(self, Survey { ..old self, images: @images, name_count: old @name_count + 1 })
+  claim every other: ImageId {
+    @images.has(other) == ((old @images).has(other) or other == image)
+  }
+
+  @images.add(image)
+  @name_count += 1
+}
+
 fn with_their_objects(shown: Set<Number>) -> List<Number> {
   claim every number: Number {
     result.has(number) == any each: Number { shown.has(each) and counts_for(each, number) }

@@ -1,0 +1,55 @@
+fn listing(text: Str, store: [Str] = []) -> List<Text> {
+  parse(text, path => store.has(path)).all.map(ruling => "{ruling.path}: {ruling.text}")
+}
+
+fn problems(text: Str) -> List<Text> {
+  _ = parse(text, _ => false) catch e { return e.problems }
+  []
+}
+
+test "a spreadsheet's export is read, without its other columns and its blank rulings" {
+  expect listing(
+    "\u{feff}Note; RULING ;note;Path\r\nx; Ignore ;y; events/ \r\n;;;\r\nx; ;y;a.jpg\r\n"
+  ) == ["events/: Ignore"]
+}
+
+test "a path keeps the spaces around it only if the store has it so" {
+  text = "path,ruling\n a.jpg,ignore\n scans/,ignore\n'=a ,ignore\n"
+  expect listing(text) == ["a.jpg: ignore", "scans/: ignore", "=a: ignore"]
+  expect listing(text, [" a.jpg", "a.jpg", " scans", "=a "])
+    == [" a.jpg: ignore", " scans/: ignore", "=a : ignore"]
+}
+
+test "a path loses only an apostrophe that the CSV report would have added" {
+  expect listing("path,ruling\n{each("=a", "'=a")},ignore\n") == ["=a: ignore"]
+  expect listing("path,ruling\n{each("'87 gifts", "''87 gifts")},ignore\n") == ["'87 gifts: ignore"]
+}
+
+test "any text can be a path" (cell: Text) { _ = path_in(cell, _ => false) }
+
+test "a path comes back whole from the CSV report, whatever marks it has" {
+  marks: List<Str> = ["", "'", "=", "-", ",", "\"", " ", "1", "a"]
+  for path in marks.flat_map(a => marks.flat_map(b => marks.map(c => "{a}{b}{c}"))) {
+    var sheet = csv.Writer.for_people(',')
+    sheet.write_row(["path", path])
+    expect path_in(csv.rows(sheet.take_text(), ',')[0][1], _ => true) == path
+    _ = path_in(path, _ => false)
+  }
+}
+
+test "a file that has no rulings' columns is refused" {
+  expect problems(each("", "ruling\n")) == ["the first row has to name a column \"path\""]
+  expect problems("path\n") == ["the first row has to name a column \"ruling\""]
+  expect problems("path,ruling,Path\n") == ["line 1: two columns have the same name"]
+  expect problems("path,ruling\na.jpg\n")
+    == ["line 2: a row has a different number of cells than the header"]
+}
+
+test "every line that has a problem is named" {
+  expect problems("path,ruling\na,ignore\n ,ignore\nb,ignore\nc,ignored\na/,ignore\nb,\n") == [
+    "line 2: \"a\" has more than one ruling",
+    "line 3: the ruling has no path",
+    "line 5: \"ignored\" isn't ignore",
+    "line 6: \"a/\" has more than one ruling",
+  ]
+}
