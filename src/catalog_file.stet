@@ -4,7 +4,7 @@
 part proofs/catalog_rows
 
 import ./catalog { Catalog, Entry }
-import ./numbers { Number, Part }
+import ./numbers { Number, Part, Span }
 import ./sheets { InvalidSheet }
 
 data Row { line: Int, number: Text, title: Text }
@@ -125,7 +125,29 @@ fn with_missing_objects(take entries: List<Entry>, first_lines: Map<Number, Int>
 // Reads 1987.12.3, or a number with parts, such as 1987.12.3a or 1987.12.3a-c,e.
 fn read_numbers(written: Str) -> List<Number>? {
   lowered = written.lower_ascii()
-  (year, some(after_year)) = lowered.cut('.') else return none
+  (object, letters) = try read_object(lowered)
+  if letters.is_empty() { return [object] }
+  parts = try read_parts(letters.trim_prefix("."))
+  parts.map(part => Number { ..object, part })
+}
+
+// Reads the same forms, but keeps each range of parts as one span.
+pub fn read_spans(written: Str) -> List<Span>? {
+  lowered = written.lower_ascii()
+  (object, letters) = try read_object(lowered)
+  if letters.is_empty() { return [Span.of(object)] }
+  var spans = List<Span>()
+  for piece in letters.trim_prefix(".").split(',') {
+    (first_part, last_part) = try read_range(piece)
+    spans.push(Span { ..Span.of(object), first_part, last_part })
+  }
+
+  spans
+}
+
+// Reads the year, gift and item that a number begins with, and returns what follows them too.
+fn read_object(written: Str) -> (Number, Str)? {
+  (year, some(after_year)) = written.cut('.') else return none
   (gift, some(rest)) = after_year.cut('.') else return none
   item_size = rest.bytes.find_where(byte => not byte.is_digit()) else rest.size
   object = Number {
@@ -134,10 +156,7 @@ fn read_numbers(written: Str) -> List<Number>? {
     item: try rest[..item_size].parse_digits(10),
   }
 
-  if not numbers.is_year(object.year) { return none }
-  if item_size == rest.size { return [object] }
-  parts = try read_parts(rest[item_size..].trim_prefix("."))
-  parts.map(part => Number { ..object, part })
+  if numbers.is_year(object.year) { (object, rest[item_size..]) } else { none }
 }
 
 // Whether a piece such as a-c or e takes in the part.

@@ -42,6 +42,7 @@ pub fn take_survey(catalog: Path, top: Path, rulings_path: Path?, lists_views: B
   var given = if rulings_path is some(file) { read_rulings(file, top) } else { Rulings.new([]) }
   leftovers = store.walk(top, (path, image) => match given.apply(path) {
     none => survey.add(path, image, names.readings(path))
+    some(:read_as(readings)) => survey.add(path, image, readings)
     some(:ignored) => survey.add_ignored(image)
   })
 

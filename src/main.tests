@@ -752,3 +752,108 @@ test "if the rulings can't be read, there's no report" with scenarios {
       == refusal("bad.csv: line 2: the ruling has no path")
   })
 }
+
+// Surveys a store that has just these images, by these rulings.
+fn ruled_survey(catalog: Str, rulings: Str, images: [Str], options: Str = "") -> CommandResult {
+  var outcome = CommandResult {}
+  files: List<(Str, [u8])> = [("catalog.csv", catalog), ("rulings.csv", rulings)]
+  scenarios.run(main, autostart: false, files: files, () => {
+    for path in images { write_file("store/{path}", "pixels") }
+    outcome = run_command("{options} --views --rulings rulings.csv catalog.csv store")
+  })
+
+  outcome
+}
+
+const six_entries = """
+  number,title
+  1987.12.1,Sampler
+  1987.12.2,Cup
+  1987.12.3,Teapot
+  1987.12.3a,Pot
+  1987.12.3b,Lid
+  1987.12.10,Jug
+  """
+
+test "the CSV report with a column of numbers added settles those names" with scenarios {
+  rulings = """
+    \u{feff}finding,number,title,path,detail,ruling\r
+    unphotographed,1987.12.1,Sampler,,,\r
+    ambiguous,,,1987.12.1-2.jpg,"1987.12.1, or 1987.12.1 to 2 (unless the hyphen numbers a view)",1987.12.1 to 2\r
+    unnumbered,,,IMG_0042.jpg,,1987.12.2 + 1987.12.44\r
+    unnumbered,,,IMG_0043.jpg,,\r
+    ,,,1987.12.3a-v.jpg,,1987.12.3a\r
+
+    """
+  images: List<Str> = ["1987.12.1-2.jpg", "1987.12.3a-v.jpg", "IMG_0042.jpg", "IMG_0043.jpg"]
+  expect ruled_survey(six_entries, rulings, images) == CommandResult {
+    stdout: """
+      Photographed (4)
+        1987.12.1   Sampler  1 view
+        1987.12.2   Cup      2 views
+        1987.12.3   Teapot   1 view
+        1987.12.3a  Pot      1 view
+
+      Unphotographed (2)
+        1987.12.3b  Lid
+        1987.12.10  Jug
+
+      Images of unknown objects (1)
+        IMG_0042.jpg: 1987.12.44
+
+      Images with no number (1)
+        IMG_0043.jpg
+
+      Rulings (3)
+        1987.12.1-2.jpg: 1987.12.1 to 2 (1 name)
+        IMG_0042.jpg: 1987.12.2 + 1987.12.44 (1 name)
+        1987.12.3a-v.jpg: 1987.12.3a (1 name)
+
+      Unphotographed: 1 of 4 objects, and 1 of 2 parts.
+      The store has 4 images under 4 names, and 0 other files.
+
+      """,
+  }
+}
+
+test "a name's own ruling comes before its folder's, and an unused one is shown" with scenarios {
+  catalog = """
+    number,title
+    1987.12.1,Sampler
+    1987.12.10,Jug
+    2019.4.1,Quilt
+    2019.4.2,Chair
+    """
+  rulings = """
+    path,ruling
+    events/,ignore
+    events/2019/04/003.jpg,2019.4.2
+    1987.12.1,Ignore
+    moved.jpg,1987.12.1
+    """
+  images: List<Str> = [
+    "1987.12.1/front.jpg", "1987.12.10/front.jpg", "events/2019/04/001.jpg",
+    "events/2019/04/002.jpg", "events/2019/04/003.jpg", "events/gala.jpg",
+  ]
+  expect ruled_survey(catalog, rulings, images) == CommandResult {
+    stdout: """
+      Photographed (2)
+        1987.12.10  Jug    1 view
+        2019.4.2    Chair  1 view
+
+      Unphotographed (2)
+        1987.12.1  Sampler
+        2019.4.1   Quilt
+
+      Rulings (4)
+        events/: ignore (3 names)
+        events/2019/04/003.jpg: 2019.4.2 (1 name)
+        1987.12.1: Ignore (1 name)
+        moved.jpg: 1987.12.1 (unused)
+
+      Unphotographed: 2 of 4 objects, and 0 of 0 parts.
+      The store has 6 images under 6 names, and 0 other files.
+
+      """,
+  }
+}

@@ -1,7 +1,9 @@
 // The registrar's rulings, and which of them decides a name.
 import printf
+import ./numbers { Span }
+import ./verdicts { Reading }
 
-pub type Kind = | ignore
+pub type Kind = ignore | numbers(List<Span>)
 
 // `path` and `text` are as the registrar wrote them.
 pub data Ruling { path: Text, text: Text, kind: Kind }
@@ -11,7 +13,7 @@ const whole_store = "."
 
 pub fn place_of(written: Str) -> Text { printf.replace_control_chars(written.trim_suffix("/")) }
 
-pub type Outcome = | ignored
+pub type Outcome = ignored | read_as(List<Reading>)
 
 // `deciders` has the positions of the rulings that decide the name.
 pub data Decision { deciders: List<Int>, outcome: Outcome }
@@ -49,5 +51,11 @@ pub fn Rulings.decide(self, path: Str) -> Decision? {
 }
 
 fn Rulings.decide_at(self, place: Str) -> Decision? {
-  Decision { deciders: [try @outright.get(place)], outcome: :ignored }
+  at = try @outright.get(place)
+  outcome: Outcome = match @all[at].kind {
+    :ignore => :ignored
+    :numbers(spans) => :read_as([Reading { spans }])
+  }
+
+  Decision { deciders: [at], outcome }
 }

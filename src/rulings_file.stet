@@ -1,5 +1,7 @@
 // Reads the rulings from CSV. Any doubt about one stops the survey, as it does in the catalog.
 import csv
+import ./catalog_file
+import ./numbers { Span }
 import ./rulings { Kind, Ruling, Rulings }
 import ./sheets { InvalidSheet }
 
@@ -49,7 +51,9 @@ fn from_rows(rows: [Row]) -> List<Ruling> {
         problems.push("line {row.line}: \"{row.path}\" has more than one ruling")
       }
     } else {
-      problems.push("line {row.line}: \"{row.text}\" isn't ignore")
+      problems.push(
+        "line {row.line}: \"{row.text}\" isn't \"ignore\" or numbers like 1987.12.3a + 1987.12.4 to 6"
+      )
     }
   }
 
@@ -58,5 +62,28 @@ fn from_rows(rows: [Row]) -> List<Ruling> {
 }
 
 fn read_kind(text: Str) -> Kind? {
-  if text.equals_no_case_ascii("ignore") { :ignore } else { none }
+  lowered = text.lower_ascii()
+  if lowered == "ignore" { return :ignore }
+  :numbers(try read_numbers(lowered))
+}
+
+// Reads a list such as "1987.12.3a-c + 1987.12.4 to 6", and puts it in numerical order.
+fn read_numbers(text: Str) -> List<Span>? {
+  var spans = List<Span>()
+  for piece in text.split('+') {
+    number = piece.trim()
+    spans.append(catalog_file.read_spans(number) else [try read_item_range(number)])
+  }
+
+  spans.sort_by(span => (span.first(), span.last()))
+  spans.dedup()
+  spans
+}
+
+fn read_item_range(text: Str) -> Span? {
+  (start, some(end)) = text.cut_text(" to ") else return none
+  [first] = (try catalog_file.read_spans(start.trim())) else return none
+  last_item = try end.trim().parse_digits(10)
+  if first.last_part != numbers.whole or last_item <= first.first_item { return none }
+  Span { ..first, last_item }
 }

@@ -49,7 +49,48 @@ test "every line that has a problem is named" {
   expect problems("path,ruling\na,ignore\n ,ignore\nb,ignore\nc,ignored\na/,ignore\nb,\n") == [
     "line 2: \"a\" has more than one ruling",
     "line 3: the ruling has no path",
-    "line 5: \"ignored\" isn't ignore",
+    "line 5: \"ignored\" isn't \"ignore\" or numbers like 1987.12.3a + 1987.12.4 to 6",
     "line 6: \"a/\" has more than one ruling",
   ]
 }
+
+fn spans_in(ruling: Str) -> Text? {
+  :numbers(spans) = (try read_kind(ruling)) else return none
+  spans.map(span => "{span}").join(" + ")
+}
+
+test "numbers are written as in the catalog, or as a range of items" {
+  expect spans_in(each("1987.12.10", "1987.012.010")) == "1987.12.10"
+  expect spans_in(each("1987.12.3AB", "1987.12.3.ab", "1987.12.3 ab")) == "1987.12.3ab"
+  expect spans_in(each("1987.12.3a-c,e", "1987.12.3 a - c, e")) == "1987.12.3a-c + 1987.12.3e"
+  expect spans_in(each("1987.12.1 to 10", "1987.12.001  TO  010")) == "1987.12.1 to 10"
+}
+
+test "a ruling's numbers are put in order, once each" {
+  expect spans_in("1987.12.10+1987.12.2 to 4 + 1950.1.1b + 1987.12.010")
+    == "1950.1.1b + 1987.12.2 to 4 + 1987.12.10"
+}
+
+test "numbers in any other form aren't a ruling" {
+  expect read_kind(
+    each(
+      "87.12.3",
+      "1987_12_3",
+      "1987.12.1-3",
+      "1987.12.1+2",
+      "1987.12.1 +",
+      "1987.12.3 front",
+      "1987.12.1, 1987.12.2",
+      "1987.12.5 to 1",
+      "1987.12.5 to 5",
+      "1987.12.1a to 5",
+      "1987.12.1 to 5a",
+      "1987.12.1 to 1987.12.5",
+      "1987.12.3c-a",
+      "1987.12.1, or 1987.12.2",
+      "1987.12.1 + ignore",
+    )
+  ) is none
+}
+
+test "any text can be tried as a ruling" (text: Text) { _ = read_kind(text) }
