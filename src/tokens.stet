@@ -84,6 +84,12 @@ fn simplified_char(c: Char) -> Char {
   }
 }
 
+// Whether the character would be a part of a word.
+pub fn is_letter(c: Char) -> Bool {
+  simple = simplified_char(c)
+  simple is 'a'..='z' or simple.utf8_size() > 1
+}
+
 // The tokens from this position on, after this punctuation and this joining word.
 pub spec fn tokens_from(text: Str, at: Int, separator: Str, joining_word: Gap?) -> [Token] {
   decreases text.size - at
