@@ -857,3 +857,172 @@ test "a name's own ruling comes before its folder's, and an unused one is shown"
       """,
   }
 }
+
+test "a pattern's reading takes the place of a date's, a label's or a shorter form's"
+    with scenarios {
+  catalog = """
+    number,title
+    1987.3.2,Fan
+    1987.12.1,Sampler
+    1987.12.2,Cup
+    1987.12.3,Teapot
+    1987.12.3a,Pot
+    1987.12.3b,Lid
+    1987.12.10,Jug
+    2019.4.12,Quilt
+    """
+  rulings = """
+    path,ruling
+    .,\{year}/\{gift}/\{item}/*
+    .,\{year}.\{gift}/\{item}_*
+    prints,\{year}.\{gift}.\{item}_*
+    prints,\{year}.\{gift}.\{item}-v
+    prints,\{year}-\{gift}-\{item}
+    """
+  images: List<Str> = [
+    "1987.12/3B_2.jpg", "deep/1987/12/010/front.tif", "prints/1987.12.2_v.jpg",
+    "prints/1987.12.3a-v.jpg", "prints/2019-04-12.jpg", "scans/1987.12/3_2.jpg",
+  ]
+  expect ruled_survey(catalog, rulings, images) == CommandResult {
+    stdout: """
+      Photographed (6)
+        1987.12.2   Cup     1 view
+        1987.12.3   Teapot  3 views
+        1987.12.3a  Pot     1 view
+        1987.12.3b  Lid     1 view
+        1987.12.10  Jug     1 view
+        2019.4.12   Quilt   1 view
+
+      Unphotographed (2)
+        1987.3.2   Fan
+        1987.12.1  Sampler
+
+      Rulings (5)
+        .: \{year}/\{gift}/\{item}/* (1 name)
+        .: \{year}.\{gift}/\{item}_* (2 names)
+        prints: \{year}.\{gift}.\{item}_* (1 name)
+        prints: \{year}.\{gift}.\{item}-v (1 name)
+        prints: \{year}-\{gift}-\{item} (1 name)
+
+      Unphotographed: 2 of 6 objects, and 0 of 2 parts.
+      The store has 6 images under 6 names, and 0 other files.
+
+      """,
+  }
+}
+
+test "a pattern decides only the names that it matches, and each way is a reading" with scenarios {
+  catalog = """
+    number,title
+    1987.12.1,Sampler
+    1987.12.2,Cup
+    1987.12.3,Teapot
+    1987.12.10,Jug
+    1990.1.2,Fan
+    """
+  rulings = """
+    path,ruling
+    1987.12/web,\{year}.\{gift}/web/*\{item}*
+    1987.12,ignore
+    .,\{year}/\{gift}/\{item}
+    """
+  images: List<Str> = [
+    "1987.12/web/10 by 2.jpg",
+    "1987.12/web/3 by 800.jpg",
+    "1987.12/web/logo.jpg",
+    "1987.12/web/no 10.jpg",
+    "1987.12/web/no 44.jpg",
+    "1990.1.2.jpg",
+  ]
+  expect ruled_survey(catalog, rulings, images) == CommandResult {
+    stdout: """
+      Photographed (3)
+        1987.12.3   Teapot  1 view
+        1987.12.10  Jug     1 view
+        1990.1.2    Fan     1 view
+
+      Unphotographed (2)
+        1987.12.1  Sampler
+        1987.12.2  Cup
+
+      Images of unknown objects (1)
+        1987.12/web/no 44.jpg: 1987.12.44
+
+      Names with more than one reading (1)
+        1987.12/web/10 by 2.jpg: 1987.12.2, or 1987.12.10
+
+      Rulings (3)
+        1987.12/web: \{year}.\{gift}/web/*\{item}* (4 names)
+        1987.12: ignore (1 name)
+        .: \{year}/\{gift}/\{item} (unused)
+
+      Unphotographed: 2 of 5 objects, and 0 of 0 parts.
+      The store has 6 images under 6 names, and 0 other files.
+
+      """,
+  }
+}
+
+test "a path's patterns are rivals, and a ruled range covers only what's listed" with scenarios {
+  catalog = """
+    number,title
+    1987.1.2,Fan
+    1987.2.1,Comb
+    1987.12.3,Teapot
+    1987.12.3a,Pot
+    1987.12.3b,Lid
+    1987.12.3d,Burner
+    1987.12.3f,Tray
+    """
+  rulings = """
+    path,ruling
+    1987.12.3a-e,1987.12.3a-e
+    1987.12.3a-e/lid.jpg,1987.12.3b
+    1987,\{year}/\{item}_\{gift}
+    1987,\{year}/\{gift}_\{item}
+    """
+  images: List<Str> = ["1987/1_2.jpg", "1987.12.3a-e/front.jpg", "1987.12.3a-e/lid.jpg"]
+  expect ruled_survey(catalog, rulings, images, "--csv") == CommandResult {
+    stdout: """
+      \u{feff}finding,number,title,path,detail\r
+      photographed,1987.12.3,Teapot,,2 views\r
+      photographed,1987.12.3a,Pot,,1 view\r
+      photographed,1987.12.3b,Lid,,2 views\r
+      photographed,1987.12.3d,Burner,,1 view\r
+      unphotographed,1987.1.2,Fan,,\r
+      unphotographed,1987.2.1,Comb,,\r
+      unphotographed,1987.12.3f,Tray,,\r
+      ambiguous,,,1987/1_2.jpg,"1987.1.2, or 1987.2.1"\r
+      ruling,,,1987.12.3a-e,1987.12.3a-e (1 name)\r
+      ruling,,,1987.12.3a-e/lid.jpg,1987.12.3b (1 name)\r
+      ruling,,,1987,\{year}/\{item}_\{gift} (1 name)\r
+      ruling,,,1987,\{year}/\{gift}_\{item} (1 name)\r
+
+      """,
+  }
+}
+
+test "a ruling of no known kind, or two that clash, stop the survey" with scenarios {
+  images: List<Str> = ["scans/1987.12.1.jpg"]
+  lacks_item = "path,ruling\nevents,ignore\nscans,\{year}.\{gift}/*\n"
+  expect ruled_survey(six_entries, lacks_item, images) == refusal(
+    `rulings.csv: line 3: "{year}.{gift}/*" isn't "ignore", numbers like 1987.12.3a + 1987.12.4 to 6, `
+      + "or a pattern that has \{year}, \{gift} and \{item} once each"
+  )
+
+  clashing = "path,ruling\nscans,\{year}.\{gift}.\{item}\nevents,ignore\nscans/,ignore\n"
+  expect ruled_survey(six_entries, clashing, images) == CommandResult {
+    exit_code: 2,
+    stderr: """
+      photosurvey: rulings.csv: line 2: "scans" has another ruling, and only patterns can share a path
+      photosurvey: rulings.csv: line 4: "scans/" has another ruling, and only patterns can share a path
+
+      """,
+  }
+}
+
+test "a ruling can't forge a line of the report" with scenarios {
+  rulings = "path,ruling\n\"a\nb\",\"\{year}\n\{gift}\u{1b}\{item}\"\n"
+  expect ruled_survey(six_entries, rulings, ["a.jpg"]).stdout
+    .contains("Rulings (1)\n  a\u{fffd}b: \{year}\u{fffd}\{gift}\u{fffd}\{item} (unused)\n")
+}

@@ -54,18 +54,44 @@ fn indented(all: [Text]) -> Text {
 
 // One table for a spreadsheet, which needs the byte-order mark to read it as UTF-8.
 pub fn Report.as_csv(self) -> Text {
+  claim result
+    == "\u{feff}".bytes
+      + @csv_table(Kind.all.filter(kind => kind is not :ruling))
+      + @findings(:ruling).flat_map(finding => ruling_line(row(:ruling, finding)).bytes)
+
+  var text = "\u{feff}{@csv_table(Kind.all.filter(kind => kind is not :ruling))}"
+  for finding in @findings(:ruling) { text.add(ruling_line(row(:ruling, finding))) }
+  text
+}
+
+// The writer for people quotes a whole row if a cell begins with a brace, as most patterns do. A
+// ruling is given as written, unless a spreadsheet could find a formula in it.
+fn ruling_line(cells: [Text]) -> Text {
+  require not cells.is_empty()
+  claim any for_people: Bool { csv.is_written_table(result, [cells], ',', for_people) }
+
+  guarded = line_by(csv.Writer.for_people(','), cells)
+  if guarded.bytes.any(byte => byte is '\'' | '=' | ';') { return guarded }
+  line_by(csv.Writer.for_programs(','), cells)
+}
+
+fn line_by(take sheet: csv.Writer, cells: [Text]) -> Text {
+  sheet.write_row(cells)
+  sheet.take_text()
+}
+
+fn Report.csv_table(self, kinds: [Kind]) -> Text {
   // It reads back as the header, and then a row for each finding.
-  claim result.starts_with("\u{feff}")
-    and csv.is_written_table(result.bytes[3..], @table_of(Kind.all), ',', true)
+  claim csv.is_written_table(result, @table_of(kinds), ',', true)
 
   var sheet = csv.Writer.for_people(',')
   sheet.write_row(header)
   proof csv.written_table_grows(sheet.pending_text(), "", [header], 0, sheet)
-  for kind_at, kind in Kind.all {
-    invariant holds(sheet, @table_of(Kind.all[..kind_at]))
+  for kind_at, kind in kinds {
+    invariant holds(sheet, @table_of(kinds[..kind_at]))
 
     findings = @findings(kind)
-    spec above = @table_of(Kind.all[..kind_at])
+    spec above = @table_of(kinds[..kind_at])
     for at, finding in findings {
       invariant holds(sheet, above + rows(kind, findings[..at]))
 
@@ -77,7 +103,7 @@ pub fn Report.as_csv(self) -> Text {
     }
   }
 
-  "\u{feff}{sheet.take_text()}"
+  sheet.take_text()
 }
 
 const header: List<Text> = ["finding", "number", "title", "path", "detail"]

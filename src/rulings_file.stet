@@ -2,17 +2,19 @@
 import csv
 import ./catalog_file
 import ./numbers { Span }
+import ./patterns { Pattern }
 import ./rulings { Kind, Ruling, Rulings }
 import ./sheets { InvalidSheet }
 
-data Row { line: Int, path: Text, text: Text }
+data Row { line: Int, path: Text, text: Text, kind: Kind? }
 
 pub fn parse(text: Str, is_in_store: fn(Str) -> Bool) -> Rulings {
   var rows = List<Row>()
   sheets.for_each_row(text, ["path", "ruling"], [], (line, cells) => {
-    if not cells[1].is_blank() {
-      rows.push(Row { line, path: path_in(cells[0], is_in_store), text: cells[1].trim() })
-    }
+    written = cells[1].trim()
+    if written.is_empty() { return }
+    path = path_in(cells[0], is_in_store)
+    rows.push(Row { line, path, text: written, kind: read_kind(written) })
   })
 
   Rulings.new(from_rows(rows))
@@ -37,23 +39,23 @@ fn unescaped(cell: Str) -> Text {
   if rows[0][0] == cell { plain } else { cell }
 }
 
-fn from_rows(rows: [Row]) -> List<Ruling> {
-  var row_counts = Map<Text, Int>()
-  for row in rows { row_counts.increment(rulings.place_of(row.path)) }
+const kinds = `"ignore", numbers like 1987.12.3a + 1987.12.4 to 6, or a pattern that has {year}, {gift} and {item} once each`
 
+fn from_rows(rows: [Row]) -> List<Ruling> {
+  crowded = crowded_places(rows)
   var all = List<Ruling>(), problems = List<Text>()
   for row in rows {
     if row.path.is_empty() {
       problems.push("line {row.line}: the ruling has no path")
-    } else if read_kind(row.text) is some(kind) {
+    } else if row.kind is some(kind) {
       all.push(Ruling { path: row.path, text: row.text, kind })
-      if row_counts.get(rulings.place_of(row.path)) != 1 {
-        problems.push("line {row.line}: \"{row.path}\" has more than one ruling")
+      if crowded.has(rulings.place_of(row.path)) {
+        problems.push(
+          "line {row.line}: \"{row.path}\" has another ruling, and only patterns can share a path"
+        )
       }
     } else {
-      problems.push(
-        "line {row.line}: \"{row.text}\" isn't \"ignore\" or numbers like 1987.12.3a + 1987.12.4 to 6"
-      )
+      problems.push("line {row.line}: \"{row.text}\" isn't {kinds}")
     }
   }
 
@@ -61,9 +63,21 @@ fn from_rows(rows: [Row]) -> List<Ruling> {
   all
 }
 
+// Returns the places that have an ignore or numbers, and any other row as well.
+fn crowded_places(rows: [Row]) -> Set<Text> {
+  var row_counts = Map<Text, Int>()
+  for row in rows { row_counts.increment(rulings.place_of(row.path)) }
+
+  outright = rows.filter(row => row.kind is some(:ignore | :numbers(_)))
+  Set.of(
+    outright.map(row => rulings.place_of(row.path)).filter(place => row_counts.get(place) != 1)
+  )
+}
+
 fn read_kind(text: Str) -> Kind? {
   lowered = text.lower_ascii()
   if lowered == "ignore" { return :ignore }
+  if Pattern.read(text) is some(pattern) { return :pattern(pattern) }
   :numbers(try read_numbers(lowered))
 }
 

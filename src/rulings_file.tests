@@ -47,10 +47,10 @@ test "a file that has no rulings' columns is refused" {
 
 test "every line that has a problem is named" {
   expect problems("path,ruling\na,ignore\n ,ignore\nb,ignore\nc,ignored\na/,ignore\nb,\n") == [
-    "line 2: \"a\" has more than one ruling",
+    "line 2: \"a\" has another ruling, and only patterns can share a path",
     "line 3: the ruling has no path",
-    "line 5: \"ignored\" isn't \"ignore\" or numbers like 1987.12.3a + 1987.12.4 to 6",
-    "line 6: \"a/\" has more than one ruling",
+    "line 5: \"ignored\" isn't {kinds}",
+    "line 6: \"a/\" has another ruling, and only patterns can share a path",
   ]
 }
 
@@ -94,3 +94,16 @@ test "numbers in any other form aren't a ruling" {
 }
 
 test "any text can be tried as a ruling" (text: Text) { _ = read_kind(text) }
+
+test "rulings share a path only if they're all patterns" {
+  forms: List<Str> = ["ignore", "1987.12.1", `{year}.{gift}.{item}`, `{year}_{gift}_{item}`]
+  chosen = [each(0..4), each(0..4), each(0..4)]
+  text = "path,ruling\n.,{forms[chosen[0]]}\n./,{forms[chosen[1]]}\n.,{forms[chosen[2]]}\n"
+  expect problems(text).map(problem => copy problem.cut(':').0)
+    == if chosen.all(at => at >= 2) { [] } else { ["line 2", "line 3", "line 4"] }
+}
+
+test "a mistyped pattern is named, and not the good ones beside it" {
+  expect problems("path,ruling\n.,\{year}.\{gift}.\{item}\n.,\{year}.\{gift}\n")
+    == ["line 3: \"\{year}.\{gift}\" isn't {kinds}"]
+}
