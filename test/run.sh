@@ -39,6 +39,33 @@ END
 MORE_IMAGES="$PWD/disk2" "$PROGRAM" --views catalog.csv store > out
 diff expected out
 
+# A ruling names a path as the report prints it, and rules no other link to the image.
+printf 'path,ruling\n1987.12.2 caf�.jpg,1987.12.1\nweb,ignore\nbox/,1987.12.2\n' > rulings.csv
+cat > expected <<'END'
+Photographed (3)
+  1987.12.1   Sampler  1 view
+  1987.12.2   Cup      1 view
+  1987.12.10  Jug      1 view
+
+Unphotographed (1)
+  1987.12.3  Map
+
+Not counted (3)
+  1987.12.1 �.jpg: a broken link
+  1987.12.1.jpg: not a regular file
+  web/up: a folder that's surveyed under another name
+
+Rulings (3)
+  1987.12.2 caf�.jpg: 1987.12.1 (1 name)
+  web: ignore (3 names)
+  box/: 1987.12.2 (1 name)
+
+Unphotographed: 1 of 4 objects, and 0 of 0 parts.
+The store has 3 images under 6 names, and 0 other files.
+END
+MORE_IMAGES="$PWD/disk2" "$PROGRAM" --views --rulings rulings.csv catalog.csv store > out
+diff expected out
+
 # Without MORE_IMAGES, the link to the other disk is refused, and the survey is incomplete.
 code=0
 "$PROGRAM" catalog.csv store > out 2> err || code=$?
