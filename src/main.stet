@@ -7,12 +7,15 @@ import io
 import system
 import ./catalog_file
 import ./names
+import ./numbers { Number }
 import ./report { Report }
 import ./rulings { Rulings }
 import ./rulings_file
 import ./sheets { InvalidSheet }
 import ./store
 import ./survey { Survey }
+import ./verdicts
+import ./views { ImageId }
 
 // The survey changes nothing.
 claim never uses files except [files.read]
@@ -26,7 +29,9 @@ data Options {
   rulings: cli.File?,  // settle names by the rulings in this CSV file
 }
 
-Options is cli.Cli { catalog as "CATALOG", store as "STORE" }
+Options is cli.Cli {
+  catalog as "CATALOG", store as "STORE", rulings as "--rulings FILE"
+}
 
 data InvalidRulings { problems: List<Text> }
 
@@ -35,18 +40,51 @@ pub fn take_survey(catalog: Path, top: Path, rulings_path: Path?, lists_views: B
     result.leftovers.has_unreadable() == store.has_failed_to_read()
   }
 
-  // Each name is judged by its own readings.
-  claim before Survey.add(_, path, _, readings) { readings == names.readings(path) }
+  claim never uses Survey.add except [take_name]
+  claim never uses Survey.add_ignored except [take_name]
 
   var survey = Survey.new(catalog_file.parse(io.read_text(catalog)))
-  var given = if rulings_path is some(file) { read_rulings(file, top) } else { Rulings.new([]) }
-  leftovers = store.walk(top, (path, image) => match given.apply(path) {
-    none => survey.add(path, image, names.readings(path))
-    some(:read_as(readings)) => survey.add(path, image, readings)
-    some(:ignored) => survey.add_ignored(image)
-  })
-
+  given = if rulings_path is some(file) { read_rulings(file, top) } else { Rulings.new([]) }
+  leftovers = store.walk(top, (path, image) => take_name(edit survey, given, path, image))
   Report { survey, rulings: given, leftovers, lists_views }
+}
+
+fn take_name(edit survey: Survey, given: Rulings, path: Str, image: ImageId) {
+  // Each name is judged by its ruling's readings, or by its own if no ruling decides it.
+  claim before Survey.add(_, name, _, readings) {
+    name == path and match given.decide(path) {
+      none => readings == names.readings(path)
+      some(decision) => decision.outcome is :read_as(ruled) and readings == ruled
+    }
+  }
+
+  // A ruled name takes nothing off the unphotographed list but what its ruling gives, and the
+  // objects of those parts.
+  claim if given.decide(path) is some(decision) {
+    every number: Number {
+      if survey.view_count(number) != (old survey).view_count(number) {
+        decision.outcome is :read_as(readings) and any shown: Number {
+          (number == shown or number == shown.object())
+            and any reading in readings { verdicts.shows(survey.catalog, reading, shown) }
+        }
+      }
+    }
+  }
+
+  // It's taken in just once, and goes unjudged only if it's counted under an ignore.
+  claim survey.name_count == (old survey).name_count + 1
+  claim Survey.add called == (given.decide(path)?.outcome is not some(:ignored))
+  claim every at: Int {
+    is_decider = given.decide(path) is some(decision) and decision.deciders.has(at)
+    survey.ruled_count(at) == (old survey).ruled_count(at) + Int(is_decider)
+  }
+
+  decision = given.decide(path) else return survey.add(path, image, names.readings(path))
+  survey.count_under(decision.deciders)
+  match decision.outcome {
+    :read_as(readings) => survey.add(path, image, readings)
+    :ignored => survey.add_ignored(image)
+  }
 }
 
 fn read_rulings(file: Path, top: Path) -> Rulings {

@@ -31,14 +31,23 @@ pub fn Pattern.read(text: Str) -> Pattern? {
 // Patterns that begin alike share a branch of this tree, so a folder can have thousands of them,
 // and a name is only tried against those that have matched so far. The first node is the root.
 pub type Patterns { nodes: List<Node> = [Node {}] }
+  claim not @nodes.is_empty() and every node in @nodes {
+    every branch in node.branches { 0 <= branch.node < @nodes.size }
+  }
 
 // `ids` has the patterns that end here.
 data Node { branches: List<Branch> = [], ids: List<Int> = [] }
 data Branch { piece: Piece, node: Int }
 
+pub spec fn Patterns.has(self, id: Int) -> Bool {
+  any node in @nodes { node.ids.has(id) }
+}
+
 pub fn Patterns.new() -> Patterns { Patterns {} }
 
 pub fn Patterns.add(edit self, pattern: Pattern, id: Int) {
+  claim every other: Int { @has(other) == (other == id or (old self).has(other)) }
+
   var node = 0
   for piece in pattern.pieces {
     if @nodes[node].branches.first_where(branch => branch.piece == piece) is some(branch) {
@@ -60,6 +69,8 @@ data Way { at: Int, number: Number }
 
 // Finds each way in which a pattern matches whole names at the end of the path, less its extension.
 pub fn Patterns.matches(self, path: Str) -> List<Match> {
+  claim every each in result { @has(each.id) }
+
   stem = path.cut_last('.').0.bytes
   var found = List<Match>()
   var ahead: List<(Int, List<Way>)> = [(0, from_each_name(stem))]
@@ -115,18 +126,37 @@ fn after_star(stem: [u8], ways: [Way]) -> List<Way> {
   reached.keys()
 }
 
+// Whether the value is written from `start` to `end`, with no digit on either side.
+spec fn is_whole_run(stem: [u8], start: Int, end: Int, value: Int) -> Bool {
+  0 <= start < end <= stem.size
+    and stem[start..end].parse_digits(10) == value
+    and (start == 0 or not stem[start - 1].is_digit())
+    and (end == stem.size or not stem[end].is_digit())
+}
+
 fn after_year(stem: [u8], way: Way) -> Way? {
+  claim if result is some(next) {
+    is_whole_run(stem, way.at, next.at, next.number.year) and next.at == way.at + 4
+  }
+
   (year, end) = try run_of_digits(stem, way.at)
   if end - way.at != 4 or not numbers.is_year(year) { return none }
   Way { at: end, number: Number { ..way.number, year } }
 }
 
 fn after_gift(stem: [u8], way: Way) -> Way? {
+  claim if result is some(next) { is_whole_run(stem, way.at, next.at, next.number.gift) }
+
   (gift, end) = try run_of_digits(stem, way.at)
   Way { at: end, number: Number { ..way.number, gift } }
 }
 
 fn after_item(stem: [u8], way: Way) -> Way? {
+  // So item 10 is never taken for item 1.
+  claim if result is some(next) {
+    any end in way.at..next.at + 1 { is_whole_run(stem, way.at, end, next.number.item) }
+  }
+
   (item, start) = try run_of_digits(stem, way.at)
   var end = start
   while stem.decode_char(end) is some((c, size)) and tokens.is_letter(c) { end += size }
@@ -137,6 +167,8 @@ fn after_item(stem: [u8], way: Way) -> Way? {
 
 // Returns the value and the end of the run of digits that begins here, if one does.
 fn run_of_digits(stem: [u8], start: Int) -> (Int, Int)? {
+  claim if result is some((value, end)) { is_whole_run(stem, start, end, value) }
+
   if start > 0 and stem[start - 1].is_digit() { return none }
   var end = start
   while end < stem.size and stem[end].is_digit() { end += 1 }

@@ -57,10 +57,17 @@ pub fn Report.as_csv(self) -> Text {
   claim result
     == "\u{feff}".bytes
       + @csv_table(Kind.all.filter(kind => kind is not :ruling))
-      + @findings(:ruling).flat_map(finding => ruling_line(row(:ruling, finding)).bytes)
+      + ruling_lines(@findings(:ruling))
 
-  var text = "\u{feff}{@csv_table(Kind.all.filter(kind => kind is not :ruling))}"
-  for finding in @findings(:ruling) { text.add(ruling_line(row(:ruling, finding))) }
+  text = "\u{feff}{@csv_table(Kind.all.filter(kind => kind is not :ruling))}"
+  text + ruling_lines(@findings(:ruling))
+}
+
+fn ruling_lines(findings: [Finding]) -> Text {
+  claim result == findings.flat_map(finding => ruling_line(row(:ruling, finding)).bytes)
+
+  var text = ""
+  for finding in findings { text.add(ruling_line(row(:ruling, finding))) }
   text
 }
 
@@ -68,7 +75,8 @@ pub fn Report.as_csv(self) -> Text {
 // ruling is given as written, unless a spreadsheet could find a formula in it.
 fn ruling_line(cells: [Text]) -> Text {
   require not cells.is_empty()
-  claim any for_people: Bool { csv.is_written_table(result, [cells], ',', for_people) }
+  claim csv.is_written_table(result, [cells], ',', true)
+    or csv.is_written_table(result, [cells], ',', false)
 
   guarded = line_by(csv.Writer.for_people(','), cells)
   if guarded.bytes.any(byte => byte is '\'' | '=' | ';') { return guarded }
@@ -76,7 +84,16 @@ fn ruling_line(cells: [Text]) -> Text {
 }
 
 fn line_by(take sheet: csv.Writer, cells: [Text]) -> Text {
+  proved require sheet.pending_text() == "" and not cells.is_empty()
+  claim csv.is_written_table(
+    result,
+    [cells],
+    (old sheet).separator_byte(),
+    (old sheet).escapes_formulas(),
+  )
+
   sheet.write_row(cells)
+  proof csv.written_table_grows(sheet.pending_text(), "", [cells], 0, sheet)
   sheet.take_text()
 }
 
@@ -217,7 +234,7 @@ fn Report.findings(self, kind: Kind) -> List<Finding> {
       @leftovers.skipped.map(each => Finding { path: each.path, detail: explain(each.reason) })
     :ruling => List.filled_by(
       @rulings.all.size,
-      at => about_ruling(@rulings.all[at], @rulings.name_counts[at]),
+      at => about_ruling(@rulings.all[at], @survey.ruled_count(at)),
     )
   }
 }

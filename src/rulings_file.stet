@@ -42,9 +42,24 @@ fn unescaped(cell: Str) -> Text {
 const kinds = `"ignore", numbers like 1987.12.3a + 1987.12.4 to 6, or a pattern that has {year}, {gift} and {item} once each`
 
 fn from_rows(rows: [Row]) -> List<Ruling> {
+  // No ruling is dropped or moved.
+  claim if succeeds {
+    result.size == rows.size and every at, row in rows {
+      result[at].path == row.path and result[at].text == row.text and result[at].kind == row.kind
+    }
+  }
+
   crowded = crowded_places(rows)
   var all = List<Ruling>(), problems = List<Text>()
-  for row in rows {
+  for at, row in rows {
+    invariant if problems.is_empty() {
+      all.size == at and every before, earlier in rows[..at] {
+        all[before].path == earlier.path
+          and all[before].text == earlier.text
+          and all[before].kind == earlier.kind
+      }
+    }
+
     if row.path.is_empty() {
       problems.push("line {row.line}: the ruling has no path")
     } else if row.kind is some(kind) {

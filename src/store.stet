@@ -109,11 +109,21 @@ fn Walk.visit_tree(
   claim not @leftovers.has_unreadable() or (old @leftovers).has_unreadable() or has_failed_to_read()
 
   if not @claim_folder(prefix, file_details.metadata_of(folder)) { return }
-  file_trees.walk_in(folder, entry => {
-    below = system.decode_file_name(entry.relative_path)
-    path = if prefix.is_empty() { below } else { "{prefix}/{below}" }
-    if is_housekeeping(file_name(path)) { :skip } else { @take_entry(top, entry, path, on_image) }
-  })
+  file_trees.walk_in(folder, entry => @take_or_pass_over(top, entry, prefix, on_image))
+}
+
+fn Walk.take_or_pass_over(
+  edit self,
+  top: Path,
+  entry: file_trees.WalkEntry,
+  prefix: Str,
+  on_image: fn(Str, ImageId),
+) -> file_trees.WalkAction {
+  claim @leftovers.has_unreadable() == ((old @leftovers).has_unreadable() or has_failed_to_read())
+
+  below = system.decode_file_name(entry.relative_path)
+  path = if prefix.is_empty() { below } else { "{prefix}/{below}" }
+  if is_housekeeping(file_name(path)) { :skip } else { @take_entry(top, entry, path, on_image) }
 }
 
 fn Walk.take_entry(

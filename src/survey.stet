@@ -14,6 +14,7 @@ pub type Survey {
   pub readonly unknown: List<NameReadings> = [],
   pub readonly ambiguous: List<NameReadings> = [],
   pub readonly unnumbered: List<Text> = [],
+  ruled_counts: Map<Int, Int> = Map(),
 }
 
 pub fn Survey.new(take catalog: Catalog) -> Survey {
@@ -130,6 +131,19 @@ pub fn Survey.add_ignored(edit self, image: ImageId) {
 
   @images.add(image)
   @name_count += 1
+}
+
+// How many names the ruling at this position has decided.
+pub fn Survey.ruled_count(self, ruling: Int) -> Int { @ruled_counts.get(ruling) else 0 }
+
+// Counts one more name under each of these rulings.
+pub fn Survey.count_under(edit self, rulings: [Int]) {
+  claim identical(self, Survey { ..old self, ruled_counts: @ruled_counts })
+  claim every ruling: Int {
+    @ruled_count(ruling) == (old self).ruled_count(ruling) + rulings.count(each => each == ruling)
+  }
+
+  for ruling in rulings { @ruled_counts.get_or_insert(ruling, 0) += 1 }
 }
 
 fn with_their_objects(shown: Set<Number>) -> List<Number> {
