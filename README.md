@@ -7,11 +7,12 @@ reading. It runs on Linux, opens no image and changes nothing.
 
 Build it with `stet release -o out/photosurvey`.
 
-    photosurvey [--views] [--csv] CATALOG STORE
+    photosurvey [--views] [--csv] [--rulings FILE] CATALOG STORE
 
 `--views` also lists what has been photographed, with its number of views, and `--csv` writes one
-table for a spreadsheet. The exit code is 0 after a complete survey, whatever it found, 1 if some of
-the store couldn't be reached or read, and 2 if there's no report.
+table for a spreadsheet. `--rulings` settles names without renaming them. The exit code is 0 after a
+complete survey, whatever it found, 1 if some of the store couldn't be reached or read, and 2 if
+there's no report.
 
 ## An example
 
@@ -88,10 +89,11 @@ A number in any other form, or one that's listed twice, stops the survey, and ea
 | `L1987.12.3` | perhaps a loan's number, so never credited |
 
 A reading that covers nothing in the catalog is ruled out. If those that are left differ, the name
-is ambiguous and gives no credit until it's renamed. If a path has numbers that are written in full,
-and they're all ruled out, then no shorter form gets credit. So `1987.12/01_1987.12.77` is ambiguous
-if item 1 is listed, whether item 77 is or not. A picture of a part counts for its object too, but a
-picture of an object counts for none of its parts. NOTES.md has the finer rules.
+is ambiguous and gives no credit until it's renamed or ruled on. If a path has numbers that are
+written in full, and they're all ruled out, then no shorter form gets credit. So
+`1987.12/01_1987.12.77` is ambiguous if item 1 is listed, whether item 77 is or not. A picture of a
+part counts for its object too, but a picture of an object counts for none of its parts. NOTES.md has
+the finer rules.
 
 A date has four, two and two digits, with the same separator twice or none, and is a real day from
 1990 on. With dots and no leading zero, as in `2019.11.12`, it's the catalog's own spelling, and is
@@ -116,9 +118,45 @@ that the survey can't follow to its end. A link to something missing inside the 
 broken, and the survey is still complete. A link to an empty folder outside the store is unreadable,
 since a mount point looks like that while its disk is away.
 
+## Rulings
+
+The rulings are a CSV file, read as the catalog is, with the columns `path` and `ruling`. Other
+columns and blank rulings are passed over, so the CSV report with a column added will do. A path is an
+image's or a folder's, as the report prints it. It may end in `/`, and `.` is the whole store.
+
+```csv
+path,ruling
+events,ignore
+IMG_0042.jpg,1987.12.1 to 2 + 1987.12.3b
+scans,{year}.{gift}/{item}_*
+```
+
+| Ruling | What it does |
+|-|-|
+| `ignore`, in any case | The names give no credit and aren't listed. The totals still count them |
+| Numbers, as in the catalog or like `1987.12.1 to 5`, with `+` between them | Together they're each name's one reading |
+| A pattern that has `{year}`, `{gift}` and `{item}` once each | Each way in which it matches gives a reading |
+
+A pattern has to match whole names at the end of the image's path, less its extension, and may reach
+above the ruled folder. A field takes a whole run of digits, four for a year. `{item}` also takes all
+the letters attached after it, which have to name one part. `*` matches any text without a `/`, or
+none, and anything else matches itself.
+
+The nearest ruling that applies decides a name: its own, and then its folders', from the innermost
+out. A pattern applies only if it matches. A path may have several patterns, whose readings are
+rivals. A ruled name has only its ruling's readings, so nothing in it is taken for a date, a label, a
+shorter form or a folder for several things. The catalog judges those readings as usual. Another link
+to the same image is judged by its own name, and rulings don't change what's read or "Not counted".
+
+The report's last section gives each ruling with the number of names that it decided, or `(unused)`.
+Look there for a path that's misspelled or has moved. There's no report if the file can't be read, a
+ruling has no path or is of no known kind, or a path has two rulings that aren't both patterns. Each
+such line is named.
+
 ## What can still give false credit
 
-In each of these cases, something may come off the unphotographed list with nothing reported.
+In each of these cases, something may come off the unphotographed list with nothing reported. A ruling
+undoes any of them.
 
 | Limit | Example |
 |-|-|
@@ -145,7 +183,7 @@ given.
   for any numbers and letters. That's proved for rows in lower case with no spaces, whose gift and
   item are padded alike.
 
-**A path's readings:**
+**A path's readings,** if no ruling decides it:
 - A name such as `1987_012_010`, `1987.12.3b`, `1987.12.3a-c` or `1987.12.1 to 10` has exactly the one
   reading that it spells, in any folder. So item 1 isn't read as item 10, and a range has the ends
   that were written. That holds for any year, any numbers of up to seven digits with their padding,
@@ -180,25 +218,40 @@ proved never to split a run of digits.
 - If any readings are marked as written in full, the name gives no credit unless one of those fits.
   If that one is doubtful, its first object has to be listed too.
 - An image adds one view at most to an object or a part, under however many names it's found.
-- Every name that the survey takes in gives credit or is reported. An ambiguous name, an unknown
-  one and one with no number each go in their own list. A name that gives credit is also reported if
-  the reading that it's credited by has something unlisted.
+- Every name that the survey takes in gives credit, is reported, or is counted under an `ignore`. An
+  ambiguous name, an unknown one and one with no number each go in their own list. A name that gives
+  credit is also reported if the reading that it's credited by has something unlisted.
+
+**Rulings,** once each row's path and kind have been read:
+- None is dropped, and they keep the file's order.
+- A name is decided only by rulings on itself, on one of its folders or on the whole store, and never
+  if a nearer `ignore` or numbers apply. An `ignore` or numbers leave no name below them undecided.
+- An ignored name gives no credit, and numbers are a name's one reading. A ruled name credits only
+  what its ruling's readings cover in the catalog, and the objects of those parts. Every other name is
+  judged by the readings that it has without rulings.
+- A name is counted once under each ruling that decides it, and under no other.
+- The step that reads a pattern's field takes a whole run of digits, and four for a year. The rest of
+  matching is only tested.
 
 **The report:**
 - The list of what's unphotographed has exactly the catalog's entries that have no view.
-- The text has a line for each of those, and for each reported name and skipped path, which begins
-  with its number or path. Each heading counts its lines, and the totals count the objects and parts
-  with no view. The CSV has a row for each of the same things. That report is what's printed.
-- The survey is incomplete exactly when a look at the store failed, a folder couldn't be listed, or
-  a link to nothing was followed and not found to end in the store. The text then ends with the
-  warning, and the exit code is 1, or 2 if there's no whole report.
+- The text has a line for each of those, and for each reported name, skipped path and ruling, which
+  begins with its number or path. Each heading counts its lines, and the totals count the objects and
+  parts with no view. The CSV has a row for each of the same things. That report is what's printed.
+- The survey is incomplete exactly when a look at the store failed, a folder couldn't be listed, a
+  link to nothing was followed and not found to end in the store, or a link was found to lead to an
+  empty folder outside it. The text then ends with the warning, and the exit code is 1, or 2 if
+  there's no whole report.
 
 ### Only tested
 
-- Splitting the catalog file into rows and cells.
+- Splitting the catalog and the rulings into rows and cells.
+- Reading a ruling's path, numbers or pattern, and which files of rulings are refused.
+- Which names a pattern matches, and so whether a nearer pattern applies, what readings it gives, and
+  their order.
 - Recognizing dates, captions, loans and labels that could be parts, keeping `b&w` and `x-ray` in one
   piece, and dashes and spaces beyond ASCII.
-- Which year or gift a folder's name gives, and the rival that a folder further out gives.
+- Which year or gift a folder's name gives, and the rivals that folders further out give.
 - That each range or list in a folder is marked as one, and which readings are marked as written in
   full, outside the usual forms.
 - That a second number's year or gift isn't taken for an item. The proofs say only that an item is
@@ -207,16 +260,20 @@ proved never to split a run of digits.
   past z, capitals, and ranges that end in a whole number.
 - That the walk finds every image, follows links and hands each name to the survey, and which names
   it takes for images or passes over.
-- That each link to nothing is followed, and whether it ends in the store.
+- That each link to nothing is followed, and whether it ends in the store. The same goes for whether
+  a linked folder is empty and outside it.
 - The report's wording, which readings it gives for a name, how a number is printed, and what follows
   the number or the path on a line.
 
-The tests compare whole surveys, as text and as CSV, with a model of the photographers, try every
-date from 1990 to 2099, fail each of a survey's file calls in turn, and run the built program on real
-links and on 100,000 objects. A million objects with two parts each and 500,000 names took 4 seconds
-and 800 MB.
+The tests compare whole surveys, as text and as CSV, with a model of the photographers, and
+rulings and patterns with models of their own. They try every date from 1990 to 2099, fail each of a
+survey's file calls in turn, and run the built program on real links, on 100,000 objects and on
+100,000 rulings. A million objects with two parts each and 500,000 names took 6 seconds and 800 MB.
+With 100,000 rulings they took 7 seconds and 900 MB, or 1.2 GB if all were long patterns. The
+time grows with the ways in which patterns match: `*{year}*{gift}*{item}*` took 4 seconds on one name
+that was made of 74 numbers.
 
 ### Checked by the compiler, or at run time
 
 The compiler checks that the program's only use of files is to read them. At run time, the limits in
-package.stet let it read only the catalog, the store and `MORE_IMAGES`, and write no file.
+package.stet let it read only the catalog, the rulings, the store and `MORE_IMAGES`, and write no file.
