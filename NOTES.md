@@ -95,7 +95,8 @@ Rules 8, 10 and 11 are about the names that no ruling decides.
   `1987.12.3ab, 3 of 3` is judged as `1987.12.3ab` is.
 - A date beside a number is ignored. A date alone is ambiguous if the catalog has that number, and
   unknown if it doesn't.
-- For an unknown name, the report shows the readings that are nearest to the catalog's years.
+- For an unknown name, ruled or not, the report shows the readings that are nearest to the catalog's
+  years.
 - With `--views`, a title of more than 60 characters puts its own count out of line, and no other.
 - An image is a regular file that isn't empty, and has one of the extensions in src/store.stet.
 - A copy of an image is another view. Only links are merged.
@@ -113,7 +114,7 @@ Rules 8, 10 and 11 are about the names that no ruling decides.
 
 ### Rulings
 - A ruling's path loses the `'` that the CSV report puts before a `=` or the like. It also loses any
-  spaces around it, unless the store has something of just that name.
+  spaces around it, unless the store has something of just that name, or can't be asked.
 - Paths and a pattern's own text are matched exactly, capitals and Unicode's dashes included. So
   `./events` and `/` name nothing, and are unused. A path whose folder is surveyed under another name
   is unused too.
