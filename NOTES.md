@@ -4,31 +4,33 @@
 These are decisions that the owner may want to change. Where there was a choice, the survey would
 rather list a photographed object as missing than the other way around.
 
-- **Should a ruling tell apart two names that the report prints alike?** A control character or a byte
-  that isn't UTF-8 is printed as U+FFFD, and a ruling's path is the printed one. So if two paths differ
-  only there, one ruling decides both, and its count shows that.
-- **Is a mount point with a stray file in it a disk that's away?** Only a folder with nothing at all in
-  it is taken for one, since a mounted disk may have just `lost+found`. So a `.keep` or a `.DS_Store`
-  left in the mount point lets the survey pass for complete.
+- **With `--only`, does a number in a name's path count as one on its line?** Only the readings after
+  the colon do, since they're what's unknown or in doubt. So `1987.12.1+1990.1.9.jpg: 1990.1.9` is
+  listed for 1990, and for 1987 it just credits 1987.12.1.
 
 ## Rules that must always hold
 1. Item one is never confused with item ten, however the number is separated or padded.
 2. A range covers exactly the parts that the catalog lists within it, however its end is written.
 3. An ambiguous name gives no object credit for a photograph.
 4. Several links to one image count as a single view.
-5. An object or a part is listed as unphotographed exactly when no image is credited to it.
+5. An object or a part is listed as unphotographed exactly when no image is credited to it, and it's
+   in the year or gift of any `--only`.
 6. If some of the store couldn't be reached or read, the survey says so, and doesn't pass for
    complete.
 7. The survey never changes the image store or the catalog.
 8. What's taken for a date, a label or a caption never takes an object or a part off the
    unphotographed list.
 9. Nothing is dropped in silence. Every ruling is in the report, and every name of an image gives
-   credit, is in one of the report's lists, or is counted under an `ignore`.
+   credit, is in one of the report's lists, or is counted under an `ignore`. With `--only`, the credit
+   has to be in that year or gift, and every other name is counted as left out.
 10. No object or part comes off the unphotographed list just because a picture is in a folder that's
     named for several.
 11. A shorter form never gets credit because the catalog lacks the number that's written in full.
 12. A name that a ruling decides credits only what that ruling gives. Every other name is judged just
     as it is without rulings.
+13. With `--only`, the lists of objects and parts have nothing from outside that year or gift.
+14. `--only` changes what's reported, and never how a name is judged. Without it, nothing is left out.
+15. A mistyped year or gift never looks finished: there's no report if the catalog lists nothing there.
 
 Rules 8, 10 and 11 are about the names that no ruling decides.
 
@@ -111,6 +113,7 @@ Rules 8, 10 and 11 are about the names that no ruling decides.
 - A loop of links makes the survey incomplete.
 - A link to an empty folder outside the store is unreadable, even if the folder is really empty. An
   empty folder that's met while walking another disk isn't, and nor is a link to one in the store.
+  A folder with anything at all in it isn't empty, since a mounted disk may have just `lost+found`.
 
 ### Rulings
 - A ruling's path loses the `'` that the CSV report puts before a `=` or the like. It also loses any
@@ -118,6 +121,8 @@ Rules 8, 10 and 11 are about the names that no ruling decides.
 - Paths and a pattern's own text are matched exactly, capitals and Unicode's dashes included. So
   `./events` and `/` name nothing, and are unused. A path whose folder is surveyed under another name
   is unused too.
+- A control character or a byte that isn't UTF-8 is printed as U+FFFD, and a ruling's path is the
+  printed one. So if two paths differ only there, one ruling decides both, and its count shows that.
 - A range in a ruling has to end later than it begins, and a range of items has no parts.
 - A ruling's numbers are reported in numerical order, once each, however they were written.
 - `{year}` takes only the years from 1600 to 2099. `{item}` takes a part's letters in either case, and
@@ -126,3 +131,11 @@ Rules 8, 10 and 11 are about the names that no ruling decides.
 - A pattern that matches decides the name and counts it, even if the catalog rules its reading out.
 - If a path's rulings clash, all of their lines are named. A file that isn't valid CSV is refused at
   its first fault, as a catalog is.
+
+### One year or one gift
+- The value of `--only` has only digits and its dot, so a space, a sign or another separator is refused.
+- A name's line is the one that the whole survey would give it, with its readings from other years and
+  gifts. A reading that the line doesn't show can't get it listed, so an unknown `87.12.44` that's shown
+  as 1887.12.44 is left out of 1987.
+- Names are counted as left out, and not images, so each link counts.
+- A path that couldn't be read makes the survey incomplete, whatever year or gift it's named for.
