@@ -118,6 +118,9 @@ that the survey can't follow to its end. A link to something missing inside the 
 broken, and the survey is still complete. A link to an empty folder outside the store is unreadable,
 since a mount point looks like that while its disk is away.
 
+**Keep mount points empty.** One with a stray file in it, even a `.keep` or a `.DS_Store`, passes for a
+mounted disk. The survey then looks complete, and lists what's on that disk as unphotographed.
+
 ## Rulings
 
 The rulings are a CSV file, read as the catalog is, with the columns `path` and `ruling`. Other
