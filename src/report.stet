@@ -2,7 +2,7 @@
 import csv
 import printf
 import unicode
-import ./catalog { Catalog, Entry }
+import ./catalog { Entry }
 import ./numbers
 import ./rulings { Ruling, Rulings }
 import ./store { Leftovers, Reason }
@@ -227,7 +227,7 @@ fn Report.findings(self, kind: Kind) -> List<Finding> {
   match kind {
     :photographed => if @lists_views { photographed(@survey) } else { [] }
     :unphotographed => @survey.unphotographed().map(entry => about_entry(entry, ""))
-    :unknown => @survey.unknown.map(name => about_name(likeliest(name, @survey.catalog)))
+    :unknown => @survey.unknown.map(name => about_name(name))
     :ambiguous => @survey.ambiguous.map(name => about_name(name))
     :unnumbered => @survey.unnumbered.map(path => Finding { path })
     :skipped =>
@@ -272,22 +272,6 @@ fn about_name(name: NameReadings) -> Finding {
 fn about_ruling(ruling: Ruling, name_count: Int) -> Finding {
   usage = if name_count == 0 { "unused" } else { name_count.with_noun("name", "names") }
   Finding { path: ruling.path, detail: "{printf.replace_control_chars(ruling.text)} ({usage})" }
-}
-
-// An unknown 87.12.3 has a reading for each century, and only those nearest to the museum's years
-// are worth showing.
-fn likeliest(name: NameReadings, catalog: Catalog) -> NameReadings {
-  nearest = name.readings.map(reading => years_outside(catalog, reading)).min()
-  NameReadings {
-    ..name,
-    readings: name.readings.filter(reading => years_outside(catalog, reading) == nearest),
-  }
-}
-
-fn years_outside(catalog: Catalog, reading: Reading) -> Int {
-  (some(first), some(last)) = (catalog.entries.first(), catalog.entries.last()) else return 0
-  year = reading.spans[0].year
-  max(0, max(first.number.year - year, year - last.number.year))
 }
 
 fn describe(reading: Reading) -> Text {

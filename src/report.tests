@@ -1,3 +1,4 @@
+import ./catalog { Catalog }
 import ./views { ImageId }
 
 fn text_with_titles(titles: [Text]) -> Text {

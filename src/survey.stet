@@ -111,7 +111,7 @@ pub fn Survey.add(edit self, path: Str, image: ImageId, readings: [Reading]) {
   @name_count += 1
   match verdicts.judge(@catalog, readings) {
     :no_number => @unnumbered.push(path)
-    :unknown(tried) => @unknown.push(NameReadings { path, readings: tried })
+    :unknown(tried) => @unknown.push(NameReadings { path, readings: likeliest(@catalog, tried) })
     :ambiguous(rivals) => @ambiguous.push(NameReadings { path, readings: rivals })
     :clear(shown, unlisted) => {
       @views.add_all(with_their_objects(shown), image)
@@ -120,6 +120,19 @@ pub fn Survey.add(edit self, path: Str, image: ImageId, readings: [Reading]) {
       }
     }
   }
+}
+
+// An unknown 87.12.3 has a reading for each century, and only those nearest to the museum's years
+// are worth showing.
+fn likeliest(catalog: Catalog, readings: [Reading]) -> List<Reading> {
+  nearest = readings.map(reading => years_outside(catalog, reading)).min()
+  readings.filter(reading => years_outside(catalog, reading) == nearest)
+}
+
+fn years_outside(catalog: Catalog, reading: Reading) -> Int {
+  (some(first), some(last)) = (catalog.entries.first(), catalog.entries.last()) else return 0
+  year = reading.spans[0].year
+  max(0, max(first.number.year - year, year - last.number.year))
 }
 
 // Takes in a name that only the totals count.
