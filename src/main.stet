@@ -5,12 +5,14 @@
 import cli
 import io
 import system
+import ./catalog { Catalog }
 import ./catalog_file
 import ./names
 import ./numbers { Number }
 import ./report { Report }
 import ./rulings { Rulings }
 import ./rulings_file
+import ./scopes { Scope }
 import ./sheets { InvalidSheet }
 import ./store
 import ./survey { Survey }
@@ -27,15 +29,23 @@ data Options {
   views: Bool,         // also list what has been photographed, with its number of views
   csv: Bool,           // write the report as one table, for a spreadsheet
   rulings: cli.File?,  // settle names by the rulings in this CSV file
+  only: cli.AnyText?,  // survey just this year or gift, such as 1987 or 1987.12
 }
 
 Options is cli.Cli {
-  catalog as "CATALOG", store as "STORE", rulings as "--rulings FILE"
+  catalog as "CATALOG", store as "STORE", rulings as "--rulings FILE", only as "--only YEAR[.GIFT]"
 }
 
 data InvalidRulings { problems: List<Text> }
+data InvalidScope { problem: Text }
 
-pub fn take_survey(catalog: Path, top: Path, rulings_path: Path?, lists_views: Bool) -> Report {
+pub fn take_survey(
+  catalog_path: Path,
+  top: Path,
+  rulings_path: Path?,
+  lists_views: Bool,
+  only: Text? = none,
+) -> Report {
   claim if succeeds {
     result.leftovers.has_unreadable() == store.has_failed_to_read()
   }
@@ -43,7 +53,9 @@ pub fn take_survey(catalog: Path, top: Path, rulings_path: Path?, lists_views: B
   claim never uses Survey.add except [take_name]
   claim never uses Survey.add_ignored except [take_name]
 
-  var survey = Survey.new(catalog_file.parse(io.read_text(catalog)))
+  listed = catalog_file.parse(io.read_text(catalog_path))
+  scope = if only is some(written) { read_scope(written, listed) } else { Scope.everything }
+  var survey = Survey.new(listed, scope)
   given = if rulings_path is some(file) { read_rulings(file, top) } else { Rulings.new([]) }
   leftovers = store.walk(top, (path, image) => take_name(edit survey, given, path, image))
   Report { survey, rulings: given, leftovers, lists_views }
@@ -87,6 +99,18 @@ fn take_name(edit survey: Survey, given: Rulings, path: Str, image: ImageId) {
   }
 }
 
+fn read_scope(written: Str, listed: Catalog) -> Scope {
+  scope = Scope.read(written) else fail InvalidScope {
+    problem: "\"{written}\" isn't a year like 1987 or a gift like 1987.12",
+  }
+
+  if not listed.entries.any(entry => scope.has(entry.number)) {
+    fail InvalidScope { problem: "the catalog lists nothing in {written}" }
+  }
+
+  scope
+}
+
 fn read_rulings(file: Path, top: Path) -> Rulings {
   rulings_file.parse(io.read_text(file), path => store.may_have(top, path)) catch InvalidSheet(e) {
     fail InvalidRulings { problems: e.problems.map(problem => "{file.display()}: {problem}") }
@@ -126,6 +150,7 @@ fn main() -> u8 {
     options.store.path(),
     options.rulings?.path(),
     options.views,
+    options.only?.text(),
   ) catch failure {
     match failure {
       io.Error(e) => complain(e.unquoted())
@@ -133,6 +158,7 @@ fn main() -> u8 {
         complain("{options.catalog.text()}: {problem}")
       }
       InvalidRulings(e) => for problem in e.problems { complain(problem) }
+      InvalidScope(e) => complain("--only: {e.problem}")
     }
 
     return 2

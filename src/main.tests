@@ -1026,3 +1026,61 @@ test "a ruling can't forge a line of the report" with scenarios {
   expect ruled_survey(six_entries, rulings, ["a.jpg"]).stdout
     .contains("Rulings (1)\n  a\u{fffd}b: \{year}\u{fffd}\{gift}\u{fffd}\{item} (unused)\n")
 }
+
+const four_gifts = """
+  number,title
+  1987.1.1,Fan
+  1987.1.2,Comb
+  1987.10.1,Clock
+  1987.12.1,Sampler
+  1987.12.2,Cup
+  1987.12.3,Teapot
+  1987.12.3a,Pot
+  1987.12.3b,Lid
+  1990.1.1,Quilt
+  1990.1.2,Chair
+  """
+
+fn survey_with(options: Str, images: [Str], catalog: Str = four_gifts) -> CommandResult {
+  var outcome = CommandResult {}
+  scenarios.run(main, autostart: false, files: [("catalog.csv", catalog)], () => {
+    for path in images { write_file("store/{path}", "pixels") }
+    outcome = run_command("{options} catalog.csv store")
+  })
+
+  outcome
+}
+
+test "--only limits the objects and parts, and their totals" with scenarios {
+  report = survey_with("--views --only 1987.12", ["1987.1.1.jpg", "1987.12.3a.jpg"]).stdout
+  expect report.starts_with("""
+    Photographed (2)
+      1987.12.3   Teapot  1 view
+      1987.12.3a  Pot     1 view
+
+    Unphotographed (3)
+      1987.12.1   Sampler
+      1987.12.2   Cup
+      1987.12.3b  Lid
+
+
+    """)
+  expect report.contains("\nUnphotographed: 2 of 3 objects, and 1 of 2 parts.\n")
+}
+
+test "there's no report on a year or a gift that the catalog lacks" with scenarios {
+  value = each("1987.13", "1987.013", "1990.12", "1988", "0000")
+  expect survey_with("--only {value}", ["1987.13.1.jpg"])
+    == refusal("--only: the catalog lists nothing in {value}")
+}
+
+test "there's no report if --only is given neither a year nor a gift" with scenarios {
+  value = each("1987.12.3", "87", "1987.", "1987-12", "-x", "--csv")
+  expect survey_with("--only {value}", ["1987.12.3.jpg"])
+    == refusal("--only: \"{value}\" isn't a year like 1987 or a gift like 1987.12")
+}
+
+test "an empty value for --only isn't taken for the whole catalog" with scenarios {
+  expect survey_with("--only=", ["1987.12.3.jpg"])
+    == refusal("--only: \"\" isn't a year like 1987 or a gift like 1987.12")
+}

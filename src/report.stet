@@ -208,14 +208,18 @@ fn Report.findings(self, kind: Kind) -> List<Finding> {
     :photographed => are_about(
       result,
       if @lists_views {
-        @survey.catalog.entries.filter(entry => @survey.view_count(entry.number) > 0)
+        @survey.catalog.entries.filter(
+          entry => @survey.scope.has(entry.number) and @survey.view_count(entry.number) > 0
+        )
       } else {
         []
       },
     )
     :unphotographed => are_about(
       result,
-      @survey.catalog.entries.filter(entry => @survey.view_count(entry.number) == 0),
+      @survey.catalog.entries.filter(
+        entry => @survey.scope.has(entry.number) and @survey.view_count(entry.number) == 0
+      ),
     )
     :unknown => result.map(finding => finding.path) == @survey.unknown.map(name => name.path)
     :ambiguous => result.map(finding => finding.path) == @survey.ambiguous.map(name => name.path)
@@ -248,7 +252,7 @@ spec fn are_about(findings: [Finding], entries: [Entry]) -> Bool {
 fn photographed(survey: Survey) -> List<Finding> {
   claim result
     == survey.catalog.entries
-      .filter(entry => survey.view_count(entry.number) > 0)
+      .filter(entry => survey.scope.has(entry.number) and survey.view_count(entry.number) > 0)
       .map(entry => Finding {
         number: "{entry.number}",
         title: entry.title,
@@ -256,6 +260,7 @@ fn photographed(survey: Survey) -> List<Finding> {
       })
 
   survey.catalog.entries.filter_map(entry => {
+    if not survey.scope.has(entry.number) { return none }
     count = survey.view_count(entry.number)
     if count == 0 { none } else { about_entry(entry, count.with_noun("view", "views")) }
   })
@@ -294,8 +299,9 @@ data Tally { missing: Int, listed: Int }
 
 // Counts the objects, and then the parts.
 fn tallies(survey: Survey) -> (Tally, Tally) {
-  spec objects = survey.catalog.entries.filter(entry => entry.number.part == 0)
-  spec parts = survey.catalog.entries.filter(entry => entry.number.part > 0)
+  spec wanted = survey.catalog.entries.filter(entry => survey.scope.has(entry.number))
+  spec objects = wanted.filter(entry => entry.number.part == 0)
+  spec parts = wanted.filter(entry => entry.number.part > 0)
   claim (result.0.listed, result.1.listed) == (objects.size, parts.size)
   claim result.0.missing == objects.count(entry => survey.view_count(entry.number) == 0)
   claim result.1.missing == parts.count(entry => survey.view_count(entry.number) == 0)
@@ -303,14 +309,16 @@ fn tallies(survey: Survey) -> (Tally, Tally) {
   missing = survey.unphotographed()
   whole = Tally {
     missing: missing.count(entry => is_object(entry)),
-    listed: survey.catalog.entries.count(entry => is_object(entry)),
+    listed: survey.catalog.entries.count(
+      entry => survey.scope.has(entry.number) and is_object(entry)
+    ),
   }
 
   (
     whole,
     Tally {
       missing: missing.size - whole.missing,
-      listed: survey.catalog.entries.size - whole.listed,
+      listed: survey.catalog.entries.count(entry => survey.scope.has(entry.number)) - whole.listed,
     },
   )
 }

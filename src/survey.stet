@@ -1,13 +1,15 @@
 // Keeps count of the views of each object and part, and of the names that need a person's eye.
 import ./catalog { Catalog, Entry }
 import ./numbers { Number, Span }
+import ./scopes { Scope }
 import ./verdicts { Reading }
 import ./views { ImageId, Views }
 
 pub data NameReadings { path: Text, readings: List<Reading> }
 
 pub type Survey {
-  pub readonly catalog: Catalog,
+  pub readonly catalog: Catalog,  // Names are judged by all of it, whatever the scope.
+  pub readonly scope: Scope,
   views: Views = Views.new(),
   pub readonly images: Set<ImageId> = Set(),
   pub readonly name_count: Int = 0,
@@ -17,10 +19,10 @@ pub type Survey {
   ruled_counts: Map<Int, Int> = Map(),
 }
 
-pub fn Survey.new(take catalog: Catalog) -> Survey {
+pub fn Survey.new(take catalog: Catalog, scope: Scope = :everything) -> Survey {
   claim every number: Number { result.view_count(number) == 0 }
 
-  Survey { catalog }
+  Survey { catalog, scope }
 }
 
 pub spec fn Survey.has_view(self, number: Number, image: ImageId) -> Bool {
@@ -172,8 +174,9 @@ pub fn Survey.unphotographed(self) -> List<Entry> {
   claim every entry: Entry {
     result.has(entry)
       == (@catalog.entries.has(entry)
+        and @scope.has(entry.number)
         and every image: ImageId { not @has_view(entry.number, image) })
   }
 
-  @catalog.entries.filter(entry => @view_count(entry.number) == 0)
+  @catalog.entries.filter(entry => @scope.has(entry.number) and @view_count(entry.number) == 0)
 }
