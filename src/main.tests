@@ -1068,6 +1068,149 @@ test "--only limits the objects and parts, and their totals" with scenarios {
   expect report.contains("\nUnphotographed: 2 of 3 objects, and 1 of 2 parts.\n")
 }
 
+const seven_images: List<Text> = [
+  "1987.1.1.jpg", "1987.12.1-2.jpg", "1987.12.3a.jpg", "1987.12.44.jpg", "1990.1.1-2.jpg",
+  "1990.1.9.jpg", "IMG_0042.jpg",
+]
+
+test "--only limits the report to a gift" with scenarios {
+  expect survey_with("--views --only 1987.12", seven_images) == CommandResult {
+    stdout: """
+      Photographed (2)
+        1987.12.3   Teapot  1 view
+        1987.12.3a  Pot     1 view
+
+      Unphotographed (3)
+        1987.12.1   Sampler
+        1987.12.2   Cup
+        1987.12.3b  Lid
+
+      Images of unknown objects (1)
+        1987.12.44.jpg: 1987.12.44
+
+      Names with more than one reading (1)
+        1987.12.1-2.jpg: 1987.12.1, or 1987.12.1 to 2 (unless the hyphen numbers a view)
+
+      Images with no number (1)
+        IMG_0042.jpg
+
+      Only 1987.12 (3 names left out)
+      Unphotographed: 2 of 3 objects, and 1 of 2 parts.
+      The store has 7 images under 7 names, and 0 other files.
+
+      """,
+  }
+}
+
+test "--only limits the report to a year" with scenarios {
+  expect survey_with("--only 1987", seven_images) == CommandResult {
+    stdout: """
+      Unphotographed (5)
+        1987.1.2    Comb
+        1987.10.1   Clock
+        1987.12.1   Sampler
+        1987.12.2   Cup
+        1987.12.3b  Lid
+
+      Images of unknown objects (1)
+        1987.12.44.jpg: 1987.12.44
+
+      Names with more than one reading (1)
+        1987.12.1-2.jpg: 1987.12.1, or 1987.12.1 to 2 (unless the hyphen numbers a view)
+
+      Images with no number (1)
+        IMG_0042.jpg
+
+      Only 1987 (2 names left out)
+      Unphotographed: 4 of 6 objects, and 1 of 2 parts.
+      The store has 7 images under 7 names, and 0 other files.
+
+      """,
+  }
+}
+
+test "a padded gift one isn't gift ten or twelve" with scenarios {
+  images: List<Str> = ["1987/1_2.tif", "1987.10.1.jpg", "1987.12.44.jpg"]
+  expect survey_with("--views --only 1987.001", images) == CommandResult {
+    stdout: """
+      Photographed (1)
+        1987.1.2  Comb  1 view
+
+      Unphotographed (1)
+        1987.1.1  Fan
+
+      Only 1987.1 (2 names left out)
+      Unphotographed: 1 of 2 objects, and 0 of 0 parts.
+      The store has 3 images under 3 names, and 0 other files.
+
+      """,
+  }
+}
+
+test "a finished gift has just its totals" with scenarios {
+  expect survey_with("--only 1987.10", ["1987.10.1.jpg"]) == CommandResult {
+    stdout: """
+      Only 1987.10 (0 names left out)
+      Unphotographed: 0 of 1 object, and 0 of 0 parts.
+      The store has 1 image under 1 name, and 0 other files.
+
+      """,
+  }
+}
+
+test "--only keeps the rulings and the skipped paths, and leaves out no ignored name"
+    with scenarios {
+  files: List<(Str, [u8])> = [
+    ("catalog.csv", four_gifts),
+    ("rulings.csv", "path,ruling\nevents,ignore\nIMG_0042.jpg,1990.1.2\nIMG_0043.jpg,1987.12.1\n"),
+    ("store/IMG_0042.jpg", "pixels"),
+    ("store/IMG_0043.jpg", "pixels"),
+    ("store/events/1990.1.1.jpg", "pixels"),
+    ("store/events/party.jpg", "pixels"),
+    ("store/1987.1.1.jpg", ""),
+  ]
+  scenarios.run(main, autostart: false, files: files, () => {
+    outcome = run_command("--views --only 1990 --rulings rulings.csv catalog.csv store")
+    expect outcome == CommandResult {
+      stdout: """
+        Photographed (1)
+          1990.1.2  Chair  1 view
+
+        Unphotographed (1)
+          1990.1.1  Quilt
+
+        Not counted (1)
+          1987.1.1.jpg: an empty file
+
+        Rulings (3)
+          events: ignore (2 names)
+          IMG_0042.jpg: 1990.1.2 (1 name)
+          IMG_0043.jpg: 1987.12.1 (1 name)
+
+        Only 1990 (1 name left out)
+        Unphotographed: 1 of 2 objects, and 0 of 0 parts.
+        The store has 4 images under 4 names, and 0 other files.
+
+        """,
+    }
+  })
+}
+
+test "--only is the last row of the CSV" with scenarios {
+  expect survey_with("--csv --only 1990.1", seven_images) == CommandResult {
+    stdout: """
+      \u{feff}finding,number,title,path,detail\r
+      unphotographed,1990.1.1,Quilt,,\r
+      unphotographed,1990.1.2,Chair,,\r
+      unknown,,,1990.1.9.jpg,1990.1.9\r
+      ambiguous,,,1990.1.1-2.jpg,"1990.1.1, or 1990.1.1 to 2 (unless the hyphen numbers a view)"\r
+      unnumbered,,,IMG_0042.jpg,\r
+      only,,,,1990.1 (4 names left out)\r
+
+      """,
+  }
+}
+
 test "there's no report on a year or a gift that the catalog lacks" with scenarios {
   value = each("1987.13", "1987.013", "1990.12", "1988", "0000")
   expect survey_with("--only {value}", ["1987.13.1.jpg"])

@@ -58,9 +58,15 @@ pub fn Report.as_csv(self) -> Text {
     == "\u{feff}".bytes
       + @csv_table(Kind.all.filter(kind => kind is not :ruling))
       + ruling_lines(@findings(:ruling))
+      + @only_row()
 
   text = "\u{feff}{@csv_table(Kind.all.filter(kind => kind is not :ruling))}"
-  text + ruling_lines(@findings(:ruling))
+  text + ruling_lines(@findings(:ruling)) + @only_row()
+}
+
+fn Report.only_row(self) -> Text {
+  detail = @only_detail() else return ""
+  line_by(csv.Writer.for_people(','), ["only", "", "", "", detail])
 }
 
 fn ruling_lines(findings: [Finding]) -> Text {
@@ -326,7 +332,7 @@ fn tallies(survey: Survey) -> (Tally, Tally) {
 fn Report.summary(self) -> Text {
   spec totals = tallies(@survey)
   claim result.starts_with(
-    "Unphotographed: {totals.0.missing.with_commas()} of {totals.0.listed.with_noun("object", "objects")}, and {totals.1.missing.with_commas()} of {totals.1.listed.with_noun("part", "parts")}.\n"
+    "{@only_line()}Unphotographed: {totals.0.missing.with_commas()} of {totals.0.listed.with_noun("object", "objects")}, and {totals.1.missing.with_commas()} of {totals.1.listed.with_noun("part", "parts")}.\n"
   )
   claim if @warning() is some(warning) { result.ends_with(warning) }
 
@@ -335,10 +341,19 @@ fn Report.summary(self) -> Text {
   names = @survey.name_count.with_noun("name", "names")
   other_files = @leftovers.other_file_count.with_noun("other file", "other files")
   """
-    Unphotographed: {objects.missing.with_commas()} of {objects.listed.with_noun("object", "objects")}, and {parts.missing.with_commas()} of {parts.listed.with_noun("part", "parts")}.
+    {@only_line()}Unphotographed: {objects.missing.with_commas()} of {objects.listed.with_noun("object", "objects")}, and {parts.missing.with_commas()} of {parts.listed.with_noun("part", "parts")}.
     The store has {images} under {names}, and {other_files}.
     {@warning() else ""}
     """
+}
+
+fn Report.only_line(self) -> Text {
+  if @only_detail() is some(detail) { "Only {detail}\n" } else { "" }
+}
+
+// Says what the survey is limited to, if it is.
+fn Report.only_detail(self) -> Text? {
+  "{try @survey.scope.name()} ({@survey.left_out_count.with_noun("name", "names")} left out)"
 }
 
 // Says that the survey is incomplete, if it is.

@@ -16,6 +16,7 @@ pub type Survey {
   pub readonly unknown: List<NameReadings> = [],
   pub readonly ambiguous: List<NameReadings> = [],
   pub readonly unnumbered: List<Text> = [],
+  pub readonly left_out_count: Int = 0,  // The names that are only about things outside the scope.
   ruled_counts: Map<Int, Int> = Map(),
 }
 
@@ -113,15 +114,30 @@ pub fn Survey.add(edit self, path: Str, image: ImageId, readings: [Reading]) {
   @name_count += 1
   match verdicts.judge(@catalog, readings) {
     :no_number => @unnumbered.push(path)
-    :unknown(tried) => @unknown.push(NameReadings { path, readings: likeliest(@catalog, tried) })
-    :ambiguous(rivals) => @ambiguous.push(NameReadings { path, readings: rivals })
+    :unknown(tried) => {
+      name = NameReadings { path, readings: likeliest(@catalog, tried) }
+      if name.concerns(@scope) { @unknown.push(name) } else { @left_out_count += 1 }
+    }
+    :ambiguous(rivals) => {
+      name = NameReadings { path, readings: rivals }
+      if name.concerns(@scope) { @ambiguous.push(name) } else { @left_out_count += 1 }
+    }
     :clear(shown, unlisted) => {
       @views.add_all(with_their_objects(shown), image)
-      if not unlisted.is_empty() {
+      if unlisted.any(span => @scope.has(span.first())) {
         @unknown.push(NameReadings { path, readings: [Reading { spans: unlisted }] })
+      } else if not shown.any(number => @scope.has(number)) {
+        @left_out_count += 1
       }
     }
   }
+}
+
+// Whether the name's line belongs in the report. A span never reaches beyond its first number's
+// gift.
+fn NameReadings.concerns(self, scope: Scope) -> Bool {
+  scope is :everything
+    or @readings.any(reading => reading.spans.any(span => scope.has(span.first())))
 }
 
 // An unknown 87.12.3 has a reading for each century, and only those nearest to the museum's years
