@@ -135,7 +135,7 @@ Rules 8, 10 and 11 are about the names that no ruling decides.
 ### One year or one gift
 - The value of `--only` has only digits and its dot, so a space, a sign or another separator is refused.
 - A name's line is the one that the whole survey would give it, with its readings from other years and
-  gifts. A reading that the line doesn't show can't get it listed, so an unknown `87.12.44` that's shown
-  as 1887.12.44 is left out of 1987.
+  gifts. A reading that the line doesn't show can't get it listed.
+- If `--only` is given twice, the last one counts.
 - Names are counted as left out, and not images, so each link counts.
 - A path that couldn't be read makes the survey incomplete, whatever year or gift it's named for.

@@ -1227,3 +1227,61 @@ test "an empty value for --only isn't taken for the whole catalog" with scenario
   expect survey_with("--only=", ["1987.12.3.jpg"])
     == refusal("--only: \"\" isn't a year like 1987 or a gift like 1987.12")
 }
+
+test "--only judges a name by the whole catalog, and keeps its whole line" with scenarios {
+  catalog = "number\n1887.12.1\n1987.12.1\n"
+  expect survey_with("--only 1987", ["87.12.1.jpg"], catalog).stdout == """
+    Unphotographed (1)
+      1987.12.1
+
+    Names with more than one reading (1)
+      87.12.1.jpg: 1887.12.1, or 1987.12.1
+
+    Only 1987 (0 names left out)
+    Unphotographed: 1 of 1 object, and 0 of 0 parts.
+    The store has 1 image under 1 name, and 0 other files.
+
+    """
+}
+
+test "an unknown name is listed by the numbers that its line shows" with scenarios {
+  images: List<Str> = ["1700.1.1+1987.12.44 or 1990.1.9.jpg", "87.12.44.jpg"]
+  report = survey_with("--only 1987.12", images).stdout
+  expect report.contains("unknown objects (1)\n  87.12.44.jpg: 1987.12.44\n\nOnly 1987.12 (1 name ")
+  expect survey_with("--only 1990", images).stdout
+    .contains("unknown objects (1)\n  {images[0]}: 1990.1.9\n\nOnly 1990 (1 name ")
+}
+
+test "a name that credits one year and is unknown in another is left out of neither"
+    with scenarios {
+  (only, expected) = each(
+    ("1987.10", "only,,,,1987.10 (0 names left out)"),
+    ("1990", "unknown,,,1987.10.1+1990.1.9.jpg,1990.1.9|only,,,,1990 (0 names left out)"),
+    ("1987.1", "only,,,,1987.1 (1 name left out)"),
+  )
+  rows = survey_with("--csv --only {only}", ["1987.10.1+1990.1.9.jpg"]).stdout.lines()[1..]
+  expect rows.filter(row => not row.starts_with("unphotographed")).join("|") == expected
+}
+
+test "what couldn't be read makes any year's survey incomplete" with scenarios {
+  with_store(["1990/1.1.jpg"], () => {
+    main_host().edit_disk(disk => { disk.denied = ["store/1990"] })
+    write_file("rulings.csv", "path,ruling\n1990,ignore\n")
+    text = run_command("--only 1987 catalog.csv store")
+    expect text.exit_code == 1 and text.stdout.ends_with("""
+      Only 1987 (0 names left out)
+      Unphotographed: 3 of 3 objects, and 2 of 2 parts.
+      The store has 0 images under 0 names, and 1 other file.
+      INCOMPLETE: 1 path couldn't be read, so photographs may have been missed.
+
+      """)
+
+    sheet = run_command("--csv --only 1987 --rulings rulings.csv catalog.csv store")
+    expect sheet.exit_code == 1 and sheet.stdout.ends_with("""
+      skipped,,,1990,couldn't be read: access is denied\r
+      ruling,,,1990,ignore (unused)\r
+      only,,,,1987 (0 names left out)\r
+
+      """)
+  })
+}

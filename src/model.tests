@@ -389,12 +389,15 @@ fn expected_totals(listed: [Thing], names: [Name], findings: [Text]) -> Text {
     + "and 0 other files.\n"
 }
 
+// Most names are of listed things, or few would give any credit.
+fn catalog_rows(things: [Thing], names: [Name]) -> List<Thing> {
+  meant = names.filter(name => name.image == 3).flat_map(name => name.all_meant())
+  Set.of(things + meant + names.filter(name => name.image != 0).map(name => name.thing)).keys()
+}
+
 test "a survey agrees with the model" (things: List<Thing>, names: List<Name>)
     with Fs, Disk, FileInfo, FileControl = FakeDisk.new() {
-  // Most names are of listed things, or few would give any credit.
-  meant = names.filter(name => name.image == 3).flat_map(name => name.all_meant())
-  rows =
-    Set.of(things + meant + names.filter(name => name.image != 0).map(name => name.thing)).keys()
+  rows = catalog_rows(things, names)
   listed = Set.of(rows + rows.map(thing => thing.object())).keys()
   expected = expected_findings(listed, names)
   surveyed = survey_of(rows, names)
@@ -404,4 +407,48 @@ test "a survey agrees with the model" (things: List<Thing>, names: List<Name>)
   sections = text.split_text("\n\n").list()
   expect findings_in_text(sections[..sections.size - 1]) == expected
   expect sections.last() == expected_totals(listed, names, expected)
+}
+
+// What a registrar would pick out of the whole survey's CSV by eye.
+fn rows_about(only: Str, sheet: Str) -> List<List<Text>> {
+  csv.rows(sheet, ',').filter(row => match row[0] {
+    "photographed" | "unphotographed" => row[1].starts_with("{only}.")
+    "unknown" | "ambiguous" => row[4].words().any(word => word.starts_with("{only}."))
+    else => true
+  })
+}
+
+fn Name.credits_in(self, only: Str, listed: [Thing]) -> Bool {
+  not @is_ambiguous(listed)
+    and @meanings(listed).first() is some(meaning)
+    and meaning.shown.any(thing => thing.number().starts_with("{only}."))
+}
+
+test "--only picks its lines out of the whole survey, and counts the other names" (
+  things: List<Thing>,
+  names: List<Name>,
+  wanted: Thing,
+  is_gift: Bool,
+) with Fs, Disk, FileInfo, FileControl = FakeDisk.new() {
+  rows = catalog_rows(things + [wanted], names)
+  listed = Set.of(rows + rows.map(thing => thing.object())).keys()
+  only = if is_gift { "{wanted.year.value}.{wanted.gift.value}" } else { "{wanted.year.value}" }
+  picked = rows_about(only, survey_of(rows, names).as_csv())
+  var left_out = 0
+  for index, name in names {
+    is_listed = picked.any(row => row[3] == path_of(index, name))
+    if not is_listed and not name.credits_in(only, listed) { left_out += 1 }
+  }
+
+  detail = "{only} ({left_out.with_noun("name")} left out)"
+  surveyed = main.take_survey("catalog.csv", "store", none, true, only)
+  expect csv.rows(surveyed.as_csv(), ',') == picked + [["only", "", "", "", detail]]
+
+  text = surveyed.as_text()
+  sections = text.split_text("\n\n").list()
+  findings = findings_in_text(sections[..sections.size - 1])
+  expect findings.size == picked.size - 1
+  expect findings == findings_in_csv(surveyed.as_csv()).filter(finding => finding != "only ")
+  inside = listed.filter(thing => thing.number().starts_with("{only}."))
+  expect sections.last() == "Only {detail}\n{expected_totals(inside, names, findings)}"
 }
