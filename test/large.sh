@@ -47,3 +47,19 @@ assert [line.split()[0] for line in lines[1 : 1 + 3 * half]] == [
     f"1987.12.{item}{part}" for item in range(2, objects + 1, 2) for part in ("", "a", "b")
 ]
 END
+
+# A survey of the one gift has the same lines, and a survey of another leaves every name out.
+echo '1990.1.1,Quilt' >> catalog.csv
+timeout 60 "$PROGRAM" --only 1987.12 catalog.csv store > gift
+grep -vxF 'Only 1987.12 (0 names left out)' gift | cmp out -
+timeout 60 "$PROGRAM" --only 1990 catalog.csv store > year
+python3 - "$objects" <<'END'
+import sys
+
+lines = open("year").read().splitlines()
+assert lines[:2] == ["Unphotographed (1)", "  1990.1.1  Quilt"], lines[:2]
+assert lines[-3:-1] == [
+    f"Only 1990 ({int(sys.argv[1]) // 2:,} names left out)",
+    "Unphotographed: 1 of 1 object, and 0 of 0 parts.",
+], lines[-3:]
+END

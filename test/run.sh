@@ -66,6 +66,13 @@ END
 MORE_IMAGES="$PWD/disk2" "$PROGRAM" --views --rulings rulings.csv catalog.csv store > out
 diff expected out
 
+# Each link to an image is a name to leave out. The value of --only isn't taken for a file's name.
+printf 'number\n1987.12.2\n1987.12.10\n1990.1.1\n' > two_years.csv
+MORE_IMAGES="$PWD/disk2" "$PROGRAM" --only 1990.01 two_years.csv store > out
+grep -qxF 'Only 1990.1 (6 names left out)' out
+MORE_IMAGES="$PWD/disk2" "$PROGRAM" two_years.csv --only 1987 store > out
+grep -qxF 'Only 1987 (0 names left out)' out
+
 # Without MORE_IMAGES, the link to the other disk is refused, and the survey is incomplete.
 code=0
 "$PROGRAM" catalog.csv store > out 2> err || code=$?
