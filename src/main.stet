@@ -50,6 +50,15 @@ pub fn take_survey(
     result.leftovers.has_unreadable() == store.has_failed_to_read()
   }
 
+  // The survey is of what was asked for, and the catalog lists something there.
+  claim if succeeds {
+    match only {
+      none => result.survey.scope is :everything
+      some(written) => Scope.read(written) == result.survey.scope
+        and any entry in result.survey.catalog.entries { result.survey.scope.has(entry.number) }
+    }
+  }
+
   claim never uses Survey.add except [take_name]
   claim never uses Survey.add_ignored except [take_name]
 
@@ -62,6 +71,8 @@ pub fn take_survey(
 }
 
 fn take_name(edit survey: Survey, given: Rulings, path: Str, image: ImageId) {
+  claim identical(survey.catalog, (old survey).catalog) and survey.scope == (old survey).scope
+
   // Each name is judged by its ruling's readings, or by its own if no ruling decides it.
   claim before Survey.add(_, name, _, readings) {
     name == path and match given.decide(path) {
@@ -128,6 +139,11 @@ fn main() -> u8 {
   // A valid command line gets its survey, and a survey gets its report.
   claim cli.read<Options> failed _ or take_survey called
   claim take_survey never returned _ or io.write_stdout called
+
+  // The survey is limited by the command line's --only, and by nothing else.
+  claim before take_survey(only: wanted) {
+    any cli.read<Options> returned given { wanted == given.only?.text() }
+  }
 
   // A report that's written whole ends in 0 or 1, by whether it names an unreadable path.
   claim cli.read<Options> failed _ or (result == 2) == (io.write_stdout never returned _)

@@ -65,6 +65,11 @@ pub fn Report.as_csv(self) -> Text {
 }
 
 fn Report.only_row(self) -> Text {
+  claim match @only_detail() {
+    none => result == ""
+    some(detail) => csv.is_written_table(result, [["only", "", "", "", detail]], ',', true)
+  }
+
   detail = @only_detail() else return ""
   line_by(csv.Writer.for_people(','), ["only", "", "", "", detail])
 }
@@ -305,9 +310,11 @@ data Tally { missing: Int, listed: Int }
 
 // Counts the objects, and then the parts.
 fn tallies(survey: Survey) -> (Tally, Tally) {
-  spec wanted = survey.catalog.entries.filter(entry => survey.scope.has(entry.number))
-  spec objects = wanted.filter(entry => entry.number.part == 0)
-  spec parts = wanted.filter(entry => entry.number.part > 0)
+  spec objects = survey.catalog.entries.filter(
+    entry => survey.scope.has(entry.number) and entry.number.part == 0
+  )
+  spec parts =
+    survey.catalog.entries.filter(entry => survey.scope.has(entry.number) and entry.number.part > 0)
   claim (result.0.listed, result.1.listed) == (objects.size, parts.size)
   claim result.0.missing == objects.count(entry => survey.view_count(entry.number) == 0)
   claim result.1.missing == parts.count(entry => survey.view_count(entry.number) == 0)
@@ -353,6 +360,11 @@ fn Report.only_line(self) -> Text {
 
 // Says what the survey is limited to, if it is.
 fn Report.only_detail(self) -> Text? {
+  claim (result is none) == (@survey.scope is :everything)
+  claim if result is some(detail) {
+    detail.ends_with(" ({@survey.left_out_count.with_noun("name", "names")} left out)")
+  }
+
   "{try @survey.scope.name()} ({@survey.left_out_count.with_noun("name", "names")} left out)"
 }
 

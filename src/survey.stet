@@ -19,9 +19,13 @@ pub type Survey {
   pub readonly left_out_count: Int = 0,  // The names that are only about things outside the scope.
   ruled_counts: Map<Int, Int> = Map(),
 }
+  // No line is only about other years or gifts.
+  claim every name in @unknown { belongs(@scope, name.readings) }
+  claim every name in @ambiguous { belongs(@scope, name.readings) }
 
 pub fn Survey.new(take catalog: Catalog, scope: Scope = :everything) -> Survey {
   claim every number: Number { result.view_count(number) == 0 }
+  claim result.left_out_count == 0
 
   Survey { catalog, scope }
 }
@@ -55,9 +59,28 @@ pub spec fn Survey.reports(self, path: Text) -> Bool {
   paths(@unknown).has(path) or paths(@ambiguous).has(path) or @unnumbered.has(path)
 }
 
+spec fn Survey.listed_count(self) -> Int { @unknown.size + @ambiguous.size + @unnumbered.size }
+
+// The readings on the line of a name that's unknown or ambiguous.
+spec fn line_of(catalog: Catalog, readings: [Reading]) -> [Reading] {
+  match verdicts.judge(catalog, readings) {
+    :unknown(tried) => likeliest(catalog, tried)
+    :ambiguous(rivals) => rivals
+    else => []
+  }
+}
+
+spec fn reaches(scope: Scope, spans: [Span]) -> Bool {
+  any span in spans { scope.has(span.first()) }
+}
+
+spec fn belongs(scope: Scope, line: [Reading]) -> Bool {
+  scope is :everything or any reading in line { reaches(scope, reading.spans) }
+}
+
 // Takes in one name of an image.
 pub fn Survey.add(edit self, path: Str, image: ImageId, readings: [Reading]) {
-  claim identical(@catalog, old @catalog)
+  claim identical(@catalog, old @catalog) and @scope == old @scope
 
   // A name that's ambiguous or unknown gives nothing credit.
   claim if not verdicts.is_clear(@catalog, readings) { identical(@views, old @views) }
@@ -88,26 +111,48 @@ pub fn Survey.add(edit self, path: Str, image: ImageId, readings: [Reading]) {
   }
 
   // An ambiguous name, an unknown one and one with no number each join their list, and only that.
+  // The first two do so just if their line belongs in the scope.
+  spec is_wanted = belongs(old @scope, line_of(old @catalog, readings))
   claim paths(@ambiguous)
-    == paths(old @ambiguous) + only_if(verdicts.is_ambiguous(@catalog, readings), path)
+    == paths(old @ambiguous)
+      + only_if(verdicts.is_ambiguous(@catalog, readings) and is_wanted, path)
   claim @unnumbered == old @unnumbered + only_if(readings.is_empty(), path)
   claim if not verdicts.is_clear(@catalog, readings) {
-    paths(@unknown) == paths(old @unknown) + only_if(verdicts.is_unknown(@catalog, readings), path)
+    paths(@unknown)
+      == paths(old @unknown) + only_if(verdicts.is_unknown(@catalog, readings) and is_wanted, path)
   }
 
-  // A clear name is reported too if it also shows something that the catalog doesn't list.
+  // A clear name is reported too if it also shows something in the scope that isn't listed.
   claim if verdicts.is_clear(@catalog, readings) {
     any unlisted: List<Span> {
       verdicts.are_unlisted(@catalog, readings, unlisted)
-        and paths(@unknown) == paths(old @unknown) + only_if(not unlisted.is_empty(), path)
+        and paths(@unknown) == paths(old @unknown) + only_if(reaches(@scope, unlisted), path)
     }
   }
 
   // No name is dropped in silence.
-  claim @reports(path) or any entry in @catalog.entries { @has_view(entry.number, image) }
+  claim @reports(path)
+    or @left_out_count == old @left_out_count + 1
+    or any entry in @catalog.entries { @scope.has(entry.number) and @has_view(entry.number, image) }
   claim @name_count == old @name_count + 1
   claim every other: ImageId {
     @images.has(other) == ((old @images).has(other) or other == image)
+  }
+
+  // It's counted as left out just if it joins no list and credits nothing in the scope.
+  spec credits_scope = any number: Number {
+    (old @scope).has(number) and gives_credit(old @catalog, readings, number)
+  }
+
+  claim @left_out_count
+    == old @left_out_count + Int(@listed_count() == (old self).listed_count() and not credits_scope)
+
+  // A name that may show something listed in the scope is never left out, and nor is any name if
+  // the survey is of everything.
+  claim if @scope is :everything or any number: Number {
+    @scope.has(number) and any reading in readings { verdicts.shows(@catalog, reading, number) }
+  } {
+    @left_out_count == old @left_out_count
   }
 
   @images.add(image)
@@ -136,6 +181,8 @@ pub fn Survey.add(edit self, path: Str, image: ImageId, readings: [Reading]) {
 // Whether the name's line belongs in the report. A span never reaches beyond its first number's
 // gift.
 fn NameReadings.concerns(self, scope: Scope) -> Bool {
+  claim result == belongs(scope, @readings)
+
   scope is :everything
     or @readings.any(reading => reading.spans.any(span => scope.has(span.first())))
 }

@@ -141,6 +141,14 @@ pub spec fn covers_any(catalog: Catalog, span: Span) -> Bool {
   any number: Number { catalog.lists(number) and span.covers(number) }
 }
 
+spec fn has_each_fitting(catalog: Catalog, readings: [Reading], rivals: [Reading]) -> Bool {
+  every reading in readings {
+    if fits(catalog, reading) {
+      any rival in rivals { rival.spans == reading.spans }
+    }
+  }
+}
+
 pub fn judge(catalog: Catalog, readings: [Reading]) -> Verdict {
   claim (result is :no_number) == readings.is_empty()
   claim (result is :clear(_, _)) == is_clear(catalog, readings)
@@ -152,6 +160,9 @@ pub fn judge(catalog: Catalog, readings: [Reading]) -> Verdict {
 
   // The report always has a reading to show beside the name.
   claim if result is :unknown(shown) | :ambiguous(shown) { not shown.is_empty() }
+
+  // An ambiguous name's line has each reading that fits.
+  claim if result is :ambiguous(rivals) { has_each_fitting(catalog, readings, rivals) }
 
   // What's taken for a label never gets credit, even if the name has it twice.
   claim if result is :clear(shown, _) {
@@ -239,7 +250,7 @@ fn covers_nothing(catalog: Catalog, span: Span) -> Bool {
 }
 
 fn ambiguous_among(catalog: Catalog, readings: [Reading]) -> Verdict {
-  claim result is :ambiguous(_)
+  claim result is :ambiguous(rivals) and has_each_fitting(catalog, readings, rivals)
   claim if has_listed_aside(catalog, readings)
       or any reading in readings { fits(catalog, reading) } {
     result is :ambiguous(shown) and not shown.is_empty()
@@ -261,6 +272,8 @@ fn ambiguous_among(catalog: Catalog, readings: [Reading]) -> Verdict {
 }
 
 fn fitting_among(catalog: Catalog, readings: [Reading]) -> List<Reading> {
+  claim has_each_fitting(catalog, readings, result)
+
   spelled_out(catalog, readings).filter(reading => shows_anything(catalog, reading))
 }
 
