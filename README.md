@@ -7,12 +7,12 @@ reading. It runs on Linux, opens no image and changes nothing.
 
 Build it with `stet release -o out/photosurvey`.
 
-    photosurvey [--views] [--csv] [--rulings FILE] CATALOG STORE
+    photosurvey [--views] [--csv] [--rulings FILE] [--only YEAR[.GIFT]] CATALOG STORE
 
 `--views` also lists what has been photographed, with its number of views, and `--csv` writes one
-table for a spreadsheet. `--rulings` settles names without renaming them. The exit code is 0 after a
-complete survey, whatever it found, 1 if some of the store couldn't be reached or read, and 2 if
-there's no report.
+table for a spreadsheet. `--rulings` settles names without renaming them, and `--only` limits the
+survey to one year or gift. The exit code is 0 after a complete survey, whatever it found, 1 if some
+of the store couldn't be reached or read, and 2 if there's no report.
 
 ## An example
 
@@ -156,6 +156,20 @@ Look there for a path that's misspelled or has moved. There's no report if the f
 ruling has no path or is of no known kind, or a path has two rulings that aren't both patterns. Each
 such line is named.
 
+## One year or one gift
+
+`--only 1987` limits the survey to that year of the catalog, and `--only 1987.12` or `--only 1987.012`
+to that gift. The whole store is still walked, and each name is judged by the whole catalog.
+
+- "Photographed", "Unphotographed" and the totals of objects and parts cover only that year or gift.
+- An unknown or ambiguous name is listed only if one of the readings on its line has a number there.
+- "Images with no number", "Not counted", "Rulings" and the store's totals stay whole.
+- The totals begin with a line such as `Only 1987.12 (3 names left out)`. It counts the names that
+  credit nothing there, aren't listed and aren't ignored. In CSV it's the last row, with the finding
+  `only`.
+
+There's no report if the value has any other form, or the catalog lists nothing there.
+
 ## What can still give false credit
 
 In each of these cases, something may come off the unphotographed list with nothing reported. A ruling
@@ -223,7 +237,8 @@ proved never to split a run of digits.
 - An image adds one view at most to an object or a part, under however many names it's found.
 - Every name that the survey takes in gives credit, is reported, or is counted under an `ignore`. An
   ambiguous name, an unknown one and one with no number each go in their own list. A name that gives
-  credit is also reported if the reading that it's credited by has something unlisted.
+  credit is also reported if the reading that it's credited by has something unlisted. `--only`
+  narrows those lists, as is said below.
 
 **Rulings,** once each row's path and kind have been read:
 - None is dropped, and they keep the file's order.
@@ -236,8 +251,20 @@ proved never to split a run of digits.
 - The step that reads a pattern's field takes a whole run of digits, and four for a year. The rest of
   matching is only tested.
 
+**`--only`,** for any catalog and any readings of a name:
+- There's a report only if the value is four digits, alone or with a dot and more digits, and the
+  catalog lists something in that year or gift. That every such value is accepted is only tested.
+- The lists and the totals of objects and parts have nothing from outside it, and lack nothing in it.
+  A name gives the same credit as it does without `--only`.
+- An unknown or ambiguous name is listed exactly when a reading on its line has a number there.
+- A name that isn't ignored is counted as left out exactly when it joins no list and credits nothing
+  there. So it's never left out if one of its readings covers something that's listed there, and no
+  name is left out without `--only`.
+- The line with that count comes just before the totals, and is the CSV's last row.
+
 **The report:**
-- The list of what's unphotographed has exactly the catalog's entries that have no view.
+- The list of what's unphotographed has exactly the catalog's entries that have no view, within the
+  year or gift of any `--only`.
 - The text has a line for each of those, and for each reported name, skipped path and ruling, which
   begins with its number or path. Each heading counts its lines, and the totals count the objects and
   parts with no view. The CSV has a row for each of the same things. That report is what's printed.
@@ -268,13 +295,13 @@ proved never to split a run of digits.
 - The report's wording, which readings it gives for a name, how a number is printed, and what follows
   the number or the path on a line.
 
-The tests compare whole surveys, as text and as CSV, with a model of the photographers, and
-rulings and patterns with models of their own. They try every date from 1990 to 2099, fail each of a
-survey's file calls in turn, and run the built program on real links, on 100,000 objects and on
-100,000 rulings. A million objects with two parts each and 500,000 names took 6 seconds and 800 MB.
-With 100,000 rulings they took 7 seconds and 900 MB, or 1.2 GB if all were long patterns. The
-time grows with the ways in which patterns match: `*{year}*{gift}*{item}*` took 4 seconds on one name
-that was made of 74 numbers.
+The tests compare whole surveys, as text and as CSV, with a model of the photographers, and rulings
+and patterns with models of their own. They compare `--only` with the lines picked out of a whole
+survey. They try every date from 1990 to 2099, fail each of a survey's file calls in turn, and run the
+built program on real links, on 100,000 objects and on 100,000 rulings. A million objects with two
+parts each and 500,000 names took 6 seconds and 800 MB. With 100,000 rulings they took 7 seconds and
+900 MB, or 1.2 GB if all were long patterns. The time grows with the ways in which patterns match:
+`*{year}*{gift}*{item}*` took 4 seconds on one name that was made of 74 numbers.
 
 ### Checked by the compiler, or at run time
 
