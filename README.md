@@ -191,7 +191,8 @@ undoes any of them.
 ### Proved
 
 The proofs are about runs that don't crash. They take Stet's libraries and the system's answers as
-given.
+given. A *reading* is one thing that a path could mean. It *fits* if the catalog lists something that
+it covers, and it's *doubtful* if the report would give it with "unless".
 
 **The catalog,** from the cells of its rows on:
 - It lists exactly the numbers that the rows name, with their titles, and the objects of those parts,
@@ -204,41 +205,42 @@ given.
 - A name such as `1987_012_010`, `1987.12.3b`, `1987.12.3a-c` or `1987.12.1 to 10` has exactly the one
   reading that it spells, in any folder. So item 1 isn't read as item 10, and a range has the ends
   that were written. That holds for any year, any numbers of up to seven digits with their padding,
-  any single lower-case letters, and a dot, underscore, hyphen or space between the fields, unless
-  the number has the shape of a date, or the range's end begins like a year.
+  any single lower-case letters, and a dot, underscore, hyphen or space between the fields. It leaves
+  out a number with the shape of a date, and a range whose end begins like a year.
 
 The rest of these start from a name that has been cut into words and runs of digits. The cutting is
 proved never to split a run of digits.
 - Those forms, and `3a-3c`, keep their one reading when a date or a label such as `front` follows,
   set apart, if the name has no second full number.
-- If such a name has no full number, but begins with a two-digit year or leaves its start to the
-  folders, it has a reading for each century, each folder's year and its own folder's gift.
+- For `87.12.3`, a reading is found in each century. For `12.3`, one is found in each year that a
+  folder gives, and for `3`, one in its own folder's gift. That holds for any such name with no full
+  number. That all of those readings go on to be judged is only tested.
 - In any name, each item or end of a range that can get credit is a whole run of digits, or the end
-  of a number with no separators, and each part comes from a word that names it. So `b&w`, `x-ray`,
-  `front` and the `v` of `_v2` never supply a part. A label such as `bw` or `_a` could be a part's
-  name, and isn't covered.
+  of a number with no separators, and each part comes from a word that names it. So `front` and the
+  `v` of `_v2` never supply a part, and nor do `b&w` and `x-ray` once they're kept as one word. A label
+  such as `bw` or `_a` could be a part's name, and isn't covered.
 - A range or a list can get credit only if the image's own name has its items and parts.
 - A date that has been recognized is blanked out before the name is read. The only readings that use
   its digits are marked as doubtful.
 
-**Credit,** for any catalog and any readings of a name:
+**Credit,** for any catalog and any readings of a name. Which readings are taken for a date, a caption,
+a label, a folder for several things or a number in full is only tested.
 - A number covers only itself, so item 1 never covers item 10.
 - A range covers exactly those numbers within it that the catalog lists.
 - A name gives credit exactly when the readings that fit the catalog all cover the same things, one
-  of them isn't marked as doubtful, and none of the next three rules stops it. It then credits those
-  things and their objects, and nothing else. So an ambiguous name gives none, and nor does a date
-  alone.
-- What's marked as a possible caption or label makes the name ambiguous if the catalog lists that
-  item or part, unless it's an item that a reading credits anyway. So it never takes anything off the
-  unphotographed list.
-- What's marked as a folder's range or list makes the name ambiguous if it fits the catalog.
-- If any readings are marked as written in full, the name gives no credit unless one of those fits.
-  If that one is doubtful, its first object has to be listed too.
-- An image adds one view at most to an object or a part, under however many names it's found.
+  of them isn't doubtful, and none of the next three rules stops it. It then credits those things and
+  their objects, and nothing else. So an ambiguous name gives none, and nor does a date alone.
+- A caption or a label that could be a listed item or part makes the name ambiguous, unless it's an
+  item that a reading credits anyway. So it never takes anything off the unphotographed list.
+- A folder's range or list makes the name ambiguous if it fits the catalog.
+- A path with numbers written in full gives no credit unless one of those fits. If that one is
+  doubtful, its first object has to be listed too.
+- Names that lead to the same file add one view at most to an object or a part. Following a link to
+  its file is only tested.
 - Every name that the survey takes in gives credit, is reported, or is counted under an `ignore`. An
   ambiguous name, an unknown one and one with no number each go in their own list. A name that gives
-  credit is also reported if the reading that it's credited by has something unlisted. `--only`
-  narrows those lists, as is said below.
+  credit is also reported if it lists a number or a range of which the catalog has nothing. A gap
+  within a range isn't reported. `--only` narrows those lists, as is said below.
 
 **Rulings,** once each row's path and kind have been read:
 - None is dropped, and they keep the file's order.
@@ -256,22 +258,25 @@ proved never to split a run of digits.
   catalog lists something in that year or gift. That every such value is accepted is only tested.
 - The lists and the totals of objects and parts have nothing from outside it, and lack nothing in it.
   A name gives the same credit as it does without `--only`.
-- An unknown or ambiguous name is listed exactly when a reading on its line has a number there.
+- An unknown or ambiguous name is listed exactly when a reading on its line has a number there. Which
+  readings an unknown name's line gets is only tested.
 - A name that isn't ignored is counted as left out exactly when it joins no list and credits nothing
   there. So it's never left out if one of its readings covers something that's listed there, and no
   name is left out without `--only`.
-- The line with that count comes just before the totals, and is the CSV's last row.
+- The CSV's last row gives that count. The text's `Only` line is only tested.
 
 **The report:**
 - The list of what's unphotographed has exactly the catalog's entries that have no view, within the
   year or gift of any `--only`.
 - The text has a line for each of those, and for each reported name, skipped path and ruling, which
   begins with its number or path. Each heading counts its lines, and the totals count the objects and
-  parts with no view. The CSV has a row for each of the same things. That report is what's printed.
-- The survey is incomplete exactly when a look at the store failed, a folder couldn't be listed, a
-  link to nothing was followed and not found to end in the store, or a link was found to lead to an
-  empty folder outside it. The text then ends with the warning, and the exit code is 1, or 2 if
-  there's no whole report.
+  parts with no view. That report is what's printed.
+- The CSV has a row with the number or path of each of the same things. Its `finding` column, which
+  says whether an object is photographed, is only tested.
+- The survey is incomplete exactly when the walk finds one of these: a file or folder that it can't
+  read, a link to something missing that may be outside the store, or a link to an empty folder
+  outside it. The text then ends with the warning, and the exit code is 1, or 2 if there's no whole
+  report. A missing disk that shows none of those signs goes unnoticed.
 
 ### Only tested
 
