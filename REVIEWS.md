@@ -67,3 +67,77 @@ warns of:
 
 **A photographed part is sent to be photographed again.** `1987.12.3a-4b.jpg`, `1987.12.3a;c.jpg` and
 `1987.12.3a-c2.jpg` credit only part a, and `1987.12.3 parts a-c.jpg` no part.
+
+## 2027-01-07, a second review, at 1f431d1
+
+I looked where the review above didn't, with the built program. Its bugs aren't mended yet, and aren't
+repeated here. I found nothing wrong with:
+- folders that can't be listed or entered, in the store, at its top, above it and behind a link
+- a catalog or rulings from a pipe, the CSV report piped back in, and odd names for STORE and the files
+- 40,000 links each to files, to folders, to nothing and to a forbidden place, in 3 s at most
+- about 15,000 names made of quotes, spaces and formula signs, each ruled by its row in the CSV report
+
+I also tried about 130 more paths, 18 odd catalogs, and seven changes to the store during the walk. I
+didn't try real mounts or network shares.
+
+### Bugs, worst first
+
+**1. Some folders that are named for a span of years credit the first year, with nothing reported.**
+- Input: a catalog with 1987.12.3 and 1988.12.3, and the one image `1987-'88/12.3.jpg`. The folders
+  `1987-’88`, `1987 to ’88`, `1987-present`, `1987 to present` and `1987 onwards` do the same.
+- Right: no credit, and the name is reported, as it is in `1987-88`, `1987-1988` and `1987 to '88`.
+  It could show either object, and NOTES.md says that a folder named for a span of years doesn't give
+  the year. README.md's limits on false credit don't have this.
+- Seen: 1987.12.3 comes off the unphotographed list, and the name is in none of the lists.
+
+**2. One ruling of a large range on a folder takes gigabytes of memory, and minutes.**
+- Input: a catalog of 1987.12.1 to 1987.12.14000, the images `box/IMG_1.jpg` to `box/IMG_14000.jpg`,
+  and the one ruling `box,1987.12.1 to 14000`. That's how a registrar would say that a whole lot of
+  negatives has been scanned.
+- Right: seconds, in little memory. Without the ruling it takes 0.1 s and 14 MB, and README.md gives
+  7 s and 900 MB for a million objects with 100,000 rulings.
+- Seen: the right totals, after 102 s and with 10.5 GB. It took 1.3 GB for 5,000 items and 5 GB for
+  10,000. Without rulings, 5,000 names like `1987.12.1 to 5000 scan 7.jpg` take 1.3 GB too. This
+  input is near that of bug 2 above, but these names get credit, so check both when mending either.
+
+**3. A ruling misses its path if that has a space at one end and a byte that isn't UTF-8.**
+- Input: the image `caf\xe9 /1987.12.1.jpg`, whose folder has a Latin-1 é and ends in a space, and the
+  ruling `"caf� ",ignore`. Likewise the image ` th\xe9i\xe8re.jpg`, which begins with a space, and the
+  ruling `" th�i�re.jpg",1987.12.3`, with the path just as the CSV report prints it.
+- Right: each ruling decides its name, as it does when the names are in UTF-8. NOTES.md says that a
+  ruling's path is the printed one, and keeps its spaces if the store has something of that name.
+- Seen: both are `(unused)`, so 1987.12.1 keeps its credit. If `th\xe9i\xe8re.jpg`, with no space, is
+  there too, that other image gets the credit for 1987.12.3, and the ruling says `(1 name)`.
+
+### For the owner to decide
+
+I saw each of these. The written rules allow them or don't say, but they could hurt. The exit code is 0.
+
+**Something comes off the unphotographed list,** in ways that README.md's table doesn't show:
+- A gift's folder with the donor's name. `1987/12 Smith/1_2.jpg`, view 2 of 1987.12.1, credits
+  1987.1.2. So does that name in `1987/Gift 12` or `1987/gifts/12`, though it's ambiguous in `1987/12`
+  and `1987.12 Smith`. This seems the likeliest here, and would affect a whole gift at once.
+- A shortcut to another disk that's met before the main link. With `masters` linked to that disk, and
+  `2019/to print` linked to its folder `1987`, the image `12.3.jpg` there credits 2019.12.3. The only
+  sign is that `masters/1987` is "surveyed under another name".
+- A padded number that looks like a date, after a counter: `2019.04/01_2019.04.12.jpg` credits item 1,
+  and not item 12.
+- A name that disagrees with its folder: `1987.12.3a/3b.jpg` credits part a, and `1987.12.3/12.4.jpg`
+  item 3.
+- `--rulings` given twice. The first file is dropped without a word, so what it ignores gets credit.
+
+The table's limit on labels also goes further than it suggests. `1987.12.3a-x-rays.jpg` and
+`1987.12.3a - J. Smith.jpg` credit every listed part up to x or j.
+
+**A photographed object is listed as unphotographed, and its image isn't named anywhere.**
+- A folder or an image is renamed during the walk, after its parent was listed. I renamed `incoming` to
+  `done` while an earlier folder was being read, and the survey missed it and passed for complete. Does
+  rule 6 in NOTES.md cover a name that has gone by the time it's reached?
+- The image ends in `.eip`, `.mos`, `.nrw`, `.srw`, `.x3f`, `.j2k`, `.jfif` or `.pdf`, or in `.jpg`
+  and a space. It's only counted among the "other files", which the CSV doesn't give.
+- `2019.04.10-2019.04.35.jpg` credits only item 35, since its start is taken for a date.
+
+**A catalog that lacks rows passes for a whole one.**
+- One with only its first row gives "0 of 0 objects", which looks finished. `--only` refuses the like.
+- In an export with tabs and no quoting, two titles that are ditto marks (`"`) are read as one quoted
+  cell. The second one's object is then in neither the lists nor the totals.
