@@ -1285,3 +1285,64 @@ test "what couldn't be read makes any year's survey incomplete" with scenarios {
       """)
   })
 }
+
+test "a gift's folder with the donor's name gives a rival to its numbered views" with scenarios {
+  expect_report(
+    "number,title\n1987.1.2,Comb\n1987.12.1,Sampler\n1987.12.3,Teapot\n",
+    [
+      "1987/12 Smith/1.jpg",
+      "1987/12 Smith/12_3.jpg",
+      "1987/12 Smith/1_2.jpg",
+      "1987/12_Smith/tiff/1_2.jpg",
+      "1987/Gift 12/1_2.jpg",
+    ],
+    """
+      Photographed (1)
+        1987.12.3  Teapot  1 view
+
+      Unphotographed (2)
+        1987.1.2   Comb
+        1987.12.1  Sampler
+
+      Names with more than one reading (3)
+        1987/12 Smith/1_2.jpg: 1987.1.2, or 1987.12.1 (unless a folder further out isn't part of the number)
+        1987/12_Smith/tiff/1_2.jpg: 1987.1.2, or 1987.12.1 (unless a folder further out isn't part of the number)
+        1987/Gift 12/1_2.jpg: 1987.1.2, or 1987.12.1 (unless a folder further out isn't part of the number)
+
+      Images with no number (1)
+        1987/12 Smith/1.jpg
+
+      Unphotographed: 2 of 3 objects, and 0 of 0 parts.
+      The store has 5 images under 5 names, and 0 other files.
+      """,
+  )
+}
+
+test "a ruling settles a donor's folder, and other folders give no rival that's listed"
+    with scenarios {
+  catalog = "number,title\n1987.1.2,Comb\n1987.12.1,Sampler\n1987.12.3,Teapot\n"
+  rulings = "path,ruling\n1987/12 Smith,\{year}/\{gift} */\{item}_*\n"
+  images: List<Str> = [
+    "1987/12 Smith/1_2.jpg",
+    "1987/12x5/1_2.jpg",
+    "1987/13 Jones/1_2.jpg",
+    "1987/box 12/1_2.jpg",
+  ]
+  expect ruled_survey(catalog, rulings, images) == CommandResult {
+    stdout: """
+      Photographed (2)
+        1987.1.2   Comb     3 views
+        1987.12.1  Sampler  1 view
+
+      Unphotographed (1)
+        1987.12.3  Teapot
+
+      Rulings (1)
+        1987/12 Smith: \{year}/\{gift} */\{item}_* (1 name)
+
+      Unphotographed: 1 of 3 objects, and 0 of 0 parts.
+      The store has 4 images under 4 names, and 0 other files.
+
+      """,
+  }
+}
