@@ -243,3 +243,29 @@ test "a caption takes a name's credit away just when it could add an item" {
     }
   }
 }
+
+// Ways to name a gift's folder in a year's, with more than its number.
+fn with_words(gift: Int) -> List<Text> {
+  donors = ["Smith", "J. Smith, 3 boxes", "Émile", "and Jones", "b", "Smith 2019-04-12"]
+  ["{gift}", "0{gift}", "Gift {gift}", "GIFT_0{gift}", "gift{gift}", "Gift #{gift}"].flat_map(
+    start => [" ", "_", "-", ". ", ", ", " (", " – "].flat_map(
+      mark => donors.map(donor => "{start}{mark}{donor}")
+    )
+  ) + ["Gift {gift}", "gift{gift}", "Gift-0{gift}"]
+}
+
+test "a numbered view credits only its object, whatever words are on the folders around it" (
+  gift: Small,
+  item: Small,
+  view: Small,
+  other_gift: Small,
+) {
+  object = Number { year: 1987, gift, item }
+  listed = Set.of([object, Number { year: 1987, gift: item, item: view }]).keys()
+  for folder in with_words(gift) + ["{gift}"] {
+    for below in ["", "/tiff", "/scans 1987/{other_gift} Jones"] {
+      path = "Gifts 1987/{folder}{below}/{item}_{view}.jpg"
+      expect (path, credited(path, listed).filter(each => each != object)) == (path, [])
+    }
+  }
+}
