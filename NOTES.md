@@ -88,6 +88,11 @@ Rules 8, 10 and 11 are about the names that no ruling decides.
   ambiguous if 1987.12.3 is listed. It isn't written in full, so the catalog may rule it out, and
   `1987/04-12/12.4` can get credit. It hides nothing further out, so `1987.12/scans 2019/04-12/1_10`
   has the rivals 2019.4.12 and 1987.12.1.
+- So does each folder on the way there that may be a gift, and it hides nothing further out either.
+  That's one directly in a year's folder that begins with "gift" and a number, or with a number that's
+  set apart from words after it, as `12 Smith` does. The marks that join a list or a range count as
+  words, so `12+13` may be gift 12, but `12 (3)` isn't. Nor is a folder that's read as a year, a gift
+  or an object, such as `12 Smith 1990`, or whose number could be a year.
 - A folder is for several things only if it's read as a range or a list. So `1987.12.3a;c/front` credits
   part a, and `1987.12.3-1987.13.5/front` whichever is listed, if just one is.
 - A folder's range or list that fits the catalog makes the name ambiguous even if another reading

@@ -44,6 +44,27 @@ pub fn gift_of(folders: [List<Token>]) -> (Int, Int)? {
   (try year_just_above(folders), try innermost[0].value())
 }
 
+// Returns the year and the gift that the innermost folder may be named for, as in "1987/12 Smith"
+// or "1987/Gift 12", if it isn't read as anything else.
+pub fn possible_gift_of(folders: [List<Token>]) -> (Int, Int)? {
+  folder = try folders.last()
+  gift = try leading_gift(folder)
+  is_read_already = year_of(folder) is not none
+    or gift_of(folders) is not none
+    or year_of_object(folders) is not none
+    or tokens.first_full_number(folder) is not none
+  if is_read_already or gift.full_year() is not none { return none }
+  (try year_just_above(folders), try gift.value())
+}
+
+// Returns the token that would be the gift in "Gift 12", "12 Smith" or "12 and 13".
+fn leading_gift(folder: [Token]) -> Token? {
+  [first, second, ..] = folder else return none
+  if first.text == "gift" { return second }
+  has_words = second.gap is :list | :range or folder.any(token => token.is_word())
+  if has_words and second.gap is not :attached { first } else { none }
+}
+
 // Returns the year, if the innermost folder goes on from it with a gift and an item, as in
 // 1987/12.3.
 pub fn year_of_object(folders: [List<Token>]) -> Int? {

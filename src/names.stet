@@ -64,14 +64,10 @@ spec fn has_all(name: [Token], readings: [Reading]) -> Bool {
   }
 }
 
-spec fn has_no_full_number(name: [Token]) -> Bool {
-  every at in 0..name.size { tokens.full_number(name[at..]) is none }
-}
-
 // What a name means if it begins with a full number in a usual form, and has no other.
 spec fn usual_meaning(name: [Token]) -> Span? {
   object = try tokens.full_number(name)
-  if name[0].gap is not :attached or not has_no_full_number(name[1..]) { return none }
+  if name[0].gap is not :attached or not tokens.has_no_full_number(name[1..]) { return none }
   spellings.usual_span(object, name[2..])
 }
 
@@ -99,7 +95,7 @@ spec fn has_every_century(readings: [Reading], name: [Token]) -> Bool {
 
 fn read_below(above: [List<Token>], name: [Token]) -> List<Reading> {
   // A shorter form keeps all its rival meanings, so none gets credit by another being overlooked.
-  claim if has_no_full_number(name) {
+  claim if tokens.has_no_full_number(name) {
     has_folder_years(result, name, above)
       and has_folder_gift(result, name, above)
       and has_every_century(result, name)
@@ -125,7 +121,7 @@ fn read_below(above: [List<Token>], name: [Token]) -> List<Reading> {
     }
   }
 
-  full_at = first_full_number(name) else name.size
+  full_at = tokens.first_full_number(name) else name.size
   ranges = ranges_ending_at(full_at, name, above)
   if not ranges.is_empty() {
     return Set.of(in_full(ranges + with_full_year(name[full_at + 3..]))).keys()
@@ -148,7 +144,7 @@ fn full_numbers_of_folder(above: [List<Token>]) -> List<Reading> {
   }
 
   folder = above.last() else return []
-  at = first_full_number(folder) else return []
+  at = tokens.first_full_number(folder) else return []
   ranges = ranges_ending_at(at, folder, above[..above.size - 1])
   rest = if ranges.is_empty() { folder[..] } else { folder[at + 3..] }
   in_full(ranges + with_full_year(rest))
@@ -160,14 +156,19 @@ fn as_folder(readings: [Reading]) -> List<Reading> {
 }
 
 // A folder that's trusted for its year isn't overlooked for the rest of its number. So in
-// 1987.12/tiff/1_10, item 1 of gift 12 is a rival to item 10 of gift 1, and in 1987/12.3/1_10,
-// item 3 is.
+// 1987.12/tiff/1_10 and "1987/12 Smith/1_10", item 1 of gift 12 is a rival to item 10 of gift 1,
+// and in 1987/12.3/1_10, item 3 is.
 fn rivals_from_further_out(name: [Token], above: [List<Token>]) -> List<Reading> {
   claim every reading in result { reading.doubt is some(:outer_folder) }
   claim if name.is_empty() { result.is_empty() }
 
   var rivals = List<Reading>()
   for at, folder in reverse above {
+    // A folder such as "12 Smith" may be no gift at all, so the search goes on past it.
+    if folders.possible_gift_of(above[..at + 1]) is some((year, gift)) {
+      rivals.extend(doubted(selections.read(year, gift, name).readings, :outer_folder))
+    }
+
     if folders.is_span_around(above[at..]) { continue }
 
     // A folder such as 12.3 may be a month and a day, so the search goes on past it.
@@ -176,7 +177,7 @@ fn rivals_from_further_out(name: [Token], above: [List<Token>]) -> List<Reading>
     }
 
     named_gift = folders.gift_of(above[..at + 1])
-    if named_gift is none and first_full_number(folder) is none { continue }
+    if named_gift is none and tokens.first_full_number(folder) is none { continue }
 
     // The gift or the full number of the image's own folder has been read already.
     if at < above.size - 1 {
@@ -250,17 +251,6 @@ fn with_help_of_folders(name: [Token], above: [List<Token>]) -> List<Reading> {
   }
 
   found
-}
-
-fn first_full_number(name: [Token]) -> Int? {
-  claim (result is none) == has_no_full_number(name)
-  claim if tokens.full_number(name) is not none { result == 0 }
-
-  for at in 0..name.size {
-    if tokens.full_number(name[at..]) is not none { return at }
-  }
-
-  none
 }
 
 // Two digits are common in labels, so they're only a year if they're the name's first.

@@ -496,8 +496,9 @@ test "an object's folder in a year's gives a rival, and no number by itself" {
 }
 
 test "only a folder that's directly in a year's, and begins with a gift and an item, is an object's" {
-  folder = each("web/12.3", "box 12.3", "12 (3)", "12 teapots", "1980-1989", "2019-04-12")
+  folder = each("web/12.3", "box 12.3", "12 (3)", "1980-1989", "2019-04-12")
   expect read("1987/{folder}/1_2.jpg") == "1987.1.2"
+  expect read("1987/12 teapots/1_2.jpg") == "1987.1.2 | 1987.12.1?"
   expect read("1987.12/3.4/1_2.jpg") == "1987.1.2 | 1987.12.1?"
 }
 
@@ -515,4 +516,31 @@ test "an object's folder in a year's is no rival beyond a gift or a full number"
 test "a folder's range of parts may begin in a shorter form, as an image's may" {
   folder = each("87.12.3a-1987.12.3c", "1987/12.3a to 1987.12.3c", "1987.12/3a-1987.12.3c")
   expect read("{folder}/front.jpg") == "1987.12.3a-c?"
+}
+
+test "names in a folder that may be a gift are read as they are below that gift's folder" {
+  folder =
+    each("12 Smith", "012_Smith/web", "12 (3) Smith", "GIFT 12", "gift12", "12+13", "12 to 15")
+  for name in ["1", "1_2", "1-3", "12.3a-c", "1_2, 3 of 3", "87.12.3", "1987.12.3", "front"] {
+    expect readings("Gifts 1987/{folder}/{name}.jpg") == readings("1987/12/tiff/{name}.jpg")
+  }
+}
+
+test "other folders with a number and words aren't gifts" {
+  folder = each("12x5", "12a Smith", "Smith 12", "Gifts 12", "web/12 Smith", "1980's", "Gift")
+  expect read("1987/{folder}/1_2.jpg") == "1987.1.2"
+  expect read("1987.5/12 Smith/1_2.jpg") == "1987.1.2 | 1987.5.1?"
+}
+
+test "a folder that's read as a year, a date, a gift or an object isn't another gift too" {
+  expect read("1987/{each("12 Smith 1990", "Gift 1990")}/1_2.jpg") == "1987.1.2 | 1990.1.2"
+  expect read("1987/2019-04-12 gala/1_2.jpg") == "1987.1.2"
+  expect read("1987/12 of 1987.5/1_2.jpg") == "1987.1.2 | 1987.5.1"
+  expect read("1987/12 3 teapots/1_2.jpg") == "1987.1.2 | 1987.12.3?"
+  expect read("1987/12 of 1987.5.3/1_2.jpg") == "1987.1.2 | 1987.5.3"
+}
+
+test "a folder that may be a gift hides no rival further out" {
+  expect read("1987.5/1987/12 Smith/1_2.jpg") == "1987.1.2 | 1987.12.1? | 1987.5.1?"
+  expect read("1987/12 Smith/1987/Gift 5/1_2.jpg") == "1987.1.2 | 1987.5.1? | 1987.12.1?"
 }

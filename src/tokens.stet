@@ -40,6 +40,21 @@ pub fn full_number(tokens: [Token]) -> Number? {
   Number { year: try year.full_year(), gift: try gift.value(), item: try item.value() }
 }
 
+pub spec fn has_no_full_number(name: [Token]) -> Bool {
+  every at in 0..name.size { full_number(name[at..]) is none }
+}
+
+pub fn first_full_number(name: [Token]) -> Int? {
+  claim (result is none) == has_no_full_number(name)
+  claim if full_number(name) is not none { result == 0 }
+
+  for at in 0..name.size {
+    if full_number(name[at..]) is not none { return at }
+  }
+
+  none
+}
+
 // Museums number loans and strays apart from gifts, as in L1987.12.3 or TR.1987.12.3.
 pub fn has_series_letters(name: [Token], year_at: Int) -> Bool {
   before = name.get(year_at - 1) else return false
