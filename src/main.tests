@@ -1346,3 +1346,38 @@ test "a ruling settles a donor's folder, and other folders give no rival that's 
       """,
   }
 }
+
+test "a folder for several gifts credits none of them, and still gives its year" with scenarios {
+  expect_report(
+    "number,title\n1987.1.2,Comb\n1987.12.1,Sampler\n1987.12.2,Cup\n1987.13.1,Fan\n1987.13.2,Quilt\n",
+    [
+      "1987.12 Smith and Jones/2.jpg",
+      "1987.12 and 13/1.jpg",
+      "1987.12 and 13/13.2.jpg",
+      "1987.12 and 13/1_2.jpg",
+      "1987.12 to 15/1.jpg",
+      "1987.12+13/1.jpg",
+      "1987.12, 13/1.jpg",
+    ],
+    """
+      Photographed (2)
+        1987.12.2  Cup    1 view
+        1987.13.2  Quilt  1 view
+
+      Unphotographed (3)
+        1987.1.2   Comb
+        1987.12.1  Sampler
+        1987.13.1  Fan
+
+      Names with more than one reading (5)
+        1987.12 and 13/1.jpg: 1987.12.1 (unless the folder is named for several gifts)
+        1987.12 and 13/1_2.jpg: 1987.1.2, or 1987.12.1 (unless the folder is named for several gifts)
+        1987.12 to 15/1.jpg: 1987.12.1 (unless the folder is named for several gifts)
+        1987.12+13/1.jpg: 1987.12.1 (unless the folder is named for several gifts)
+        1987.12, 13/1.jpg: 1987.12.1 (unless the folder is named for several gifts)
+
+      Unphotographed: 3 of 5 objects, and 0 of 0 parts.
+      The store has 7 images under 7 names, and 0 other files.
+      """,
+  )
+}
