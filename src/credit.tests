@@ -269,3 +269,36 @@ test "a numbered view credits only its object, whatever words are on the folders
     }
   }
 }
+
+test "a folder for several gifts never decides the gift" (gift: Small, step: Small, item: Small) {
+  last = gift + step
+  listed = [gift, last].flat_map(each => List.filled_by(3, part => Number {
+    year: 1987,
+    gift: each,
+    item,
+    part,
+  }))
+
+  own = Number { year: 1987, gift: last, item }
+  for start in ["1987.{gift}", "Gifts 1987_0{gift}", "1987/1987-{gift}", "1987 {gift}"] {
+    for joint in ["+", " + ", "&", " & ", ", ", " and ", "_AND_", " to ", "thru", " through "] {
+      for end in [
+        "{last}",
+        "0{last} Smith",
+        "{last}, 99",
+        "87.{last}",
+        "'87.{last}",
+        "’87.{last}",
+      ] {
+        folder = "{start}{joint}{end}"
+        for ending in ["", " front", "a", "a-b", " to 99", "+99", ", {item} of 40"] {
+          path = "{folder}/0{item}{ending}.jpg"
+          expect (path, credited(path, listed)) == (path, [])
+        }
+
+        // An image that has its own number in full doesn't need the folder.
+        expect credited("{folder}/{own}.jpg", listed) == [own]
+      }
+    }
+  }
+}
