@@ -80,6 +80,10 @@ Rules 8, 10 and 11 are about the names that no ruling decides.
   for a decade, a span of years or a date. Only the innermost gives a gift or a whole number.
 - A folder such as `1987-88` or `1999-00` may be a gift or a span of years. It gives its gift, but its
   year alone gets no credit. If one of its years has a folder within it, it's just a span.
+- A folder is for several gifts if `+`, `&`, a comma, "and", `-.` or a word for "to" joins any digits
+  to the end of its gift, even in `1987.12, 10 plates`. It gives its year, but a reading in its gift
+  can't get credit, even as a range that ends in a full number. A reading's own caveat comes first.
+  The other gifts give no readings. With no space after its comma, `1987.12,13` is an object.
 - A folder that's just a number is a gift only in a year's folder. So `1987.12/3/1` has no number.
 - If a name takes its year from a folder, the nearest gift or whole number further out gives a rival
   reading, which can't get credit. So `1987.12/tiff/1_10` is ambiguous if 1987.12.1 is listed.

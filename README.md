@@ -72,6 +72,7 @@ A number in any other form, or one that's listed twice, stops the survey, and ea
 | `1987/12_3`, `Gifts 1987/web/12.3`, `1987/12/3`, `1987.12.3/front` | the same, with help from the folders |
 | `1987/12.3/1_2` | 1987.1.2, but ambiguous if the folder's 1987.12.3 is listed |
 | `1987/12 Smith/1_2`, `1987/Gift 12/1_2` | 1987.1.2, but ambiguous if 1987.12.1 is listed. The folder's gift is never credited |
+| `1987.12 and 13/1`, `1987.12 to 15/1` | 1987.12.1 or another gift's item 1, so never credited. The folder still gives its year |
 | `87.12.3` | that number in any century |
 | `1987111` | 1987.1.11 or 1987.11.1 |
 | `1987.12.3b`, `1987-12-3-B` | part b |
@@ -186,6 +187,7 @@ undoes any of them.
 | A folder is for several things only if it's read as a range or a list | `1987.12.3a;c/front`, `1987.12.3a-4b/front` and `1987.12.3a-af/front` credit part a, the last if af isn't listed. `2019.4.12a-2019.04.12c/front` does too, and `1987/12.1 to 1987.12.3/front` credits item 3 |
 | An object's folder in a shorter form is only a rival, which has to be listed, and to be like `12.3` and directly in a year's folder | `1987/12.77/1_2`, if 77 isn't listed, `1987/web/12.3/1_2` and `1987/87.12.3/1_2` credit 1987.1.2 |
 | A gift's folder with words is only a rival, which has to be listed, and to be like `12 Smith` or `Gift 12` and directly in a year's folder | `1987/gifts/12/1_2`, `1987/Smith 12/1_2`, `1987/12Smith/1_2` and `1987/12 Smith 1990/1_2` credit 1987.1.2. So does `1987/12 Smith/1_2`, if 1987.12.1 isn't listed |
+| A folder is for several gifts only if a list or a range goes on directly from its gift, and only its first gift is a rival | `1987.12-13/1` credits 1987.12.13. `1987.12 or 13/1` and `1987.12 Smith and 13 Jones/1` credit 1987.12.1. `1987.12 and 13/1_2` credits 1987.1.2, if 1987.12.1 isn't listed |
 | Only the nearest gift or full number further out is a rival | `1987.12/1987.5/tiff/1_10` credits 1987.1.10, if 1987.5.1 isn't listed |
 
 ## How sure it is

@@ -44,6 +44,24 @@ pub fn gift_of(folders: [List<Token>]) -> (Int, Int)? {
   (try year_just_above(folders), try innermost[0].value())
 }
 
+// Whether the folder's gift is joined to another number, as in "1987.12 and 13" or "1987.12 to 15".
+pub fn has_several_gifts(folder: [Token]) -> Bool {
+  at = year_position(folder) else return false
+  year_and_gift(folder) is not none
+    and past_apostrophe(folder[at + 2..]) is some(next)
+    and next.gap is :list | :range
+    and next.value() is not none
+}
+
+// Returns the first token. A curly apostrophe counts as a letter, so "to ’88" and "to’88" begin
+// with a word. For those it returns the 88, with the gap that it has in "to '88".
+fn past_apostrophe(rest: [Token]) -> Token? {
+  first = try rest.first()
+  word = first.text.strip_suffix("’") else return first
+  gap = if word.is_empty() { first.gap } else { tokens.gap_of_word(word) else return first }
+  Token { ..try rest.get(1), gap }
+}
+
 // Returns the year and the gift that the innermost folder may be named for, as in "1987/12 Smith"
 // or "1987/Gift 12", if it isn't read as anything else.
 pub fn possible_gift_of(folders: [List<Token>]) -> (Int, Int)? {

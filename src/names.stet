@@ -78,10 +78,17 @@ spec fn has_folder_years(readings: [Reading], name: [Token], above: [List<Token>
   }
 }
 
-// Whether a name such as 3 has a reading in the gift that its own folder gives.
+// Whether a name such as 3 has a reading in the gift that its own folder gives. It's doubtful just
+// if the folder is for several gifts.
 spec fn has_folder_gift(readings: [Reading], name: [Token], above: [List<Token>]) -> Bool {
   (year, gift) = folders.gift_of(above) else return true
-  spellings.has_usual(readings, year, gift, name)
+  doubt: Doubt? = if folders.has_several_gifts(above[above.size - 1]) {
+    :several_gifts
+  } else {
+    none
+  }
+
+  spellings.has_usual(readings, year, gift, name, doubt)
 }
 
 // Whether a name such as 87.12.3 has a reading in each century.
@@ -246,11 +253,22 @@ fn with_help_of_folders(name: [Token], above: [List<Token>]) -> List<Reading> {
     }
   }
 
-  if folders.gift_of(above) is some((year, gift)) {
-    found.extend(selections.read(year, gift, name).readings)
+  found + in_gift_of_folder(name, above)
+}
+
+fn in_gift_of_folder(name: [Token], above: [List<Token>]) -> List<Reading> {
+  claim spellings.writes_all(name, result) and has_folder_gift(result, name, above)
+  claim if name.is_empty() { result.is_empty() }
+
+  // No credit rests on a guess at which of a folder's gifts is meant.
+  claim if above.last() is some(folder) and folders.has_several_gifts(folder) {
+    every reading in result { reading.doubt is not none }
   }
 
-  found
+  (year, gift) = folders.gift_of(above) else return []
+  found = selections.read(year, gift, name).readings
+  if not folders.has_several_gifts(above[above.size - 1]) { return found }
+  found.map(reading => Reading { ..reading, doubt: reading.doubt else Doubt.several_gifts })
 }
 
 // Two digits are common in labels, so they're only a year if they're the name's first.

@@ -544,3 +544,23 @@ test "a folder that may be a gift hides no rival further out" {
   expect read("1987.5/1987/12 Smith/1_2.jpg") == "1987.1.2 | 1987.12.1? | 1987.5.1?"
   expect read("1987/12 Smith/1987/Gift 5/1_2.jpg") == "1987.1.2 | 1987.5.1? | 1987.12.1?"
 }
+
+test "a reading in a folder for several gifts keeps the caveat that it has" {
+  expect readings("1987.12{each("+", "-.")}13/1-3.jpg").map(reading => reading.doubt)
+    == [none, some(Doubt.several_gifts), some(Doubt.view_number)]
+  expect readings("1987.12 and 13/tiff/1_2.jpg") == readings("1987.12/tiff/1_2.jpg")
+}
+
+test "a folder for several gifts doubts a range that begins in its gift" {
+  expect read("1987.12 and 13/3a-1987.12.3c.jpg") == "1987.12.3a-c?"
+}
+
+test "a curly apostrophe doesn't hide the word that joins two gifts" {
+  expect read("1987.12thru’87.15/1.jpg") == "1987.12.1?"
+}
+
+test "a gift that's joined to no number is still just one" {
+  ending = each(" Smith and Jones", ", Smith", " to scan", " (13)", ", 2019-04-12", " and ’")
+  expect read("1987.12{ending}/1.jpg") == "1987.12.1"
+  expect read("1987.12 and 13/1987.12/1.jpg") == "1987.12.1"
+}

@@ -2,7 +2,7 @@
 import ./dates
 import ./numbers { Number, Part, Span, alphabet }
 import ./tokens { Gap, Token }
-import ./verdicts { Reading }
+import ./verdicts { Doubt, Reading }
 
 // Whether the word is the part's name, or a stretch of the alphabet that has it, as abc has b.
 pub spec fn names_part(word: Str, part: Part) -> Bool {
@@ -99,14 +99,22 @@ pub spec fn usual_span(object: Number, tokens: [Token]) -> Span? {
 }
 
 // If the tokens are an item in a usual form, whether the readings have what it means in this gift.
-pub spec fn has_usual(readings: [Reading], year: Int, gift: Int, tokens: [Token]) -> Bool {
+pub spec fn has_usual(
+  readings: [Reading],
+  year: Int,
+  gift: Int,
+  tokens: [Token],
+  doubt: Doubt?,
+) -> Bool {
   item = tokens.first()?.value() else return true
   span = usual_span(Number { year, gift, item }, tokens) else return true
-  readings.has(Reading { spans: [span] })
+  readings.has(Reading { spans: [span], doubt })
 }
 
 // The same, for tokens that begin with the gift.
 pub spec fn has_usual_in_year(readings: [Reading], year: Int, tokens: [Token]) -> Bool {
   gift = tokens.first()?.value() else return true
-  tokens.size < 2 or not tokens[1].is_next_field() or has_usual(readings, year, gift, tokens[1..])
+  tokens.size < 2
+    or not tokens[1].is_next_field()
+    or has_usual(readings, year, gift, tokens[1..], none)
 }

@@ -195,7 +195,7 @@ fn end_of_label(text: [u8], start: Int) -> Int? {
   if text.get(end) is some(after) and class_of(after) is :letter { none } else { end }
 }
 
-table gap_of_word(word: Str) -> Gap? {
+pub table gap_of_word(word: Str) -> Gap? {
   "and"                       => :list
   "to" or "thru" or "through" => :range
   else                        => none

@@ -11,6 +11,7 @@ pub table Doubt    | caveat: Str {
   outer_folder     | "a folder further out isn't part of the number"
   some_of_them     | "the picture shows only some of them"
   span_of_years    | "the folder is named for a span of years"
+  several_gifts    | "the folder is named for several gifts"
   date             | "it's a date"
   caption          | "the number begins a caption"
   label            | "the letters label the view"
