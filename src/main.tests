@@ -1381,3 +1381,51 @@ test "a folder for several gifts credits none of them, and still gives its year"
       """,
   )
 }
+
+test "a span of years may end in an apostrophe and two digits, or not at all" with scenarios {
+  expect_report(
+    "number,title\n1987.12.3,Teapot\n1988.12.3,Clock\n",
+    [
+      "1987 onwards/12.3.jpg",
+      "1987 to Present/12.3.jpg",
+      "1987 to ’88/12.3.jpg",
+      "1987-'88/12.3.jpg",
+      "1987-present/12.3.jpg",
+      "1987-’88/12.3.jpg",
+    ],
+    """
+      Unphotographed (2)
+        1987.12.3  Teapot
+        1988.12.3  Clock
+
+      Names with more than one reading (6)
+        1987 onwards/12.3.jpg: 1987.12.3 (unless the folder is named for a span of years)
+        1987 to Present/12.3.jpg: 1987.12.3 (unless the folder is named for a span of years)
+        1987 to ’88/12.3.jpg: 1987.12.3 (unless the folder is named for a span of years)
+        1987-'88/12.3.jpg: 1987.12.3 (unless the folder is named for a span of years)
+        1987-present/12.3.jpg: 1987.12.3 (unless the folder is named for a span of years)
+        1987-’88/12.3.jpg: 1987.12.3 (unless the folder is named for a span of years)
+
+      Unphotographed: 2 of 2 objects, and 0 of 0 parts.
+      The store has 6 images under 6 names, and 0 other files.
+      """,
+  )
+}
+
+test "a year's folder or a full number settles a name within such a span" with scenarios {
+  expect_report(
+    "number,title\n1987.12.3,Teapot\n1988.12.3,Clock\n2019.12.3,Chair\n",
+    ["1987-'88/1988/12.3.jpg", "1987-present/1988.12.3.jpg", "1987-present/2019/12.3.jpg"],
+    """
+      Photographed (2)
+        1988.12.3  Clock  2 views
+        2019.12.3  Chair  1 view
+
+      Unphotographed (1)
+        1987.12.3  Teapot
+
+      Unphotographed: 1 of 3 objects, and 0 of 0 parts.
+      The store has 3 images under 3 names, and 0 other files.
+      """,
+  )
+}
