@@ -108,9 +108,10 @@ type Length = Int where 1 <= it <= 9
 test "a folder for several years never decides the year" (first: Year, length: Length) {
   last = first + length
   listed = List.filled_by(length + 1, at => Number { year: first + at, gift: 123, item: 3 })
-  periods = ["{first}s", "{first}'s", "{first}’s"] + ["-", "–", " - ", " to "].flat_map(
-    joint => copy ["{first}{joint}{last}", "{first}{joint}{(last % 100).zero_pad(2)}"][..]
-  )
+  short = (last % 100).zero_pad(2)
+  ends = ["{last}", short, "'{short}", "’{short}", "present", "Present", "PRESENT day", "onwards"]
+  periods = ["{first}s", "{first}'s", "{first}’s", "{first} onwards", "{first}_Onwards"]
+    + ["-", "–", " - ", " to ", "_thru_"].flat_map(joint => ends.map(end => "{first}{joint}{end}"))
   for period in periods {
     for rest in ["123.3", "123/3", "web/123_3"] {
       expect (period, credited("Gifts {period}/{rest}.jpg", listed)) == (period, [])
