@@ -80,6 +80,9 @@ Rules 8, 10 and 11 are about the names that no ruling decides.
   for a decade, a span of years or a date. Only the innermost gives a gift or a whole number.
 - A folder such as `1987-88` or `1999-00` may be a gift or a span of years. It gives its gift, but its
   year alone gets no credit. If one of its years has a folder within it, it's just a span.
+- `1987-'88` and `1987 to ’88` are spans in the same way, and give no gift. So are `1987-present`,
+  `1987 to present` and `1987 onwards`, in any case, which end in 2099. Any hyphen or word for "to"
+  will do before "present", and anything or nothing between the year and "onwards".
 - A folder is for several gifts if `+`, `&`, a comma, "and", `-.` or a word for "to" joins any digits
   to the end of its gift, even in `1987.12, 10 plates`. It gives its year, but a reading in its gift
   can't get credit, even as a range that ends in a full number. A reading's own caveat comes first.

@@ -73,6 +73,7 @@ A number in any other form, or one that's listed twice, stops the survey, and ea
 | `1987/12.3/1_2` | 1987.1.2, but ambiguous if the folder's 1987.12.3 is listed |
 | `1987/12 Smith/1_2`, `1987/Gift 12/1_2` | 1987.1.2, but ambiguous if 1987.12.1 is listed. The folder's gift is never credited |
 | `1987.12 and 13/1`, `1987.12 to 15/1` | 1987.12.1 or another gift's item 1, so never credited. The folder still gives its year |
+| `1987-'88/12.3`, `1987 to present/12.3`, `1987 onwards/12.3` | 1987.12.3 or a later year's, so never credited without that year's own folder |
 | `87.12.3` | that number in any century |
 | `1987111` | 1987.1.11 or 1987.11.1 |
 | `1987.12.3b`, `1987-12-3-B` | part b |
@@ -188,6 +189,7 @@ undoes any of them.
 | An object's folder in a shorter form is only a rival, which has to be listed, and to be like `12.3` and directly in a year's folder | `1987/12.77/1_2`, if 77 isn't listed, `1987/web/12.3/1_2` and `1987/87.12.3/1_2` credit 1987.1.2 |
 | A gift's folder with words is only a rival, which has to be listed, and to be like `12 Smith` or `Gift 12` and directly in a year's folder | `1987/gifts/12/1_2`, `1987/Smith 12/1_2`, `1987/12Smith/1_2` and `1987/12 Smith 1990/1_2` credit 1987.1.2. So does `1987/12 Smith/1_2`, if 1987.12.1 isn't listed |
 | A folder is for several gifts only if a list or a range goes on directly from its gift, and only its first gift is a rival | `1987.12-13/1` credits 1987.12.13. `1987.12 or 13/1` and `1987.12 Smith and 13 Jones/1` credit 1987.12.1. `1987.12 and 13/1_2` credits 1987.1.2, if 1987.12.1 isn't listed |
+| A span of years has to end in a later year, "present" or "onwards", directly after its first | `since 1987/12.3`, `1987-now/12.3`, `1987 to the present/12.3`, `1987 and 88/12.3`, `1987-‘88/12.3` and `1987-'05/12.3` credit 1987.12.3 |
 | Only the nearest gift or full number further out is a rival | `1987.12/1987.5/tiff/1_10` credits 1987.1.10, if 1987.5.1 isn't listed |
 
 ## How sure it is

@@ -1,20 +1,26 @@
 // Finds the beginning of a number in the names of the folders above an image.
+import ./numbers
 import ./tokens { Token }
 
 // Returns the year that a folder such as "1987", "Gifts 1987" or "1987.12" is named for. A decade,
 // a span of years, a date and a loan's number aren't one.
 pub fn year_of(folder: [Token]) -> Int? {
-  if short_span(folder) is not none { return none }
+  if year_span(folder) is not none { return none }
   folder[try year_position(folder)].full_year()
 }
 
-// Returns the first and last year of a folder such as 1980-89 or 1999-00, whose two digits could be
-// a later year as well as a gift.
-pub fn short_span(folder: [Token]) -> (Int, Int)? {
+// Returns the first and last year of a folder such as 1987-present, 1987-'88 or 1999-00. Two bare
+// digits could be a gift as well as a later year.
+pub fn year_span(folder: [Token]) -> (Int, Int)? {
   at = try year_position(folder)
-  end = try folder.get(at + 1)
-  if end.gap is not :hyphen | :range or end.text.size != 2 { return none }
   first = try folder[at].full_year()
+  end = try past_apostrophe(folder[at + 1..])
+  is_joined = end.gap is :hyphen | :range
+  if end.text == "onwards" or (is_joined and end.text == "present") {
+    return (first, numbers.latest_year)
+  }
+
+  if not is_joined or end.text.size != 2 { return none }
   last = first - first % 100 + try end.value()
   if last > first { return (first, last) }
   if last + 100 <= first + 10 { (first, last + 100) } else { none }
@@ -22,7 +28,7 @@ pub fn short_span(folder: [Token]) -> (Int, Int)? {
 
 // Whether the first folder is surely a span, since one of its years has a folder within it.
 pub fn is_span_around(folders: [List<Token>]) -> Bool {
-  (first, last) = short_span(folders[0]) else return false
+  (first, last) = year_span(folders[0]) else return false
   folders[1..].any(inner => year_of(inner) is some(year) and first <= year <= last)
 }
 
@@ -53,10 +59,14 @@ pub fn has_several_gifts(folder: [Token]) -> Bool {
     and next.value() is not none
 }
 
-// Returns the first token. A curly apostrophe counts as a letter, so "to ’88" and "to’88" begin
-// with a word. For those it returns the 88, with the gap that it has in "to '88".
+// Returns the next token, with the gap that it would have if no apostrophe stood before it. A
+// straight one is a part of its separator, and a curly one is a word, or the end of one.
 fn past_apostrophe(rest: [Token]) -> Token? {
   first = try rest.first()
+  if first.gap is :other and first.separator.strip_suffix("'") is some(marks) {
+    return Token { ..first, gap: tokens.gap_of(marks) }
+  }
+
   word = first.text.strip_suffix("’") else return first
   gap = if word.is_empty() { first.gap } else { tokens.gap_of_word(word) else return first }
   Token { ..try rest.get(1), gap }

@@ -247,7 +247,7 @@ fn with_help_of_folders(name: [Token], above: [List<Token>]) -> List<Reading> {
 
     if folders.year_of(folder) is some(year) {
       found.extend(from_gift(year, name).readings)
-    } else if folders.short_span(folder) is some((year, _))
+    } else if folders.year_span(folder) is some((year, _))
         and not folders.is_span_around(above[at..]) {
       found.extend(doubted(from_gift(year, name).readings, :span_of_years))
     }

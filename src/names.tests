@@ -564,3 +564,19 @@ test "a gift that's joined to no number is still just one" {
   expect read("1987.12{ending}/1.jpg") == "1987.12.1"
   expect read("1987.12 and 13/1987.12/1.jpg") == "1987.12.1"
 }
+
+test "a span of years is read in one way, however its end is written" {
+  folder = each("1987-'88", "1987 – ’88", "1987 to’88", "1987-Present", "1987 onwards")
+  for rest in ["3", "12.3", "12/3", "12 Smith/1_2", "1988/12.3", "1986/12.3", "web/12_3"] {
+    expect readings("{folder}/{rest}.jpg") == readings("1987 to '88/{rest}.jpg")
+  }
+}
+
+test "a span with no last year goes on to 2099" {
+  expect read("{each("1987", "2099")} to present/2099/12.3.jpg") == "2099.12.3"
+}
+
+test "a year isn't a span just because such a word or an apostrophe follows" {
+  folder = each("1987 present", "1987-presentation", "1987 '88", "1987’88", "1987-'86", "1987-’")
+  expect read("{folder}/12.3.jpg") == "1987.12.3"
+}

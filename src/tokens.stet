@@ -201,7 +201,7 @@ pub table gap_of_word(word: Str) -> Gap? {
   else                        => none
 }
 
-fn gap_of(separator: Str) -> Gap {
+pub fn gap_of(separator: Str) -> Gap {
   if separator.is_empty() { return :attached }
   if separator == "-." { return :range }
   if separator.bytes.any(byte => byte is '+' | '&' | ',') { return :list }
