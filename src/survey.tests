@@ -53,3 +53,49 @@ test "an unlisted part is unknown, and gives its object no credit" {
   expect missing(images) == missing([])
   expect survey_of(images).unknown.map(name => name.path) == ["1987.12.3c.jpg"]
 }
+
+type Place = Int where 1 <= it <= 6
+type Gift = Int where 1 <= it <= 2
+type Inode = Int where 0 <= it <= 2
+
+// A range of items, or of the parts of one item.
+data Stretch { gift: Gift, parts_of: Place?, ends: (Place, Place) }
+
+fn Stretch.numbers(self) -> List<Number> {
+  (first, last) = (min(@ends.0, @ends.1), max(@ends.0, @ends.1))
+  List.filled_by(last - first + 1, at => match @parts_of {
+    some(item) => Number { year: 1987, gift: @gift, item, part: first + at }
+    none => Number { year: 1987, gift: @gift, item: first + at }
+  })
+}
+
+fn Stretch.span(self) -> Span {
+  all = @numbers()
+  Span { ..Span.of(all[0]), last_item: all[all.size - 1].item, last_part: all[all.size - 1].part }
+}
+
+// Each name has two readings, and gives credit if those that fit show the same things.
+test "an image is one view of all that its names show, however their ranges overlap" (
+  rows: List<Stretch>,
+  drawn: List<(List<Stretch>, List<Stretch>, Inode)>,
+) {
+  named = (rows + drawn.filter_map(name => name.0.first())).flat_map(row => row.numbers())
+  listed = Set.of(named + named.map(number => number.object()))
+  var survey = Survey.new(Catalog.new(listed.map(number => Entry { number, title: "" })))
+  var seen = Set<(Number, Inode)>()
+  for (one, other, inode) in drawn {
+    rivals = [one, one + other].filter(rival => not rival.is_empty())
+    readings = rivals.map(rival => Reading { spans: rival.map(stretch => stretch.span()) })
+    survey.add("a.jpg", ImageId { device: 1, inode }, readings)
+
+    meanings = rivals
+      .map(rival => Set.of(rival.flat_map(stretch => stretch.numbers())).intersection(listed))
+      .filter(meaning => not meaning.is_empty())
+    if meanings.is_empty() or meanings.any(meaning => meaning != meanings[0]) { continue }
+    for number in meanings[0] { seen.extend([(number, inode), (number.object(), inode)]) }
+  }
+
+  for entry in survey.catalog.entries {
+    expect survey.view_count(entry.number) == seen.count(view => view.0 == entry.number)
+  }
+}

@@ -4,7 +4,7 @@
 set -eu
 
 python3 - <<'END'
-import os, subprocess, tempfile
+import os, random, string, subprocess, tempfile
 
 # Each name is a path and an image, and the names of one image are links to it.
 def survey(numbers, names, rulings=()):
@@ -57,4 +57,36 @@ assert survey(numbers, [(f"box/IMG_{at}.jpg", at) for at in range(14_000)], ["bo
     "Photographed": photographed,
     "Rulings": ["box: 1987.12.1 to 14000 (14,000 names)"],
 }
+
+# Draws large ranges of these numbers, and writes them in each way that makes the survey look into a
+# range. Some images have one name, some have a few, and one has thousands.
+def check_drawn_ranges(numbers, others, forms):
+    ranges, names = [], []
+    for at in range(60_000):
+        first, last = sorted(random.sample(range(len(numbers)), 2))
+        image = random.choice([at, at // 10, 0])
+        ranges.append((first, last, image))
+        name = random.choice(forms).format(first=numbers[first], last=numbers[last])
+        names.append((f"{name} scan {at}.jpg", image))
+
+    found = survey(numbers + others, names)
+    assert set(found) <= {"Photographed", "Unphotographed"}, list(found)
+    counts = {line.split()[0]: int(line.split()[1].replace(",", "")) for line in found["Photographed"]}
+    for at in [0, len(numbers) - 1] + random.sample(range(len(numbers)), 200):
+        images = {image for first, last, image in ranges if first <= at <= last}
+        assert counts.get(numbers[at], 0) == len(images), numbers[at]
+
+random.seed(1)
+numbers = gift_of(60_000)
+check_drawn_ranges(numbers, [f"{number}a" for number in numbers], [
+    "{first} to {last}",
+    "{first} to {last} + {first}",
+    "{first} to {last} or {last} + {first} to {last}",
+    "{first} to {last}, 0 of 2",
+])
+check_drawn_ranges(
+    [f"1987.12.3{letter * size}" for size in range(3, 100) for letter in string.ascii_lowercase],
+    [],
+    ["{first} to {last}", "{first} to {last}, 3 of 3"],
+)
 END
