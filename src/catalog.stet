@@ -26,8 +26,26 @@ pub fn Catalog.covered_by(self, span: Span) -> List<Number> {
     result.has(number) == (@lists(number) and span.covers(number))
   }
 
+  (start, end) = @bounds_of(span)
+  @entries[start..end].map(entry => entry.number).filter(number => span.covers(number))
+}
+
+pub fn Catalog.lists_any(self, span: Span) -> Bool {
+  claim result == any number: Number { @lists(number) and span.covers(number) }
+
+  (start, end) = @bounds_of(span)
+  @entries[start..end].any(entry => span.covers(entry.number))
+}
+
+// Returns where the entries from the span's first number to its last begin and end. In a range of
+// items, their parts are among those, though it doesn't cover them.
+pub fn Catalog.bounds_of(self, span: Span) -> (Int, Int) {
+  claim 0 <= result.0 <= result.1 <= @entries.size
+  claim every at, entry in @entries {
+    (result.0 <= at < result.1) == (span.first() <= entry.number <= span.last())
+  }
+
   start = @entries.partition_point(entry => entry.number < span.first())
   end = @entries.partition_point(entry => entry.number <= span.last())
-  if end <= start { return [] }
-  @entries[start..end].map(entry => entry.number).filter(number => span.covers(number))
+  (start, max(start, end))
 }

@@ -94,6 +94,28 @@ pub fn Span.covers(self, number: Number) -> Bool {
     and @first_part <= number.part <= @last_part
 }
 
+pub spec fn any_covers(spans: [Span], number: Number) -> Bool {
+  any span in spans { span.covers(number) }
+}
+
+// Returns the pieces of this span that the other doesn't cover.
+pub fn Span.without(self, other: Span) -> List<Span> {
+  claim every number: Number {
+    any_covers(result, number) == (@covers(number) and not other.covers(number))
+  }
+
+  overlaps = (@year, @gift) == (other.year, other.gift)
+    and max(@first_item, other.first_item) <= min(@last_item, other.last_item)
+    and max(@first_part, other.first_part) <= min(@last_part, other.last_part)
+  if not overlaps { return [self] }
+  var rest = List<Span>()
+  if @first_item < other.first_item { rest.push(Span { ..self, last_item: other.first_item - 1 }) }
+  if other.last_item < @last_item { rest.push(Span { ..self, first_item: other.last_item + 1 }) }
+  if @first_part < other.first_part { rest.push(Span { ..self, last_part: other.first_part - 1 }) }
+  if other.last_part < @last_part { rest.push(Span { ..self, first_part: other.last_part + 1 }) }
+  rest
+}
+
 pub Span is Shown {
   fn text(self) -> Text {
     if @last_item != @first_item { return "{@first()} to {@last_item}" }

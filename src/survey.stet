@@ -168,10 +168,11 @@ pub fn Survey.add(edit self, path: Str, image: ImageId, readings: [Reading]) {
       if name.concerns(@scope) { @ambiguous.push(name) } else { @left_out_count += 1 }
     }
     :clear(shown, unlisted) => {
-      @views.add_all(with_their_objects(shown), image)
+      listed = Set.of(shown.flat_map(span => @catalog.covered_by(span)))
+      @views.add_all(with_their_objects(listed), image)
       if unlisted.any(span => @scope.has(span.first())) {
         @unknown.push(NameReadings { path, readings: [Reading { spans: unlisted }] })
-      } else if not shown.any(number => @scope.has(number)) {
+      } else if not shown.any(span => @scope.has(span.first())) {
         @left_out_count += 1
       }
     }

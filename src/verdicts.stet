@@ -45,8 +45,9 @@ pub type Verdict =
   | no_number
   | unknown(readings: List<Reading>)
   | ambiguous(readings: List<Reading>)
-  // A picture of several things may show some that the catalog doesn't list.
-  | clear(shown: Set<Number>, unlisted: List<Span>)
+  // A picture of several things may show some that the catalog doesn't list. Each span that's
+  // shown covers something that it does list.
+  | clear(shown: List<Span>, unlisted: List<Span>)
 
 // Whether this reading would give credit to that number.
 pub spec fn shows(catalog: Catalog, reading: Reading, number: Number) -> Bool {
@@ -158,6 +159,9 @@ pub fn judge(catalog: Catalog, readings: [Reading]) -> Verdict {
       and every reading in readings { not fits(catalog, reading) })
   claim (result is :ambiguous(_)) == is_ambiguous(catalog, readings)
   claim if result is :clear(_, unlisted) { are_unlisted(catalog, readings, unlisted) }
+  claim if result is :clear(shown, _) {
+    every span in shown { covers_any(catalog, span) }
+  }
 
   // The report always has a reading to show beside the name.
   claim if result is :unknown(shown) | :ambiguous(shown) { not shown.is_empty() }
@@ -170,7 +174,8 @@ pub fn judge(catalog: Catalog, readings: [Reading]) -> Verdict {
     every reading in readings {
       not (reading.aside is some(aside)
         and aside.number.part != numbers.whole
-        and shown.has(aside.number))
+        and catalog.lists(aside.number)
+        and numbers.any_covers(shown, aside.number))
     }
   }
 
@@ -187,7 +192,10 @@ pub fn judge(catalog: Catalog, readings: [Reading]) -> Verdict {
   claim if result is :clear(shown, _) {
     every meant in readings {
       if fits(catalog, meant) {
-        every number: Number { shown.has(number) == shows(catalog, meant, number) }
+        every number: Number {
+          (catalog.lists(number) and numbers.any_covers(shown, number))
+            == shows(catalog, meant, number)
+        }
       }
     }
   }
@@ -212,7 +220,7 @@ pub fn judge(catalog: Catalog, readings: [Reading]) -> Verdict {
   }
 
   prove readings.has(chosen) and fits(catalog, chosen)
-  :clear(shown_by(catalog, chosen), unlisted_in(catalog, chosen))
+  :clear(chosen.spans.filter(span => catalog.lists_any(span)), unlisted_in(catalog, chosen))
 }
 
 fn are_full_numbers_ruled_out(catalog: Catalog, readings: [Reading]) -> Bool {
@@ -233,7 +241,7 @@ fn is_full_and_listed(catalog: Catalog, reading: Reading) -> Bool {
 fn is_listed(catalog: Catalog, number: Number) -> Bool {
   claim result == catalog.lists(number)
 
-  catalog.covered_by(Span.of(number)).has(number)
+  catalog.lists_any(Span.of(number))
 }
 
 fn unlisted_in(catalog: Catalog, reading: Reading) -> List<Span> {
@@ -241,13 +249,7 @@ fn unlisted_in(catalog: Catalog, reading: Reading) -> List<Span> {
     result.has(span) == (reading.spans.has(span) and not covers_any(catalog, span))
   }
 
-  reading.spans.filter(span => covers_nothing(catalog, span))
-}
-
-fn covers_nothing(catalog: Catalog, span: Span) -> Bool {
-  claim result == not covers_any(catalog, span)
-
-  catalog.covered_by(span).is_empty()
+  reading.spans.filter(span => not catalog.lists_any(span))
 }
 
 fn ambiguous_among(catalog: Catalog, readings: [Reading]) -> Verdict {
@@ -316,25 +318,33 @@ fn listed_aside(catalog: Catalog, aside: Aside?, readings: [Reading]) -> Aside? 
 fn credits_object(catalog: Catalog, reading: Reading, object: Number) -> Bool {
   claim result == shows_object(catalog, reading, object)
 
-  shown_by(catalog, reading).any(number => number.object() == object)
+  object.part == numbers.whole and reading.spans.any(span => {
+    (span.year, span.gift) == (object.year, object.gift)
+      and span.first_item <= object.item <= span.last_item
+      and catalog.lists_any(Span { ..span, first_item: object.item, last_item: object.item })
+  })
 }
 
 fn shows_anything(catalog: Catalog, reading: Reading) -> Bool {
   claim result == fits(catalog, reading)
 
-  not shown_by(catalog, reading).is_empty()
+  reading.spans.any(span => catalog.lists_any(span))
 }
 
 fn show_the_same(catalog: Catalog, one: Reading, other: Reading) -> Bool {
   claim result == agree(catalog, one, other)
 
-  shown_by(catalog, one) == shown_by(catalog, other)
+  one.spans == other.spans
+    or not (shows_more(catalog, one, other) or shows_more(catalog, other, one))
 }
 
-fn shown_by(catalog: Catalog, reading: Reading) -> Set<Number> {
-  claim every number: Number { result.has(number) == shows(catalog, reading, number) }
+// Whether one reading shows something that the other doesn't.
+fn shows_more(catalog: Catalog, one: Reading, other: Reading) -> Bool {
+  claim result == any number: Number {
+    shows(catalog, one, number) and not shows(catalog, other, number)
+  }
 
-  var shown = Set<Number>()
-  for span in reading.spans { shown.extend(catalog.covered_by(span)) }
-  shown
+  var rest = copy one.spans
+  for span in other.spans { rest = rest.flat_map(piece => piece.without(span)) }
+  rest.any(piece => catalog.lists_any(piece))
 }

@@ -15,7 +15,7 @@ test "item ten doesn't answer for item one" {
 }
 
 test "the catalog rules out a reading that covers nothing" {
-  expect judge_with([1], [reading(10, 10), reading(1, 1)]) == :clear(Set.of([item(1)]), [])
+  expect judge_with([1], [reading(10, 10), reading(1, 1)]) == :clear([items(1, 1)], [])
 }
 
 test "readings that overlap but differ are ambiguous" {
@@ -24,7 +24,14 @@ test "readings that overlap but differ are ambiguous" {
 }
 
 test "readings that cover the same things aren't" {
-  expect judge_with([1, 4], [reading(1, 1), reading(1, 3)]) == :clear(Set.of([item(1)]), [])
+  expect judge_with([1, 4], [reading(1, 1), reading(1, 3)]) == :clear([items(1, 1)], [])
+}
+
+test "a list and a range agree just if the catalog has nothing else in the range" {
+  list = Reading { spans: [items(7, 9), items(1, 3), items(2, 4)] }
+  expect judge_with([1, 4, 7, 10], [reading(1, 9), list]) == :clear([items(1, 9)], [])
+  expect judge_with([1, each(5, 6)], [reading(1, 9), list]) == :ambiguous([reading(1, 9), list])
+  expect judge_with([1, each(5, 6)], [list, reading(1, 9)]) == :ambiguous([list, reading(1, 9)])
 }
 
 test "a doubtful reading isn't enough alone" {
@@ -34,5 +41,5 @@ test "a doubtful reading isn't enough alone" {
 
 test "an unlisted object beside a listed one is reported" {
   expect judge_with([1], [Reading { spans: [items(1, 1), items(9, 9)] }])
-    == :clear(Set.of([item(1)]), [items(9, 9)])
+    == :clear([items(1, 1)], [items(9, 9)])
 }
