@@ -12,7 +12,7 @@ rather list a photographed object as missing than the other way around.
 1. Item one is never confused with item ten, however the number is separated or padded.
 2. A range covers exactly the parts that the catalog lists within it, however its end is written.
 3. An ambiguous name gives no object credit for a photograph.
-4. Several links to one image count as a single view.
+4. Several links to one image count as a single view, however their ranges overlap.
 5. An object or a part is listed as unphotographed exactly when no image is credited to it, and it's
    in the year or gift of any `--only`.
 6. If some of the store couldn't be reached or read, the survey says so, and doesn't pass for

@@ -314,6 +314,11 @@ parts each and 500,000 names took 6 seconds and 800 MB. With 100,000 rulings the
 900 MB, or 1.2 GB if all were long patterns. The time grows with the ways in which patterns match:
 `*{year}*{gift}*{item}*` took 4 seconds on one name that was made of 74 numbers.
 
+The size of a range adds no time or memory. The tests run the built program on up to 60,000 names that
+each have a range of thousands, with and without links, and each such survey took under 2 seconds and
+60 MB. A list does cost its length for each name, so rule a large folder by `1987.12.1 to 5000`, and
+not by 5,000 numbers with `+` between them.
+
 ### Checked by the compiler, or at run time
 
 The compiler checks that the program's only use of files is to read them. At run time, the limits in

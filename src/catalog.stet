@@ -19,17 +19,8 @@ pub spec fn Catalog.lists(self, number: Number) -> Bool {
   any entry in @entries { entry.number == number }
 }
 
-// Returns the listed numbers that the span covers. It searches the catalog and doesn't count
-// through the span, so a gap in the catalog stays a gap, and a huge range costs nothing.
-pub fn Catalog.covered_by(self, span: Span) -> List<Number> {
-  claim every number: Number {
-    result.has(number) == (@lists(number) and span.covers(number))
-  }
-
-  (start, end) = @bounds_of(span)
-  @entries[start..end].map(entry => entry.number).filter(number => span.covers(number))
-}
-
+// It searches the catalog and doesn't count through the span, so a gap in the catalog stays a gap,
+// and a huge range costs nothing.
 pub fn Catalog.lists_any(self, span: Span) -> Bool {
   claim result == any number: Number { @lists(number) and span.covers(number) }
 

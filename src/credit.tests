@@ -12,8 +12,8 @@ fn survey_of(path: Str, listed: [Number]) -> Survey {
 }
 
 fn credited(path: Str, listed: [Number]) -> List<Number> {
-  survey = survey_of(path, listed)
-  listed.filter(number => survey.view_count(number) > 0)
+  missing = Set.of(survey_of(path, listed).unphotographed().map(entry => entry.number))
+  listed.filter(number => not missing.has(number))
 }
 
 type Small = Int where 1 <= it <= 30
@@ -128,7 +128,7 @@ test "a listed part that a name spells gets credit, or the name is reported" {
   for before in ["", "_", " (", "a-", "a to ", "a-3", "a-1987.12.3", "a,", "a and ", "a-c+"] {
     path = "1987.12.3{before}{letters}.jpg"
     survey = survey_of(path, listed)
-    is_credited = survey.view_count(listed[part]) > 0
+    is_credited = survey.view_counts()[part] > 0
     expect (path, is_credited or not survey.ambiguous.is_empty()) == (path, true)
   }
 }

@@ -17,9 +17,8 @@ fn credited(path: Str, date: time.Date) -> List<Text> {
   var survey =
     Survey.new(catalog_file.parse("number\n1987.12.3\n{date.year}.{date.month}.{date.day}a\n"))
   survey.add(path, ImageId { device: 1, inode: 1 }, names.readings(path))
-  survey.catalog.entries
-    .filter(entry => survey.view_count(entry.number) > 0)
-    .map(entry => "{entry.number}")
+  missing = survey.unphotographed()
+  survey.catalog.entries.filter(entry => not missing.has(entry)).map(entry => "{entry.number}")
 }
 
 const snapshots: List<Text> = [

@@ -66,7 +66,7 @@ pub data Span {
   last_item: Int,
   first_part: Part = whole,
   last_part: Part = whole,
-}
+} where if first_part == whole { last_part == whole } else { first_item == last_item }
 
 pub fn Span.of(number: Number) -> Span {
   Span {
@@ -131,6 +131,8 @@ pub proof fn one_number_covers_only_itself(number: Number, other: Number) {
 
 // A range of parts has both its ends and all between, and never reaches another object.
 pub proof fn part_range_stays_in_its_object(first: Number, last_part: Part, other: Number) {
+  require first.part != whole
+
   claim Span { ..Span.of(first), last_part }.covers(other)
     == (other.object() == first.object() and first <= other and other.part <= last_part)
 }

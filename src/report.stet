@@ -270,11 +270,15 @@ fn photographed(survey: Survey) -> List<Finding> {
         detail: survey.view_count(entry.number).with_noun("view", "views"),
       })
 
-  survey.catalog.entries.filter_map(entry => {
-    if not survey.scope.has(entry.number) { return none }
-    count = survey.view_count(entry.number)
-    if count == 0 { none } else { about_entry(entry, count.with_noun("view", "views")) }
-  })
+  counts = survey.view_counts()
+  var findings = List<Finding>()
+  for at, entry in survey.catalog.entries {
+    if survey.scope.has(entry.number) and counts[at] > 0 {
+      findings.push(about_entry(entry, counts[at].with_noun("view", "views")))
+    }
+  }
+
+  findings
 }
 
 fn about_entry(entry: Entry, detail: Str) -> Finding {

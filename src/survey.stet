@@ -31,10 +31,20 @@ pub fn Survey.new(take catalog: Catalog, scope: Scope = :everything) -> Survey {
 }
 
 pub spec fn Survey.has_view(self, number: Number, image: ImageId) -> Bool {
-  @views.has_view(number, image)
+  @catalog.lists(number) and @views.has_view(number, image)
 }
 
-pub fn Survey.view_count(self, number: Number) -> Int { @views.count(number) }
+pub spec fn Survey.view_count(self, number: Number) -> Int {
+  if @catalog.lists(number) { @views.count(number) } else { 0 }
+}
+
+// Returns the number of views of each of the catalog's entries.
+pub fn Survey.view_counts(self) -> List<Int> {
+  claim result.size == @catalog.entries.size
+  claim every at, entry in @catalog.entries { result[at] == @view_count(entry.number) }
+
+  @views.counts(@catalog)
+}
 
 // A picture of a part is also a picture of its object, but not the other way around.
 spec fn counts_for(shown: Number, number: Number) -> Bool {
@@ -42,7 +52,7 @@ spec fn counts_for(shown: Number, number: Number) -> Bool {
 }
 
 spec fn gives_credit(catalog: Catalog, readings: [Reading], number: Number) -> Bool {
-  verdicts.is_clear(catalog, readings) and any shown: Number {
+  verdicts.is_clear(catalog, readings) and catalog.lists(number) and any shown: Number {
     counts_for(shown, number)
       and any reading in readings { verdicts.shows(catalog, reading, shown) }
   }
@@ -168,8 +178,7 @@ pub fn Survey.add(edit self, path: Str, image: ImageId, readings: [Reading]) {
       if name.concerns(@scope) { @ambiguous.push(name) } else { @left_out_count += 1 }
     }
     :clear(shown, unlisted) => {
-      listed = Set.of(shown.flat_map(span => @catalog.covered_by(span)))
-      @views.add_all(with_their_objects(listed), image)
+      @views.add_all(with_their_objects(shown), image)
       if unlisted.any(span => @scope.has(span.first())) {
         @unknown.push(NameReadings { path, readings: [Reading { spans: unlisted }] })
       } else if not shown.any(span => @scope.has(span.first())) {
@@ -225,13 +234,15 @@ pub fn Survey.count_under(edit self, rulings: [Int]) {
   for ruling in rulings { @ruled_counts.get_or_insert(ruling, 0) += 1 }
 }
 
-fn with_their_objects(shown: Set<Number>) -> List<Number> {
+fn with_their_objects(shown: [Span]) -> List<Span> {
   claim every number: Number {
-    result.has(number) == any each: Number { shown.has(each) and counts_for(each, number) }
+    numbers.any_covers(result, number) == any span in shown {
+      span.covers(number) or (span.first_part != numbers.whole and number == span.first().object())
+    }
   }
 
-  listed = shown.keys()
-  listed + listed.map(number => number.object())
+  parts = shown.filter(span => span.first_part != numbers.whole)
+  shown + parts.map(span => Span.of(span.first().object()))
 }
 
 pub fn Survey.unphotographed(self) -> List<Entry> {
@@ -242,5 +253,14 @@ pub fn Survey.unphotographed(self) -> List<Entry> {
         and every image: ImageId { not @has_view(entry.number, image) })
   }
 
-  @catalog.entries.filter(entry => @scope.has(entry.number) and @view_count(entry.number) == 0)
+  claim result
+    == @catalog.entries.filter(entry => @scope.has(entry.number) and @view_count(entry.number) == 0)
+
+  counts = @view_counts()
+  var missing = List<Entry>()
+  for at, entry in @catalog.entries {
+    if @scope.has(entry.number) and counts[at] == 0 { missing.push(entry) }
+  }
+
+  missing
 }

@@ -15,8 +15,6 @@ fn missing(images: [(Str, Int)]) -> Text {
   survey_of(images).unphotographed().map(entry => "{entry.number}").join(" ")
 }
 
-const item_one = Number { year: 1987, gift: 12, item: 1 }
-
 test "a picture of item ten leaves item one unphotographed" {
   expect missing([("1987.12.10.jpg", 1)]) == "1987.12.1 1987.12.3 1987.12.3a 1987.12.3b"
 }
@@ -34,7 +32,7 @@ test "an ambiguous name gives no credit" {
 
 test "links to one image are one view" {
   survey = survey_of([("1987.12.1.jpg", 1), ("web/1987_12_01.jpg", 1), ("1987.12.1 back.jpg", 2)])
-  expect survey.view_count(item_one) == 2
+  expect survey.view_counts() == [2, 0, 0, 0, 0]
   expect (survey.images.size, survey.name_count) == (2, 3)
 }
 
@@ -45,7 +43,7 @@ test "an image that's linked under two objects' names is a view of each" {
 test "the same inode on another disk is another image" {
   var survey = survey_of([("1987.12.1.jpg", 1)])
   survey.add("1987.12.1.tif", ImageId { device: 2, inode: 1 }, names.readings("1987.12.1.tif"))
-  expect survey.view_count(item_one) == 2
+  expect survey.view_counts() == [2, 0, 0, 0, 0]
 }
 
 test "an unlisted part is unknown, and gives its object no credit" {
@@ -95,7 +93,6 @@ test "an image is one view of all that its names show, however their ranges over
     for number in meanings[0] { seen.extend([(number, inode), (number.object(), inode)]) }
   }
 
-  for entry in survey.catalog.entries {
-    expect survey.view_count(entry.number) == seen.count(view => view.0 == entry.number)
-  }
+  expect survey.view_counts()
+    == survey.catalog.entries.map(entry => seen.count(view => view.0 == entry.number))
 }
