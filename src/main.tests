@@ -1429,3 +1429,40 @@ test "a year's folder or a full number settles a name within such a span" with s
       """,
   )
 }
+
+test "ranges that overlap count each image once, and a doubtful one not at all" with scenarios {
+  catalog = "number,title\n1987.12.1,Negative\n1987.12.2,Negative\n1987.12.3,Negative\n1987.12.5,Negative\n1987.12.6,Negative\n1987.12.10,Negative\n"
+  rulings = "path,ruling\nbox,1987.12.1 to 3 + 1987.12.2 to 4\n"
+  images: List<Str> = [
+    "1987.12.1-10/scan1.jpg",
+    "1987.12.2 to 5 scan 7.jpg",
+    "1987.12.3.jpg",
+    "1987.12.6-100006.jpg",
+    "box/IMG_1.jpg",
+    "box/IMG_2.jpg",
+  ]
+  expect ruled_survey(catalog, rulings, images) == CommandResult {
+    stdout: """
+      Photographed (4)
+        1987.12.1  Negative  2 views
+        1987.12.2  Negative  3 views
+        1987.12.3  Negative  4 views
+        1987.12.5  Negative  1 view
+
+      Unphotographed (2)
+        1987.12.6   Negative
+        1987.12.10  Negative
+
+      Names with more than one reading (2)
+        1987.12.1-10/scan1.jpg: 1987.12.1, or 1987.12.1 to 10 (unless the picture shows only some of them)
+        1987.12.6-100006.jpg: 1987.12.6, or 1987.12.6 to 100006 (unless the hyphen numbers a view)
+
+      Rulings (1)
+        box: 1987.12.1 to 3 + 1987.12.2 to 4 (2 names)
+
+      Unphotographed: 2 of 6 objects, and 0 of 0 parts.
+      The store has 6 images under 6 names, and 0 other files.
+
+      """,
+  }
+}
