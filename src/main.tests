@@ -1466,3 +1466,39 @@ test "ranges that overlap count each image once, and a doubtful one not at all" 
       """,
   }
 }
+
+test "commas in a column's name don't hide a catalog's semicolons" with scenarios {
+  catalog = "number;title;place (city, county, state, country)\n1987.12.1;Cup;Salem, MA\n1987.12.2;Jug;York, England\n"
+  expect survey_with("", ["1987.12.1.jpg"], catalog) == CommandResult {
+    stdout: """
+      Unphotographed (1)
+        1987.12.2  Jug
+
+      Unphotographed: 1 of 2 objects, and 0 of 0 parts.
+      The store has 1 image under 1 name, and 0 other files.
+
+      """,
+  }
+}
+
+test "commas in a column's name don't hide tabs, or the separator of the rulings" with scenarios {
+  catalog = "number\ttitle\t\"place (city, county, state, country)\"\n1987.12.1\tCup\tSalem, MA\n1987.12.2\tJug, red\tYork, England\n"
+  rulings = "path;ruling;why (who, when, where, how)\nIMG_1.jpg;1987.12.1;Registrar, May\n"
+  images: List<Str> = ["IMG_1.jpg"]
+  expect ruled_survey(catalog, rulings, images) == CommandResult {
+    stdout: """
+      Photographed (1)
+        1987.12.1  Cup  1 view
+
+      Unphotographed (1)
+        1987.12.2  Jug, red
+
+      Rulings (1)
+        IMG_1.jpg: 1987.12.1 (1 name)
+
+      Unphotographed: 1 of 2 objects, and 0 of 0 parts.
+      The store has 1 image under 1 name, and 0 other files.
+
+      """,
+  }
+}
