@@ -123,3 +123,34 @@ test "other columns change nothing, whatever they're called" (others: List<Headi
 
   expect listing("{header.join(",")}\n{row.join(",")}\n") == ["1987.12.3 Jug"]
 }
+
+table Mark  | text: Str {
+  comma     | ","
+  semicolon | ";"
+  tab       | "\t"
+  bar       | "|"
+}
+
+// Words with these marks between them, in quotes if the file's separator is among them.
+fn cell_of(marks: [Mark], separator: Mark, is_quoted: Bool) -> Text {
+  cell = "a" + marks.map(mark => "{mark.text} b").join("")
+  if is_quoted or marks.has(separator) { "\"{cell}\"" } else { cell }
+}
+
+test "a catalog is read whatever separators its other cells have" (
+  separator: Mark,
+  heading: List<Mark>,
+  places: List<List<Mark>>,
+  is_quoted: Bool,
+) {
+  var text = ["number", "title", cell_of(heading, separator, is_quoted)].join(separator.text)
+  for at, place in places {
+    text.add(["\n1987.12.{at}", "Jug", cell_of(place, separator, is_quoted)].join(separator.text))
+  }
+
+  expect listing(text) == List.filled_by(places.size, at => "1987.12.{at} Jug")
+
+  // If a row is wrong, that row is named, and not the first.
+  expect problems(text + ["\nx", "", ""].join(separator.text))
+    == ["line {places.size + 2}: \"x\" isn't a number like 1987.12.3 or 1987.12.3a"]
+}
