@@ -41,7 +41,10 @@ Rules 8, 10 and 11 are about the names that no ruling decides.
   No name can spell the part "to", since that word joins a range.
 - A catalog that has rows only for an object's parts lists the object too, with no title.
 - A catalog's numbers of other shapes, such as loans or 1987.12.3.1, have to be left out of the export.
-- The catalog's separator may be a comma, a semicolon, a tab or a bar.
+- The catalog's separator may be a comma, a semicolon, a tab or a bar. The likeliest is tried
+  first, and then the others in that order, until one makes the file valid. So a catalog of one column
+  needs no quotes around `1987.12.3a,c`. If none does, the problems are those with the first one that
+  finds the columns.
 - A picture of a part that isn't listed is unknown, and gives its object no credit. If a name lists
   known and unknown things, the known ones get credit and the others are reported.
 - Any of Unicode's dashes, or its minus sign, is a hyphen, and any of its spaces is a space. Every

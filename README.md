@@ -61,7 +61,8 @@ The store has 5 images under 6 names, and 0 other files.
 ## The catalog
 
 It's a CSV file in UTF-8 with a `number` column, and optionally a `title`. Other columns are
-ignored. A row is an object (`1987.12.3`), a part (`1987.12.3b`) or several parts (`1987.12.3a-c,e`).
+ignored, and the separator may be a comma, a semicolon, a tab or a bar, whichever makes the file valid.
+A row is an object (`1987.12.3`), a part (`1987.12.3b`) or several parts (`1987.12.3a-c,e`).
 A number in any other form, or one that's listed twice, stops the survey, and each such line is named.
 
 ## How paths are read
@@ -286,7 +287,7 @@ a label, a folder for several things or a number in full is only tested.
 
 ### Only tested
 
-- Splitting the catalog and the rulings into rows and cells.
+- Choosing the separator of the catalog and the rulings, and splitting them into rows and cells.
 - Reading a ruling's path, numbers or pattern, and which files of rulings are refused.
 - Which names a pattern matches, and so whether a nearer pattern applies, what readings it gives, and
   their order.

@@ -5,13 +5,17 @@ part proofs/catalog_rows
 
 import ./catalog { Catalog, Entry }
 import ./numbers { Number, Part, Span }
-import ./sheets { InvalidSheet }
+import ./sheets { InvalidSheet, Sheet }
 
 data Row { line: Int, number: Text, title: Text }
 
 pub fn parse(text: Str) -> Catalog {
+  sheets.read(text, ["number"], ["title"], sheet => from_sheet(sheet))
+}
+
+fn from_sheet(sheet: Sheet) -> Catalog {
   var rows = List<Row>()
-  sheets.for_each_row(text, ["number"], ["title"], (line, cells) => {
+  sheet.for_each_row((line, cells) => {
     rows.push(Row { line, number: cells[0].trim(), title: cells[1].trim() })
   })
 

@@ -154,3 +154,17 @@ test "a catalog is read whatever separators its other cells have" (
   expect problems(text + ["\nx", "", ""].join(separator.text))
     == ["line {places.size + 2}: \"x\" isn't a number like 1987.12.3 or 1987.12.3a"]
 }
+
+test "a separator that finds the column is passed over if its rows aren't valid" {
+  expect listing("number\n1987.12.3a,c\n") == ["1987.12.3", "1987.12.3a", "1987.12.3c"]
+  expect listing("number,a,b;number\nx,y,z;1987.12.3\n") == ["1987.12.3"]
+}
+
+test "if two separators make a catalog valid, the likelier one is taken" {
+  expect listing("number,a;b;number\n1987.12.1,a;b;1987.12.2\n") == ["1987.12.2"]
+}
+
+test "if no separator makes a catalog valid, the likeliest one's problems are given" {
+  expect problems("number\n1987.12.3,Jug\n")
+    == ["line 2: a row has a different number of cells than the header"]
+}

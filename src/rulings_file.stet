@@ -4,13 +4,17 @@ import ./catalog_file
 import ./numbers { Span }
 import ./patterns { Pattern }
 import ./rulings { Kind, Ruling, Rulings }
-import ./sheets { InvalidSheet }
+import ./sheets { InvalidSheet, Sheet }
 
 data Row { line: Int, path: Text, text: Text, kind: Kind? }
 
 pub fn parse(text: Str, is_in_store: fn(Str) -> Bool) -> Rulings {
+  sheets.read(text, ["path", "ruling"], [], sheet => from_sheet(sheet, is_in_store))
+}
+
+fn from_sheet(sheet: Sheet, is_in_store: fn(Str) -> Bool) -> Rulings {
   var rows = List<Row>()
-  sheets.for_each_row(text, ["path", "ruling"], [], (line, cells) => {
+  sheet.for_each_row((line, cells) => {
     written = cells[1].trim()
     if written.is_empty() { return }
     path = path_in(cells[0], is_in_store)
