@@ -14,6 +14,7 @@ pub fn is_blank(token: Token) -> Bool { token.text == blank }
 // The name with one blank in place of each date, and nothing else changed.
 pub spec fn without_dates(name: [Token]) -> [Token] {
   decreases name.size
+  claim result.size <= name.size
 
   first = name.first() else return []
   match date_size(name) {

@@ -31,12 +31,32 @@ pub fn Layers.add(edit self, take runs: List<Run>) {
 
   runs.sort_by(run => run.start)
   var reached = 0
-  for run in runs {
+  for at, run in runs {
+    invariant @size() == (old self).size() and 0 <= reached <= @size()
+    invariant every position in 0..@size() {
+      @depth(position) == (old self).depth(position) + Int(covers(runs[..at], position))
+    }
+
+    // From this run's start on, the earlier runs cover just the positions before `reached`.
+    invariant at == runs.size or every position in runs[at].start..@size() {
+      covers(runs[..at], position) == (position < reached)
+    }
+
     if run.end <= reached { continue }
-    @steps[max(run.start, reached)] += 1
-    @steps[run.end] -= 1
+    @raise(Run { ..run, start: max(run.start, reached) })
     reached = run.end
   }
+}
+
+fn Layers.raise(edit self, run: Run) {
+  proved require 0 <= run.start <= run.end <= @size()
+  claim @size() == (old self).size()
+  claim every position in 0..@size() {
+    @depth(position) == (old self).depth(position) + Int(run.start <= position < run.end)
+  }
+
+  @steps[run.start] += 1
+  @steps[run.end] -= 1
 }
 
 pub fn Layers.depths(self) -> List<Int> {

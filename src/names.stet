@@ -136,10 +136,38 @@ fn read_below(above: [List<Token>], name: [Token]) -> List<Reading> {
 
   // The inside of a full number isn't read again as a shorter one.
   head = head_before(name, full_at)
-  var found = in_shorter_forms(head, above) + in_full(with_full_year(name))
+  var found = in_shorter_forms(head, above)
+  spec shorter = found
+  found.append(in_full(with_full_year(name)))
+  spec own = found
+  prove has_all(name, own)
   if full_at == name.size { found.extend(as_folder(full_numbers_of_folder(above))) }
+  prove every reading in found {
+    own.has(reading)
+      or reading.is_group
+      or (not reading.is_of_several() and every span in reading.spans {
+        above.last() is some(folder) and spellings.writes_span(folder, span)
+      })
+  }
 
-  Set.of(found + rivals_from_further_out(head, above)).keys()
+  spec near = found
+  all = Set.of(found + rivals_from_further_out(head, above)).keys()
+  proof keeps_rival_meanings(shorter, all, head, above)
+  prove every reading in all { near.has(reading) or reading.doubt is some(:outer_folder) }
+  all
+}
+
+proof fn keeps_rival_meanings(
+  some_of: [Reading],
+  all: [Reading],
+  name: [Token],
+  above: [List<Token>],
+) {
+  require every reading in some_of { all.has(reading) }
+
+  claim if has_folder_years(some_of, name, above) { has_folder_years(all, name, above) }
+  claim if has_folder_gift(some_of, name, above) { has_folder_gift(all, name, above) }
+  claim if has_every_century(some_of, name) { has_every_century(all, name) }
 }
 
 // Reads the innermost folder. A shorter form counts there only if a full number ends its range.

@@ -108,6 +108,7 @@ pub fn is_letter(c: Char) -> Bool {
 // The tokens from this position on, after this punctuation and this joining word.
 pub spec fn tokens_from(text: Str, at: Int, separator: Str, joining_word: Gap?) -> [Token] {
   decreases text.size - at
+  claim result.size <= max(text.size - at, 0)
 
   if not 0 <= at < text.size { return [] }
   end = end_of_run(text, at)

@@ -220,7 +220,7 @@ pub fn judge(catalog: Catalog, readings: [Reading]) -> Verdict {
   }
 
   prove readings.has(chosen) and fits(catalog, chosen)
-  :clear(chosen.spans.filter(span => catalog.lists_any(span)), unlisted_in(catalog, chosen))
+  :clear(listed_in(catalog, chosen), unlisted_in(catalog, chosen))
 }
 
 fn are_full_numbers_ruled_out(catalog: Catalog, readings: [Reading]) -> Bool {
@@ -242,6 +242,16 @@ fn is_listed(catalog: Catalog, number: Number) -> Bool {
   claim result == catalog.lists(number)
 
   catalog.lists_any(Span.of(number))
+}
+
+fn listed_in(catalog: Catalog, reading: Reading) -> List<Span> {
+  claim every span in result { covers_any(catalog, span) }
+  claim every number: Number {
+    (catalog.lists(number) and numbers.any_covers(result, number))
+      == shows(catalog, reading, number)
+  }
+
+  reading.spans.filter(span => catalog.lists_any(span))
 }
 
 fn unlisted_in(catalog: Catalog, reading: Reading) -> List<Span> {
@@ -345,6 +355,15 @@ fn shows_more(catalog: Catalog, one: Reading, other: Reading) -> Bool {
   }
 
   var rest = copy one.spans
-  for span in other.spans { rest = rest.flat_map(piece => piece.without(span)) }
+  for at, span in other.spans {
+    invariant every number: Number {
+      numbers.any_covers(rest, number)
+        == (numbers.any_covers(one.spans, number)
+          and not numbers.any_covers(other.spans[..at], number))
+    }
+
+    rest = rest.flat_map(piece => piece.without(span))
+  }
+
   rest.any(piece => catalog.lists_any(piece))
 }
