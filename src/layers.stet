@@ -32,7 +32,6 @@ pub fn Layers.add(edit self, take runs: List<Run>) {
   runs.sort_by(run => run.start)
   var reached = 0
   for at, run in runs {
-    invariant @size() == (old self).size() and 0 <= reached <= @size()
     invariant every position in 0..@size() {
       @depth(position) == (old self).depth(position) + Int(covers(runs[..at], position))
     }

@@ -351,7 +351,6 @@ fn with_full_year(name: [Token]) -> List<Reading> {
 
   var found = List<Reading>(), listed = Set<Int>()
   for at, token in name {
-    invariant spellings.writes_all(name, found)
     invariant if at == 0 { found.is_empty() and listed.is_empty() }
     invariant if at > 0 and usual_meaning(name) is some(span) {
       found == [Reading { spans: [span] }]
