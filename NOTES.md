@@ -4,9 +4,11 @@
 These are decisions that the owner may want to change. Where there was a choice, the survey would
 rather list a photographed object as missing than the other way around.
 
-- **With `--only`, does a number in a name's path count as one on its line?** Only the readings after
-  the colon do, since they're what's unknown or in doubt. So `1987.12.1+1990.1.9.jpg: 1990.1.9` is
-  listed for 1990, and for 1987 it just credits 1987.12.1.
+- **Should a folder's other gifts give rivals too?** Only its first does, as that's the one reading
+  that the report is to give. So `1987.12 and 13/1_2` credits 1987.1.2 if 1987.12.1 isn't listed, though
+  it could be view 2 of a listed 1987.13.1.
+- **Is the folder `1987.12,13` two gifts?** It's taken for the object 1987.12.13, since a comma with no
+  space separates a number's fields in any name.
 
 ## Rules that must always hold
 1. Item one is never confused with item ten, however the number is separated or padded.
@@ -31,8 +33,10 @@ rather list a photographed object as missing than the other way around.
 13. With `--only`, the lists of objects and parts have nothing from outside that year or gift.
 14. `--only` changes what's reported, and never how a name is judged. Without it, nothing is left out.
 15. A mistyped year or gift never looks finished: there's no report if the catalog lists nothing there.
+16. A name gets no credit for a guess at which gift or year is meant by a folder that may be a gift, is
+    for several gifts or is for a span of years. README.md's limits say which folders are missed.
 
-Rules 8, 10 and 11 are about the names that no ruling decides.
+Rules 8, 10, 11 and 16 are about the names that no ruling decides.
 
 ## Other rules
 - Years run from 1600 to 2099.
@@ -89,7 +93,7 @@ Rules 8, 10 and 11 are about the names that no ruling decides.
 - A folder is for several gifts if `+`, `&`, a comma, "and", `-.` or a word for "to" joins any digits
   to the end of its gift, even in `1987.12, 10 plates`. It gives its year, but a reading in its gift
   can't get credit, even as a range that ends in a full number. A reading's own caveat comes first.
-  The other gifts give no readings. With no space after its comma, `1987.12,13` is an object.
+  The other gifts give no readings.
 - A folder that's just a number is a gift only in a year's folder. So `1987.12/3/1` has no number.
 - If a name takes its year from a folder, the nearest gift or whole number further out gives a rival
   reading, which can't get credit. So `1987.12/tiff/1_10` is ambiguous if 1987.12.1 is listed.
@@ -151,6 +155,8 @@ Rules 8, 10 and 11 are about the names that no ruling decides.
 - The value of `--only` has only digits and its dot, so a space, a sign or another separator is refused.
 - A name's line is the one that the whole survey would give it, with its readings from other years and
   gifts. A reading that the line doesn't show can't get it listed.
+- Only the readings after the colon count as a line's numbers, and not those in its path. So
+  `1987.12.1+1990.1.9.jpg: 1990.1.9` is listed for 1990, and for 1987 it just credits 1987.12.1.
 - If `--only` is given twice, the last one counts.
 - Names are counted as left out, and not images, so each link counts.
 - A path that couldn't be read makes the survey incomplete, whatever year or gift it's named for.

@@ -61,9 +61,9 @@ The store has 5 images under 6 names, and 0 other files.
 ## The catalog
 
 It's a CSV file in UTF-8 with a `number` column, and optionally a `title`. Other columns are
-ignored, and the separator may be a comma, a semicolon, a tab or a bar, whichever makes the file valid.
-A row is an object (`1987.12.3`), a part (`1987.12.3b`) or several parts (`1987.12.3a-c,e`).
-A number in any other form, or one that's listed twice, stops the survey, and each such line is named.
+ignored. The separator may be a comma, a semicolon, a tab or a bar, whichever makes the file valid.
+A row is an object (`1987.12.3`), a part (`1987.12.3b`) or several parts (`1987.12.3a-c,e`). A number
+in any other form, or one that's listed twice, stops the survey, and each such line is named.
 
 ## How paths are read
 
@@ -189,8 +189,9 @@ undoes any of them.
 | A folder is for several things only if it's read as a range or a list | `1987.12.3a;c/front`, `1987.12.3a-4b/front` and `1987.12.3a-af/front` credit part a, the last if af isn't listed. `2019.4.12a-2019.04.12c/front` does too, and `1987/12.1 to 1987.12.3/front` credits item 3 |
 | An object's folder in a shorter form is only a rival, which has to be listed, and to be like `12.3` and directly in a year's folder | `1987/12.77/1_2`, if 77 isn't listed, `1987/web/12.3/1_2` and `1987/87.12.3/1_2` credit 1987.1.2 |
 | A gift's folder with words is only a rival, which has to be listed, and to be like `12 Smith` or `Gift 12` and directly in a year's folder | `1987/gifts/12/1_2`, `1987/Smith 12/1_2`, `1987/12Smith/1_2` and `1987/12 Smith 1990/1_2` credit 1987.1.2. So does `1987/12 Smith/1_2`, if 1987.12.1 isn't listed |
-| A folder is for several gifts only if a list or a range goes on directly from its gift, and only its first gift is a rival | `1987.12-13/1` credits 1987.12.13. `1987.12 or 13/1` and `1987.12 Smith and 13 Jones/1` credit 1987.12.1. `1987.12 and 13/1_2` credits 1987.1.2, if 1987.12.1 isn't listed |
+| A folder is for several gifts only if a list or a range goes on directly from its gift, and only its first gift is a rival | `1987.12-13/1` and `1987.12,13/1` credit 1987.12.13. `1987.12 or 13/1` and `1987.12 Smith and 13 Jones/1` credit 1987.12.1. `1987.12 and 13/1_2` credits 1987.1.2, if 1987.12.1 isn't listed |
 | A span of years has to end in a later year, "present" or "onwards", directly after its first | `since 1987/12.3`, `1987-now/12.3`, `1987 to the present/12.3`, `1987 and 88/12.3`, `1987-‘88/12.3` and `1987-'05/12.3` credit 1987.12.3 |
+| Any year's folder within a span settles the year | `1987 onwards/scans 2019/12.3` credits 2019.12.3 |
 | Only the nearest gift or full number further out is a rival | `1987.12/1987.5/tiff/1_10` credits 1987.1.10, if 1987.5.1 isn't listed |
 
 ## How sure it is
@@ -222,6 +223,8 @@ proved never to split a run of digits.
 - For `87.12.3`, a reading is found in each century. For `12.3`, one is found in each year that a
   folder gives, and for `3`, one in its own folder's gift. That holds for any such name with no full
   number. That all of those readings go on to be judged is only tested.
+- The step that reads a name in its own folder's gift marks every reading as doubtful, if that folder
+  has been recognized as one for several gifts.
 - In any name, each item or end of a range that can get credit is a whole run of digits, or the end
   of a number with no separators, and each part comes from a word that names it. So `front` and the
   `v` of `_v2` never supply a part, and nor do `b&w` and `x-ray` once they're kept as one word. A label
@@ -242,8 +245,8 @@ a label, a folder for several things or a number in full is only tested.
 - A folder's range or list makes the name ambiguous if it fits the catalog.
 - A path with numbers written in full gives no credit unless one of those fits. If that one is
   doubtful, its first object has to be listed too.
-- Names that lead to the same file add one view at most to an object or a part. Following a link to
-  its file is only tested.
+- Names that lead to the same file add one view at most to an object or a part, however large their
+  ranges are and however they overlap. Following a link to its file is only tested.
 - Every name that the survey takes in gives credit, is reported, or is counted under an `ignore`. An
   ambiguous name, an unknown one and one with no number each go in their own list. A name that gives
   credit is also reported if it lists a number or a range of which the catalog has nothing. A gap
@@ -293,7 +296,8 @@ a label, a folder for several things or a number in full is only tested.
   their order.
 - Recognizing dates, captions, loans and labels that could be parts, keeping `b&w` and `x-ray` in one
   piece, and dashes and spaces beyond ASCII.
-- Which year or gift a folder's name gives, and the rivals that folders further out give.
+- Which year or gift a folder's name gives, whether it's for a span of years or for several gifts, and
+  the rivals that come from folders further out, or from one such as `12 Smith`.
 - That each range or list in a folder is marked as one, and which readings are marked as written in
   full, outside the usual forms.
 - That a second number's year or gift isn't taken for an item. The proofs say only that an item is
