@@ -3,7 +3,7 @@ import csv
 import file_details
 import server/scenarios { CommandResult, main_host, run_command, write_file }
 
-const catalog_text = """
+const five_entries = """
   number,title
   1987.12.1,Sampler
   1987.12.3,Teapot
@@ -12,58 +12,73 @@ const catalog_text = """
   1987.12.10,Jug
   """
 
-fn with_store(images: [Str], scene: fn()) {
-  scenarios.run(
-    main,
-    autostart: false,
-    files: [("catalog.csv", catalog_text), ("store/notes.txt", "x")],
-    () => {
-      for path in images { write_file("store/{path}", "pixels") }
-      scene()
-    },
-  )
+// Runs the scene on a machine that has catalog.csv, rulings.csv and a store with these files.
+fn with_store(catalog: Str, paths: [Str], rulings: Str = "", scene: fn()) {
+  files: List<(Str, [u8])> = [("catalog.csv", catalog), ("rulings.csv", rulings)]
+  scenarios.run(main, autostart: false, files: files, () => {
+    for path in paths { write_file("store/{path}", "pixels") }
+    scene()
+  })
+}
+
+// Surveys such a store once, by the rulings if there are any.
+fn run_survey(options: Str, catalog: Str, paths: [Str], rulings: Str = "") -> CommandResult {
+  ruled = if rulings.is_empty() { "" } else { "--rulings rulings.csv" }
+  var outcome = CommandResult {}
+  with_store(catalog, paths, rulings, () => {
+    outcome = run_command("{options} {ruled} catalog.csv store")
+  })
+
+  outcome
+}
+
+fn expect_report(catalog: Str, paths: [Str], report: Str) {
+  expect run_survey("--views", catalog, paths) == CommandResult { stdout: "{report}\n" }
+}
+
+fn refusal(message: Str) -> CommandResult {
+  CommandResult { exit_code: 2, stderr: "photosurvey: {message}\n" }
 }
 
 test "the report has each kind of finding" with scenarios {
-  with_store(
-    [
-      "1987_012_010.tif",
-      "1987.12.3a.jpg",
-      "1987.12.4.jpg",
-      "1987.12.1 or 1987.12.10.jpg",
-      "IMG_1.jpg",
-    ],
-    () => {
-      write_file("store/1987.12.1.jpg", "")
-      expect run_command("catalog.csv store") == CommandResult {
-        stdout: """
-          Unphotographed (2)
-            1987.12.1   Sampler
-            1987.12.3b  Lid
+  paths: List<Str> = [
+    "1987_012_010.tif",
+    "1987.12.3a.jpg",
+    "1987.12.4.jpg",
+    "1987.12.1 or 1987.12.10.jpg",
+    "IMG_1.jpg",
+    "notes.txt",
+  ]
+  with_store(five_entries, paths, () => {
+    write_file("store/1987.12.1.jpg", "")
+    expect run_command("catalog.csv store") == CommandResult {
+      stdout: """
+        Unphotographed (2)
+          1987.12.1   Sampler
+          1987.12.3b  Lid
 
-          Images of unknown objects (1)
-            1987.12.4.jpg: 1987.12.4
+        Images of unknown objects (1)
+          1987.12.4.jpg: 1987.12.4
 
-          Names with more than one reading (1)
-            1987.12.1 or 1987.12.10.jpg: 1987.12.1, or 1987.12.10
+        Names with more than one reading (1)
+          1987.12.1 or 1987.12.10.jpg: 1987.12.1, or 1987.12.10
 
-          Images with no number (1)
-            IMG_1.jpg
+        Images with no number (1)
+          IMG_1.jpg
 
-          Not counted (1)
-            1987.12.1.jpg: an empty file
+        Not counted (1)
+          1987.12.1.jpg: an empty file
 
-          Unphotographed: 1 of 3 objects, and 1 of 2 parts.
-          The store has 5 images under 5 names, and 1 other file.
+        Unphotographed: 1 of 3 objects, and 1 of 2 parts.
+        The store has 5 images under 5 names, and 1 other file.
 
-          """,
-      }
-    },
-  )
+        """,
+    }
+  })
 }
 
 test "--views counts the views of what has been photographed" with scenarios {
-  with_store(["1987.12.3a.jpg", "1987.12.3b.jpg"], () => {
+  with_store(five_entries, ["1987.12.3a.jpg", "1987.12.3b.jpg"], () => {
     expect run_command("catalog.csv store --views").stdout.starts_with("""
       Photographed (3)
         1987.12.3   Teapot  2 views
@@ -74,17 +89,15 @@ test "--views counts the views of what has been photographed" with scenarios {
 }
 
 test "the catalog settles a short year, unless it has that number in two centuries" with scenarios {
-  with_store(["87.12.1.jpg", "87.12.10.jpg", "50.1.1.jpg"], () => {
-    write_file("catalog.csv", "number\n1887.12.1\n1987.12.1\n1987.12.10\n")
-    report = run_command("catalog.csv store").stdout
-    expect report.starts_with("Unphotographed (2)\n  1887.12.1\n  1987.12.1\n")
-    expect report.contains("unknown objects (1)\n  50.1.1.jpg: 1950.1.1\n")
-    expect report.contains("one reading (1)\n  87.12.1.jpg: 1887.12.1, or 1987.12.1\n")
-  })
+  catalog = "number\n1887.12.1\n1987.12.1\n1987.12.10\n"
+  report = run_survey("", catalog, ["87.12.1.jpg", "87.12.10.jpg", "50.1.1.jpg"]).stdout
+  expect report.starts_with("Unphotographed (2)\n  1887.12.1\n  1987.12.1\n")
+  expect report.contains("unknown objects (1)\n  50.1.1.jpg: 1950.1.1\n")
+  expect report.contains("one reading (1)\n  87.12.1.jpg: 1887.12.1, or 1987.12.1\n")
 }
 
 test "a doubtful name is shown with its reason" with scenarios {
-  with_store(["1987.12.1-10.jpg"], () => {
+  with_store(five_entries, ["1987.12.1-10.jpg"], () => {
     expect run_command("catalog.csv store").stdout.contains(
       "1987.12.1-10.jpg: 1987.12.1, or 1987.12.1 to 10 (unless the hyphen numbers a view)\n"
     )
@@ -92,7 +105,7 @@ test "a doubtful name is shown with its reason" with scenarios {
 }
 
 test "a survey that couldn't read a folder says so, and exits with 1" with scenarios {
-  with_store(["locked/1987.12.1.jpg"], () => {
+  with_store(five_entries, ["locked/1987.12.1.jpg"], () => {
     main_host().edit_disk(disk => { disk.denied = ["store/locked"] })
     outcome = run_command("catalog.csv store")
     expect (outcome.exit_code, outcome.stderr) == (1, "")
@@ -106,7 +119,8 @@ test "a survey that couldn't read a folder says so, and exits with 1" with scena
 }
 
 test "whichever file call fails, only a whole report exits with 0" with scenarios {
-  with_store(["1987.12.1.jpg", "1987/12/3a.jpg", "web/1987.12.10.jpg"], () => {
+  paths: List<Str> = ["1987.12.1.jpg", "1987/12/3a.jpg", "web/1987.12.10.jpg", "notes.txt"]
+  with_store(five_entries, paths, () => {
     command = each("catalog.csv store", "--csv catalog.csv store")
     whole = run_command(command)
     failing_call = each(0..40)
@@ -123,7 +137,8 @@ test "whichever file call fails, only a whole report exits with 0" with scenario
 }
 
 test "--csv writes a row for each finding, and no formulas" with scenarios {
-  with_store(["1987.12.3a-b.jpg", "1987.12.10+11.jpg", "=cmd.jpg", "locked/1987.12.1.jpg"], () => {
+  paths: List<Str> = ["1987.12.3a-b.jpg", "1987.12.10+11.jpg", "=cmd.jpg", "locked/1987.12.1.jpg"]
+  with_store(five_entries, paths, () => {
     main_host().edit_disk(disk => { disk.denied = ["store/locked"] })
     outcome = run_command("--csv catalog.csv store")
     expect csv.rows(outcome.stdout, ',').map(row => row.join("|")) == [
@@ -171,31 +186,19 @@ test "one long title doesn't widen the other lines" with scenarios {
 }
 
 test "a name can't forge a line of the report" with scenarios {
-  with_store(["a\n\u{1b}[2Jb.jpg"], () => {
+  with_store(five_entries, ["a\n\u{1b}[2Jb.jpg"], () => {
     expect run_command("catalog.csv store").stdout.contains("\n  a\u{fffd}\u{fffd}[2Jb.jpg\n")
   })
 }
 
 test "without a catalog and a store, there's no report" with scenarios {
-  with_store([], () => {
+  with_store(five_entries, ["notes.txt"], () => {
     write_file("bad.csv", "number\n1987.12\n")
     expect run_command("x store") == refusal("x: no such file or folder")
     expect run_command("catalog.csv x") == refusal("x: no such file or folder")
     expect run_command("bad.csv store")
       == refusal("bad.csv: line 2: \"1987.12\" isn't a number like 1987.12.3 or 1987.12.3a")
     expect run_command("catalog.csv").exit_code == 2
-  })
-}
-
-fn refusal(message: Str) -> CommandResult {
-  CommandResult { exit_code: 2, stderr: "photosurvey: {message}\n" }
-}
-
-// Surveys a store that has just these images, and expects just this report.
-fn expect_report(catalog: Str, images: [Str], report: Str) {
-  scenarios.run(main, autostart: false, files: [("catalog.csv", catalog)], () => {
-    for path in images { write_file("store/{path}", "pixels") }
-    expect run_command("--views catalog.csv store") == CommandResult { stdout: "{report}\n" }
   })
 }
 
@@ -687,7 +690,8 @@ test "a folder such as 04-12 doesn't hide a gift further out" with scenarios {
 }
 
 test "an ignored name is only counted, and another link to its image is judged" with scenarios {
-  with_store(["events/1987.12.1.jpg", "events/gala.jpg", "events/locked/a.jpg"], () => {
+  paths: List<Str> = ["events/1987.12.1.jpg", "events/gala.jpg", "events/locked/a.jpg", "notes.txt"]
+  with_store(five_entries, paths, () => {
     write_file("rulings.csv", "path,ruling\nevents,ignore\nevents/locked,IGNORE\n")
     write_file("store/events/empty.jpg", "")
     main_host().edit_disk(disk => {
@@ -728,7 +732,7 @@ test "a row of the CSV report rules its own name and no other, however odd" with
     "a.jpg", " a.jpg", "=a.jpg", "'=a.jpg", "-a.jpg", "'87.jpg", "87.jpg", "a,=b.jpg", "a;b.jpg",
     "a\"b.jpg", "a\nb.jpg", "a\tb/c.jpg", "a /b.jpg", "é.jpg",
   ]
-  with_store(names, () => {
+  with_store(five_entries, names, () => {
     report = csv.rows(run_command("--csv catalog.csv store").stdout, ',')
     chosen = report.filter(row => row[0] == "unnumbered")[each(0..names.size)]
     var sheet = csv.Writer.for_programs(',')
@@ -745,24 +749,12 @@ test "a row of the CSV report rules its own name and no other, however odd" with
 }
 
 test "if the rulings can't be read, there's no report" with scenarios {
-  with_store([], () => {
+  with_store(five_entries, ["notes.txt"], () => {
     write_file("bad.csv", "path,ruling\n,ignore\n")
     expect run_command("--rulings x catalog.csv store") == refusal("x: no such file or folder")
     expect run_command("--rulings bad.csv catalog.csv store")
       == refusal("bad.csv: line 2: the ruling has no path")
   })
-}
-
-// Surveys a store that has just these images, by these rulings.
-fn ruled_survey(catalog: Str, rulings: Str, images: [Str], options: Str = "") -> CommandResult {
-  var outcome = CommandResult {}
-  files: List<(Str, [u8])> = [("catalog.csv", catalog), ("rulings.csv", rulings)]
-  scenarios.run(main, autostart: false, files: files, () => {
-    for path in images { write_file("store/{path}", "pixels") }
-    outcome = run_command("{options} --views --rulings rulings.csv catalog.csv store")
-  })
-
-  outcome
 }
 
 const six_entries = """
@@ -786,7 +778,7 @@ test "the CSV report with a column of numbers added settles those names" with sc
 
     """
   images: List<Str> = ["1987.12.1-2.jpg", "1987.12.3a-v.jpg", "IMG_0042.jpg", "IMG_0043.jpg"]
-  expect ruled_survey(six_entries, rulings, images) == CommandResult {
+  expect run_survey("--views", six_entries, images, rulings) == CommandResult {
     stdout: """
       Photographed (4)
         1987.12.1   Sampler  1 view
@@ -835,7 +827,7 @@ test "a name's own ruling comes before its folder's, and an unused one is shown"
     "1987.12.1/front.jpg", "1987.12.10/front.jpg", "events/2019/04/001.jpg",
     "events/2019/04/002.jpg", "events/2019/04/003.jpg", "events/gala.jpg",
   ]
-  expect ruled_survey(catalog, rulings, images) == CommandResult {
+  expect run_survey("--views", catalog, images, rulings) == CommandResult {
     stdout: """
       Photographed (2)
         1987.12.10  Jug    1 view
@@ -883,7 +875,7 @@ test "a pattern's reading takes the place of a date's, a label's or a shorter fo
     "1987.12/3B_2.jpg", "deep/1987/12/010/front.tif", "prints/1987.12.2_v.jpg",
     "prints/1987.12.3a-v.jpg", "prints/2019-04-12.jpg", "scans/1987.12/3_2.jpg",
   ]
-  expect ruled_survey(catalog, rulings, images) == CommandResult {
+  expect run_survey("--views", catalog, images, rulings) == CommandResult {
     stdout: """
       Photographed (6)
         1987.12.2   Cup     1 view
@@ -934,7 +926,7 @@ test "a pattern decides only the names that it matches, and each way is a readin
     "1987.12/web/no 44.jpg",
     "1990.1.2.jpg",
   ]
-  expect ruled_survey(catalog, rulings, images) == CommandResult {
+  expect run_survey("--views", catalog, images, rulings) == CommandResult {
     stdout: """
       Photographed (3)
         1987.12.3   Teapot  1 view
@@ -982,7 +974,7 @@ test "a path's patterns are rivals, and a ruled range covers only what's listed"
     1987,\{year}/\{gift}_\{item}
     """
   images: List<Str> = ["1987/1_2.jpg", "1987.12.3a-e/front.jpg", "1987.12.3a-e/lid.jpg"]
-  expect ruled_survey(catalog, rulings, images, "--csv") == CommandResult {
+  expect run_survey("--csv --views", catalog, images, rulings) == CommandResult {
     stdout: """
       \u{feff}finding,number,title,path,detail\r
       photographed,1987.12.3,Teapot,,2 views\r
@@ -1005,13 +997,13 @@ test "a path's patterns are rivals, and a ruled range covers only what's listed"
 test "a ruling of no known kind, or two that clash, stop the survey" with scenarios {
   images: List<Str> = ["scans/1987.12.1.jpg"]
   lacks_item = "path,ruling\nevents,ignore\nscans,\{year}.\{gift}/*\n"
-  expect ruled_survey(six_entries, lacks_item, images) == refusal(
+  expect run_survey("--views", six_entries, images, lacks_item) == refusal(
     `rulings.csv: line 3: "{year}.{gift}/*" isn't "ignore", numbers like 1987.12.3a + 1987.12.4 to 6, `
       + "or a pattern that has \{year}, \{gift} and \{item} once each"
   )
 
   clashing = "path,ruling\nscans,\{year}.\{gift}.\{item}\nevents,ignore\nscans/,ignore\n"
-  expect ruled_survey(six_entries, clashing, images) == CommandResult {
+  expect run_survey("--views", six_entries, images, clashing) == CommandResult {
     exit_code: 2,
     stderr: """
       photosurvey: rulings.csv: line 2: "scans" has another ruling, and only patterns can share a path
@@ -1023,7 +1015,7 @@ test "a ruling of no known kind, or two that clash, stop the survey" with scenar
 
 test "a ruling can't forge a line of the report" with scenarios {
   rulings = "path,ruling\n\"a\nb\",\"\{year}\n\{gift}\u{1b}\{item}\"\n"
-  expect ruled_survey(six_entries, rulings, ["a.jpg"]).stdout
+  expect run_survey("--views", six_entries, ["a.jpg"], rulings).stdout
     .contains("Rulings (1)\n  a\u{fffd}b: \{year}\u{fffd}\{gift}\u{fffd}\{item} (unused)\n")
 }
 
@@ -1041,18 +1033,9 @@ const four_gifts = """
   1990.1.2,Chair
   """
 
-fn survey_with(options: Str, images: [Str], catalog: Str = four_gifts) -> CommandResult {
-  var outcome = CommandResult {}
-  scenarios.run(main, autostart: false, files: [("catalog.csv", catalog)], () => {
-    for path in images { write_file("store/{path}", "pixels") }
-    outcome = run_command("{options} catalog.csv store")
-  })
-
-  outcome
-}
-
 test "--only limits the objects and parts, and their totals" with scenarios {
-  report = survey_with("--views --only 1987.12", ["1987.1.1.jpg", "1987.12.3a.jpg"]).stdout
+  report =
+    run_survey("--views --only 1987.12", four_gifts, ["1987.1.1.jpg", "1987.12.3a.jpg"]).stdout
   expect report.starts_with("""
     Photographed (2)
       1987.12.3   Teapot  1 view
@@ -1074,7 +1057,7 @@ const seven_images: List<Text> = [
 ]
 
 test "--only limits the report to a gift" with scenarios {
-  expect survey_with("--views --only 1987.12", seven_images) == CommandResult {
+  expect run_survey("--views --only 1987.12", four_gifts, seven_images) == CommandResult {
     stdout: """
       Photographed (2)
         1987.12.3   Teapot  1 view
@@ -1103,7 +1086,7 @@ test "--only limits the report to a gift" with scenarios {
 }
 
 test "--only limits the report to a year" with scenarios {
-  expect survey_with("--only 1987", seven_images) == CommandResult {
+  expect run_survey("--only 1987", four_gifts, seven_images) == CommandResult {
     stdout: """
       Unphotographed (5)
         1987.1.2    Comb
@@ -1131,7 +1114,7 @@ test "--only limits the report to a year" with scenarios {
 
 test "a padded gift one isn't gift ten or twelve" with scenarios {
   images: List<Str> = ["1987/1_2.tif", "1987.10.1.jpg", "1987.12.44.jpg"]
-  expect survey_with("--views --only 1987.001", images) == CommandResult {
+  expect run_survey("--views --only 1987.001", four_gifts, images) == CommandResult {
     stdout: """
       Photographed (1)
         1987.1.2  Comb  1 view
@@ -1148,7 +1131,7 @@ test "a padded gift one isn't gift ten or twelve" with scenarios {
 }
 
 test "a finished gift has just its totals" with scenarios {
-  expect survey_with("--only 1987.10", ["1987.10.1.jpg"]) == CommandResult {
+  expect run_survey("--only 1987.10", four_gifts, ["1987.10.1.jpg"]) == CommandResult {
     stdout: """
       Only 1987.10 (0 names left out)
       Unphotographed: 0 of 1 object, and 0 of 0 parts.
@@ -1160,16 +1143,10 @@ test "a finished gift has just its totals" with scenarios {
 
 test "--only keeps the rulings and the skipped paths, and leaves out no ignored name"
     with scenarios {
-  files: List<(Str, [u8])> = [
-    ("catalog.csv", four_gifts),
-    ("rulings.csv", "path,ruling\nevents,ignore\nIMG_0042.jpg,1990.1.2\nIMG_0043.jpg,1987.12.1\n"),
-    ("store/IMG_0042.jpg", "pixels"),
-    ("store/IMG_0043.jpg", "pixels"),
-    ("store/events/1990.1.1.jpg", "pixels"),
-    ("store/events/party.jpg", "pixels"),
-    ("store/1987.1.1.jpg", ""),
-  ]
-  scenarios.run(main, autostart: false, files: files, () => {
+  rulings = "path,ruling\nevents,ignore\nIMG_0042.jpg,1990.1.2\nIMG_0043.jpg,1987.12.1\n"
+  images: List<Str> = ["IMG_0042.jpg", "IMG_0043.jpg", "events/1990.1.1.jpg", "events/party.jpg"]
+  with_store(four_gifts, images, rulings, () => {
+    write_file("store/1987.1.1.jpg", "")
     outcome = run_command("--views --only 1990 --rulings rulings.csv catalog.csv store")
     expect outcome == CommandResult {
       stdout: """
@@ -1197,7 +1174,7 @@ test "--only keeps the rulings and the skipped paths, and leaves out no ignored 
 }
 
 test "--only is the last row of the CSV" with scenarios {
-  expect survey_with("--csv --only 1990.1", seven_images) == CommandResult {
+  expect run_survey("--csv --only 1990.1", four_gifts, seven_images) == CommandResult {
     stdout: """
       \u{feff}finding,number,title,path,detail\r
       unphotographed,1990.1.1,Quilt,,\r
@@ -1213,24 +1190,24 @@ test "--only is the last row of the CSV" with scenarios {
 
 test "there's no report on a year or a gift that the catalog lacks" with scenarios {
   value = each("1987.13", "1987.013", "1990.12", "1988", "0000")
-  expect survey_with("--only {value}", ["1987.13.1.jpg"])
+  expect run_survey("--only {value}", four_gifts, ["1987.13.1.jpg"])
     == refusal("--only: the catalog lists nothing in {value}")
 }
 
 test "there's no report if --only is given neither a year nor a gift" with scenarios {
   value = each("1987.12.3", "87", "1987.", "1987-12", "-x", "--csv")
-  expect survey_with("--only {value}", ["1987.12.3.jpg"])
+  expect run_survey("--only {value}", four_gifts, ["1987.12.3.jpg"])
     == refusal("--only: \"{value}\" isn't a year like 1987 or a gift like 1987.12")
 }
 
 test "an empty value for --only isn't taken for the whole catalog" with scenarios {
-  expect survey_with("--only=", ["1987.12.3.jpg"])
+  expect run_survey("--only=", four_gifts, ["1987.12.3.jpg"])
     == refusal("--only: \"\" isn't a year like 1987 or a gift like 1987.12")
 }
 
 test "--only judges a name by the whole catalog, and keeps its whole line" with scenarios {
   catalog = "number\n1887.12.1\n1987.12.1\n"
-  expect survey_with("--only 1987", ["87.12.1.jpg"], catalog).stdout == """
+  expect run_survey("--only 1987", catalog, ["87.12.1.jpg"]).stdout == """
     Unphotographed (1)
       1987.12.1
 
@@ -1246,9 +1223,9 @@ test "--only judges a name by the whole catalog, and keeps its whole line" with 
 
 test "an unknown name is listed by the numbers that its line shows" with scenarios {
   images: List<Str> = ["1700.1.1+1987.12.44 or 1990.1.9.jpg", "87.12.44.jpg"]
-  report = survey_with("--only 1987.12", images).stdout
+  report = run_survey("--only 1987.12", four_gifts, images).stdout
   expect report.contains("unknown objects (1)\n  87.12.44.jpg: 1987.12.44\n\nOnly 1987.12 (1 name ")
-  expect survey_with("--only 1990", images).stdout
+  expect run_survey("--only 1990", four_gifts, images).stdout
     .contains("unknown objects (1)\n  {images[0]}: 1990.1.9\n\nOnly 1990 (1 name ")
 }
 
@@ -1259,12 +1236,13 @@ test "a name that credits one year and is unknown in another is left out of neit
     ("1990", "unknown,,,1987.10.1+1990.1.9.jpg,1990.1.9|only,,,,1990 (0 names left out)"),
     ("1987.1", "only,,,,1987.1 (1 name left out)"),
   )
-  rows = survey_with("--csv --only {only}", ["1987.10.1+1990.1.9.jpg"]).stdout.lines()[1..]
+  rows =
+    run_survey("--csv --only {only}", four_gifts, ["1987.10.1+1990.1.9.jpg"]).stdout.lines()[1..]
   expect rows.filter(row => not row.starts_with("unphotographed")).join("|") == expected
 }
 
 test "what couldn't be read makes any year's survey incomplete" with scenarios {
-  with_store(["1990/1.1.jpg"], () => {
+  with_store(five_entries, ["1990/1.1.jpg", "notes.txt"], () => {
     main_host().edit_disk(disk => { disk.denied = ["store/1990"] })
     write_file("rulings.csv", "path,ruling\n1990,ignore\n")
     text = run_command("--only 1987 catalog.csv store")
@@ -1328,7 +1306,7 @@ test "a ruling settles a donor's folder, and other folders give no rival that's 
     "1987/13 Jones/1_2.jpg",
     "1987/box 12/1_2.jpg",
   ]
-  expect ruled_survey(catalog, rulings, images) == CommandResult {
+  expect run_survey("--views", catalog, images, rulings) == CommandResult {
     stdout: """
       Photographed (2)
         1987.1.2   Comb     3 views
@@ -1441,7 +1419,7 @@ test "ranges that overlap count each image once, and a doubtful one not at all" 
     "box/IMG_1.jpg",
     "box/IMG_2.jpg",
   ]
-  expect ruled_survey(catalog, rulings, images) == CommandResult {
+  expect run_survey("--views", catalog, images, rulings) == CommandResult {
     stdout: """
       Photographed (4)
         1987.12.1  Negative  2 views
@@ -1469,7 +1447,7 @@ test "ranges that overlap count each image once, and a doubtful one not at all" 
 
 test "commas in a column's name don't hide a catalog's semicolons" with scenarios {
   catalog = "number;title;place (city, county, state, country)\n1987.12.1;Cup;Salem, MA\n1987.12.2;Jug;York, England\n"
-  expect survey_with("", ["1987.12.1.jpg"], catalog) == CommandResult {
+  expect run_survey("", catalog, ["1987.12.1.jpg"]) == CommandResult {
     stdout: """
       Unphotographed (1)
         1987.12.2  Jug
@@ -1485,7 +1463,7 @@ test "commas in a column's name don't hide tabs, or the separator of the rulings
   catalog = "number\ttitle\t\"place (city, county, state, country)\"\n1987.12.1\tCup\tSalem, MA\n1987.12.2\tJug, red\tYork, England\n"
   rulings = "path;ruling;why (who, when, where, how)\nIMG_1.jpg;1987.12.1;Registrar, May\n"
   images: List<Str> = ["IMG_1.jpg"]
-  expect ruled_survey(catalog, rulings, images) == CommandResult {
+  expect run_survey("--views", catalog, images, rulings) == CommandResult {
     stdout: """
       Photographed (1)
         1987.12.1  Cup  1 view
