@@ -71,6 +71,33 @@ test "a year's folder or a full number settles a name within such a span" with s
   )
 }
 
+test "a folder such as 1987-88 gives its gift, but no sure year" with scenarios {
+  catalog = "number,title\n1987.12.3,Teapot\n1987.88.3,Fan\n1988.12.3,Clock\n"
+  paths: List<Str> = [
+    "1980s/12.3.jpg", "1987-88/12.3.jpg", "1987-88/1988/12.3.jpg", "1987-88/3.jpg",
+  ]
+  expect run_survey("--views", catalog, paths) == CommandResult {
+    stdout: """
+      Photographed (2)
+        1987.88.3  Fan    1 view
+        1988.12.3  Clock  1 view
+
+      Unphotographed (1)
+        1987.12.3  Teapot
+
+      Names with more than one reading (1)
+        1987-88/12.3.jpg: 1987.12.3 (unless the folder is named for a span of years)
+
+      Images with no number (1)
+        1980s/12.3.jpg
+
+      Unphotographed: 1 of 3 objects, and 0 of 0 parts.
+      The store has 4 images under 4 names, and 0 other files.
+
+      """,
+  }
+}
+
 test "a folder for several gifts credits none of them, and still gives its year" with scenarios {
   expect_report(
     "number,title\n1987.1.2,Comb\n1987.12.1,Sampler\n1987.12.2,Cup\n1987.13.1,Fan\n1987.13.2,Quilt\n",
@@ -206,6 +233,40 @@ test "a folder's range or list has one caveat if it fits, and is unknown as any 
   )
 }
 
+test "a folder's range hides other caveats only on an ambiguous name's line" with scenarios {
+  catalog = "number,title\n1987.1.2,Comb\n1987.12.1,Sampler\n1987.12.2,Cup\n"
+  paths: List<Str> = [
+    "1987/1987.12.1 to 3/tiff/1_2.jpg",
+    "1987.12 and 13/1-2.jpg",
+    "1987.12.7 to 9/front.jpg",
+    "1987.12.7-9/front.jpg",
+    "L1987.12.1+2/front.jpg",
+    "L1987.12.1.jpg",
+  ]
+  expect run_survey("", catalog, paths) == CommandResult {
+    stdout: """
+      Unphotographed (3)
+        1987.1.2   Comb
+        1987.12.1  Sampler
+        1987.12.2  Cup
+
+      Images of unknown objects (2)
+        1987.12.7 to 9/front.jpg: 1987.12.7 to 9
+        1987.12.7-9/front.jpg: 1987.12.7, or 1987.12.7 to 9 (unless the hyphen numbers a view)
+
+      Names with more than one reading (4)
+        1987/1987.12.1 to 3/tiff/1_2.jpg: 1987.1.2, or 1987.12.1 to 3 (unless the picture shows only some of them)
+        1987.12 and 13/1-2.jpg: 1987.1.2, or 1987.12.1 (unless the folder is named for several gifts), or 1987.12.1 to 2 (unless the hyphen numbers a view)
+        L1987.12.1+2/front.jpg: 1987.12.1 + 1987.12.2 (unless the picture shows only some of them)
+        L1987.12.1.jpg: 1987.12.1 (unless the letters before it mark a loan or the like)
+
+      Unphotographed: 3 of 3 objects, and 0 of 0 parts.
+      The store has 6 images under 6 names, and 0 other files.
+
+      """,
+  }
+}
+
 test "an object's folder in a year's gives a rival to its numbered views" with scenarios {
   expect_report(
     """
@@ -255,6 +316,39 @@ test "a folder such as 04-12 doesn't hide a gift further out" with scenarios {
       The store has 1 image under 1 name, and 0 other files.
       """,
   )
+}
+
+test "the search for rivals passes guesses, and ends at the nearest gift" with scenarios {
+  catalog = "number,title\n1987.1.2,Comb\n1987.5.1,Map\n1987.12.1,Sampler\n1987.12.3,Teapot\n"
+  paths: List<Str> = [
+    "1987/12.3/1987.5/tiff/1_2.jpg",
+    "1987.12/tiff/1.jpg",
+    "1987.12 and 13/tiff/1_2.jpg",
+    "1987.5/1987/12 Smith/1_2.jpg",
+    "1987.5/1987/12.3/1_2.jpg",
+  ]
+  expect run_survey("", catalog, paths) == CommandResult {
+    stdout: """
+      Unphotographed (4)
+        1987.1.2   Comb
+        1987.5.1   Map
+        1987.12.1  Sampler
+        1987.12.3  Teapot
+
+      Names with more than one reading (4)
+        1987/12.3/1987.5/tiff/1_2.jpg: 1987.1.2, or 1987.5.1 (unless a folder further out isn't part of the number)
+        1987.12 and 13/tiff/1_2.jpg: 1987.1.2, or 1987.12.1 (unless a folder further out isn't part of the number)
+        1987.5/1987/12 Smith/1_2.jpg: 1987.1.2, or 1987.12.1 (unless a folder further out isn't part of the number), or 1987.5.1 (unless a folder further out isn't part of the number)
+        1987.5/1987/12.3/1_2.jpg: 1987.1.2, or 1987.12.3 (unless a folder further out isn't part of the number), or 1987.5.1 (unless a folder further out isn't part of the number)
+
+      Images with no number (1)
+        1987.12/tiff/1.jpg
+
+      Unphotographed: 4 of 4 objects, and 0 of 0 parts.
+      The store has 5 images under 5 names, and 0 other files.
+
+      """,
+  }
 }
 
 test "a gift's folder with the donor's name gives a rival to its numbered views" with scenarios {

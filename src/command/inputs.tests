@@ -38,6 +38,13 @@ test "commas in a column's name don't hide tabs, or the separator of the rulings
   }
 }
 
+test "a part that's in a range can't be listed again" with scenarios {
+  catalog = "number,title\n1987.12.3a-c,Cup\n1987.12.4,Jug\n1987.012.003B,Saucer\n"
+  paths: List<Str> = ["1987.12.4.jpg"]
+  expect run_survey("", catalog, paths)
+    == refusal("catalog.csv: line 4: 1987.12.3b is already on line 2")
+}
+
 test "without a catalog and a store, there's no report" with scenarios {
   with_store(five_entries, ["notes.txt"], () => {
     write_file("bad.csv", "number\n1987.12\n")

@@ -1,7 +1,7 @@
 // What the command prints, as text and as CSV.
 import csv
 import server/scenarios { CommandResult, main_host, run_command, write_file }
-import ../main { expect_report, five_entries, with_store }
+import ../main { expect_report, five_entries, run_survey, with_store }
 
 test "the report has each kind of finding" with scenarios {
   paths: List<Str> = [
@@ -75,6 +75,24 @@ test "--csv writes a row for each finding, and no formulas" with scenarios {
   })
 }
 
+test "a CSV row is in quotes if it could hold a formula, and a pattern isn't one" with scenarios {
+  catalog = "number,title\n1987.12.1,=Sampler\n1987.12.2,Cup\n1990.1.1,Quilt\n"
+  rulings = "path,ruling\n'=old,ignore\n.,\{year}_\{gift}_\{item}\n\"x, y.jpg\",1990.1.1\n"
+  paths: List<Str> = ["+1.jpg", "=old/a.jpg", "1987_12_2.jpg", "1990_1_1.jpg", "x, y.jpg"]
+  expect run_survey("--csv --only 1987", catalog, paths, rulings) == CommandResult {
+    stdout: """
+      \u{feff}finding,number,title,path,detail\r
+      "unphotographed","1987.12.1","'=Sampler","",""\r
+      "unnumbered","","","'+1.jpg",""\r
+      "ruling","","","'=old","ignore (1 name)"\r
+      ruling,,,.,\{year}_\{gift}_\{item} (2 names)\r
+      ruling,,,"x, y.jpg",1990.1.1 (1 name)\r
+      only,,,,1987 (2 names left out)\r
+
+      """,
+  }
+}
+
 test "a title can't forge a line of the report, or put the columns out of line" with scenarios {
   expect_report(
     "number,title\n1987.12.1,\"Jug\n1987.12.2\"\n1987.12.10,茶碗\n1987.12.100,\n",
@@ -106,6 +124,47 @@ test "one long title doesn't widen the other lines" with scenarios {
       The store has 1 image under 1 name, and 0 other files.
       """,
   )
+}
+
+test "a report has long titles whole, each century of a short year, and nothing discarded"
+    with scenarios {
+  catalog = """
+    number,title
+    1887.12.2,Fan
+    1987.12.1,"Sampler, worked in silk on linen, with a verse and a border of strawberries"
+    1987.12.2,Cup
+    1987.12.3,Chess set
+    1987.12.3a,King
+    1987.12.3af,Pawn
+    """
+  paths: List<Str> = [
+    "#recycle/1987.12.2.jpg", "._1987.12.2.jpg", "1987.12.3a-af.jpg", "1987.12.3a.JPG",
+    "87.12.1.tif", "87.12.2.jpg", "87.12.9.jpg", "1987.12.2.txt",
+  ]
+  expect run_survey("--views", catalog, paths) == CommandResult {
+    stdout: """
+      Photographed (3)
+        1987.12.1   Sampler, worked in silk on linen, with a verse and a border of strawberries  1 view
+        1987.12.3   Chess set  1 view
+        1987.12.3a  King       1 view
+
+      Unphotographed (3)
+        1887.12.2    Fan
+        1987.12.2    Cup
+        1987.12.3af  Pawn
+
+      Images of unknown objects (1)
+        87.12.9.jpg: 1887.12.9, or 1987.12.9
+
+      Names with more than one reading (2)
+        1987.12.3a-af.jpg: 1987.12.3a, or 1987.12.3a + 1987.12.3b-af (unless the letters label the view)
+        87.12.2.jpg: 1887.12.2, or 1987.12.2
+
+      Unphotographed: 2 of 4 objects, and 1 of 2 parts.
+      The store has 5 images under 5 names, and 1 other file.
+
+      """,
+  }
 }
 
 test "a name can't forge a line of the report" with scenarios {

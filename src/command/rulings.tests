@@ -114,6 +114,43 @@ test "the CSV report with a column of numbers added settles those names" with sc
   }
 }
 
+test "a ruling's numbers may be written in each way that the catalog's may" with scenarios {
+  catalog = "number,title\n\"1987.12.3 a-c, e\",Cup\n1987.012.004.B,Lid\n1987.12.5ab,Pawn\n"
+  rulings = """
+    path,ruling
+    IMG_1.jpg,"1987.12.3 B-D, e + 1987.012.004.b"
+    IMG_2.jpg,1987.12.5AB + 1987.12.3f-h
+    """
+  paths: List<Str> = ["IMG_1.jpg", "IMG_2.jpg"]
+  expect run_survey("--views", catalog, paths, rulings) == CommandResult {
+    stdout: """
+      Photographed (8)
+        1987.12.3          1 view
+        1987.12.3b   Cup   1 view
+        1987.12.3c   Cup   1 view
+        1987.12.3e   Cup   1 view
+        1987.12.4          1 view
+        1987.12.4b   Lid   1 view
+        1987.12.5          1 view
+        1987.12.5ab  Pawn  1 view
+
+      Unphotographed (1)
+        1987.12.3a  Cup
+
+      Images of unknown objects (1)
+        IMG_2.jpg: 1987.12.3f-h
+
+      Rulings (2)
+        IMG_1.jpg: 1987.12.3 B-D, e + 1987.012.004.b (1 name)
+        IMG_2.jpg: 1987.12.5AB + 1987.12.3f-h (1 name)
+
+      Unphotographed: 0 of 3 objects, and 1 of 6 parts.
+      The store has 2 images under 2 names, and 0 other files.
+
+      """,
+  }
+}
+
 test "a name's own ruling comes before its folder's, and an unused one is shown" with scenarios {
   catalog = """
     number,title
