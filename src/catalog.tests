@@ -1,12 +1,9 @@
+import ./helpers { catalog_of }
 import ./numbers
 
 type Small = Int where 0 <= it <= 3
 
 fn number(item: Int, part: numbers.Part) -> Number { Number { year: 1987, gift: 12, item, part } }
-
-fn catalog_of(listed: [Number]) -> Catalog {
-  Catalog.new(listed.map(number => Entry { number, title: "" }))
-}
 
 fn Catalog.covered_by(self, span: Span) -> List<Number> {
   (start, end) = @bounds_of(span)

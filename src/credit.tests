@@ -1,20 +1,6 @@
 // However a path is written, it gives no credit to what its photographer can't have meant.
-import ./catalog { Catalog, Entry }
-import ./names
+import ./helpers { credited, survey_of }
 import ./numbers { Number }
-import ./survey { Survey }
-import ./views { ImageId }
-
-fn survey_of(path: Str, listed: [Number]) -> Survey {
-  var survey = Survey.new(Catalog.new(listed.map(number => Entry { number, title: "" })))
-  survey.add(path, ImageId { device: 1, inode: 1 }, names.readings(path))
-  survey
-}
-
-fn credited(path: Str, listed: [Number]) -> List<Number> {
-  missing = Set.of(survey_of(path, listed).unphotographed().map(entry => entry.number))
-  listed.filter(number => not missing.has(number))
-}
 
 type Small = Int where 1 <= it <= 30
 
@@ -127,7 +113,7 @@ test "a listed part that a name spells gets credit, or the name is reported" {
   listed = List.filled_by(part + 1, each => Number { year: 1987, gift: 12, item: 3, part: each })
   for before in ["", "_", " (", "a-", "a to ", "a-3", "a-1987.12.3", "a,", "a and ", "a-c+"] {
     path = "1987.12.3{before}{letters}.jpg"
-    survey = survey_of(path, listed)
+    survey = survey_of(listed, [(path, 1)])
     is_credited = survey.view_counts()[part] > 0
     expect (path, is_credited or not survey.ambiguous.is_empty()) == (path, true)
   }

@@ -1,7 +1,6 @@
-import ./catalog_file
+import ./helpers { credited }
 import ./names
-import ./survey { Survey }
-import ./views { ImageId }
+import ./numbers { Number }
 
 // Draws a day from 1990 to 2099.
 type DaysSince1990 = Int where 0 <= it < 40_177
@@ -12,13 +11,15 @@ fn day_after(days: DaysSince1990) -> time.Date {
 
 fn written(date: time.Date, separator: Str) -> Text { "{date}".replace("-", separator) }
 
-// What the path gives credit for, in a catalog that has a teapot and the day's own number.
-fn credited(path: Str, date: time.Date) -> List<Text> {
-  var survey =
-    Survey.new(catalog_file.parse("number\n1987.12.3\n{date.year}.{date.month}.{date.day}a\n"))
-  survey.add(path, ImageId { device: 1, inode: 1 }, names.readings(path))
-  missing = survey.unphotographed()
-  survey.catalog.entries.filter(entry => not missing.has(entry)).map(entry => "{entry.number}")
+const teapot = Number { year: 1987, gift: 12, item: 3 }
+
+fn number_of(date: time.Date) -> Number {
+  Number { year: date.year, gift: date.month, item: date.day }
+}
+
+// A catalog that has the teapot, and the day's own number with a part.
+fn listed_on(date: time.Date) -> List<Number> {
+  [teapot, number_of(date), Number { ..number_of(date), part: 1 }]
 }
 
 const snapshots: List<Text> = [
@@ -51,11 +52,11 @@ test "a date gives no credit and takes none away, wherever it is" (days: DaysSin
     if separator == "." and is_catalog_spelling { continue }
     day = written(date, separator)
     for path in snapshots {
-      expect credited(path.replace("DAY", day) + ".jpg", date) == []
+      expect credited(path.replace("DAY", day) + ".jpg", listed_on(date)) == []
     }
 
     for path in teapots {
-      expect credited(path.replace("DAY", day) + ".jpg", date) == ["1987.12.3"]
+      expect credited(path.replace("DAY", day) + ".jpg", listed_on(date)) == [teapot]
     }
   }
 }
@@ -71,9 +72,9 @@ test "a date reads the same with underscores or dots as with hyphens" (days: Day
 
 test "the catalog's own spelling is never a date, nor are folders" (days: DaysSince1990) {
   date = day_after(days)
-  number = "{date.year}.{date.month}.{date.day}"
+  number = number_of(date)
   for path in ["{number}.jpg", "{number}/front.jpg", "{written(date, "/")}.jpg"] {
-    expect credited(path, date) == [number]
+    expect credited(path, listed_on(date)) == [number]
   }
 }
 

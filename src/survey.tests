@@ -1,18 +1,13 @@
-import ./catalog_file
+import ./helpers { catalog_of, survey_of }
 import ./names
 
-// Each image is a name and an inode.
-fn survey_of(images: [(Str, Int)]) -> Survey {
-  var survey = Survey.new(catalog_file.parse("number\n1987.12.1\n1987.12.3a-b\n1987.12.10\n"))
-  for (path, inode) in images {
-    survey.add(path, ImageId { device: 1, inode }, names.readings(path))
-  }
-
-  survey
-}
+// Items 1, 3 and 10 of a gift, and parts a and b of item 3.
+const five_numbers: List<Number> = [(1, 0), (3, 0), (3, 1), (3, 2), (10, 0)].map(
+  ((item, part)) => Number { year: 1987, gift: 12, item, part }
+)
 
 fn missing(images: [(Str, Int)]) -> Text {
-  survey_of(images).unphotographed().map(entry => "{entry.number}").join(" ")
+  survey_of(five_numbers, images).unphotographed().map(entry => "{entry.number}").join(" ")
 }
 
 test "a picture of item ten leaves item one unphotographed" {
@@ -27,11 +22,15 @@ test "a part counts for its object, and an object for none of its parts" {
 test "an ambiguous name gives no credit" {
   images = [("1987.12.1 or 1987.12.10.jpg"[..], 1)]
   expect missing(images) == missing([])
-  expect survey_of(images).ambiguous.size == 1
+  expect survey_of(five_numbers, images).ambiguous.size == 1
 }
 
 test "links to one image are one view" {
-  survey = survey_of([("1987.12.1.jpg", 1), ("web/1987_12_01.jpg", 1), ("1987.12.1 back.jpg", 2)])
+  survey = survey_of(five_numbers, [
+    ("1987.12.1.jpg", 1),
+    ("web/1987_12_01.jpg", 1),
+    ("1987.12.1 back.jpg", 2),
+  ])
   expect survey.view_counts() == [2, 0, 0, 0, 0]
   expect (survey.images.size, survey.name_count) == (2, 3)
 }
@@ -41,7 +40,7 @@ test "an image that's linked under two objects' names is a view of each" {
 }
 
 test "the same inode on another disk is another image" {
-  var survey = survey_of([("1987.12.1.jpg", 1)])
+  var survey = survey_of(five_numbers, [("1987.12.1.jpg", 1)])
   survey.add("1987.12.1.tif", ImageId { device: 2, inode: 1 }, names.readings("1987.12.1.tif"))
   expect survey.view_counts() == [2, 0, 0, 0, 0]
 }
@@ -49,7 +48,7 @@ test "the same inode on another disk is another image" {
 test "an unlisted part is unknown, and gives its object no credit" {
   images = [("1987.12.3c.jpg"[..], 1)]
   expect missing(images) == missing([])
-  expect survey_of(images).unknown.map(name => name.path) == ["1987.12.3c.jpg"]
+  expect survey_of(five_numbers, images).unknown.map(name => name.path) == ["1987.12.3c.jpg"]
 }
 
 type Place = Int where 1 <= it <= 6
@@ -79,7 +78,7 @@ test "an image is one view of all that its names show, however their ranges over
 ) {
   named = (rows + drawn.filter_map(name => name.0.first())).flat_map(row => row.numbers())
   listed = Set.of(named + named.map(number => number.object()))
-  var survey = Survey.new(Catalog.new(listed.map(number => Entry { number, title: "" })))
+  var survey = Survey.new(catalog_of(listed.keys()))
   var seen = Set<(Number, Inode)>()
   for (one, other, inode) in drawn {
     rivals = [one, one + other].filter(rival => not rival.is_empty())

@@ -1,11 +1,11 @@
-import ./catalog { Entry }
+import ./helpers { catalog_of }
 
 fn item(number: Int) -> Number { Number { year: 1987, gift: 12, item: number } }
 fn items(first: Int, last: Int) -> Span { Span { ..Span.of(item(first)), last_item: last } }
 fn reading(first: Int, last: Int) -> Reading { Reading { spans: [items(first, last)] } }
 
 fn judge_with(listed: [Int], readings: [Reading]) -> Verdict {
-  judge(Catalog.new(listed.map(number => Entry { number: item(number), title: "" })), readings)
+  judge(catalog_of(listed.map(number => item(number))), readings)
 }
 
 test "a name with no readings has no number" { expect judge_with([1], []) == :no_number }
