@@ -49,7 +49,8 @@ README.md's limits say which folders, dates and failures the program doesn't rec
   counts as one. In a doubtful range or list only the first number does, so `1987.12/02_1987.12.1-2`
   gives no credit if item 1 isn't listed.
 - Except at the end of a range of parts, a year of two digits has to be the name's first digits, and a
-  number with no separators, or one whose start is in a folder, has to begin the name.
+  number with no separators, or one whose start is in a folder, has to begin the name. A year and a
+  gift with no separator take at least six digits, so `19874_12` is no number.
 - Letters before a year mark a loan only if there are one or two.
 - A date beside a number is ignored. A date alone is ambiguous if the catalog has that number, and
   unknown if it doesn't.

@@ -1,22 +1,8 @@
 // However a path is written, it gives no credit to what its photographer can't have meant.
-import ./helpers { credited, survey_of }
+import ./helpers { credited, in_a_name, in_a_path, survey_of }
 import ./numbers { Number }
 
 type Small = Int where 1 <= it <= 30
-
-// Each way to write a whole number in a file's name.
-fn in_a_name(gift: Int, item: Int) -> List<Text> {
-  padded = "1987{gift.zero_pad(3)}"
-  ["{padded}{item.zero_pad(3)}", "1987{gift}{item}", "{padded}_{item}"]
-    + [".", "_", "-", " "].flat_map(
-      mark => copy ["1987{mark}{gift}{mark}{item}", "87{mark}{gift}{mark}{item}"][..]
-    )
-}
-
-// Each way to begin a path with a number.
-fn in_a_path(gift: Int, item: Int) -> List<Text> {
-  in_a_name(gift, item) + ["1987/{gift}_{item}", "1987.{gift}/{item}", "1987/{gift}/{item}"]
-}
 
 test "two numbers credit nothing beyond them, however each is written" (
   gift: Small,

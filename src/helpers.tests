@@ -24,3 +24,33 @@ pub fn credited(path: Str, listed: [Number]) -> List<Number> {
   missing = Set.of(survey_of(listed, [(path, 1)]).unphotographed().map(entry => entry.number))
   listed.filter(number => not missing.has(number))
 }
+
+// Each way to write a whole number of 1987 in a file's name.
+pub fn in_a_name(gift: Int, item: Int) -> List<Text> {
+  (long_gift, long_item) = (gift.zero_pad(3), item.zero_pad(3))
+  with_marks = [".", "_", "-", " "].flat_map(
+    mark => copy ["1987{mark}{gift}{mark}{item}", "87{mark}{gift}{mark}{item}"][..]
+  )
+  Set.of(
+    with_marks + [
+      "1987_0{gift}_{long_item}",
+      "1987{gift.zero_pad(2)}_{item}",
+      "1987{long_gift}_{item}",
+      "1987{gift}{item}",
+      "1987{gift}{long_item}",
+      "1987{long_gift}{long_item}",
+    ]
+  ).keys()
+}
+
+// Those, and each way to leave the start of the number to a folder.
+pub fn in_a_path(gift: Int, item: Int) -> List<Text> {
+  in_a_name(gift, item) + [
+    "1987/{gift}.{item}",
+    "1987/{gift}_{item}",
+    "1987/0{gift}_0{item}",
+    "1987.{gift}/{item}",
+    "1987/{gift}/{item}",
+    "1987/{gift}/00{item}",
+  ]
+}

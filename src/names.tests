@@ -1,3 +1,5 @@
+import ./helpers { in_a_name, in_a_path }
+
 // Readings are joined by " | ", and one that can't get credit has a question mark. What a caption
 // or a label could also name comes last, in brackets.
 fn read(path: Str) -> Text {
@@ -228,6 +230,11 @@ test "digits with no separators are cut in every way" {
   expect read("1987012003a.jpg") == "1987.1.2003a | 1987.12.3a | 1987.120.3a | 1987.1200.3a"
 }
 
+test "five digits aren't a year and a gift, so they begin no range" {
+  expect read("19874_12.jpg") == ""
+  expect read("19874_12a-1987.4.12c/front.jpg") == "1987.4.12c"
+}
+
 test "a camera's timestamp gives no credit" {
   expect read("20190412_201512.jpg") == "2019.4.12? | 2019.41.2? | 2019.412.201512?"
   expect read("IMG_20190412_201512.jpg") == ""
@@ -290,24 +297,6 @@ test "other numbers in a list are items" {
   expect read("1987.12.1, 2 and 4 front.jpg") == "1987.12.1 + 1987.12.2 + 1987.12.4"
 }
 
-// Each way to write an object's whole number. The gift has three digits, so none is a date.
-fn spellings(gift: Int, item: Int) -> List<Text> {
-  [
-    "1987.{gift}.{item}",
-    "1987_0{gift}_{item.zero_pad(3)}",
-    "1987-{gift}-{item}",
-    "87.{gift}.{item}",
-    "1987{gift}_{item}",
-    "1987{gift}{item.zero_pad(3)}",
-  ]
-}
-
-// Those, and each way to leave the start of the number to a folder.
-fn starts(gift: Int, item: Int) -> List<Text> {
-  spellings(gift, item)
-    + ["1987/{gift}.{item}", "1987/0{gift}_0{item}", "1987.{gift}/{item}", "1987/{gift}/00{item}"]
-}
-
 // The spans of this object among the path's readings.
 fn spans_of(path: Str, gift: Int, item: Int) -> Set<List<Text>> {
   object = Number { year: 1987, gift, item }
@@ -321,6 +310,7 @@ fn spans_of(path: Str, gift: Int, item: Int) -> Set<List<Text>> {
 type Item = Int where 1 <= it <= 120
 type Letter = Int where 1 <= it <= 25
 
+// The gift has three digits, so that no spelling is a date.
 test "a range of parts is the same however its end is written" (
   item: Item,
   from: Letter,
@@ -330,9 +320,9 @@ test "a range of parts is the same however its end is written" (
   last = numbers.part_letters(max(from, to) + 1)
   joint = each("-", " - ", "-.", " to ", "_thru_")
   before_part = each("", "_")
-  for start in starts(123, item) {
+  for start in in_a_path(123, item) {
     // Whatever a file's name can begin with can also end the range.
-    for end in starts(123, item).map(path => copy path.cut_last('/').1 else path) {
+    for end in in_a_path(123, item).map(path => copy path.cut_last('/').1 else path) {
       path = "{start}{before_part}{first}{joint}{end}{before_part}{last}.jpg"
       expect spans_of(path, 123, item) == Set.of<List<Text>>([["1987.123.{item}{first}-{last}"]])
     }
@@ -341,9 +331,9 @@ test "a range of parts is the same however its end is written" (
 
 test "another number never ends a range of parts" (item: Item) {
   others = [item * 10, item + 1, item + 100].flat_map(
-    other => spellings(123, other) + ["{other}", "123.{other}"]
+    other => in_a_name(123, other) + ["{other}", "123.{other}"]
   )
-  for end in others + spellings(124, item) + ["124.{item}", "1988.123.{item}", "88.123.{item}"] {
+  for end in others + in_a_name(124, item) + ["124.{item}", "1988.123.{item}", "88.123.{item}"] {
     expect spans_of("1987.123.{item}a-{end}c.jpg", 123, item)
       == Set.of<List<Text>>([["1987.123.{item}a"]])
   }
