@@ -537,7 +537,7 @@ test "a folder that may be a gift hides no rival further out" {
 
 test "a reading in a folder for several gifts keeps the caveat that it has" {
   expect readings("1987.12{each("+", "-.")}13/1-3.jpg").map(reading => reading.doubt)
-    == [none, some(Doubt.several_gifts), some(Doubt.view_number)]
+    == [none, some(verdicts.Doubt.several_gifts), some(verdicts.Doubt.view_number)]
   expect readings("1987.12 and 13/tiff/1_2.jpg") == readings("1987.12/tiff/1_2.jpg")
 }
 

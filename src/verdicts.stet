@@ -41,6 +41,14 @@ pub fn Reading.is_of_several(self) -> Bool {
   @spans.any(span => span.first() != span.last() or span != @spans[0])
 }
 
+pub fn doubted(readings: [Reading], doubt: Doubt) -> List<Reading> {
+  readings.map(reading => Reading { ..reading, doubt })
+}
+
+pub fn in_full(readings: [Reading]) -> List<Reading> {
+  readings.map(reading => Reading { ..reading, is_full: true })
+}
+
 pub type Verdict =
   | no_number
   | unknown(readings: List<Reading>)
