@@ -1,6 +1,6 @@
 // Searches the folders above an image for the start of its number, and for rivals to it. `above`
 // always has them from the outermost in.
-import ./folders
+import ./folders { Folder }
 import ./forms
 import ./name_specs { has_all, has_every_century, has_folder_gift, has_folder_years }
 import ./numbers { Number }
@@ -9,7 +9,7 @@ import ./spellings
 import ./tokens { Token }
 import ./verdicts { Doubt, Reading, doubted, in_full }
 
-pub fn in_shorter_forms(name: [Token], above: [List<Token>]) -> List<Reading> {
+pub fn in_shorter_forms(name: [Token], above: [Folder]) -> List<Reading> {
   claim has_all(name, result)
   claim if name.is_empty() { result.is_empty() }
   claim has_folder_years(result, name, above)
@@ -20,7 +20,7 @@ pub fn in_shorter_forms(name: [Token], above: [List<Token>]) -> List<Reading> {
 }
 
 // The rest of the number has to begin the name, or 2019/DSC_0012-3.jpg would be 2019.12.3.
-fn with_help_of_folders(name: [Token], above: [List<Token>]) -> List<Reading> {
+fn with_help_of_folders(name: [Token], above: [Folder]) -> List<Reading> {
   claim spellings.writes_all(name, result)
   claim has_folder_years(result, name, above) and has_folder_gift(result, name, above)
   claim if name.is_empty() { result.is_empty() }
@@ -29,35 +29,34 @@ fn with_help_of_folders(name: [Token], above: [List<Token>]) -> List<Reading> {
   for at, folder in above {
     invariant spellings.writes_all(name, found) and has_folder_years(found, name, above[..at])
 
-    if folders.year_of(folder) is some(year) {
+    if folder.year() is some(year) {
       found.extend(forms.from_gift(year, name).readings)
-    } else if folders.year_span(folder) is some((year, _))
-        and not folders.is_span_around(above[at..]) {
-      found.extend(doubted(forms.from_gift(year, name).readings, :span_of_years))
+    } else if folder.kind is :span(years, _) and not folders.is_settled_span(above[at..]) {
+      found.extend(doubted(forms.from_gift(years.first, name).readings, :span_of_years))
     }
   }
 
   found + in_gift_of_folder(name, above)
 }
 
-fn in_gift_of_folder(name: [Token], above: [List<Token>]) -> List<Reading> {
+fn in_gift_of_folder(name: [Token], above: [Folder]) -> List<Reading> {
   claim spellings.writes_all(name, result) and has_folder_gift(result, name, above)
   claim if name.is_empty() { result.is_empty() }
 
   // No credit rests on a guess at which of a folder's gifts is meant.
-  claim if above.last() is some(folder) and folders.has_several_gifts(folder) {
+  claim if above.last()?.gift() is some(gift) and gift.is_first_of_several {
     every reading in result { reading.doubt is not none }
   }
 
-  (year, gift) = folders.gift_of(above) else return []
-  found = selections.read(year, gift, name).readings
-  if not folders.has_several_gifts(above[above.size - 1]) { return found }
+  gift = above.last()?.gift() else return []
+  found = selections.read(gift.year, gift.number, name).readings
+  if not gift.is_first_of_several { return found }
   found.map(reading => Reading { ..reading, doubt: reading.doubt else Doubt.several_gifts })
 }
 
 // In 87.12.3a-1987.12.3c, the full number isn't a rival to the shorter one, but ends its range of
 // parts. Returns the readings in which the full number at this position does that.
-pub fn ranges_ending_at(at: Int, name: [Token], above: [List<Token>]) -> List<Reading> {
+pub fn ranges_ending_at(at: Int, name: [Token], above: [Folder]) -> List<Reading> {
   claim has_all(name, result)
 
   object = tokens.full_number(name[at..]) else return []
@@ -69,17 +68,17 @@ pub fn ranges_ending_at(at: Int, name: [Token], above: [List<Token>]) -> List<Re
 }
 
 // Reads the innermost folder. A shorter form counts there only if a full number ends its range.
-pub fn full_numbers_of_folder(above: [List<Token>]) -> List<Reading> {
+pub fn full_numbers_of_folder(above: [Folder]) -> List<Reading> {
   claim every reading in result {
     reading.is_of_several() or every span in reading.spans {
-      above.last() is some(folder) and spellings.writes_span(folder, span)
+      above.last() is some(folder) and spellings.writes_span(folder.name, span)
     }
   }
 
   folder = above.last() else return []
-  at = tokens.first_full_number(folder) else return []
-  ranges = ranges_ending_at(at, folder, above[..above.size - 1])
-  rest = if ranges.is_empty() { folder[..] } else { folder[at + 3..] }
+  :full_number(at) = folder.kind else return []
+  ranges = ranges_ending_at(at, folder.name, above[..above.size - 1])
+  rest = if ranges.is_empty() { folder.name } else { folder.name[at + 3..] }
   in_full(ranges + forms.with_full_year(rest))
 }
 
@@ -91,31 +90,31 @@ pub fn as_folder(readings: [Reading]) -> List<Reading> {
 // A folder that's trusted for its year isn't overlooked for the rest of its number. So in
 // 1987.12/tiff/1_10 and "1987/12 Smith/1_10", item 1 of gift 12 is a rival to item 10 of gift 1,
 // and in 1987/12.3/1_10, item 3 is.
-pub fn rivals_from_further_out(name: [Token], above: [List<Token>]) -> List<Reading> {
+pub fn rivals_from_further_out(name: [Token], above: [Folder]) -> List<Reading> {
   claim every reading in result { reading.doubt is some(:outer_folder) }
   claim if name.is_empty() { result.is_empty() }
 
   var rivals = List<Reading>()
   for at, folder in reverse above {
     // A folder such as "12 Smith" may be no gift at all, so the search goes on past it.
-    if folders.possible_gift_of(above[..at + 1]) is some((year, gift)) {
-      rivals.extend(doubted(selections.read(year, gift, name).readings, :outer_folder))
+    if folder.guess is some(:gift(gift)) {
+      rivals.extend(doubted(selections.read(gift.year, gift.number, name).readings, :outer_folder))
     }
 
-    if folders.is_span_around(above[at..]) { continue }
+    if folders.is_settled_span(above[at..]) { continue }
 
     // A folder such as 12.3 may be a month and a day, so the search goes on past it.
-    if folders.year_of_object(above[..at + 1]) is some(year) {
-      rivals.extend(as_folder(doubted(forms.from_gift(year, folder).readings, :outer_folder)))
+    if folder.guess is some(:object(year)) {
+      rivals.extend(as_folder(doubted(forms.from_gift(year, folder.name).readings, :outer_folder)))
     }
 
-    named_gift = folders.gift_of(above[..at + 1])
-    if named_gift is none and tokens.first_full_number(folder) is none { continue }
+    named_gift = folder.gift()
+    if named_gift is none and folder.kind is not :full_number(_) { continue }
 
     // The gift or the full number of the image's own folder has been read already.
     if at < above.size - 1 {
       rivals.extend(match named_gift {
-        some((year, gift)) => doubted(selections.read(year, gift, name).readings, :outer_folder)
+        some(gift) => doubted(selections.read(gift.year, gift.number, name).readings, :outer_folder)
         none => as_folder(doubted(full_numbers_of_folder(above[..at + 1]), :outer_folder))
       })
     }

@@ -1,7 +1,7 @@
 // Which readings a name has to have, and which it may, as the claims about paths put it. Nothing
 // here runs.
 import ./dates
-import ./folders
+import ./folders { Folder }
 import ./numbers { Span }
 import ./spellings
 import ./tokens { Token }
@@ -40,23 +40,18 @@ pub spec fn usual_meaning(name: [Token]) -> Span? {
 }
 
 // Whether a name such as 12.3 has a reading for each year that a folder gives.
-pub spec fn has_folder_years(readings: [Reading], name: [Token], above: [List<Token>]) -> Bool {
+pub spec fn has_folder_years(readings: [Reading], name: [Token], above: [Folder]) -> Bool {
   every folder in above {
-    if folders.year_of(folder) is some(year) { spellings.has_usual_in_year(readings, year, name) }
+    if folder.year() is some(year) { spellings.has_usual_in_year(readings, year, name) }
   }
 }
 
 // Whether a name such as 3 has a reading in the gift that its own folder gives. It's doubtful just
 // if the folder is for several gifts.
-pub spec fn has_folder_gift(readings: [Reading], name: [Token], above: [List<Token>]) -> Bool {
-  (year, gift) = folders.gift_of(above) else return true
-  doubt: Doubt? = if folders.has_several_gifts(above[above.size - 1]) {
-    :several_gifts
-  } else {
-    none
-  }
-
-  spellings.has_usual(readings, year, gift, name, doubt)
+pub spec fn has_folder_gift(readings: [Reading], name: [Token], above: [Folder]) -> Bool {
+  gift = above.last()?.gift() else return true
+  doubt: Doubt? = if gift.is_first_of_several { :several_gifts } else { none }
+  spellings.has_usual(readings, gift.year, gift.number, name, doubt)
 }
 
 // Whether a name such as 87.12.3 has a reading in each century.
@@ -72,7 +67,7 @@ pub proof fn keeps_rival_meanings(
   some_of: [Reading],
   all: [Reading],
   name: [Token],
-  above: [List<Token>],
+  above: [Folder],
 ) {
   require every reading in some_of { all.has(reading) }
 

@@ -3,7 +3,7 @@ part proofs/usual_paths
 
 import ./dates
 import ./folder_search
-import ./folders
+import ./folders { Folder }
 import ./forms
 import ./name_specs {
   has_all, has_every_century, has_folder_gift, has_folder_years, has_span, meaning_of,
@@ -32,11 +32,13 @@ fn read_tokens(names: [List<Token>]) -> List<Reading> {
 
   claim every reading in result {
     reading.doubt is some(:date)
-      or read_name_and_folders(blanked[..names.size - 1], blanked[names.size - 1]).has(reading)
+      or read_name_and_folders(folders.classify(blanked[..names.size - 1]), blanked[names.size - 1])
+        .has(reading)
   }
 
   undated = names.map(name => dates.set_aside(name))
-  found = read_name_and_folders(undated[..undated.size - 1], undated[undated.size - 1])
+  above = folders.classify(undated[..undated.size - 1])
+  found = read_name_and_folders(above, undated[undated.size - 1])
   if not found.is_empty() { return found }
 
   // With nothing else to go by, what looks like a date may be the number after all.
@@ -45,7 +47,7 @@ fn read_tokens(names: [List<Token>]) -> List<Reading> {
 }
 
 // Reads the name in each form that it could have, with whatever its folders add to that.
-fn read_name_and_folders(above: [List<Token>], name: [Token]) -> List<Reading> {
+fn read_name_and_folders(above: [Folder], name: [Token]) -> List<Reading> {
   // A shorter form keeps all its rival meanings, so none gets credit by another being overlooked.
   claim if tokens.has_no_full_number(name) {
     has_folder_years(result, name, above)
@@ -62,7 +64,8 @@ fn read_name_and_folders(above: [List<Token>], name: [Token]) -> List<Reading> {
   // its own folder.
   claim every reading in result {
     reading.doubt is some(:outer_folder) or reading.is_group or every span in reading.spans {
-      has_span(name, span) or (above.last() is some(folder) and spellings.writes_span(folder, span))
+      has_span(name, span)
+        or (above.last() is some(folder) and spellings.writes_span(folder.name, span))
     }
   }
 
@@ -94,7 +97,7 @@ fn read_name_and_folders(above: [List<Token>], name: [Token]) -> List<Reading> {
     own.has(reading)
       or reading.is_group
       or (not reading.is_of_several() and every span in reading.spans {
-        above.last() is some(folder) and spellings.writes_span(folder, span)
+        above.last() is some(folder) and spellings.writes_span(folder.name, span)
       })
   }
 
