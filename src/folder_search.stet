@@ -1,6 +1,6 @@
 // Searches the folders above an image for the start of its number, and for rivals to it. `above`
 // always has them from the outermost in.
-import ./folders { Folder }
+import ./folders { Folder, Gift }
 import ./forms
 import ./name_specs { has_all, has_every_century, has_folder_gift, has_folder_years }
 import ./numbers { Number }
@@ -49,7 +49,7 @@ fn in_gift_of_folder(name: [Token], above: [Folder]) -> List<Reading> {
   }
 
   gift = above.last()?.gift() else return []
-  found = selections.read(gift.year, gift.number, name).readings
+  found = in_gift(gift, name)
   if not gift.is_first_of_several { return found }
   found.map(reading => Reading { ..reading, doubt: reading.doubt else Doubt.several_gifts })
 }
@@ -94,33 +94,49 @@ pub fn rivals_from_further_out(name: [Token], above: [Folder]) -> List<Reading> 
   claim every reading in result { reading.doubt is some(:outer_folder) }
   claim if name.is_empty() { result.is_empty() }
 
+  // A guess may be wrong, so it hides nothing. The nearest gift or full number hides all beyond it.
+  nearest = nearest_gift_or_full_number(above)
   var rivals = List<Reading>()
-  for at, folder in reverse above {
-    // A folder such as "12 Smith" may be no gift at all, so the search goes on past it.
-    if folder.guess is some(:gift(gift)) {
-      rivals.extend(doubted(selections.read(gift.year, gift.number, name).readings, :outer_folder))
-    }
+  for at in reverse (nearest else 0)..above.size {
+    rivals.extend(guessed_rivals(name, above[at..]))
+  }
 
-    if folders.is_settled_span(above[at..]) { continue }
-
-    // A folder such as 12.3 may be a month and a day, so the search goes on past it.
-    if folder.guess is some(:object(year)) {
-      rivals.extend(as_folder(doubted(forms.from_gift(year, folder.name).readings, :outer_folder)))
-    }
-
-    named_gift = folder.gift()
-    if named_gift is none and folder.kind is not :full_number(_) { continue }
-
-    // The gift or the full number of the image's own folder has been read already.
-    if at < above.size - 1 {
-      rivals.extend(match named_gift {
-        some(gift) => doubted(selections.read(gift.year, gift.number, name).readings, :outer_folder)
-        none => as_folder(doubted(full_numbers_of_folder(above[..at + 1]), :outer_folder))
-      })
-    }
-
-    break
+  // If it's the image's own folder, it has been read already.
+  if nearest is some(at) and at < above.size - 1 {
+    rivals.extend(named_rivals(name, above[..at + 1]))
   }
 
   if rivals.is_empty() or with_help_of_folders(name, above).is_empty() { [] } else { rivals }
+}
+
+fn nearest_gift_or_full_number(above: [Folder]) -> Int? {
+  for at, folder in reverse above {
+    has_gift = folder.gift() is not none and not folders.is_settled_span(above[at..])
+    if has_gift or folder.kind is :full_number(_) { return at }
+  }
+
+  none
+}
+
+// The rivals from the guess at the first of these folders.
+fn guessed_rivals(name: [Token], inward: [Folder]) -> List<Reading> {
+  match inward[0].guess {
+    none => []
+    some(:gift(gift)) => doubted(in_gift(gift, name), :outer_folder)
+    some(:object(_)) if folders.is_settled_span(inward) => []
+    some(:object(year)) =>
+      as_folder(doubted(forms.from_gift(year, inward[0].name).readings, :outer_folder))
+  }
+}
+
+// The rivals from the gift or the full number that the last of these folders is named for.
+fn named_rivals(name: [Token], above: [Folder]) -> List<Reading> {
+  match above.last()?.gift() {
+    some(gift) => doubted(in_gift(gift, name), :outer_folder)
+    none => as_folder(doubted(full_numbers_of_folder(above), :outer_folder))
+  }
+}
+
+fn in_gift(gift: Gift, name: [Token]) -> List<Reading> {
+  selections.read(gift.year, gift.number, name).readings
 }

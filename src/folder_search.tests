@@ -167,3 +167,13 @@ test "a folder that may be a gift hides no rival further out" {
   expect read("1987.5/1987/12 Smith/1_2.jpg") == "1987.1.2 | 1987.12.1? | 1987.5.1?"
   expect read("1987/12 Smith/1987/Gift 5/1_2.jpg") == "1987.1.2 | 1987.5.1? | 1987.12.1?"
 }
+
+test "a span with one of its years within it is no gift or object, and hides no rival" {
+  expect read("1987.5/1987-88/1988/1_2.jpg") == "1987.1.2 | 1988.1.2 | 1987.5.1?"
+  expect read("1987/12.3 of 1990-'91/1990/1_2.jpg") == "1987.1.2 | 1990.1.2"
+  expect read("1987/12 Smith 1990-'91/1990/1_2.jpg") == "1987.1.2 | 1990.1.2 | 1987.12.1?"
+}
+
+test "a folder further out is read by the folders above it, and not by those within it" {
+  expect read("1987-88/3a-1987.88.3c/1988/1_2.jpg") == "1988.1.2 | 1987.88.3a-c?"
+}
