@@ -89,8 +89,8 @@ fn own_year(name: [Token]) -> (Int, [Token])? {
 
 // Reads the end of a span such as 1987-present, 1987-'88 or 1999-00.
 fn span_from(first: Int, rest: [Token]) -> Years? {
-  end = try past_apostrophe(rest)
-  is_joined = end.gap is :hyphen | :range
+  (joint, end) = try tokens.joint_and_next(rest)
+  is_joined = joint is :hyphen | :range
   if end.text == "onwards" or (is_joined and end.text == "present") {
     return Years { first, last: numbers.latest_year }
   }
@@ -105,23 +105,9 @@ fn span_from(first: Int, rest: [Token]) -> Years? {
 fn gift_of(year: Int, rest: [Token]) -> Gift? {
   gift = try rest.first()
   if not gift.is_next_field() { return none }
-  is_first_of_several = past_apostrophe(rest[1..]) is some(next)
-    and next.gap is :list | :range
-    and next.value() is not none
+  is_first_of_several =
+    tokens.joint_and_next(rest[1..]) is some((:list | :range, next)) and next.value() is not none
   Gift { year, number: try gift.value(), is_first_of_several }
-}
-
-// Returns the next token, with the gap that it would have if no apostrophe stood before it. A
-// straight one is a part of its separator, and a curly one is a word, or the end of one.
-fn past_apostrophe(rest: [Token]) -> Token? {
-  first = try rest.first()
-  if first.gap is :other and first.separator.strip_suffix("'") is some(marks) {
-    return Token { ..first, gap: tokens.gap_of(marks) }
-  }
-
-  word = first.text.strip_suffix("’") else return first
-  gap = if word.is_empty() { first.gap } else { tokens.gap_of_word(word) else return first }
-  Token { ..try rest.get(1), gap }
 }
 
 fn guess_at(name: [Token], kind: Kind, year: Int) -> Guess? {

@@ -118,6 +118,10 @@ test "other ranges of items are plain" {
   expect read("{name}.jpg") == "1987.12.1 to 3"
 }
 
+test "an apostrophe ends an image's number" {
+  expect read("1987.12.1{each("-'", "-’", " to ’")}3.jpg") == "1987.12.1"
+}
+
 test "one picture may show a list of things" {
   expect read("1987.12.1+10_02.jpg") == "1987.12.1 + 1987.12.10"
   expect read("1987.12.3a,b & 4c.jpg") == "1987.12.3a + 1987.12.3b + 1987.12.4c"

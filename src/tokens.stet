@@ -61,6 +61,25 @@ pub fn has_series_letters(name: [Token], year_at: Int) -> Bool {
   before.is_word() and before.text.size <= 2 and name[year_at].separator is "" | "."
 }
 
+// Returns the next token and what joins it on, looking through an apostrophe as in 1987-'88 or
+// "1987 to ’88". A token's own gap doesn't, since an apostrophe ends an image's number:
+// 1987.12.1-'3 is item 1 with a label.
+pub fn joint_and_next(rest: [Token]) -> (Gap, read Token)? {
+  first = try rest.first()
+
+  // A straight apostrophe is punctuation, and so ends a separator.
+  if first.gap is :other and first.separator.strip_suffix("'") is some(marks) {
+    return (gap_of(marks), first)
+  }
+
+  // A curly one is a letter, and so is a word by itself or ends one.
+  match first.text.strip_suffix("’") {
+    some("") => (first.gap, try rest.get(1))
+    some(word) if gap_of_word(word) is some(gap) => (gap, try rest.get(1))
+    else => (first.gap, first)
+  }
+}
+
 type Class = digit | letter | punctuation
 
 // Bytes beyond ASCII count as letters, so that "détail" is one word and doesn't begin with part d.
@@ -196,13 +215,13 @@ fn end_of_label(text: [u8], start: Int) -> Int? {
   if text.get(end) is some(after) and class_of(after) is :letter { none } else { end }
 }
 
-pub table gap_of_word(word: Str) -> Gap? {
+table gap_of_word(word: Str) -> Gap? {
   "and"                       => :list
   "to" or "thru" or "through" => :range
   else                        => none
 }
 
-pub fn gap_of(separator: Str) -> Gap {
+fn gap_of(separator: Str) -> Gap {
   if separator.is_empty() { return :attached }
   if separator == "-." { return :range }
   if separator.bytes.any(byte => byte is '+' | '&' | ',') { return :list }

@@ -29,3 +29,19 @@ test "every dash is a hyphen, every space is a space, and no other character is 
     }
   }
 }
+
+fn after_year(name: Str) -> Text? {
+  cut = tokenize("1987{name}")
+  (joint, next) = try joint_and_next(cut[1..])
+  "{joint.name} {next.text}"
+}
+
+test "either kind of apostrophe leaves a joint as it would be without it" {
+  joint = each("-", " - ", "-.", " to ", "thru", "+", " and ", " ")
+  expect after_year("{joint}{each("'", "’")}88") == after_year("{joint}88")
+}
+
+test "an apostrophe at the end of another word is a part of it" {
+  expect after_year("-Jones’ 88") == "hyphen jones’"
+  expect after_year(each("", "-'", "-’")) is none
+}
