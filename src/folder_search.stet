@@ -84,14 +84,18 @@ pub fn full_numbers_of_folder(above: [Folder]) -> List<Reading> {
 
 // A folder for a range or a list holds pictures of each thing in it, as well as of them all.
 pub fn as_folder(readings: [Reading]) -> List<Reading> {
-  readings.map(reading => Reading { ..reading, is_group: reading.is_of_several() })
+  readings.map(reading => if reading.is_of_several() {
+    Reading { ..reading, doubt: :some_of_them, replaced_doubt: reading.doubt }
+  } else {
+    reading
+  })
 }
 
 // A folder that's trusted for its year isn't overlooked for the rest of its number. So in
 // 1987.12/tiff/1_10 and "1987/12 Smith/1_10", item 1 of gift 12 is a rival to item 10 of gift 1,
 // and in 1987/12.3/1_10, item 3 is.
 pub fn rivals_from_further_out(name: [Token], above: [Folder]) -> List<Reading> {
-  claim every reading in result { reading.doubt is some(:outer_folder) }
+  claim every reading in result { reading.doubt_about_numbers() is some(:outer_folder) }
   claim if name.is_empty() { result.is_empty() }
 
   // A guess may be wrong, so it hides nothing. The nearest gift or full number hides all beyond it.

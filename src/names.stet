@@ -63,7 +63,7 @@ fn read_name_and_folders(above: [Folder], name: [Token]) -> List<Reading> {
   // Items and parts that can get credit come only from the tokens that spell them, in the name or
   // its own folder.
   claim every reading in result {
-    reading.doubt is some(:outer_folder) or reading.is_group or every span in reading.spans {
+    reading.doubt is some(:outer_folder | :some_of_them) or every span in reading.spans {
       has_span(name, span)
         or (above.last() is some(folder) and spellings.writes_span(folder.name, span))
     }
@@ -71,7 +71,7 @@ fn read_name_and_folders(above: [Folder], name: [Token]) -> List<Reading> {
 
   // A range or a list can get credit only if the image's own name spells it.
   claim every reading in result {
-    if reading.doubt is none and not reading.is_group and reading.is_of_several() {
+    if reading.doubt is none and reading.is_of_several() {
       every span in reading.spans { has_span(name, span) }
     }
   }
@@ -95,7 +95,7 @@ fn read_name_and_folders(above: [Folder], name: [Token]) -> List<Reading> {
 
   prove every reading in found {
     own.has(reading)
-      or reading.is_group
+      or reading.doubt is some(:some_of_them)
       or (not reading.is_of_several() and every span in reading.spans {
         above.last() is some(folder) and spellings.writes_span(folder.name, span)
       })
@@ -104,6 +104,9 @@ fn read_name_and_folders(above: [Folder], name: [Token]) -> List<Reading> {
   spec near = found
   all = Set.of(found + folder_search.rivals_from_further_out(head, above)).keys()
   proof name_specs.keeps_rival_meanings(shorter, all, head, above)
-  prove every reading in all { near.has(reading) or reading.doubt is some(:outer_folder) }
+  prove every reading in all {
+    near.has(reading) or reading.doubt is some(:outer_folder | :some_of_them)
+  }
+
   all
 }

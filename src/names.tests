@@ -6,7 +6,7 @@ pub fn read(path: Str) -> Text {
   readings(path)
     .map(reading => {
       spans = reading.spans.map(span => "{span}").join(" + ")
-      mark = if reading.doubt is none and not reading.is_group { "" } else { "?" }
+      mark = if reading.doubt is none { "" } else { "?" }
       aside = if reading.aside is some(label) { " [{label.span()}]" } else { "" }
       "{spans}{mark}{aside}"
     })

@@ -28,10 +28,15 @@ pub fn Aside.span(self) -> Span { Span { ..Span.of(@number), first_part: @first_
 // One way to read a name: all that the picture shows, if the photographer meant it this way.
 pub data Reading {
   spans: List<Span>,
-  doubt: Doubt? = none,
-  aside: Aside? = none,    // It's kept out of the spans, which are all that can get credit.
-  is_full: Bool = false,   // Its year has four digits, and is set apart from its gift and its item.
-  is_group: Bool = false,  // It's a folder's range or list, of which a picture may show only some.
+  doubt: Doubt? = none,           // A reading is sure exactly if this is none.
+  replaced_doubt: Doubt? = none,  // What :some_of_them took the place of. Only the report uses it.
+  aside: Aside? = none,           // It's kept out of the spans, which are all that can get credit.
+  is_full: Bool = false,          // Its year has four digits, set apart from its gift and its item.
+}
+
+// The doubt about which numbers the path names, apart from which of them the picture shows.
+pub fn Reading.doubt_about_numbers(self) -> Doubt? {
+  if @doubt is some(:some_of_them) { @replaced_doubt } else { @doubt }
 }
 
 // Whether the reading is a range or a list, and not just one object or part.
@@ -93,7 +98,9 @@ spec fn is_listed_aside(catalog: Catalog, aside: Aside?, readings: [Reading]) ->
 // Whether a folder is named for several things, and the catalog lists any of them. Even if it lists
 // just one, the picture may be of another.
 pub spec fn has_listed_group(catalog: Catalog, readings: [Reading]) -> Bool {
-  any reading in readings { reading.is_group and fits(catalog, reading) }
+  any reading in readings {
+    reading.doubt is some(:some_of_them) and fits(catalog, reading)
+  }
 }
 
 // Whether the reading has a number in full that the catalog bears out. The doubtful range in
@@ -214,8 +221,9 @@ pub fn judge(catalog: Catalog, readings: [Reading]) -> Verdict {
   }
 
   fitting = readings.filter(reading => shows_anything(catalog, reading))
-  if fitting.is_empty() { return :unknown(spelled_out(catalog, readings)) }
-  if fitting.any(reading => reading.is_group) or are_full_numbers_ruled_out(catalog, readings) {
+  if fitting.is_empty() { return unknown_as(readings) }
+  if fitting.any(reading => reading.doubt is some(:some_of_them))
+      or are_full_numbers_ruled_out(catalog, readings) {
     return ambiguous_among(catalog, readings)
   }
 
@@ -270,6 +278,18 @@ fn unlisted_in(catalog: Catalog, reading: Reading) -> List<Span> {
   reading.spans.filter(span => not catalog.lists_any(span))
 }
 
+// If none of a folder's things is listed, it doesn't matter which of them the picture shows.
+fn unknown_as(readings: [Reading]) -> Verdict {
+  claim result is :unknown(shown) and shown.is_empty() == readings.is_empty()
+
+  var shown = List<Reading>()
+  for reading in readings {
+    shown.push_unique(Reading { spans: reading.spans, doubt: reading.doubt_about_numbers() })
+  }
+
+  :unknown(shown)
+}
+
 fn ambiguous_among(catalog: Catalog, readings: [Reading]) -> Verdict {
   claim result is :ambiguous(rivals) and has_each_fitting(catalog, readings, rivals)
   claim if has_listed_aside(catalog, readings)
@@ -277,18 +297,15 @@ fn ambiguous_among(catalog: Catalog, readings: [Reading]) -> Verdict {
     result is :ambiguous(shown) and not shown.is_empty()
   }
 
-  rivals = readings.map(reading => Reading {
-    ..reading,
-    doubt: if reading.is_group { :some_of_them } else { reading.doubt },
-  })
-
   // Full numbers that don't fit are shown too, if they're what keeps a shorter form from credit.
-  full = rivals.filter(reading => reading.is_full)
-  shorter = fitting_among(catalog, rivals.filter(reading => not reading.is_full))
+  full = readings.filter(reading => reading.is_full)
+  shorter = fitting_among(catalog, readings.filter(reading => not reading.is_full))
   if shorter.is_empty() or full.any(reading => shows_anything(catalog, reading)) {
-    return :ambiguous(fitting_among(catalog, rivals))
+    return :ambiguous(fitting_among(catalog, readings))
   }
 
+  prove every reading in full { not fits(catalog, reading) }
+  prove has_each_fitting(catalog, readings, shorter)
   :ambiguous(Set.of(shorter + spelled_out(catalog, full)).keys())
 }
 

@@ -39,6 +39,14 @@ test "a doubtful reading isn't enough alone" {
   expect judge_with([1], [doubtful]) == :ambiguous([doubtful])
 }
 
+test "a folder's range stops credit if it fits, and has just the doubt that it replaced if not" {
+  written = Reading { ..reading(1, 3), doubt: each(none, some(Doubt.view_number)) }
+  of_folder = Reading { ..written, doubt: :some_of_them, replaced_doubt: written.doubt }
+  expect judge_with([1], [reading(1, 1), of_folder])
+    == :ambiguous([reading(1, 1), Reading { ..reading(1, 3), doubt: :some_of_them }])
+  expect judge_with([7], [written, of_folder]) == :unknown([written])
+}
+
 test "an unlisted object beside a listed one is reported" {
   expect judge_with([1], [Reading { spans: [items(1, 1), items(9, 9)] }])
     == :clear([items(1, 1)], [items(9, 9)])
