@@ -16,7 +16,7 @@ import ./scopes { Scope }
 import ./sheets { InvalidSheet }
 import ./store
 import ./survey { Survey }
-import ./verdicts
+import ./verdict_specs
 import ./views { ImageId }
 
 // The survey changes nothing.
@@ -88,7 +88,7 @@ fn take_name(edit survey: Survey, given: Rulings, path: Str, image: ImageId) {
       if survey.view_count(number) != (old survey).view_count(number) {
         decision.outcome is :read_as(readings) and any shown: Number {
           (number == shown or number == shown.object())
-            and any reading in readings { verdicts.shows(survey.catalog, reading, shown) }
+            and any reading in readings { verdict_specs.shows(survey.catalog, reading, shown) }
         }
       }
     }

@@ -2,6 +2,7 @@
 import ./catalog { Catalog, Entry }
 import ./numbers { Number, Span }
 import ./scopes { Scope }
+import ./verdict_specs
 import ./verdicts { Reading }
 import ./views { ImageId, Views }
 
@@ -52,9 +53,9 @@ spec fn counts_for(shown: Number, number: Number) -> Bool {
 }
 
 spec fn gives_credit(catalog: Catalog, readings: [Reading], number: Number) -> Bool {
-  verdicts.is_clear(catalog, readings) and catalog.lists(number) and any shown: Number {
+  verdict_specs.is_clear(catalog, readings) and catalog.lists(number) and any shown: Number {
     counts_for(shown, number)
-      and any reading in readings { verdicts.shows(catalog, reading, shown) }
+      and any reading in readings { verdict_specs.shows(catalog, reading, shown) }
   }
 }
 
@@ -93,7 +94,7 @@ pub fn Survey.add(edit self, path: Str, image: ImageId, readings: [Reading]) {
   claim identical(@catalog, old @catalog) and @scope == old @scope
 
   // A name that's ambiguous or unknown gives nothing credit.
-  claim if not verdicts.is_clear(@catalog, readings) { identical(@views, old @views) }
+  claim if not verdict_specs.is_clear(@catalog, readings) { identical(@views, old @views) }
 
   // A clear name gives credit for what it shows and nothing else, and no credit is lost.
   claim every number: Number {
@@ -108,7 +109,7 @@ pub fn Survey.add(edit self, path: Str, image: ImageId, readings: [Reading]) {
     if @has_view(number, image) and not (old self).has_view(number, image) {
       any reading in readings {
         reading.doubt is none and any shown: Number {
-          counts_for(shown, number) and verdicts.shows(@catalog, reading, shown)
+          counts_for(shown, number) and verdict_specs.shows(@catalog, reading, shown)
         }
       }
     }
@@ -125,17 +126,18 @@ pub fn Survey.add(edit self, path: Str, image: ImageId, readings: [Reading]) {
   spec is_wanted = belongs(old @scope, line_of(old @catalog, readings))
   claim paths(@ambiguous)
     == paths(old @ambiguous)
-      + only_if(verdicts.is_ambiguous(@catalog, readings) and is_wanted, path)
+      + only_if(verdict_specs.is_ambiguous(@catalog, readings) and is_wanted, path)
   claim @unnumbered == old @unnumbered + only_if(readings.is_empty(), path)
-  claim if not verdicts.is_clear(@catalog, readings) {
+  claim if not verdict_specs.is_clear(@catalog, readings) {
     paths(@unknown)
-      == paths(old @unknown) + only_if(verdicts.is_unknown(@catalog, readings) and is_wanted, path)
+      == paths(old @unknown)
+        + only_if(verdict_specs.is_unknown(@catalog, readings) and is_wanted, path)
   }
 
   // A clear name is reported too if it also shows something in the scope that isn't listed.
-  claim if verdicts.is_clear(@catalog, readings) {
+  claim if verdict_specs.is_clear(@catalog, readings) {
     any unlisted: List<Span> {
-      verdicts.are_unlisted(@catalog, readings, unlisted)
+      verdict_specs.are_unlisted(@catalog, readings, unlisted)
         and paths(@unknown) == paths(old @unknown) + only_if(reaches(@scope, unlisted), path)
     }
   }
@@ -160,7 +162,8 @@ pub fn Survey.add(edit self, path: Str, image: ImageId, readings: [Reading]) {
   // A name that may show something listed in the scope is never left out, and nor is any name if
   // the survey is of everything.
   claim if @scope is :everything or any number: Number {
-    @scope.has(number) and any reading in readings { verdicts.shows(@catalog, reading, number) }
+    @scope.has(number)
+      and any reading in readings { verdict_specs.shows(@catalog, reading, number) }
   } {
     @left_out_count == old @left_out_count
   }

@@ -1,6 +1,7 @@
 // Decides what a name gives credit for, from all the ways in which it can be read.
 import ./catalog { Catalog }
 import ./numbers { Number, Part, Span }
+import ./verdict_specs as specs
 
 // A reason to think that the name means something else, which the catalog can't rule out.
 pub table Doubt    | caveat: Str {
@@ -62,127 +63,23 @@ pub type Verdict =
   // shown covers something that it does list.
   | clear(shown: List<Span>, unlisted: List<Span>)
 
-// Whether this reading would give credit to that number.
-pub spec fn shows(catalog: Catalog, reading: Reading, number: Number) -> Bool {
-  catalog.lists(number) and any span in reading.spans { span.covers(number) }
-}
-
-// Whether the catalog lists anything that the reading covers. If not, the reading is ruled out.
-pub spec fn fits(catalog: Catalog, reading: Reading) -> Bool {
-  any number: Number { shows(catalog, reading, number) }
-}
-
-pub spec fn agree(catalog: Catalog, one: Reading, other: Reading) -> Bool {
-  every number: Number { shows(catalog, one, number) == shows(catalog, other, number) }
-}
-
-// Whether the reading would give credit to that object, for itself or for one of its parts.
-spec fn shows_object(catalog: Catalog, reading: Reading, object: Number) -> Bool {
-  any number: Number {
-    shows(catalog, reading, number) and number.object() == object
-  }
-}
-
-// Whether a caption or a label could also be an item or a part that the catalog lists. An item that
-// the name shows anyway, as in "1987.12.1, 1 of 3", doesn't count.
-pub spec fn has_listed_aside(catalog: Catalog, readings: [Reading]) -> Bool {
-  any reading in readings { is_listed_aside(catalog, reading.aside, readings) }
-}
-
-spec fn is_listed_aside(catalog: Catalog, aside: Aside?, readings: [Reading]) -> Bool {
-  aside is some(named)
-    and catalog.lists(named.number)
-    and every reading in readings { not shows_object(catalog, reading, named.number) }
-}
-
-// Whether a folder is named for several things, and the catalog lists any of them. Even if it lists
-// just one, the picture may be of another.
-pub spec fn has_listed_group(catalog: Catalog, readings: [Reading]) -> Bool {
-  any reading in readings {
-    reading.doubt is some(:some_of_them) and fits(catalog, reading)
-  }
-}
-
-// Whether the reading has a number in full that the catalog bears out. The doubtful range in
-// 1987.12.1-2 may fit by its item 2, but it's item 1 that's written in full.
-spec fn has_listed_full_number(catalog: Catalog, reading: Reading) -> Bool {
-  reading.is_full
-    and fits(catalog, reading)
-    and (reading.doubt is none or catalog.lists(reading.spans[0].first().object()))
-}
-
-// Whether the path has numbers in full, and the catalog rules them all out. The picture is then
-// likely to be of something uncataloged, whatever a shorter form could mean.
-pub spec fn lacks_full_numbers(catalog: Catalog, readings: [Reading]) -> Bool {
-  (any reading in readings { reading.is_full })
-    and every reading in readings { not has_listed_full_number(catalog, reading) }
-}
-
-// Whether the readings that fit all mean the same, one of them is beyond doubt, and nothing else in
-// the path stands in its way.
-pub spec fn is_clear(catalog: Catalog, readings: [Reading]) -> Bool {
-  not has_listed_aside(catalog, readings)
-    and not has_listed_group(catalog, readings)
-    and not lacks_full_numbers(catalog, readings)
-    and any chosen in readings {
-      chosen.doubt is none
-        and fits(catalog, chosen)
-        and every other in readings { not fits(catalog, other) or agree(catalog, chosen, other) }
-    }
-}
-
-// Whether the name has readings, and the catalog lists nothing that any of them could mean.
-pub spec fn is_unknown(catalog: Catalog, readings: [Reading]) -> Bool {
-  not readings.is_empty()
-    and not has_listed_aside(catalog, readings)
-    and every reading in readings { not fits(catalog, reading) }
-}
-
-// Whether the name could mean something that's listed, and yet isn't clear.
-pub spec fn is_ambiguous(catalog: Catalog, readings: [Reading]) -> Bool {
-  not is_clear(catalog, readings)
-    and (has_listed_aside(catalog, readings) or any reading in readings { fits(catalog, reading) })
-}
-
-// Whether these are just the spans that cover nothing in the catalog, in a reading that's beyond
-// doubt and fits it.
-pub spec fn are_unlisted(catalog: Catalog, readings: [Reading], unlisted: [Span]) -> Bool {
-  any reading in readings {
-    reading.doubt is none and fits(catalog, reading) and every span: Span {
-      unlisted.has(span) == (reading.spans.has(span) and not covers_any(catalog, span))
-    }
-  }
-}
-
-pub spec fn covers_any(catalog: Catalog, span: Span) -> Bool {
-  any number: Number { catalog.lists(number) and span.covers(number) }
-}
-
-spec fn has_each_fitting(catalog: Catalog, readings: [Reading], rivals: [Reading]) -> Bool {
-  every reading in readings {
-    if fits(catalog, reading) {
-      any rival in rivals { rival.spans == reading.spans }
-    }
-  }
-}
-
 pub fn judge(catalog: Catalog, readings: [Reading]) -> Verdict {
   claim (result is :no_number) == readings.is_empty()
-  claim (result is :clear(_, _)) == is_clear(catalog, readings)
+  claim (result is :clear(_, _)) == specs.is_clear(catalog, readings)
   claim (result is :no_number | :unknown(_))
-    == (not has_listed_aside(catalog, readings)
-      and every reading in readings { not fits(catalog, reading) })
-  claim (result is :ambiguous(_)) == is_ambiguous(catalog, readings)
-  claim if result is :clear(_, unlisted) { are_unlisted(catalog, readings, unlisted) }
+    == (not specs.has_listed_aside(catalog, readings)
+      and every reading in readings { not specs.fits(catalog, reading) })
+  claim (result is :ambiguous(_)) == specs.is_ambiguous(catalog, readings)
+  claim if result is :clear(_, unlisted) { specs.are_unlisted(catalog, readings, unlisted) }
   claim if result is :clear(shown, _) {
-    every span in shown { covers_any(catalog, span) }
+    every span in shown { specs.covers_any(catalog, span) }
   }
 
   // The report always has a reading to show beside the name.
   claim if result is :unknown(shown) | :ambiguous(shown) { not shown.is_empty() }
 
   // An ambiguous name's line has each reading that fits.
-  claim if result is :ambiguous(rivals) { has_each_fitting(catalog, readings, rivals) }
+  claim if result is :ambiguous(rivals) { specs.has_each_fitting(catalog, readings, rivals) }
 
   // What's taken for a label never gets credit, even if the name has it twice.
   claim if result is :clear(shown, _) {
@@ -198,7 +95,7 @@ pub fn judge(catalog: Catalog, readings: [Reading]) -> Verdict {
   claim if result is :clear(_, _) {
     every reading in readings {
       if reading.aside is some(aside) and catalog.lists(aside.number) {
-        any other in readings { shows_object(catalog, other, aside.number) }
+        any other in readings { specs.shows_object(catalog, other, aside.number) }
       }
     }
   }
@@ -206,10 +103,10 @@ pub fn judge(catalog: Catalog, readings: [Reading]) -> Verdict {
   // Whichever fitting reading the photographer meant, the credit is exactly right.
   claim if result is :clear(shown, _) {
     every meant in readings {
-      if fits(catalog, meant) {
+      if specs.fits(catalog, meant) {
         every number: Number {
           (catalog.lists(number) and numbers.any_covers(shown, number))
-            == shows(catalog, meant, number)
+            == specs.shows(catalog, meant, number)
         }
       }
     }
@@ -220,37 +117,37 @@ pub fn judge(catalog: Catalog, readings: [Reading]) -> Verdict {
     return ambiguous_among(catalog, readings)
   }
 
-  fitting = readings.filter(reading => shows_anything(catalog, reading))
+  fitting = readings.filter(reading => fits(catalog, reading))
   if fitting.is_empty() { return unknown_as(readings) }
   if fitting.any(reading => reading.doubt is some(:some_of_them))
-      or are_full_numbers_ruled_out(catalog, readings) {
+      or lacks_full_numbers(catalog, readings) {
     return ambiguous_among(catalog, readings)
   }
 
   chosen = fitting.first_where(reading => reading.doubt is none)
     else return ambiguous_among(catalog, readings)
   for at, other in fitting {
-    invariant every earlier in fitting[..at] { agree(catalog, chosen, earlier) }
+    invariant every earlier in fitting[..at] { specs.agree(catalog, chosen, earlier) }
 
-    if not show_the_same(catalog, chosen, other) { return ambiguous_among(catalog, readings) }
+    if not agree(catalog, chosen, other) { return ambiguous_among(catalog, readings) }
   }
 
-  prove readings.has(chosen) and fits(catalog, chosen)
+  prove readings.has(chosen) and specs.fits(catalog, chosen)
   :clear(listed_in(catalog, chosen), unlisted_in(catalog, chosen))
 }
 
-fn are_full_numbers_ruled_out(catalog: Catalog, readings: [Reading]) -> Bool {
-  claim result == lacks_full_numbers(catalog, readings)
+fn lacks_full_numbers(catalog: Catalog, readings: [Reading]) -> Bool {
+  claim result == specs.lacks_full_numbers(catalog, readings)
 
   readings.any(reading => reading.is_full)
-    and not readings.any(reading => is_full_and_listed(catalog, reading))
+    and not readings.any(reading => has_listed_full_number(catalog, reading))
 }
 
-fn is_full_and_listed(catalog: Catalog, reading: Reading) -> Bool {
-  claim result == has_listed_full_number(catalog, reading)
+fn has_listed_full_number(catalog: Catalog, reading: Reading) -> Bool {
+  claim result == specs.has_listed_full_number(catalog, reading)
 
   reading.is_full
-    and shows_anything(catalog, reading)
+    and fits(catalog, reading)
     and (reading.doubt is none or is_listed(catalog, reading.spans[0].first().object()))
 }
 
@@ -261,10 +158,10 @@ fn is_listed(catalog: Catalog, number: Number) -> Bool {
 }
 
 fn listed_in(catalog: Catalog, reading: Reading) -> List<Span> {
-  claim every span in result { covers_any(catalog, span) }
+  claim every span in result { specs.covers_any(catalog, span) }
   claim every number: Number {
     (catalog.lists(number) and numbers.any_covers(result, number))
-      == shows(catalog, reading, number)
+      == specs.shows(catalog, reading, number)
   }
 
   reading.spans.filter(span => catalog.lists_any(span))
@@ -272,7 +169,7 @@ fn listed_in(catalog: Catalog, reading: Reading) -> List<Span> {
 
 fn unlisted_in(catalog: Catalog, reading: Reading) -> List<Span> {
   claim every span: Span {
-    result.has(span) == (reading.spans.has(span) and not covers_any(catalog, span))
+    result.has(span) == (reading.spans.has(span) and not specs.covers_any(catalog, span))
   }
 
   reading.spans.filter(span => not catalog.lists_any(span))
@@ -291,38 +188,38 @@ fn unknown_as(readings: [Reading]) -> Verdict {
 }
 
 fn ambiguous_among(catalog: Catalog, readings: [Reading]) -> Verdict {
-  claim result is :ambiguous(rivals) and has_each_fitting(catalog, readings, rivals)
-  claim if has_listed_aside(catalog, readings)
-      or any reading in readings { fits(catalog, reading) } {
+  claim result is :ambiguous(rivals) and specs.has_each_fitting(catalog, readings, rivals)
+  claim if specs.has_listed_aside(catalog, readings)
+      or any reading in readings { specs.fits(catalog, reading) } {
     result is :ambiguous(shown) and not shown.is_empty()
   }
 
   // Full numbers that don't fit are shown too, if they're what keeps a shorter form from credit.
   full = readings.filter(reading => reading.is_full)
   shorter = fitting_among(catalog, readings.filter(reading => not reading.is_full))
-  if shorter.is_empty() or full.any(reading => shows_anything(catalog, reading)) {
+  if shorter.is_empty() or full.any(reading => fits(catalog, reading)) {
     return :ambiguous(fitting_among(catalog, readings))
   }
 
-  prove every reading in full { not fits(catalog, reading) }
-  prove has_each_fitting(catalog, readings, shorter)
+  prove every reading in full { not specs.fits(catalog, reading) }
+  prove specs.has_each_fitting(catalog, readings, shorter)
   :ambiguous(Set.of(shorter + spelled_out(catalog, full)).keys())
 }
 
 fn fitting_among(catalog: Catalog, readings: [Reading]) -> List<Reading> {
-  claim has_each_fitting(catalog, readings, result)
+  claim specs.has_each_fitting(catalog, readings, result)
 
-  spelled_out(catalog, readings).filter(reading => shows_anything(catalog, reading))
+  spelled_out(catalog, readings).filter(reading => fits(catalog, reading))
 }
 
 // Returns the readings as the report gives them, once each however they were written. An aside
 // makes a second reading if it could add something that's listed, and is otherwise only a label.
 fn spelled_out(catalog: Catalog, readings: [Reading]) -> List<Reading> {
-  claim every reading in readings { is_spelled_out(catalog, reading, result) }
+  claim every reading in readings { specs.is_spelled_out(catalog, reading, result) }
 
   var all = List<Reading>()
   for at, reading in readings {
-    invariant every earlier in readings[..at] { is_spelled_out(catalog, earlier, all) }
+    invariant every earlier in readings[..at] { specs.is_spelled_out(catalog, earlier, all) }
 
     all.push_unique(Reading { spans: reading.spans, doubt: reading.doubt })
     if listed_aside(catalog, reading.aside, [reading]) is some(aside) {
@@ -334,24 +231,17 @@ fn spelled_out(catalog: Catalog, readings: [Reading]) -> List<Reading> {
   all
 }
 
-spec fn is_spelled_out(catalog: Catalog, reading: Reading, all: [Reading]) -> Bool {
-  all.has(Reading { spans: reading.spans, doubt: reading.doubt })
-    and if reading.aside is some(aside) and is_listed_aside(catalog, aside, [reading]) {
-      any each in all { shows(catalog, each, aside.number) }
-    }
-}
-
 // Returns the aside if the catalog lists what it names, and none of the readings credits that item.
 fn listed_aside(catalog: Catalog, aside: Aside?, readings: [Reading]) -> Aside? {
-  claim result == if is_listed_aside(catalog, aside, readings) { aside } else { none }
+  claim result == if specs.is_listed_aside(catalog, aside, readings) { aside } else { none }
 
   number = (try aside).number
   if not is_listed(catalog, number) { return none }
-  if readings.any(reading => credits_object(catalog, reading, number)) { none } else { aside }
+  if readings.any(reading => shows_object(catalog, reading, number)) { none } else { aside }
 }
 
-fn credits_object(catalog: Catalog, reading: Reading, object: Number) -> Bool {
-  claim result == shows_object(catalog, reading, object)
+fn shows_object(catalog: Catalog, reading: Reading, object: Number) -> Bool {
+  claim result == specs.shows_object(catalog, reading, object)
 
   object.part == numbers.whole and reading.spans.any(span => {
     (span.year, span.gift) == (object.year, object.gift)
@@ -360,14 +250,14 @@ fn credits_object(catalog: Catalog, reading: Reading, object: Number) -> Bool {
   })
 }
 
-fn shows_anything(catalog: Catalog, reading: Reading) -> Bool {
-  claim result == fits(catalog, reading)
+fn fits(catalog: Catalog, reading: Reading) -> Bool {
+  claim result == specs.fits(catalog, reading)
 
   reading.spans.any(span => catalog.lists_any(span))
 }
 
-fn show_the_same(catalog: Catalog, one: Reading, other: Reading) -> Bool {
-  claim result == agree(catalog, one, other)
+fn agree(catalog: Catalog, one: Reading, other: Reading) -> Bool {
+  claim result == specs.agree(catalog, one, other)
 
   one.spans == other.spans
     or not (shows_more(catalog, one, other) or shows_more(catalog, other, one))
@@ -376,7 +266,7 @@ fn show_the_same(catalog: Catalog, one: Reading, other: Reading) -> Bool {
 // Whether one reading shows something that the other doesn't.
 fn shows_more(catalog: Catalog, one: Reading, other: Reading) -> Bool {
   claim result == any number: Number {
-    shows(catalog, one, number) and not shows(catalog, other, number)
+    specs.shows(catalog, one, number) and not specs.shows(catalog, other, number)
   }
 
   var rest = copy one.spans
