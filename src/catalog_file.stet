@@ -126,27 +126,31 @@ fn with_missing_objects(take entries: List<Entry>, first_lines: Map<Number, Int>
   entries
 }
 
-// Reads 1987.12.3, or a number with parts, such as 1987.12.3a or 1987.12.3a-c,e.
-fn read_numbers(written: Str) -> List<Number>? {
-  lowered = written.lower_ascii()
-  (object, letters) = try read_object(lowered)
-  if letters.is_empty() { return [object] }
-  parts = try read_parts(letters.trim_prefix("."))
-  parts.map(part => Number { ..object, part })
-}
+// Returns each object or part that a row's number lists.
+fn read_numbers(written: Str) -> List<Number>? { numbers_of(try read_spans(written)) }
 
-// Reads the same forms, but keeps each range of parts as one span.
-pub fn read_spans(written: Str) -> List<Span>? {
-  lowered = written.lower_ascii()
-  (object, letters) = try read_object(lowered)
-  if letters.is_empty() { return [Span.of(object)] }
-  var spans = List<Span>()
-  for piece in letters.trim_prefix(".").split(',') {
-    (first_part, last_part) = try read_range(piece)
-    spans.push(Span { ..Span.of(object), first_part, last_part })
+// The catalog has no ranges of items, so each span is of one item.
+fn numbers_of(spans: [Span]) -> List<Number> {
+  claim if every span in spans { span.first_item == span.last_item } {
+    every number: Number { result.has(number) == numbers.any_covers(spans, number) }
   }
 
-  spans
+  claim if spans is [only] and only.first() == only.last() { result == [only.first()] }
+
+  var listed = List<Number>()
+  for span in spans {
+    for part in span.first_part..span.last_part + 1 { listed.push(Number { ..span.first(), part }) }
+  }
+
+  listed
+}
+
+// Reads 1987.12.3, or a number with parts, such as 1987.12.3a or 1987.12.3a-c,e. Rulings have this
+// form of number too.
+pub fn read_spans(written: Str) -> List<Span>? {
+  (object, letters) = try read_object(written)
+  if letters.is_empty() { return [Span.of(object)] }
+  read_parts(object, letters.lower_ascii().trim_prefix("."))
 }
 
 // Reads the year, gift and item that a number begins with, and returns what follows them too.
@@ -168,38 +172,38 @@ spec fn has_part(piece: Str, part: Part) -> Bool {
   read_range(piece) is some((first, last)) and first <= part <= last
 }
 
-fn read_parts(written: Str) -> List<Part>? {
+// Reads a list such as a-c,e, with a span of the object's parts for each piece.
+fn read_parts(object: Number, written: Str) -> List<Span>? {
   claim (result is not none) == every piece in written.split(',') { read_range(piece) is not none }
-  claim if result is some(parts) {
-    every part: Part {
-      parts.has(part) == any piece in written.split(',') { has_part(piece, part) }
+  claim if result is some(spans) {
+    every span in spans { span.first_item == span.last_item }
+  }
+
+  claim if result is some(spans) {
+    every number: Number {
+      numbers.any_covers(spans, number)
+        == (number.object() == object.object()
+          and any piece in written.split(',') { has_part(piece, number.part) })
     }
   }
 
-  var parts = List<Part>()
+  var spans = List<Span>()
   spec var done: [Str] = []
   for piece in written.split(',') {
     invariant done + _rest.remaining() == written.split(',').remaining()
     invariant every earlier in done { read_range(earlier) is not none }
-    invariant every part: Part {
-      parts.has(part) == any earlier in done { has_part(earlier, part) }
+    invariant every number: Number {
+      numbers.any_covers(spans, number)
+        == (number.object() == object.object()
+          and any earlier in done { has_part(earlier, number.part) })
     }
 
-    (first, last) = try read_range(piece)
-    parts.append(parts_between(first, last))
+    (first_part, last_part) = try read_range(piece)
+    spans.push(Span { ..Span.of(object), first_part, last_part })
     spec done = done + [piece]
   }
 
-  parts
-}
-
-fn parts_between(first: Part, last: Part) -> List<Part> {
-  claim every part: Part { result.has(part) == (first <= part <= last) }
-
-  var parts = List<Part>()
-  for part in first..last + 1 { parts.push(part) }
-
-  parts
+  spans
 }
 
 // Reads the ends of a range such as a-c. A single part is both ends.

@@ -97,11 +97,11 @@ fn read_kind(text: Str) -> Kind? {
   lowered = text.lower_ascii()
   if lowered == "ignore" { return :ignore }
   if Pattern.read(text) is some(pattern) { return :pattern(pattern) }
-  :numbers(try read_numbers(lowered))
+  :numbers(try read_list(lowered))
 }
 
 // Reads a list such as "1987.12.3a-c + 1987.12.4 to 6", and puts it in numerical order.
-fn read_numbers(text: Str) -> List<Span>? {
+fn read_list(text: Str) -> List<Span>? {
   var spans = List<Span>()
   for piece in text.split('+') {
     number = piece.trim()

@@ -38,9 +38,9 @@ pub proof fn row_lists_its_parts(
   require spells(start, object, width), written == start + letters
   require letters.size > 0, 'a' <= letters[0] <= 'z', letters == letters.lower_ascii()
 
-  claim match read_parts(letters) {
-    some(parts) => read_numbers(written) is some(listed)
-      and listed == parts.map(part => Number { ..object, part })
+  claim match read_parts(object, letters) {
+    some(spans) => read_numbers(written) is some(listed)
+      and every number: Number { listed.has(number) == numbers.any_covers(spans, number) }
     none => read_numbers(written) is none
   }
 
@@ -51,7 +51,6 @@ pub proof fn row_lists_its_parts(
   gift = zero_padded(object.gift, width)
   item = zero_padded(object.item, width)
   rest = item + letters
-  prove written.lower_ascii() == written
   prove written.bytes.cut('.') == (year, some(gift + "." + rest))
   prove (gift + "." + rest).cut('.') == (gift, some(rest))
 }
@@ -69,11 +68,17 @@ pub proof fn range_has_its_ends(piece: Str, first: u8, last: u8) {
 }
 
 // a-c,e is a, b, c and e, and likewise for any other letters.
-pub proof fn range_and_letter_list_just_those(letters: Str, first: u8, last: u8, other: u8) {
+pub proof fn range_and_letter_list_just_those(
+  object: Number,
+  letters: Str,
+  first: u8,
+  last: u8,
+  other: u8,
+) {
   require 'a' <= first < last <= 'z', 'a' <= other <= 'z', letters == [first, '-', last, ',', other]
 
-  claim read_parts(letters) is some(parts) and every part: Part {
-    parts.has(part)
+  claim read_parts(object, letters) is some(spans) and every part: Part {
+    numbers.any_covers(spans, Number { ..object, part })
       == (numbers.place_of(first) <= part <= numbers.place_of(last)
         or part == numbers.place_of(other))
   }
