@@ -1,4 +1,6 @@
 // Keeps count of the views of each object and part, and of the names that need a person's eye.
+part proofs/survey_consequences
+
 import ./catalog { Catalog, Entry }
 import ./numbers { Number, Span }
 import ./scopes { Scope }
@@ -89,83 +91,63 @@ spec fn belongs(scope: Scope, line: [Reading]) -> Bool {
   scope is :everything or any reading in line { reaches(scope, reading.spans) }
 }
 
-// Takes in one name of an image.
+// A clear name adds its image to the views of what it shows, and no other view comes or goes. An
+// image is one view at most, however many links lead to it.
+spec fn follows_credit_rule(
+  before: Survey,
+  after: Survey,
+  image: ImageId,
+  readings: [Reading],
+) -> Bool {
+  every number: Number {
+    is_new = gives_credit(before.catalog, readings, number) and not before.has_view(number, image)
+    after.view_count(number) == before.view_count(number) + Int(is_new) and every other: ImageId {
+      after.has_view(number, other)
+        == (before.has_view(number, other) or (is_new and other == image))
+    }
+  }
+}
+
+// An ambiguous name, an unknown one and one with no number each join their list, and only that.
+// The first two do so just if their line belongs in the scope. A clear name is listed as unknown
+// too if it also shows something in the scope that the catalog lacks.
+spec fn follows_list_rule(before: Survey, after: Survey, path: Text, readings: [Reading]) -> Bool {
+  is_wanted = belongs(before.scope, line_of(before.catalog, readings))
+  is_ambiguous = verdict_specs.is_ambiguous(before.catalog, readings)
+  is_unknown = verdict_specs.is_unknown(before.catalog, readings)
+  after.unnumbered == before.unnumbered + only_if(readings.is_empty(), path)
+    and paths(after.ambiguous)
+      == paths(before.ambiguous) + only_if(is_ambiguous and is_wanted, path)
+    and if verdict_specs.is_clear(before.catalog, readings) {
+      any unlisted: List<Span> {
+        verdict_specs.are_unlisted(before.catalog, readings, unlisted)
+          and paths(after.unknown)
+            == paths(before.unknown) + only_if(reaches(before.scope, unlisted), path)
+      }
+    } else {
+      paths(after.unknown) == paths(before.unknown) + only_if(is_unknown and is_wanted, path)
+    }
+}
+
+// A name is counted as left out just if it joins no list and credits nothing in the scope.
+spec fn follows_left_out_rule(before: Survey, after: Survey, readings: [Reading]) -> Bool {
+  credits_scope = any number: Number {
+    before.scope.has(number) and gives_credit(before.catalog, readings, number)
+  }
+
+  is_left_out = after.listed_count() == before.listed_count() and not credits_scope
+  after.left_out_count == before.left_out_count + Int(is_left_out)
+}
+
+// Takes in one name of an image. What follows from its rules is in proofs/survey_consequences.stet.
 pub fn Survey.add(edit self, path: Str, image: ImageId, readings: [Reading]) {
   claim identical(@catalog, old @catalog) and @scope == old @scope
-
-  // A name that's ambiguous or unknown gives nothing credit.
-  claim if not verdict_specs.is_clear(@catalog, readings) { identical(@views, old @views) }
-
-  // A clear name gives credit for what it shows and nothing else, and no credit is lost.
-  claim every number: Number {
-    every other: ImageId {
-      is_credited = other == image and gives_credit(@catalog, readings, number)
-      @has_view(number, other) == ((old self).has_view(number, other) or is_credited)
-    }
-  }
-
-  // A doubtful reading, such as a date's, never gives credit that a sure one doesn't.
-  claim every number: Number {
-    if @has_view(number, image) and not (old self).has_view(number, image) {
-      any reading in readings {
-        reading.doubt is none and any shown: Number {
-          counts_for(shown, number) and verdict_specs.shows(@catalog, reading, shown)
-        }
-      }
-    }
-  }
-
-  // An image is one view at most, however many links lead to it.
-  claim every number: Number {
-    is_new = @has_view(number, image) and not (old self).has_view(number, image)
-    @view_count(number) == (old self).view_count(number) + Int(is_new)
-  }
-
-  // An ambiguous name, an unknown one and one with no number each join their list, and only that.
-  // The first two do so just if their line belongs in the scope.
-  spec is_wanted = belongs(old @scope, line_of(old @catalog, readings))
-  claim paths(@ambiguous)
-    == paths(old @ambiguous)
-      + only_if(verdict_specs.is_ambiguous(@catalog, readings) and is_wanted, path)
-  claim @unnumbered == old @unnumbered + only_if(readings.is_empty(), path)
-  claim if not verdict_specs.is_clear(@catalog, readings) {
-    paths(@unknown)
-      == paths(old @unknown)
-        + only_if(verdict_specs.is_unknown(@catalog, readings) and is_wanted, path)
-  }
-
-  // A clear name is reported too if it also shows something in the scope that isn't listed.
-  claim if verdict_specs.is_clear(@catalog, readings) {
-    any unlisted: List<Span> {
-      verdict_specs.are_unlisted(@catalog, readings, unlisted)
-        and paths(@unknown) == paths(old @unknown) + only_if(reaches(@scope, unlisted), path)
-    }
-  }
-
-  // No name is dropped in silence.
-  claim @reports(path)
-    or @left_out_count == old @left_out_count + 1
-    or any entry in @catalog.entries { @scope.has(entry.number) and @has_view(entry.number, image) }
+  claim follows_credit_rule(old self, self, image, readings)
+  claim follows_list_rule(old self, self, path, readings)
+  claim follows_left_out_rule(old self, self, readings)
   claim @name_count == old @name_count + 1
   claim every other: ImageId {
     @images.has(other) == ((old @images).has(other) or other == image)
-  }
-
-  // It's counted as left out just if it joins no list and credits nothing in the scope.
-  spec credits_scope = any number: Number {
-    (old @scope).has(number) and gives_credit(old @catalog, readings, number)
-  }
-
-  claim @left_out_count
-    == old @left_out_count + Int(@listed_count() == (old self).listed_count() and not credits_scope)
-
-  // A name that may show something listed in the scope is never left out, and nor is any name if
-  // the survey is of everything.
-  claim if @scope is :everything or any number: Number {
-    @scope.has(number)
-      and any reading in readings { verdict_specs.shows(@catalog, reading, number) }
-  } {
-    @left_out_count == old @left_out_count
   }
 
   @images.add(image)
