@@ -19,9 +19,13 @@ pub fn survey_of(listed: [Number], images: [(Str, Int)]) -> Survey {
   survey
 }
 
+pub fn unphotographed(survey: Survey) -> List<Number> {
+  survey.entries_in_scope().filter(each => each.view_count == 0).map(each => each.entry.number)
+}
+
 // The listed numbers that an image with this path takes off the unphotographed list.
 pub fn credited(path: Str, listed: [Number]) -> List<Number> {
-  missing = Set.of(survey_of(listed, [(path, 1)]).unphotographed().map(entry => entry.number))
+  missing = Set.of(unphotographed(survey_of(listed, [(path, 1)])))
   listed.filter(number => not missing.has(number))
 }
 

@@ -6,7 +6,7 @@ import ./catalog { Entry }
 import ./numbers
 import ./rulings { Ruling, Rulings }
 import ./store { Leftovers, Reason }
-import ./survey { NameReadings, Survey }
+import ./survey { CountedEntry, NameReadings, Survey }
 import ./verdicts { Reading }
 
 table Kind       | heading: Str {
@@ -25,11 +25,14 @@ data Finding { number: Text = "", title: Text = "", path: Text = "", detail: Tex
 pub data Report { survey: Survey, rulings: Rulings, leftovers: Leftovers, lists_views: Bool }
 
 pub fn Report.as_text(self) -> Text {
-  claim result == Kind.all.flat_map(kind => section(kind, @findings(kind)).bytes) + @summary()
+  spec counted = @survey.entries_in_scope()
+  claim result
+    == Kind.all.flat_map(kind => section(kind, @findings(kind, counted)).bytes) + @summary(counted)
 
+  entries = @survey.entries_in_scope()
   var text = ""
-  for kind in Kind.all { text.add(section(kind, @findings(kind))) }
-  text + @summary()
+  for kind in Kind.all { text.add(section(kind, @findings(kind, entries))) }
+  text + @summary(entries)
 }
 
 // A heading with the number of findings, and then a line for each.
@@ -54,14 +57,16 @@ fn indented(all: [Text]) -> Text {
 
 // One table for a spreadsheet, which needs the byte-order mark to read it as UTF-8.
 pub fn Report.as_csv(self) -> Text {
+  spec counted = @survey.entries_in_scope()
   claim result
     == "\u{feff}".bytes
-      + @csv_table(Kind.all.filter(kind => kind is not :ruling))
-      + ruling_lines(@findings(:ruling))
+      + @csv_table(Kind.all.filter(kind => kind is not :ruling), counted)
+      + ruling_lines(@findings(:ruling, counted))
       + @only_row()
 
-  text = "\u{feff}{@csv_table(Kind.all.filter(kind => kind is not :ruling))}"
-  text + ruling_lines(@findings(:ruling)) + @only_row()
+  entries = @survey.entries_in_scope()
+  text = "\u{feff}{@csv_table(Kind.all.filter(kind => kind is not :ruling), entries)}"
+  text + ruling_lines(@findings(:ruling, entries)) + @only_row()
 }
 
 fn Report.only_row(self) -> Text {
@@ -108,18 +113,18 @@ fn line_by(take sheet: csv.Writer, cells: [Text]) -> Text {
   sheet.take_text()
 }
 
-fn Report.csv_table(self, kinds: [Kind]) -> Text {
+fn Report.csv_table(self, kinds: [Kind], entries: [CountedEntry]) -> Text {
   // It reads back as the header, and then a row for each finding.
-  claim csv.is_written_table(result, @table_of(kinds), ',', true)
+  claim csv.is_written_table(result, @table_of(kinds, entries), ',', true)
 
   var sheet = csv.Writer.for_people(',')
   sheet.write_row(header)
   proof csv.written_table_grows(sheet.pending_text(), "", [header], 0, sheet)
   for kind_at, kind in kinds {
-    invariant holds(sheet, @table_of(kinds[..kind_at]))
+    invariant holds(sheet, @table_of(kinds[..kind_at], entries))
 
-    findings = @findings(kind)
-    spec above = @table_of(kinds[..kind_at])
+    findings = @findings(kind, entries)
+    spec above = @table_of(kinds[..kind_at], entries)
     for at, finding in findings {
       invariant holds(sheet, above + rows(kind, findings[..at]))
 
@@ -148,8 +153,8 @@ spec fn rows(kind: Kind, findings: [Finding]) -> [List<Text>] {
   findings.map(finding => row(kind, finding))
 }
 
-spec fn Report.table_of(self, kinds: [Kind]) -> [List<Text>] {
-  [header] + kinds.flat_map(kind => rows(kind, @findings(kind)))
+spec fn Report.table_of(self, kinds: [Kind], entries: [CountedEntry]) -> [List<Text>] {
+  [header] + kinds.flat_map(kind => rows(kind, @findings(kind, entries)))
 }
 
 spec fn holds(sheet: csv.Writer, table: [List<Text>]) -> Bool {
@@ -214,24 +219,11 @@ fn entry_line(number: Str, width: Int, rest: Str) -> Text {
   if rest.is_empty() { number } else { "{number}  {" ".repeat(width - number.size)}{rest}" }
 }
 
-fn Report.findings(self, kind: Kind) -> List<Finding> {
+// `entries` are the survey's entries in scope.
+fn Report.findings(self, kind: Kind, entries: [CountedEntry]) -> List<Finding> {
   claim match kind {
-    :photographed => are_about(
-      result,
-      if @lists_views {
-        @survey.catalog.entries.filter(
-          entry => @survey.scope.has(entry.number) and @survey.view_count(entry.number) > 0
-        )
-      } else {
-        []
-      },
-    )
-    :unphotographed => are_about(
-      result,
-      @survey.catalog.entries.filter(
-        entry => @survey.scope.has(entry.number) and @survey.view_count(entry.number) == 0
-      ),
-    )
+    :photographed => are_about(result, entries.filter(each => @lists_views and each.view_count > 0))
+    :unphotographed => are_about(result, entries.filter(each => each.view_count == 0))
     :unknown => result.map(finding => finding.path) == @survey.unknown.map(name => name.path)
     :ambiguous => result.map(finding => finding.path) == @survey.ambiguous.map(name => name.path)
     :unnumbered => result.map(finding => finding.path) == @survey.unnumbered
@@ -240,8 +232,9 @@ fn Report.findings(self, kind: Kind) -> List<Finding> {
   }
 
   match kind {
-    :photographed => if @lists_views { photographed(@survey) } else { [] }
-    :unphotographed => @survey.unphotographed().map(entry => about_entry(entry, ""))
+    :photographed => if @lists_views { photographed(entries) } else { [] }
+    :unphotographed =>
+      entries.filter(each => each.view_count == 0).map(each => about_entry(each.entry, ""))
     :unknown => @survey.unknown.map(name => about_name(name))
     :ambiguous => @survey.ambiguous.map(name => about_name(name))
     :unnumbered => @survey.unnumbered.map(path => Finding { path })
@@ -254,31 +247,21 @@ fn Report.findings(self, kind: Kind) -> List<Finding> {
   }
 }
 
-spec fn are_about(findings: [Finding], entries: [Entry]) -> Bool {
-  findings.size == entries.size and every at, entry in entries {
-    findings[at].number == "{entry.number}" and findings[at].title == entry.title
+spec fn are_about(findings: [Finding], entries: [CountedEntry]) -> Bool {
+  findings.size == entries.size and every at, each in entries {
+    findings[at].number == "{each.entry.number}" and findings[at].title == each.entry.title
   }
 }
 
-fn photographed(survey: Survey) -> List<Finding> {
-  claim result
-    == survey.catalog.entries
-      .filter(entry => survey.scope.has(entry.number) and survey.view_count(entry.number) > 0)
-      .map(entry => Finding {
-        number: "{entry.number}",
-        title: entry.title,
-        detail: survey.view_count(entry.number).with_noun("view", "views"),
-      })
-
-  counts = survey.view_counts()
-  var findings = List<Finding>()
-  for at, entry in survey.catalog.entries {
-    if survey.scope.has(entry.number) and counts[at] > 0 {
-      findings.push(about_entry(entry, counts[at].with_noun("view", "views")))
-    }
+fn photographed(entries: [CountedEntry]) -> List<Finding> {
+  spec seen = entries.filter(each => each.view_count > 0)
+  claim are_about(result, seen) and every at, each in seen {
+    result[at].detail == each.view_count.with_noun("view", "views") and result[at].path == ""
   }
 
-  findings
+  entries
+    .filter(each => each.view_count > 0)
+    .map(each => about_entry(each.entry, each.view_count.with_noun("view", "views")))
 }
 
 fn about_entry(entry: Entry, detail: Str) -> Finding {
@@ -310,44 +293,34 @@ fn explain(reason: Reason) -> Text {
   }
 }
 
-data Tally { missing: Int, listed: Int }
+data Tally { missing: Int = 0, listed: Int = 0 }
 
 // Counts the objects, and then the parts.
-fn tallies(survey: Survey) -> (Tally, Tally) {
-  spec objects = survey.catalog.entries.filter(
-    entry => survey.scope.has(entry.number) and entry.number.part == 0
-  )
-  spec parts =
-    survey.catalog.entries.filter(entry => survey.scope.has(entry.number) and entry.number.part > 0)
+fn tallies(entries: [CountedEntry]) -> (Tally, Tally) {
+  spec objects = entries.filter(each => each.entry.number.part == 0)
+  spec parts = entries.filter(each => each.entry.number.part > 0)
   claim (result.0.listed, result.1.listed) == (objects.size, parts.size)
-  claim result.0.missing == objects.count(entry => survey.view_count(entry.number) == 0)
-  claim result.1.missing == parts.count(entry => survey.view_count(entry.number) == 0)
+  claim result.0.missing == objects.count(each => each.view_count == 0)
+  claim result.1.missing == parts.count(each => each.view_count == 0)
 
-  missing = survey.unphotographed()
-  whole = Tally {
-    missing: missing.count(entry => is_object(entry)),
-    listed: survey.catalog.entries.count(
-      entry => survey.scope.has(entry.number) and is_object(entry)
-    ),
+  var of_objects = Tally {}, of_parts = Tally {}
+  for each in entries {
+    edit tally = if each.entry.number.part == numbers.whole { of_objects } else { of_parts }
+    tally.listed += 1
+    if each.view_count == 0 { tally.missing += 1 }
   }
 
-  (
-    whole,
-    Tally {
-      missing: missing.size - whole.missing,
-      listed: survey.catalog.entries.count(entry => survey.scope.has(entry.number)) - whole.listed,
-    },
-  )
+  (of_objects, of_parts)
 }
 
-fn Report.summary(self) -> Text {
-  spec totals = tallies(@survey)
+fn Report.summary(self, entries: [CountedEntry]) -> Text {
+  spec totals = tallies(entries)
   claim result.starts_with(
     "{@only_line()}Unphotographed: {totals.0.missing.with_commas()} of {totals.0.listed.with_noun("object", "objects")}, and {totals.1.missing.with_commas()} of {totals.1.listed.with_noun("part", "parts")}.\n"
   )
   claim if @warning() is some(warning) { result.ends_with(warning) }
 
-  (objects, parts) = tallies(@survey)
+  (objects, parts) = tallies(entries)
   images = @survey.images.size.with_noun("image", "images")
   names = @survey.name_count.with_noun("name", "names")
   other_files = @leftovers.other_file_count.with_noun("other file", "other files")
@@ -381,5 +354,3 @@ pub fn Report.warning(self) -> Text? {
   if count == 0 { return none }
   "INCOMPLETE: {count.with_noun("path", "paths")} couldn't be read, so photographs may have been missed.\n"
 }
-
-fn is_object(entry: Entry) -> Bool { entry.number.part == numbers.whole }

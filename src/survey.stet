@@ -230,22 +230,30 @@ fn with_their_objects(shown: [Span]) -> List<Span> {
   shown + parts.map(span => Span.of(span.first().object()))
 }
 
-pub fn Survey.unphotographed(self) -> List<Entry> {
-  claim every entry: Entry {
-    result.has(entry)
-      == (@catalog.entries.has(entry)
-        and @scope.has(entry.number)
-        and every image: ImageId { not @has_view(entry.number, image) })
+pub data CountedEntry { entry: read Entry, view_count: Int }
+
+// Returns the objects and parts that the report is about, each with its number of views.
+pub fn Survey.entries_in_scope(self) -> List<CountedEntry> {
+  spec wanted = @catalog.entries.filter(entry => @scope.has(entry.number))
+  claim result.size == wanted.size and every at, entry in wanted {
+    result[at].entry == entry and result[at].view_count == @view_count(entry.number)
   }
 
-  claim result
-    == @catalog.entries.filter(entry => @scope.has(entry.number) and @view_count(entry.number) == 0)
+  // One is unphotographed exactly when no image is credited to it.
+  claim every each in result {
+    (each.view_count == 0) == every image: ImageId { not @has_view(each.entry.number, image) }
+  }
 
   counts = @view_counts()
-  var missing = List<Entry>()
+  var counted = List<CountedEntry>()
   for at, entry in @catalog.entries {
-    if @scope.has(entry.number) and counts[at] == 0 { missing.push(entry) }
+    if @scope.has(entry.number) { counted.push(CountedEntry { entry, view_count: counts[at] }) }
   }
 
-  missing
+  prove every each in counted { each.view_count == @view_count(each.entry.number) }
+  prove every number: Number {
+    (@view_count(number) == 0) == every image: ImageId { not @has_view(number, image) }
+  }
+
+  counted
 }

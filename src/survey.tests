@@ -1,4 +1,4 @@
-import ./helpers { catalog_of, survey_of }
+import ./helpers { catalog_of, survey_of, unphotographed }
 import ./names
 
 // Items 1, 3 and 10 of a gift, and parts a and b of item 3.
@@ -7,7 +7,7 @@ const five_numbers: List<Number> = [(1, 0), (3, 0), (3, 1), (3, 2), (10, 0)].map
 )
 
 fn missing(images: [(Str, Int)]) -> Text {
-  survey_of(five_numbers, images).unphotographed().map(entry => "{entry.number}").join(" ")
+  unphotographed(survey_of(five_numbers, images)).map(number => "{number}").join(" ")
 }
 
 test "a picture of item ten leaves item one unphotographed" {
