@@ -7,6 +7,7 @@ import io
 import system
 import ./catalog { Catalog }
 import ./catalog_file
+import ./csv_report
 import ./names
 import ./numbers { Number }
 import ./report { Report }
@@ -16,6 +17,7 @@ import ./scopes { Scope }
 import ./sheets { InvalidSheet }
 import ./store
 import ./survey { Survey }
+import ./text_report
 import ./verdict_specs
 import ./views { ImageId }
 
@@ -155,7 +157,7 @@ fn main() -> u8 {
   claim before io.write_stdout(printed) {
     any cli.read<Options> returned given {
       any take_survey returned taken {
-        printed == if given.csv { taken.as_csv() } else { taken.as_text() }
+        printed == if given.csv { csv_report.as_csv(taken) } else { text_report.as_text(taken) }
       }
     }
   }
@@ -180,7 +182,9 @@ fn main() -> u8 {
     return 2
   }
 
-  io.write_stdout(if options.csv { report.as_csv() } else { report.as_text() }) catch e {
+  io.write_stdout(
+    if options.csv { csv_report.as_csv(report) } else { text_report.as_text(report) }
+  ) catch e {
     complain("the report was cut short: {e.unquoted()}")
     return 2
   }

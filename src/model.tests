@@ -4,8 +4,10 @@ import csv
 import file_details
 import io
 import system { FakeDisk }
+import ./csv_report
 import ./main
 import ./report { Report }
+import ./text_report
 
 // These few values collide as text in every way: 1, 10 and 11, and '87 in two centuries.
 table Year | value: Int {
@@ -401,9 +403,9 @@ test "a survey agrees with the model" (things: List<Thing>, names: List<Name>)
   listed = Set.of(rows + rows.map(thing => thing.object())).keys()
   expected = expected_findings(listed, names)
   surveyed = survey_of(rows, names)
-  expect findings_in_csv(surveyed.as_csv()) == expected
+  expect findings_in_csv(csv_report.as_csv(surveyed)) == expected
 
-  text = surveyed.as_text()
+  text = text_report.as_text(surveyed)
   sections = text.split_text("\n\n").list()
   expect findings_in_text(sections[..sections.size - 1]) == expected
   expect sections.last() == expected_totals(listed, names, expected)
@@ -433,7 +435,7 @@ test "--only picks its lines out of the whole survey, and counts the other names
   rows = catalog_rows(things + [wanted], names)
   listed = Set.of(rows + rows.map(thing => thing.object())).keys()
   only = if is_gift { "{wanted.year.value}.{wanted.gift.value}" } else { "{wanted.year.value}" }
-  picked = rows_about(only, survey_of(rows, names).as_csv())
+  picked = rows_about(only, csv_report.as_csv(survey_of(rows, names)))
   var left_out = 0
   for index, name in names {
     is_listed = picked.any(row => row[3] == path_of(index, name))
@@ -442,13 +444,14 @@ test "--only picks its lines out of the whole survey, and counts the other names
 
   detail = "{only} ({left_out.with_noun("name")} left out)"
   surveyed = main.take_survey("catalog.csv", "store", none, true, only)
-  expect csv.rows(surveyed.as_csv(), ',') == picked + [["only", "", "", "", detail]]
+  expect csv.rows(csv_report.as_csv(surveyed), ',') == picked + [["only", "", "", "", detail]]
 
-  text = surveyed.as_text()
+  text = text_report.as_text(surveyed)
   sections = text.split_text("\n\n").list()
   findings = findings_in_text(sections[..sections.size - 1])
   expect findings.size == picked.size - 1
-  expect findings == findings_in_csv(surveyed.as_csv()).filter(finding => finding != "only ")
+  expect findings
+    == findings_in_csv(csv_report.as_csv(surveyed)).filter(finding => finding != "only ")
   inside = listed.filter(thing => thing.number().starts_with("{only}."))
   expect sections.last() == "Only {detail}\n{expected_totals(inside, names, findings)}"
 }

@@ -3,6 +3,7 @@
 import csv
 import io
 import system { FakeDisk }
+import ./csv_report
 import ./main
 
 // A name has the items of gift 1987.12 that each pattern finds in it. Without rulings, these names
@@ -95,7 +96,7 @@ fn surveyed(store: Str, names: [Name], rulings: Path?) -> (Judgment, List<Text>)
   report = main.take_survey("catalog.csv", "./{store}", rulings, true)
   expect (report.survey.name_count, report.survey.images.size) == (names.size, names.size)
   var judgment = Judgment {}, usage = List<Text>()
-  for row in csv.rows(report.as_csv(), ',')[1..] {
+  for row in csv.rows(csv_report.as_csv(report), ',')[1..] {
     match row[0] {
       "photographed" => judgment.credited.grow_by(
         row[4].cut(' ').0.to_int() else panic("it counts the views"),

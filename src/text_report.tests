@@ -1,4 +1,9 @@
-import ./catalog { Catalog }
+import ./catalog { Catalog, Entry }
+import ./numbers
+import ./rulings { Rulings }
+import ./store { Leftovers }
+import ./survey { Survey }
+import ./verdicts { Reading }
 import ./views { ImageId }
 
 fn text_with_titles(titles: [Text]) -> Text {
@@ -10,7 +15,7 @@ fn text_with_titles(titles: [Text]) -> Text {
   var survey = Survey.new(Catalog.new(entries))
   span = numbers.Span { year: 1987, gift: 12, first_item: 0, last_item: titles.size / 2 }
   survey.add("gift.jpg", ImageId { device: 1, inode: 1 }, [Reading { spans: [span] }])
-  Report { survey, rulings: Rulings.new([]), leftovers: Leftovers {}, lists_views: true }.as_text()
+  as_text(Report { survey, rulings: Rulings.new([]), leftovers: Leftovers {}, lists_views: true })
 }
 
 type TitleSize = Int where 0 <= it <= 2000
@@ -19,14 +24,4 @@ test "the report has each title whole, and little else for each entry" (sizes: L
   text = text_with_titles(sizes.map(size => "@".repeat(size)))
   expect text.count("@") == sizes.sum()
   expect text.size - sizes.sum() <= 200 + 100 * sizes.size
-}
-
-test "a ruling's row has the marks against formulas that any other row would have" {
-  marks: List<Str> = ["", "'", "=", "+", "-", "@", ",", ";", "\"", " ", "\{", "1", "a"]
-  for cell in marks.flat_map(a => marks.flat_map(b => marks.map(c => "{a}{b}{c}"))) {
-    cells = row(:ruling, Finding { path: cell, detail: "{cell} (unused)" })
-    var sheet = csv.Writer.for_people(',')
-    sheet.write_row(cells)
-    expect csv.rows(ruling_line(cells), ',') == csv.rows(sheet.take_text(), ',')
-  }
 }
