@@ -1,94 +1,38 @@
-// Writes a report as CSV.
+// Writes a report as one table for a spreadsheet.
 import csv
 import printf
 import ./report { Finding, Kind, Report }
-import ./survey { CountedEntry }
 
-// One table for a spreadsheet, which needs the byte-order mark to read it as UTF-8.
+// A spreadsheet needs the byte-order mark to read the table as UTF-8.
+const byte_order_mark = "\u{feff}"
+const header: List<Text> = ["finding", "number", "title", "path", "detail"]
+
 pub fn as_csv(report: Report) -> Text {
   spec counted = report.survey.entries_in_scope()
   claim result
-    == "\u{feff}".bytes
-      + csv_table(report, Kind.all.filter(kind => kind is not :ruling), counted)
-      + ruling_lines(report.findings(:ruling, counted))
-      + only_row(report)
+    == byte_order_mark.bytes
+      + line_of(header)
+      + Kind.all.flat_map(kind => lines_of(kind, report.findings(kind, counted)).bytes)
+      + if report.only_detail() is some(detail) {
+        line_of(["only", "", "", "", detail])
+      } else {
+        ""
+      }
 
   entries = report.survey.entries_in_scope()
-  text = "\u{feff}{csv_table(report, Kind.all.filter(kind => kind is not :ruling), entries)}"
-  text + ruling_lines(report.findings(:ruling, entries)) + only_row(report)
-}
-
-fn only_row(report: Report) -> Text {
-  claim match report.only_detail() {
-    none => result == ""
-    some(detail) => csv.is_written_table(result, [["only", "", "", "", detail]], ',', true)
-  }
-
-  detail = report.only_detail() else return ""
-  line_by(csv.Writer.for_people(','), ["only", "", "", "", detail])
-}
-
-fn ruling_lines(findings: [Finding]) -> Text {
-  claim result == findings.flat_map(finding => ruling_line(row(:ruling, finding)).bytes)
-
-  var text = ""
-  for finding in findings { text.add(ruling_line(row(:ruling, finding))) }
+  var text = byte_order_mark + line_of(header)
+  for kind in Kind.all { text.add(lines_of(kind, report.findings(kind, entries))) }
+  if report.only_detail() is some(detail) { text.add(line_of(["only", "", "", "", detail])) }
   text
 }
 
-// The writer for people quotes a whole row if a cell begins with a brace, as most patterns do. A
-// ruling is given as written, unless a spreadsheet could find a formula in it.
-fn ruling_line(cells: [Text]) -> Text {
-  require not cells.is_empty()
-  claim csv.is_written_table(result, [cells], ',', true)
-    or csv.is_written_table(result, [cells], ',', false)
+fn lines_of(kind: Kind, findings: [Finding]) -> Text {
+  claim result == findings.flat_map(finding => line_of(row(kind, finding)).bytes)
 
-  guarded = line_by(csv.Writer.for_people(','), cells)
-  if guarded.bytes.any(byte => byte is '\'' | '=' | ';') { return guarded }
-  line_by(csv.Writer.for_programs(','), cells)
+  var text = ""
+  for finding in findings { text.add(line_of(row(kind, finding))) }
+  text
 }
-
-fn line_by(take sheet: csv.Writer, cells: [Text]) -> Text {
-  proved require sheet.pending_text() == "" and not cells.is_empty()
-  claim csv.is_written_table(
-    result,
-    [cells],
-    (old sheet).separator_byte(),
-    (old sheet).escapes_formulas(),
-  )
-
-  sheet.write_row(cells)
-  proof csv.written_table_grows(sheet.pending_text(), "", [cells], 0, sheet)
-  sheet.take_text()
-}
-
-fn csv_table(report: Report, kinds: [Kind], entries: [CountedEntry]) -> Text {
-  // It reads back as the header, and then a row for each finding.
-  claim csv.is_written_table(result, table_of(report, kinds, entries), ',', true)
-
-  var sheet = csv.Writer.for_people(',')
-  sheet.write_row(header)
-  proof csv.written_table_grows(sheet.pending_text(), "", [header], 0, sheet)
-  for kind_at, kind in kinds {
-    invariant holds(sheet, table_of(report, kinds[..kind_at], entries))
-
-    findings = report.findings(kind, entries)
-    spec above = table_of(report, kinds[..kind_at], entries)
-    for at, finding in findings {
-      invariant holds(sheet, above + rows(kind, findings[..at]))
-
-      spec before = sheet.pending_text()
-      cells = row(kind, finding)
-      sheet.write_row(cells)
-      spec table = above + rows(kind, findings[..at]) + [cells]
-      proof csv.written_table_grows(sheet.pending_text(), before, table, table.size - 1, sheet)
-    }
-  }
-
-  sheet.take_text()
-}
-
-const header: List<Text> = ["finding", "number", "title", "path", "detail"]
 
 fn row(kind: Kind, finding: Finding) -> List<Text> {
   claim result.size == header.size
@@ -98,16 +42,36 @@ fn row(kind: Kind, finding: Finding) -> List<Text> {
   [kind.name, finding.number, finding.title, path, finding.detail]
 }
 
-spec fn rows(kind: Kind, findings: [Finding]) -> [List<Text>] {
-  findings.map(finding => row(kind, finding))
+// Every row is written here. The writer for people guards against formulas, but it also quotes a
+// whole row if a cell begins with a brace, as most patterns do. So a ruling's row does without it
+// where that's safe.
+fn line_of(cells: [Text]) -> Text {
+  require not cells.is_empty()
+
+  // The line reads back as the row.
+  claim csv.is_written_table(result, [cells], ',', true)
+    or (cells[0] == Kind.ruling.name and csv.is_written_table(result, [cells], ',', false))
+
+  is_plain = cells[0] == Kind.ruling.name and not cells.any(cell => needs_guard(cell))
+  var sheet = if is_plain { csv.Writer.for_programs(',') } else { csv.Writer.for_people(',') }
+  sheet.write_row(cells)
+  proof csv.written_table_grows(sheet.pending_text(), "", [cells], 0, sheet)
+  sheet.take_text()
 }
 
-spec fn table_of(report: Report, kinds: [Kind], entries: [CountedEntry]) -> [List<Text>] {
-  [header] + kinds.flat_map(kind => rows(kind, report.findings(kind, entries)))
+// Whether a spreadsheet, or whoever reads the report back, could misread the cell as it is.
+fn needs_guard(cell: Str) -> Bool {
+  cell.has('=')  // It may begin a formula, wherever a spreadsheet splits the line.
+    or cell.has(';')   // Many spreadsheets split the line there, unless it's in quotes.
+    or cell.has('\'')  // It may be taken for the guard's own mark, and be removed.
+    or has_formula_sign(cell)
 }
 
-spec fn holds(sheet: csv.Writer, table: [List<Text>]) -> Bool {
-  sheet.separator_byte() == ','
-    and sheet.escapes_formulas()
-    and csv.is_written_table(sheet.pending_text(), table, ',', true)
+// These signs, and their wide forms such as ＋, begin a formula only in some places, as in -a but
+// not in -5 or a-c. The library knows which, and marks them with an apostrophe.
+fn has_formula_sign(cell: Str) -> Bool {
+  if cell.is_ascii() and not cell.bytes.any(byte => byte is '+' | '-' | '@') { return false }
+  var sheet = csv.Writer.for_people(',')
+  sheet.write_cell(cell)
+  sheet.take_text().has('\'')
 }
