@@ -1,22 +1,30 @@
 # Photographs for Every Object
 
-`photosurvey` walks a museum's image store, reads catalog numbers such as 1987.12.3a (year, gift,
-item and part) out of the paths, and matches them against the catalog. It lists the objects and
-parts that have never been photographed, images of unknown objects, and names with more than one
-reading. It runs on Linux, opens no image and changes nothing.
+`photosurvey` tells a museum's registrar which objects have never been photographed.
 
-Build it with `stet release -o out/photosurvey`.
+The museum numbers each object by year, gift and item, with letters for its parts, so 1987.12.3b might
+be the lid of a teapot. Over the decades, photographers have written those numbers into the names of
+files and folders in many different ways. The program walks the image store, reads the numbers out of
+the paths, and matches them against the catalog. An image that clearly names an object gives it
+*credit*, which takes it off the unphotographed list. If a name could mean more than one thing, it
+gives no credit, and is reported for a person to settle.
 
-    photosurvey [--views] [--csv] [--rulings FILE] [--only YEAR[.GIFT]] CATALOG STORE
+The program runs on Linux. It opens no image and changes nothing.
 
-`--views` also lists what has been photographed, with its number of views, and `--csv` writes one
-table for a spreadsheet. `--rulings` settles names without renaming them, and `--only` limits the
-survey to one year or gift. The exit code is 0 after a complete survey, whatever it found, 1 if some
-of the store couldn't be reached or read, and 2 if there's no report.
+## Running a survey
 
-## An example
+Build the program from the top of this project, and put it on your path.
 
 ```sh
+stet release -o out/photosurvey
+PATH="$PWD/out:$PATH"
+```
+
+Then give it a catalog and the folder that holds the images. This example makes a small one of each
+in a temporary folder, and surveys them.
+
+```sh
+cd "$(mktemp -d)"
 cat > catalog.csv <<END
 number,title
 1987.12.1,Sampler
@@ -31,7 +39,7 @@ for name in 1987/12_010.tif 1987.12.1-2.jpg 87-12-3A.jpg 1987.12.44.jpg IMG_0042
   echo pixels > "store/$name"
 done
 ln -s 1987/12_010.tif "store/1987.12.10 for the web.tif"
-out/photosurvey --views catalog.csv store
+photosurvey --views catalog.csv store
 ```
 
 ```text
@@ -58,14 +66,66 @@ Unphotographed: 2 of 4 objects, and 1 of 2 parts.
 The store has 5 images under 6 names, and 0 other files.
 ```
 
+The jug has two names but one view, because the second name is a link. The sampler and the cup stay
+on the list, because `1987.12.1-2` could be a picture of both, or the second view of the sampler.
+
+The whole command is this:
+
+    photosurvey [--views] [--csv] [--rulings FILE] [--only YEAR[.GIFT]] CATALOG STORE
+
+- `--views` also lists what has been photographed, with its number of views.
+- `--csv` writes the report as one table for a spreadsheet.
+- `--rulings` [settles names](#rulings) without renaming them.
+- `--only` limits the survey to [one year or one gift](#one-year-or-one-gift).
+
+The exit code is 0 after a complete survey, whatever it found. It's 1 if some of the store couldn't be
+reached or read, and 2 if there's no report.
+
+## What is proved and what is only tested
+
+The rules for giving credit are proved. Item one is never taken for item ten, a range covers only what
+the catalog lists, an ambiguous name gives no credit, and several links to one image count as one view.
+The unphotographed list has exactly the objects and parts that got no credit.
+
+Working out what a photographer meant is mostly only tested. The usual forms of name, such as
+`1987_012_003b`, are proved to be read correctly. Unusual names, dates, captions and the meaning of a
+folder are only tested, and so is finding the files. The [known limits](#known-limits) say where a
+survey can still be wrong.
+
+A proof holds for every input, on a run that doesn't crash, and takes Stet's libraries and the
+system's answers as given. The table draws the line for each step of a survey.
+
+| Step | What is proved | What is only tested |
+|-|-|-|
+| The catalog | It lists just the numbers that its rows name, and the objects of those parts. It's refused just when a number can't be read or comes twice. A row such as `1987.12.3a-c,e` lists exactly those parts. | Splitting the file into rows and cells is only tested. So are numbers with capitals, spaces, or a gift and an item that are padded differently. |
+| The walk | If it meets something that it can't read, the text ends with a warning and the exit code isn't 0. | Finding every image, following links and noticing a missing disk are only tested. |
+| Names | `1987_012_010`, `1987.12.3b`, `1987.12.3a-c` and `1987.12.1 to 10` have just the reading that they spell, in any folder and for any numbers of up to seven digits, unless the number looks like a date or the range's end like a year. No run of digits is cut, except in a number with no separators. | Every other form is only tested, and so is recognizing a date, a label, a caption or a loan. |
+| Folders | A name such as `12.3` is read in each year that a folder gives. A range or a list gets credit only if the image's own name has its items and parts. | Telling what a folder is named for, and which rival readings it gives, is only tested. |
+| Credit | A name gives credit only if all its readings that fit the catalog cover the same things, and one of them is beyond doubt. It credits just those things and their objects. Every name gives credit, is reported, or is counted as ignored or left out. | Which readings are marked as doubtful is only tested. |
+| Rulings | None is dropped. The nearest one that applies decides a name, which then credits only what that ruling gives. | Reading the file and matching a pattern are only tested. |
+| `--only` | The lists and totals of objects and parts have all of that year or gift, and nothing else. Credit is the same as without it. | That every well-formed value is accepted is only tested. |
+| The report | It has a line or a row for each finding, with its number or path, and the headings and totals count them correctly. | The wording, the readings shown for a name, and the CSV's `finding` column are only tested. |
+
+The compiler also checks that the program only ever reads files. When it runs, the limits in
+package.stet confine it to the catalog, the rulings, the store and `MORE_IMAGES`.
+
+The tests compare whole surveys with a model of the photographers, try every date from 1990 to 2099,
+and fail each file call in turn. They also run the built program on real links, on 100,000 objects and
+on 100,000 rulings. To check everything, run `stet prove --thorough` and then
+`stet test --thorough --scripts`.
+
 ## The catalog
 
-It's a CSV file in UTF-8 with a `number` column, and optionally a `title`. Other columns are
+The catalog is a CSV file in UTF-8 with a `number` column, and optionally a `title`. Other columns are
 ignored. The separator may be a comma, a semicolon, a tab or a bar, whichever makes the file valid.
 A row is an object (`1987.12.3`), a part (`1987.12.3b`) or several parts (`1987.12.3a-c,e`). A number
-in any other form, or one that's listed twice, stops the survey, and each such line is named.
+in any other form, or one that's listed twice, stops the survey, and each such line is named. So leave
+loans and other kinds of number out of the export.
 
 ## How paths are read
+
+A *reading* is one thing that a path could mean. The table shows the readings of the common forms,
+without their extensions.
 
 | Path | Reading |
 |-|-|
@@ -115,6 +175,8 @@ credits it already, as in `1987.12.3a, 3 of 3`. Otherwise the number is only a l
 apply if the word is read as a part, as in `, 2 b` or `, 5 mm`, or joins a list or a range, as in
 `, 2 and 10`. `1987.12.1, 2`, `1987.12.1,2 front` and `1987.12.1+2 front` credit both items.
 
+## Links and other disks
+
 Hard and symbolic links to one image are one view. A link that leaves the store is reported as
 unreadable, unless it leads into one of the folders in `MORE_IMAGES`, which has commas between them.
 If its target there is missing, as when a disk isn't mounted, it's unreadable too, and so is a link
@@ -122,14 +184,12 @@ that the survey can't follow to its end. A link to something missing inside the 
 broken, and the survey is still complete. A link to an empty folder outside the store is unreadable,
 since a mount point looks like that while its disk is away.
 
-**Keep mount points empty.** One with a stray file in it, even a `.keep` or a `.DS_Store`, passes for a
-mounted disk. The survey then looks complete, and lists what's on that disk as unphotographed.
-
 ## Rulings
 
-The rulings are a CSV file, read as the catalog is, with the columns `path` and `ruling`. Other
-columns and blank rulings are passed over, so the CSV report with a column added will do. A path is an
-image's or a folder's, as the report prints it. It may end in `/`, and `.` is the whole store.
+A ruling tells the survey what a name means, so that you needn't rename the file. The rulings are a
+CSV file, read as the catalog is, with the columns `path` and `ruling`. Other columns and blank
+rulings are passed over, so the CSV report with a column added will do. A path is an image's or a
+folder's, as the report prints it. It may end in `/`, and `.` is the whole store.
 
 ```csv
 path,ruling
@@ -174,7 +234,9 @@ to that gift. The whole store is still walked, and each name is judged by the wh
 
 There's no report if the value has any other form, or the catalog lists nothing there.
 
-## What can still give false credit
+## Known limits
+
+### What can give false credit
 
 In each of these cases, something may come off the unphotographed list with nothing reported. A ruling
 undoes any of them.
@@ -186,145 +248,36 @@ undoes any of them.
 | Only `b&w` and `x-ray` are known as labels | `1987.12.3 b-w` credits parts b to w, and `1987.12.3 c.1850` part c |
 | A caption needs a comma and a space, and then a number that's set apart from a word | `1987.12.1,_10_cm` credits item 10, and `1987.12.1, 3D scan` part 3d |
 | The catalog chooses among shorter forms, among full numbers, and for a full number over a shorter form | `87.12.3` credits 1987.12.3 though it shows an uncataloged 1887.12.3. `1987.12.77 next to 1987.12.4` and `1987/12.77 and 1987.12.4` credit item 4 if 77 isn't listed |
-| A folder is for several things only if it's read as a range or a list | `1987.12.3a;c/front`, `1987.12.3a-4b/front` and `1987.12.3a-af/front` credit part a, the last if af isn't listed. `2019.4.12a-2019.04.12c/front` does too, and `1987/12.1 to 1987.12.3/front` credits item 3 |
+| A folder is for several things only if it's read as a range or a list | `1987.12.3a;c/front`, `1987.12.3a-4b/front` and `1987.12.3a-af/front` credit part a, the last if af isn't listed. `2019.4.12a-2019.04.12c/front` does too, and `1987/12.1 to 1987.12.3/front` credits item 3. `19874_12a-1987.4.12c/front` credits part c |
 | An object's folder in a shorter form is only a rival, which has to be listed, and to be like `12.3` and directly in a year's folder | `1987/12.77/1_2`, if 77 isn't listed, `1987/web/12.3/1_2` and `1987/87.12.3/1_2` credit 1987.1.2 |
 | A gift's folder with words is only a rival, which has to be listed, and to be like `12 Smith` or `Gift 12` and directly in a year's folder | `1987/gifts/12/1_2`, `1987/Smith 12/1_2`, `1987/12Smith/1_2` and `1987/12 Smith 1990/1_2` credit 1987.1.2. So does `1987/12 Smith/1_2`, if 1987.12.1 isn't listed |
 | A folder is for several gifts only if a list or a range goes on directly from its gift, and only its first gift is a rival | `1987.12-13/1` and `1987.12,13/1` credit 1987.12.13. `1987.12 or 13/1` and `1987.12 Smith and 13 Jones/1` credit 1987.12.1. `1987.12 and 13/1_2` credits 1987.1.2, if 1987.12.1 isn't listed |
 | A span of years has to end in a later year, "present" or "onwards", directly after its first | `since 1987/12.3`, `1987-now/12.3`, `1987 to the present/12.3`, `1987 and 88/12.3`, `1987-‘88/12.3` and `1987-'05/12.3` credit 1987.12.3 |
 | Any year's folder within a span settles the year | `1987 onwards/scans 2019/12.3` credits 2019.12.3 |
 | Only the nearest gift or full number further out is a rival | `1987.12/1987.5/tiff/1_10` credits 1987.1.10, if 1987.5.1 isn't listed |
+| A size or a count after "to" or "and" can be taken for an item | `1987.12.1 to 800px` credits the gift's items up to 800, and `1987.12.1 and 2 others` credits item 2 |
+| Only some folders for discarded pictures are passed over | Images in `Trash`, `@Recycle`, `$Recycle.Bin` and `#snapshot` give credit |
+| A folder on another disk takes its year from the first link to it | If `2019/to print` is the first link to that disk's folder `1987`, then `12.3` there credits 2019.12.3 |
 
-## How sure it is
+### What can pass for a complete survey
 
-### Proved
+In each of these cases, the exit code is 0 although the survey missed something.
 
-The proofs are about runs that don't crash. They take Stet's libraries and the system's answers as
-given. A *reading* is one thing that a path could mean. It *fits* if the catalog lists something that
-it covers, and it's *doubtful* if the report would give it with "unless".
+- An empty STORE, or an empty mount point inside it, passes for a complete survey. Whatever is on the
+  missing disk is listed as unphotographed.
+- A link to a mount point passes for a mounted disk if there's a stray file in it, even a `.keep` or a
+  `.DS_Store`. So keep mount points empty.
+- A folder that's renamed during the walk can be missed.
+- Files such as `.eip`, `.nrw`, `.j2k` and `.pdf` aren't counted as images, but only as other files.
+- A catalog with only its first row looks finished, with "0 of 0 objects" unphotographed.
+- In an export with no quoting, two titles that are ditto marks (`"`) are read as one quoted cell,
+  which swallows a row of the catalog.
+- If `--rulings` is given more than once, only the last one counts.
+- A ruling misses a path that has both a space at one end and a byte that isn't UTF-8.
 
-**The catalog,** from the cells of its rows on:
-- It lists exactly the numbers that the rows name, with their titles, and the objects of those parts,
-  once each. It's refused just when a row's number can't be read or a number comes twice.
-- A row such as `1987.12.3` lists that object, and one such as `1987.12.3a-c,e` exactly those parts,
-  for any numbers and letters. That's proved for rows in lower case with no spaces, whose gift and
-  item are padded alike.
+### Time and memory
 
-**A path's readings,** if no ruling decides it:
-- A name such as `1987_012_010`, `1987.12.3b`, `1987.12.3a-c` or `1987.12.1 to 10` has exactly the one
-  reading that it spells, in any folder. So item 1 isn't read as item 10, and a range has the ends
-  that were written. That holds for any year, any numbers of up to seven digits with their padding,
-  any single lower-case letters, and a dot, underscore, hyphen or space between the fields. It leaves
-  out a number with the shape of a date, and a range whose end begins like a year.
-
-The rest of these start from a name that has been cut into words and runs of digits. The cutting is
-proved never to split a run of digits.
-- Those forms, and `3a-3c`, keep their one reading when a date or a label such as `front` follows,
-  set apart, if the name has no second full number.
-- For `87.12.3`, a reading is found in each century. For `12.3`, one is found in each year that a
-  folder gives, and for `3`, one in its own folder's gift. That holds for any such name with no full
-  number. That all of those readings go on to be judged is only tested.
-- The step that reads a name in its own folder's gift marks every reading as doubtful, if that folder
-  has been recognized as one for several gifts.
-- In any name, each item or end of a range that can get credit is a whole run of digits, or the end
-  of a number with no separators, and each part comes from a word that names it. So `front` and the
-  `v` of `_v2` never supply a part, and nor do `b&w` and `x-ray` once they're kept as one word. A label
-  such as `bw` or `_a` could be a part's name, and isn't covered.
-- A range or a list can get credit only if the image's own name has its items and parts.
-- A date that has been recognized is blanked out before the name is read. The only readings that use
-  its digits are marked as doubtful.
-
-**Credit,** for any catalog and any readings of a name. Which readings are taken for a date, a caption,
-a label, a folder for several things or a number in full is only tested.
-- A number covers only itself, so item 1 never covers item 10.
-- A range covers exactly those numbers within it that the catalog lists.
-- A name gives credit exactly when the readings that fit the catalog all cover the same things, one
-  of them isn't doubtful, and none of the next three rules stops it. It then credits those things and
-  their objects, and nothing else. So an ambiguous name gives none, and nor does a date alone.
-- A caption or a label that could be a listed item or part makes the name ambiguous, unless it's an
-  item that a reading credits anyway. So it never takes anything off the unphotographed list.
-- A folder's range or list makes the name ambiguous if it fits the catalog.
-- A path with numbers written in full gives no credit unless one of those fits. If that one is
-  doubtful, its first object has to be listed too.
-- Names that lead to the same file add one view at most to an object or a part, however large their
-  ranges are and however they overlap. Following a link to its file is only tested.
-- Every name that the survey takes in gives credit, is reported, or is counted under an `ignore`. An
-  ambiguous name, an unknown one and one with no number each go in their own list. A name that gives
-  credit is also reported if it lists a number or a range of which the catalog has nothing. A gap
-  within a range isn't reported. `--only` narrows those lists, as is said below.
-
-**Rulings,** once each row's path and kind have been read:
-- None is dropped, and they keep the file's order.
-- A name is decided only by rulings on itself, on one of its folders or on the whole store, and never
-  if a nearer `ignore` or numbers apply. An `ignore` or numbers leave no name below them undecided.
-- An ignored name gives no credit, and numbers are a name's one reading. A ruled name credits only
-  what its ruling's readings cover in the catalog, and the objects of those parts. Every other name is
-  judged by the readings that it has without rulings.
-- A name is counted once under each ruling that decides it, and under no other.
-- The step that reads a pattern's field takes a whole run of digits, and four for a year. The rest of
-  matching is only tested.
-
-**`--only`,** for any catalog and any readings of a name:
-- There's a report only if the value is four digits, alone or with a dot and more digits, and the
-  catalog lists something in that year or gift. That every such value is accepted is only tested.
-- The lists and the totals of objects and parts have nothing from outside it, and lack nothing in it.
-  A name gives the same credit as it does without `--only`.
-- An unknown or ambiguous name is listed exactly when a reading on its line has a number there. Which
-  readings an unknown name's line gets is only tested.
-- A name that isn't ignored is counted as left out exactly when it joins no list and credits nothing
-  there. So it's never left out if one of its readings covers something that's listed there, and no
-  name is left out without `--only`.
-- The CSV's last row gives that count. The text's `Only` line is only tested.
-
-**The report:**
-- The list of what's unphotographed has exactly the catalog's entries that have no view, within the
-  year or gift of any `--only`.
-- The text has a line for each of those, and for each reported name, skipped path and ruling, which
-  begins with its number or path. Each heading counts its lines, and the totals count the objects and
-  parts with no view. That report is what's printed.
-- The CSV has a row with the number or path of each of the same things. Its `finding` column, which
-  says whether an object is photographed, is only tested.
-- The survey is incomplete exactly when the walk finds one of these: a file or folder that it can't
-  read, a link to something missing that may be outside the store, or a link to an empty folder
-  outside it. The text then ends with the warning, and the exit code is 1, or 2 if there's no whole
-  report. A missing disk that shows none of those signs goes unnoticed.
-
-### Only tested
-
-- Choosing the separator of the catalog and the rulings, and splitting them into rows and cells.
-- Reading a ruling's path, numbers or pattern, and which files of rulings are refused.
-- Which names a pattern matches, and so whether a nearer pattern applies, what readings it gives, and
-  their order.
-- Recognizing dates, captions, loans and labels that could be parts, keeping `b&w` and `x-ray` in one
-  piece, and dashes and spaces beyond ASCII.
-- Which year or gift a folder's name gives, whether it's for a span of years or for several gifts, and
-  the rivals that come from folders further out, or from one such as `12 Smith`.
-- That each range or list in a folder is marked as one, and which readings are marked as written in
-  full, outside the usual forms.
-- That a second number's year or gift isn't taken for an item. The proofs say only that an item is
-  some run of the name's digits.
-- The readings of every other form of name: lists, `1987.12.1-3`, numbers with no separators, parts
-  past z, capitals, and ranges that end in a whole number.
-- That the walk finds every image, follows links and hands each name to the survey, and which names
-  it takes for images or passes over.
-- That each link to nothing is followed, and whether it ends in the store. The same goes for whether
-  a linked folder is empty and outside it.
-- The report's wording, which readings it gives for a name, how a number is printed, and what follows
-  the number or the path on a line.
-
-The tests compare whole surveys, as text and as CSV, with a model of the photographers, and rulings
-and patterns with models of their own. They compare `--only` with the lines picked out of a whole
-survey. They try every date from 1990 to 2099, fail each of a survey's file calls in turn, and run the
-built program on real links, on 100,000 objects and on 100,000 rulings. A million objects with two
-parts each and 500,000 names took 6 seconds and 800 MB. With 100,000 rulings they took 7 seconds and
-900 MB, or 1.2 GB if all were long patterns. The time grows with the ways in which patterns match:
-`*{year}*{gift}*{item}*` took 4 seconds on one name that was made of 74 numbers.
-
-The size of a range adds no time or memory. The tests run the built program on up to 60,000 names that
-each have a range of thousands, with and without links, and each such survey took under 2 seconds and
-60 MB. A list does cost its length for each name, so rule a large folder by `1987.12.1 to 5000`, and
-not by 5,000 numbers with `+` between them.
-
-### Checked by the compiler, or at run time
-
-The compiler checks that the program's only use of files is to read them. At run time, the limits in
-package.stet let it read only the catalog, the rulings, the store and `MORE_IMAGES`, and write no file.
+A million objects with two parts each, and 500,000 names, take a few seconds and under 800 MB. The size
+of a range adds nothing to that, but a list costs its length for each name. So rule a large folder by
+`1987.12.1 to 5000`, and not by 5,000 numbers with `+` between them. A pattern takes longer if it
+matches in many ways: `*{year}*{gift}*{item}*` took 4 seconds on one name that was made of 74 numbers.
