@@ -13,7 +13,14 @@ pub fn as_text(report: Report) -> Text {
 
   entries = report.survey.entries_in_scope()
   var text = ""
-  for kind in Kind.all { text.add(section(kind, report.findings(kind, entries))) }
+  for at, kind in Kind.all {
+    // The proof needs a long search without this.
+    invariant text
+      == Kind.all[..at].flat_map(done => section(done, report.findings(done, entries)).bytes)
+
+    text.add(section(kind, report.findings(kind, entries)))
+  }
+
   text + summary(report, entries)
 }
 

@@ -201,7 +201,6 @@ fn ambiguous_among(catalog: Catalog, readings: [Reading]) -> Verdict {
     return :ambiguous(fitting_among(catalog, readings))
   }
 
-  prove every reading in full { not specs.fits(catalog, reading) }
   prove specs.has_each_fitting(catalog, readings, shorter)
   :ambiguous(Set.of(shorter + spelled_out(catalog, full)).keys())
 }
