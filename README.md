@@ -83,28 +83,29 @@ reached or read, and 2 if there's no report.
 
 ## What is proved and what is only tested
 
-The rules for giving credit are proved. Item one is never taken for item ten, a range covers only what
-the catalog lists, an ambiguous name gives no credit, and several links to one image count as one view.
-The unphotographed list has exactly the objects and parts that got no credit.
+The rules for giving credit, once a name has been read, are proved. Item one never counts for item ten,
+a range covers only what the catalog lists, an ambiguous name gives no credit, and names that lead to
+the same file count as one view. The unphotographed list has exactly the objects and parts that got no
+credit.
 
 Working out what a photographer meant is mostly only tested. The usual forms of name, such as
 `1987_012_003b`, are proved to be read correctly. Unusual names, dates, captions and the meaning of a
-folder are only tested, and so is finding the files. The [known limits](#known-limits) say where a
-survey can still be wrong.
+folder are only tested, and so are finding the files and following links. The
+[known limits](#known-limits) say where a survey can still be wrong.
 
 A proof holds for every input, on a run that doesn't crash, and takes Stet's libraries and the
 system's answers as given. The table draws the line for each step of a survey.
 
 | Step | What is proved | What is only tested |
 |-|-|-|
-| The catalog | It lists just the numbers that its rows name, and the objects of those parts. It's refused just when a number can't be read or comes twice. A row such as `1987.12.3a-c,e` lists exactly those parts. | Splitting the file into rows and cells is only tested. So are numbers with capitals, spaces, or a gift and an item that are padded differently. |
-| The walk | If it meets something that it can't read, the text ends with a warning and the exit code isn't 0. | Finding every image, following links and noticing a missing disk are only tested. |
-| Names | `1987_012_010`, `1987.12.3b`, `1987.12.3a-c` and `1987.12.1 to 10` have just the reading that they spell, in any folder and for any numbers of up to seven digits, unless the number looks like a date or the range's end like a year. No run of digits is cut, except in a number with no separators. | Every other form is only tested, and so is recognizing a date, a label, a caption or a loan. |
-| Folders | A name such as `12.3` is read in each year that a folder gives. A range or a list gets credit only if the image's own name has its items and parts. | Telling what a folder is named for, and which rival readings it gives, is only tested. |
+| The catalog | It lists just the numbers that its rows name, and the objects of those parts. Its rows are refused just when a number can't be read or comes twice. A row such as `1987.12.3a-c,e` lists exactly those parts. | Splitting the file into rows and cells is only tested. So are numbers with capitals, spaces, or a gift and an item that are padded differently. |
+| The walk | If it meets something that it can't read, the text report ends with a warning and the exit code isn't 0. | Finding every image, following links and noticing a missing disk are only tested. |
+| Names | Without a ruling, `1987_012_010`, `1987.12.3b`, `1987.12.3a-c` and `1987.12.1 to 10` have just the reading that they spell, in any folder. That holds for any single lower-case letters and any numbers of up to seven digits, unless the number looks like a date or the range's end like a year. An item that gets credit is a whole run of digits, or the end of a number with no separators, or lies in a range that ends in those. | Every other form is only tested, and so is recognizing a date, a label, a caption or a loan. |
+| Folders | A reading of `12.3` is found in each year that a folder gives. Without a ruling, a range or a list gets credit only if the image's own name has its items and parts. | Telling what a folder is named for is only tested. So are the rivals from folders further out, and that every reading goes on to be judged. |
 | Credit | A name gives credit only if all its readings that fit the catalog cover the same things, and one of them is beyond doubt. It credits just those things and their objects. Every name gives credit, is reported, or is counted as ignored or left out. | Which readings are marked as doubtful is only tested. |
 | Rulings | None is dropped. The nearest one that applies decides a name, which then credits only what that ruling gives. | Reading the file and matching a pattern are only tested. |
 | `--only` | The lists and totals of objects and parts have all of that year or gift, and nothing else. Credit is the same as without it. | That every well-formed value is accepted is only tested. |
-| The report | It has a line or a row for each finding, with its number or path, and the headings and totals count them correctly. | The wording, the readings shown for a name, and the CSV's `finding` column are only tested. |
+| The report | It has a line or a row for each finding, with its number or path, and each heading counts its lines. The totals of objects and parts are right. | The wording, the readings shown for a name, and the CSV's `finding` column are only tested. |
 
 The compiler also checks that the program only ever reads files. When it runs, the limits in
 package.stet confine it to the catalog, the rulings, the store and `MORE_IMAGES`.
